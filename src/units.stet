@@ -8,3 +8,9 @@ pub type Seconds = Decimal(6)
 pub type Time = Seconds where -10_000_000_000 <= it <= 10_000_000_000
 
 pub fn short_seconds(time: Seconds) -> Text { time.text().without_trailing_zeros() }
+
+// An average force, scaled to the test speed.
+pub type Force = Newtons where -2_000_000 <= it <= 2_000_000
+
+// Half the width of a 95% interval. It's rounded up, and is never zero.
+pub type Uncertainty = Newtons where 0.01 <= it <= 10_000_000

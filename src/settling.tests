@@ -1,0 +1,74 @@
+import random
+
+// Blocks of one sample each, a second apart.
+fn blocks_of(count: Size, force: fn(F64) -> F64) -> List<Block> {
+  List.filled_by(count, i => Block { from: Time(i), to: Time(i), count: 1, total: force(F64(i)) })
+}
+
+fn zigzag(second: F64) -> F64 {
+  if second % 2.0 == 0.0 { 1.0 } else { -1.0 }
+}
+
+test "a steady force needs twenty blocks after the first" {
+  expect settled_reading([], 0.5) is none
+  expect settled_reading(blocks_of(20, _ => 1500.0), 0.5) is none
+  expect settled_reading(blocks_of(21, _ => 1500.0), 0.5)
+    == Reading { from: 1, to: 20, count: 20, force: 1500, uncertainty: 0.01 }
+}
+
+test "the uncertainty of uncorrelated blocks is Student's interval" {
+  // 2.093 * sqrt(20 / 19) / sqrt(20) is 0.4802.
+  base = each(0.0, -1500.0, 999_000.0)
+  reading = settled_reading(blocks_of(21, at => base + zigzag(at)), 0.5) else panic("it's settled")
+  expect F64(reading.force) == base and reading.uncertainty == 0.49
+}
+
+test "the unsettled opening is discarded, with half as much again" {
+  blocks = blocks_of(35, at => if at < 10.0 { 1600.0 } else { 1500.0 })
+  expect settled_reading(blocks, 0.5)
+    == Reading { from: 15, to: 34, count: 20, force: 1500, uncertainty: 0.01 }
+}
+
+test "a force that keeps climbing never settles" {
+  expect settled_reading(blocks_of(each(21, 80, 200, 5000), at => at * 0.1), 0.5) is none
+}
+
+test "a creep that's too slow to matter settles, and counts as uncertainty" {
+  reading = settled_reading(blocks_of(80, at => at * 0.0195), 0.5) else panic("it's settled")
+  expect reading.uncertainty >= 0.2
+}
+
+test "a block with more samples counts for more" {
+  var blocks = blocks_of(21, at => 100.0 + zigzag(at))
+  blocks[2] = Block { from: 2, to: 2.5, count: 21, total: 21.0 * 101.0 }
+  expect settled_reading(blocks, 0.5)?.force == 100.5
+}
+
+test "slow unsteadiness widens the interval enough to hold the true force" {
+  var hits = 0
+  for seed in 0..200 {
+    var rng = random.new(seed), gust = 0.0
+    blocks = blocks_of(300, _ => {
+      gust = 0.8 * gust + rng.normal()
+      gust
+    })
+
+    if settled_reading(blocks, 5) is some(reading) and reading.force.abs() <= reading.uncertainty {
+      hits += 1
+    }
+  }
+
+  // Taking the blocks as independent would give about 100.
+  expect hits >= 175
+}
+
+test "the wildest forces still give a reading in range" {
+  period = each(1.0, 2.0, 10.0, 19.0)
+
+  // With 40 settled blocks they'd be grouped in pairs, in which a zigzag cancels out.
+  blocks = blocks_of(40, at => 1_110_000.0 * zigzag((at / period).floor()))
+  match settled_reading(blocks, 10_000_000) {
+    some(reading) => expect reading.uncertainty > 100_000
+    none => expect period == 19.0  // So slow a swing is taken for an unsettled opening.
+  }
+}

@@ -1,0 +1,29 @@
+// The conditions of a test, which stay the same from its first point to its last.
+import ./samples { Sample }
+import ./units { Seconds, Uncertainty }
+
+// How far the air may be from the test speed, as a share of it.
+const speed_tolerance = 0.05
+
+pub type Speed = F64 where 1.0 <= it <= 1000.0, "must be from 1 to 1000 m/s"
+pub type BlockLength = Seconds where 0.001 <= it <= 3600, "must be from 0.001 to 3600 seconds"
+
+// Which way the force has to change to count as a gain.
+pub type Better = more | less
+
+pub data Setup {
+  speed: Speed = 50.0,
+  target: Uncertainty = 0.5,
+  block: BlockLength = 0.5,
+  better: Better = :more,
+}
+
+pub fn Setup.is_at_speed(self, sample: Sample) -> Bool {
+  (sample.speed - @speed).abs() <= @speed * speed_tolerance
+}
+
+// The force that the sample would have shown at exactly the test speed. An aerodynamic force goes
+// with the square of the speed, so a fan that's 0.1% fast would otherwise pass for a 0.2% gain.
+pub fn Setup.scaled_force(self, sample: Sample) -> F64 {
+  sample.force * (@speed / sample.speed).powi(2)
+}
