@@ -1,0 +1,159 @@
+// Compares a reading with the accepted runs of the unchanged car, allowing for their drift.
+import ./results { Results }
+import ./settling { Reading }
+import ./setup { Better }
+import ./units { Force, Newtons, Uncertainty }
+
+pub type Verdict = gain | loss | undecided
+
+pub data Comparison {
+  // What the unchanged car would have read at the same time.
+  reference: Force,
+  // How far that is from the first accepted baseline.
+  drift: Newtons,
+  gain: Newtons,
+  uncertainty: Newtons,
+  verdict: Verdict,
+  is_provisional: Bool,
+}
+
+pub type Baselines {
+  pub readonly runs: List<Reading>,
+  // How well runs repeat once drift is allowed for. It takes three to tell.
+  pub readonly repeatability: Uncertainty?,
+}
+
+pub fn Baselines.of(results: Results) -> Baselines {
+  claim result.runs
+    == results.points.filter(point => point.is_accepted_baseline()).map(point => point.reading)
+
+  runs = results.points.filter(point => point.is_accepted_baseline()).map(point => point.reading)
+  Baselines { runs, repeatability: repeatability_of(runs) }
+}
+
+pub fn Baselines.drift_to(self, force: Force) -> Newtons? { force - (try @runs.first()).force }
+
+// Returns none if there's no accepted baseline to compare with.
+pub fn Baselines.compare(self, reading: Reading, better: Better) -> Comparison? {
+  claim (result is none) == not @runs.any(run => is_before(run, reading) or is_before(reading, run))
+
+  claim if result is some(found) {
+    found.is_provisional
+      == not (@runs.any(run => is_before(run, reading))
+        and @runs.any(run => is_before(reading, run)))
+  }
+
+  claim if result is some(found) {
+    (found.verdict == :undecided) == (-found.uncertainty <= found.gain <= found.uncertainty)
+  }
+
+  // A force that moved the wrong way is never called a gain, nor one that moved the right way a
+  // loss, and neither is a change that the point's own uncertainty could explain.
+  claim if result is some(found) and found.verdict != :undecided {
+    if (found.verdict == :gain) == (better == :more) {
+      reading.force - found.reference > reading.uncertainty
+    } else {
+      found.reference - reading.force > reading.uncertainty
+    }
+  }
+
+  before = @runs.last_where(run => is_before(run, reading))
+  after = @runs.first_where(run => is_before(reading, run))
+  reference = match (before, after) {
+    (some(earlier), some(later)) => @between(earlier, reading, later)
+    (some(only), none) | (none, some(only)) => Reference {
+      force: only.force,
+      uncertainty: @uncertainty_of(only),
+    }
+    (none, none) => return none
+  }
+
+  gain = match better {
+    :more => reading.force - reference.force
+    :less => reference.force - reading.force
+  }
+
+  uncertainty = root_sum_square(@uncertainty_of(reading), reference.uncertainty)
+  Comparison {
+    reference: reference.force,
+    drift: reference.force - @runs[0].force,
+    gain,
+    uncertainty,
+    verdict: if gain > uncertainty {
+      :gain
+    } else if gain < -uncertainty {
+      :loss
+    } else {
+      :undecided
+    },
+    is_provisional: before is none or after is none,
+  }
+}
+
+fn is_before(earlier: Reading, later: Reading) -> Bool {
+  claim result == (earlier.to < later.from)
+
+  earlier.to < later.from
+}
+
+data Reference { force: Force, uncertainty: Newtons }
+
+// No run is known better than the unchanged car repeats.
+fn Baselines.uncertainty_of(self, reading: Reading) -> Uncertainty {
+  if @repeatability is some(floor) { max(reading.uncertainty, floor) } else { reading.uncertainty }
+}
+
+// Drift is taken to be steady from one baseline to the next.
+fn Baselines.between(self, earlier: Reading, reading: Reading, later: Reading) -> Reference {
+  require is_before(earlier, reading), is_before(reading, later)
+
+  // A correction never goes beyond what the two baselines measured.
+  claim min(earlier.force, later.force) <= result.force <= max(earlier.force, later.force)
+
+  elapsed = separation(earlier, reading)
+  span = separation(earlier, later)
+  Reference {
+    force: earlier.force + share(later.force - earlier.force, elapsed, span, :half_even),
+    uncertainty: root_sum_square(
+      share(@uncertainty_of(earlier), span - elapsed, span, :ceiling),
+      share(@uncertainty_of(later), elapsed, span, :ceiling),
+    ),
+  }
+}
+
+// The time from one reading's middle to another's, in half microseconds.
+fn separation(earlier: Reading, later: Reading) -> Int {
+  (later.from + later.to - earlier.from - earlier.to).units
+}
+
+fn share(amount: Newtons, part: Int, whole: Int, rounding: Round) -> Newtons {
+  require 0 < part < whole
+
+  amount.mul_div(part, whole, rounding) else panic("a share is no larger than the amount")
+}
+
+// Combines two independent uncertainties, rounding up.
+fn root_sum_square(a: Newtons, b: Newtons) -> Newtons {
+  claim result >= a
+
+  squares = a.units * a.units + b.units * b.units
+  root = squares.isqrt()
+  Newtons.units(if root * root == squares { root } else { root + 1 })
+}
+
+// Twice the standard deviation of a run, judged by how far each is from the line between its
+// neighbors. Their scatter is in that distance too, which the divisor takes out.
+fn repeatability_of(runs: [Reading]) -> Uncertainty? {
+  if runs.size < 3 { return none }
+  var squares = 0.0
+  for i in 1..runs.size - 1 {
+    weight = F64(separation(runs[i - 1], runs[i])) / F64(separation(runs[i - 1], runs[i + 1]))
+    expected = F64(runs[i - 1].force) * (1.0 - weight) + F64(runs[i + 1].force) * weight
+    miss = F64(runs[i].force) - expected
+    squares += miss * miss / (1.0 + weight * weight + (1.0 - weight) * (1.0 - weight))
+  }
+
+  scatter = Newtons.from_float(2.0 * (squares / F64(runs.size - 2)).sqrt(), :ceiling)
+    else panic("the scatter of forces is finite")
+  max(scatter, 0.01)
+}

@@ -1,0 +1,105 @@
+import ./helpers { baseline_at, point_at, reading_at, results_of }
+import ./results { Point, Status }
+
+fn compared(points: [Point], reading: Reading, better: Better = :more) -> Comparison {
+  Baselines.of(results_of(points)).compare(reading, better) else panic("there's a baseline")
+}
+
+test "there's no comparison without an accepted baseline" {
+  points = [baseline_at(0, 1500, :pending), baseline_at(20, 1500, :rejected), point_at(40, 1500)]
+  expect Baselines.of(results_of(points)).compare(reading_at(60, 1510), :more) is none
+}
+
+test "with baselines on one side, the nearest is used, provisionally" {
+  points = [baseline_at(100, 1500), baseline_at(200, 1502)]
+  expect compared(points, reading_at(300, 1505, 0.4)) == Comparison {
+    reference: 1502,
+    drift: 2,
+    gain: 3,
+    uncertainty: 0.5,
+    verdict: :gain,
+    is_provisional: true,
+  }
+
+  early = compared(points, reading_at(0, 1505))
+  expect early.reference == 1500 and early.is_provisional
+}
+
+test "a gain that was only drift vanishes when the next baseline is accepted" {
+  reading = reading_at(25, 1501)
+  unsure = compared([baseline_at(0, 1500), baseline_at(100, 1504, :pending)], reading)
+  expect unsure.verdict == :gain and unsure.is_provisional
+
+  // The baselines' shares, 0.23 and 0.08, come to 0.25, and with the point's 0.3 to 0.3905.
+  expect compared([baseline_at(0, 1500), baseline_at(100, 1504)], reading) == Comparison {
+    reference: 1501,
+    drift: 1,
+    gain: 0,
+    uncertainty: 0.4,
+    verdict: :undecided,
+    is_provisional: false,
+  }
+}
+
+fn verdict_on(force: Force, better: Better) -> Verdict {
+  compared([baseline_at(0, 1500)], reading_at(50, force, 0.4), better).verdict
+}
+
+test "a change has to exceed its uncertainty to be decided" {
+  expect verdict_on(1500.51, :more) == :gain and verdict_on(1499.49, :more) == :loss
+  expect verdict_on(1500.51, :less) == :loss and verdict_on(1499.49, :less) == :gain
+  expect verdict_on(each(1499.5, 1500, 1500.49, 1500.5), each(Better.all)) == :undecided
+}
+
+test "baselines that don't repeat make a small gain undecided" {
+  reading = reading_at(50, 1503)
+  steady = [baseline_at(0, 1500), baseline_at(100, 1503), baseline_at(200, 1506)]
+  expect Baselines.of(results_of(steady)).repeatability == 0.01
+  expect compared(steady, reading).verdict == :gain
+
+  // The middle one is 3 off the line, and 2 * 3 / sqrt(1.5) is 4.899.
+  scattered = [baseline_at(0, 1500), baseline_at(100, 1503), baseline_at(200, 1500)]
+  expect Baselines.of(results_of(scattered)).repeatability == 4.9
+  expect compared(scattered, reading).verdict == :undecided
+}
+
+test "the largest forces, uncertainties and times can be compared" {
+  runs = [(-9_999_999_995, 2_000_000), (0, -2_000_000), (9_999_999_995, 2_000_000)].map(
+    ((middle, force)) => Point {
+      ..baseline_at(0, 0),
+      reading: reading_at(middle, Force(force), 10_000_000),
+    }
+  )
+  found = compared(runs, reading_at(each(-9_999_999_980, 20, 5_000_000_000), 0, 10_000_000))
+  expect found.verdict == :undecided and not found.is_provisional
+}
+
+data Run { pause: u8, force: i16, is_baseline: Bool, status: Status }
+
+test "a reference is the straight line between the nearest accepted baselines" (runs: List<Run>) {
+  var points = List<Point>(), middle = 0
+  for run in runs {
+    middle += 11 + Int(run.pause)
+    points.push(Point {
+      ..baseline_at(middle, Force(run.force), run.status),
+      is_baseline: run.is_baseline,
+    })
+  }
+
+  baselines = Baselines.of(results_of(points))
+  for index, point in points {
+    earlier = points[..index].filter(other => other.is_baseline and other.status == :accepted)
+    later = points[index + 1..].filter(other => other.is_baseline and other.status == :accepted)
+    found = baselines.compare(point.reading, :more)
+    expect (found is none) == (earlier.is_empty() and later.is_empty())
+    comparison = found else continue
+
+    a = (earlier.last() else later[0]).reading
+    b = (later.first() else earlier[earlier.size - 1]).reading
+    slope = if a == b { 0.0 } else { F64(b.force - a.force) / F64(b.from - a.from) }
+    expected = F64(a.force) + slope * F64(point.reading.from - a.from)
+    expect (F64(comparison.reference) - expected).abs() < 0.0051
+    expect comparison.gain == point.reading.force - comparison.reference
+    expect comparison.is_provisional == (earlier.is_empty() or later.is_empty())
+  }
+}
