@@ -1,6 +1,9 @@
 import ./results { Point, Results, Status }
+import ./samples { Sample }
 import ./settling { Reading }
-import ./units { Force, Time, Uncertainty }
+import ./setup { Setup }
+import ./units { Force, Seconds, Time, Uncertainty }
+import ./watch { Watch }
 
 // Ten seconds, centered on `middle`.
 pub fn reading_at(middle: Int, force: Force, uncertainty: Uncertainty = 0.3) -> Reading {
@@ -19,4 +22,30 @@ pub fn results_of(points: [Point]) -> Results {
   var all = Results.new()
   for point in points { all.add(point) }
   all
+}
+
+// Samples of a still model at the test speed, ten to a second, from `start` until before `end`.
+pub fn still(start: Int, end: Int, position: Str, force: fn(F64) -> F64) -> List<Sample> {
+  List.filled_by((end - start) * 10, i => Sample {
+    time: Seconds(start) + Seconds.units(i * 100_000),
+    speed: 50.0,
+    force: force(F64(i) / 10.0),
+    is_moving: false,
+    position,
+  })
+}
+
+pub fn moving(start: Int, end: Int) -> List<Sample> {
+  still(start, end, "", _ => 0.0).map(sample => Sample { ..sample, is_moving: true })
+}
+
+// Rises and falls by 3 N from one block to the next, which takes a while to average out.
+pub fn buffeted(second: F64) -> F64 {
+  if second % 1.0 < 0.45 { 1503.0 } else { 1497.0 }
+}
+
+pub fn watched(samples: [Sample]) -> Watch {
+  var monitor = Watch.new(Setup {})
+  for sample in samples { monitor.follow(sample) }
+  monitor
 }

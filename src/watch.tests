@@ -1,0 +1,139 @@
+import random
+import ./helpers { buffeted, moving, still, watched }
+import ./units { Seconds }
+
+fn steady(start: Int, end: Int, position: Str = "wing") -> List<Sample> {
+  still(start, end, position, _ => 1500.0)
+}
+
+test "a point is taken once, as soon as the target is met" {
+  expect watched(steady(0, 11)[..105]).phase is :holding(_)
+  expect watched(steady(0, 11)[..106]).phase is :measured
+
+  monitor = watched(steady(0, 60))
+  reading = Reading { from: 0.5, to: 10.4, count: 100, force: 1500, uncertainty: 0.01 }
+  expect monitor.phase is :measured
+  expect monitor.results.points == [Point { position: "wing", reading, is_baseline: false }]
+}
+
+test "each position gives a point, and one named baseline is marked" {
+  samples = steady(0, 12, "Baseline") + moving(12, 14) + still(14, 26, "wing", _ => 1510.0)
+  points = watched(samples).results.points
+  expect points.map(point => point.is_baseline) == [true, false]
+
+  // The first sample under a new name counts as part of the move.
+  expect points[1].reading.force == 1510 and points[1].reading.from == 14.6
+}
+
+test "a hold that's ended early gives a less certain point, if it had settled" {
+  monitor = watched(still(0, 15, "wing", buffeted) + moving(15, 16))
+  expect monitor.results.points.size == 1 and monitor.results.points[0].reading.uncertainty > 1
+  expect monitor.phase is :waiting(:moving) and monitor.missed.count == 0
+
+  early = watched(steady(0, 8) + moving(8, 9))
+  expect early.results.points.is_empty()
+  expect early.missed == Missed { count: 1, last_position: "wing" }
+}
+
+test "anything that could hide a move ends the hold, and the signal to move on" {
+  end = each(5, 12)
+  next = steady(end, end + 1)[0]
+  (sample, reason) = each(
+    (Sample { ..next, is_moving: true }, Obstacle.moving),
+    (Sample { ..next, position: "floor" }, Obstacle.moving),
+    (Sample { ..next, speed: 47.4 }, Obstacle.off_speed),
+    (Sample { ..next, speed: 0.0 }, Obstacle.off_speed),
+    (Sample { ..next, time: next.time + 0.41 }, Obstacle.gap),
+    (Sample { ..next, time: next.time - 0.11 }, Obstacle.clock_went_back),
+  )
+  expect watched(steady(0, end) + [sample]).phase is :waiting(found) and found == reason
+
+  var damaged = watched(steady(0, end))
+  damaged.follow_damaged_line()
+  expect damaged.phase is :waiting(:damaged_line) and damaged.damaged_lines == 1
+}
+
+test "one wild time doesn't stop later points" {
+  samples = steady(0, 3) + steady(9_000_000, 9_000_001)[..2] + steady(3, 15)
+  expect watched(samples).results.points.size == 1
+}
+
+test "time that a point already covers isn't measured again" {
+  monitor = watched(steady(100, 112) + steady(0, 50))
+  expect monitor.results.points.size == 1 and monitor.phase is :waiting(:clock_went_back)
+}
+
+test "a position can be measured again" {
+  var monitor = watched(steady(0, 12))
+  monitor.measure_again()
+  for sample in steady(12, 24) { monitor.follow(sample) }
+  expect monitor.results.points.map(point => point.reading.from) == [0.5, 12.5]
+}
+
+type Stretch = quiet(u8) | noisy(u8) | move(u8) | slow_air(u8) | silence(u8) | same_time
+
+fn samples_of(stretches: [Stretch]) -> List<Sample> {
+  var samples = List<Sample>(), time = Seconds(0), rng = random.new(1)
+  for index, stretch in stretches.first_items(12) {
+    base = Sample { time: 0, speed: 50.0, force: F64(index), is_moving: false, position: "a" }
+    (count, noise, template) = match stretch {
+      :quiet(n) => (Int(n) + 60, 0.1, base)
+      :noisy(n) => (Int(n) + 100, 5.0, base)
+      :move(n) => (Int(n) % 4 + 1, 0.0, Sample { ..base, is_moving: true })
+      :slow_air(n) => (Int(n), 0.0, Sample { ..base, speed: 20.0 })
+      :silence(n) => {
+        time += Seconds.units(Int(n) * 10_000)
+        continue
+      }
+      :same_time => {
+        samples.push(Sample { ..base, time, is_moving: true })
+        continue
+      }
+    }
+
+    for _ in 0..count {
+      samples.push(Sample { ..template, time, force: template.force + noise * rng.normal() })
+      time += 0.1
+    }
+  }
+
+  samples
+}
+
+test "a point is the plain average of its time, in which nothing moved" (stretches: List<Stretch>) {
+  samples = samples_of([Stretch.quiet(60)] + stretches)
+  points = watched(samples).results.points
+  expect not points.is_empty()
+  for point in points {
+    inside = samples.filter(sample => point.reading.from <= sample.time <= point.reading.to)
+    expect inside.all(sample => not sample.is_moving and sample.speed == 50.0)
+    expect inside.size == point.reading.count
+    mean = inside.sum(sample => sample.force) / F64(inside.size)
+    expect (mean - F64(point.reading.force)).abs() < 0.0051
+  }
+}
+
+// The force starts 30 N off, and is buffeted by gusts that last about a fifth of a second.
+fn realistic_point(seed: Int, time_constant: F64) -> Reading {
+  var rng = random.new(seed), gust = 0.0
+  samples = still(0, 150, "wing", second => {
+    gust = 0.6 * gust + 1.6 * rng.normal()
+    gust + 30.0 * (-second / time_constant).exp()
+  })
+
+  monitor = watched(samples)
+  expect monitor.phase is :measured
+  monitor.results.points[0].reading
+}
+
+test "about nine points in ten are within their uncertainty of the truth, after about 30 s" {
+  readings = List.filled_by(200, seed => realistic_point(seed, 1.5))
+  expect readings.count(reading => reading.force.abs() <= reading.uncertainty) >= 176
+  expect readings.sum(reading => F64(reading.to)) / 200.0 < 40.0
+}
+
+test "a force that's slow to settle is waited for" {
+  readings = List.filled_by(200, seed => realistic_point(seed, 6.0))
+  expect readings.count(reading => reading.force.abs() <= reading.uncertainty) >= 150
+  expect readings.sum(reading => F64(reading.from)) / 200.0 > 24.0
+}
