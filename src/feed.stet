@@ -1,0 +1,82 @@
+// Follows a sample log as another program appends to it.
+import io
+import streams
+import system
+import ./samples { Columns, Sample }
+
+pub type Line = sample(Sample) | damaged
+
+pub type Problem = unreadable(io.Error) | not_a_file | missing_column(Text) | replaced
+
+pub Problem is Shown {
+  fn text(self) -> Text {
+    match self {
+      :unreadable(e) => "can't read the log: {e.unquoted()}"
+      :not_a_file => "the log has to be an ordinary file"
+      :missing_column(name) => "the log's header has no {name} column"
+      :replaced => "the log was removed, replaced or cut short"
+    }
+  }
+}
+
+pub type Feed {
+  path: Path,
+  file: io.File,
+  offset: Size = 0,
+  unsplit: List<u8> = [],
+  lines: streams.LineReader,
+  columns: Columns? = none,
+  // Set once reading on could only mislead.
+  lasting_problem: Problem? = none,
+}
+
+pub fn Feed.open(path: Path) -> Feed {
+  {
+    file = io.open(path)
+
+    // Reading a pipe would hold up the screen, and couldn't be done again after a restart.
+    if file.stat().kind is not :file { fail Problem.not_a_file }
+    Feed { path, file, lines: streams.LineReader.new(system.no_limit) }
+  } catch io.Error(e) {
+    fail Problem.unreadable(e)
+  }
+}
+
+// Returns none if there's no whole line yet. Half a line is kept until the rest arrives.
+pub fn Feed.next(edit self) -> Line? {
+  loop {
+    if @lasting_problem is some(problem) { fail problem }
+    has_line = @lines.next_from_buffer(edit @unsplit, false) catch _ {
+      panic("lines have no limit")
+    }
+
+    if not has_line {
+      has_more = @read_more() catch e { fail Problem.unreadable(e) }
+      if not has_more and @lasting_problem is none { return none }
+    } else if @lines.line().trim().is_empty() {
+      continue
+    } else if @columns is some(columns) {
+      return if columns.read(@lines.line()) is some(sample) { :sample(sample) } else { :damaged }
+    } else {
+      @columns = Columns.from_header(@lines.line()) catch missing {
+        @lasting_problem = :missing_column(missing.name)
+        continue
+      }
+    }
+  }
+}
+
+fn Feed.read_more(edit self) -> Bool {
+  opened = @file.stat()
+  is_intact =
+    io.stat(@path) is some(named) and named.is_same_file(opened) and opened.size >= @offset
+  if not is_intact {
+    @lasting_problem = :replaced
+    return false
+  }
+
+  had = @unsplit.size
+  has_more = @file.read_more(@offset, edit @unsplit)
+  @offset += @unsplit.size - had
+  has_more
+}

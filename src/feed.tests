@@ -1,0 +1,63 @@
+import system { FakeDisk }
+
+with Fs, Disk, FileInfo, FileControl = FakeDisk.new()
+
+const header = "time_s,speed_mps,force_n,moving\n"
+
+fn append(bytes: [u8]) { io.open_to_write("log.csv").add(bytes) }
+
+fn feed_of(text: Str) -> Feed {
+  append(text)
+  Feed.open("log.csv")
+}
+
+// The force on each line that has arrived, or none for a damaged one.
+fn drain(edit feed: Feed) -> List<F64?> {
+  var forces = List<F64?>()
+  while feed.next() is some(line) {
+    forces.push(if line is :sample(sample) { sample.force } else { none })
+  }
+
+  forces
+}
+
+test "lines are the same wherever a write ends" {
+  log = "{header}0,50,1500,0\r\n\n1,50,oops,0\n2,50,1502,0\n3,50,15".bytes
+  cut = each(0..80)
+  var feed = feed_of("")
+  append(log[..min(cut, log.size)])
+  first = drain(edit feed)
+  append(log[min(cut, log.size)..])
+  expect first + drain(edit feed) == [some(1500.0), none, some(1502.0)]
+}
+
+test "a log that's longer than one read is read whole" {
+  var feed = feed_of(header + "0,50,1500,0\n".repeat(5000))
+  expect drain(edit feed).count(force => force == 1500.0) == 5000
+}
+
+test "a log that's missing or is a folder is refused" {
+  expect Feed.open("log.csv") fails :unreadable(_)
+  io.make_folders("logs")
+  expect Feed.open("logs") fails :not_a_file
+}
+
+test "a wrong header stops the feed for good" {
+  var feed = feed_of("time_s,force_n\n{header}0,50,1500,0\n")
+  expect feed.next() fails :missing_column("speed_mps")
+  expect feed.next() fails :missing_column("speed_mps")
+}
+
+test "a log that was replaced or cut short isn't read on" {
+  var feed = feed_of("{header}0,50,1500,0\n")
+  expect drain(edit feed).size == 1
+  if each(true, false) {
+    io.save("log.csv", header + "0,50,9,0\n".repeat(9))
+  } else {
+    io.open_to_write("log.csv").resize(0)
+  }
+
+  expect feed.next() fails :replaced
+  append("0,50,9,0\n".repeat(9))
+  expect feed.next() fails :replaced
+}
