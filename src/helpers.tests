@@ -49,3 +49,25 @@ pub fn watched(samples: [Sample]) -> Watch {
   for sample in samples { monitor.follow(sample) }
   monitor
 }
+
+pub const log_header = "time_s,speed_mps,force_n,moving,position\n"
+
+pub fn log_lines(samples: [Sample]) -> Text {
+  samples.map(s => "{s.time},{s.speed},{s.force},{s.is_moving},{s.position}\n").join("")
+}
+
+// A baseline, a better wing, a floor that makes no difference and a second baseline, with 0.01 N of
+// drift every second. Each hold takes 20 s.
+pub fn short_test() -> List<Sample> {
+  var samples = List<Sample>()
+  for i, (position, force) in [
+    ("baseline", 1500.0),
+    ("wing", 1510.2),
+    ("floor", 1500.4),
+    ("baseline", 1500.6),
+  ] {
+    samples += moving(i * 20, i * 20 + 2) + still(i * 20 + 2, i * 20 + 20, position, _ => force)
+  }
+
+  samples
+}

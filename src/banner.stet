@@ -1,0 +1,68 @@
+// The one thing that the operator has to know at a glance.
+import extra/tui { Color }
+import ./app { App }
+import ./hold { Hold }
+import ./units { short_seconds }
+import ./watch { Obstacle, Watch }
+
+pub table Signal | title: Str    | color: Color {
+  move_on        | "MOVE ON"     | :green
+  averaging      | "AVERAGING"   | :cyan
+  settling       | "SETTLING"    | :yellow
+  waiting        | "WAITING"     | :white
+  catching_up    | "CATCHING UP" | :white
+  no_data        | "NO DATA"     | :red
+}
+
+pub data Banner { signal: Signal, detail: Text }
+
+pub fn banner_for(app: App) -> Banner {
+  // Old news mustn't pass for a signal, since the model may have been moved since.
+  claim (result.signal == :move_on) == (app.link is :live and app.watch.phase is :measured)
+
+  match app.link {
+    :live => phase_banner(app.watch)
+    :catching_up => Banner { signal: :catching_up, detail: "reading what's already in the log" }
+    :silent(time) => Banner { signal: :no_data, detail: "no samples for {time.seconds()} s" }
+    :broken(problem) => Banner { signal: :no_data, detail: problem }
+  }
+}
+
+fn phase_banner(monitor: Watch) -> Banner {
+  match monitor.phase {
+    :waiting(obstacle) => Banner { signal: :waiting, detail: explain(obstacle, monitor) }
+    :holding(current) => hold_banner(current, monitor)
+    :measured => {
+      points = monitor.results.points
+      reading = points[points.size - 1].reading
+      Banner {
+        signal: :move_on,
+        detail: "point {points.size} is {reading.force} ± {reading.uncertainty} N",
+      }
+    }
+  }
+}
+
+fn hold_banner(current: Hold, monitor: Watch) -> Banner {
+  now = monitor.latest?.time else current.start
+  held = "held {(now - current.start).to_int(:down)} s"
+  reading = current.reading
+    else return Banner { signal: :settling, detail: "{held}, and not yet steady for long enough" }
+
+  discarded = (reading.from - current.start).to_int(:half_up)
+  Banner {
+    signal: :averaging,
+    detail: "± {reading.uncertainty} N, needs ± {monitor.setup.target} · {held}, first {discarded} s discarded",
+  }
+}
+
+fn explain(obstacle: Obstacle, monitor: Watch) -> Text {
+  match obstacle {
+    :no_samples => "for the next sample"
+    :moving => "the model is moving"
+    :off_speed => "the air isn't at the test speed, {monitor.setup.speed} m/s"
+    :gap => "samples are more than a block ({short_seconds(monitor.setup.block)} s) apart"
+    :damaged_line => "a line of the log can't be read"
+    :clock_went_back => "the log's clock has gone back"
+  }
+}
