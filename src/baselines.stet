@@ -17,6 +17,10 @@ pub data Comparison {
   is_provisional: Bool,
 }
 
+pub fn Comparison.correction_name(self) -> Str {
+  if @is_provisional { "provisional" } else { "bracketed" }
+}
+
 pub type Baselines {
   pub readonly runs: List<Reading>,
   // How well runs repeat once drift is allowed for. It takes three to tell.

@@ -3,14 +3,19 @@ import extra/term_ui as ui
 import extra/tui { Style }
 import ./app { App }
 import ./banner
+import ./point_list
 
 // This runs again after every key or timer, so the state is only changed inside a handler.
 pub fn show(edit app: App) {
   header(app)
   show_banner(app)
-  ui.spacer()
+  point_list.show(edit app, :fill)
   trouble_line(app)
 
+  if ui.is_pressed(:char('a'), help: "accept") { app.decide(:accepted) }
+  if ui.is_pressed(:char('r'), help: "reject") { app.decide(:rejected) }
+  if ui.is_pressed(:char('u'), help: "undo") { app.decide(:pending) }
+  if ui.is_pressed(:char('b'), help: "baseline") { app.toggle_baseline() }
   if ui.is_pressed(:char('m'), help: "measure again") { app.watch.measure_again() }
   if ui.is_pressed(:char('q'), help: "quit") { ui.quit() }
   ui.key_help()

@@ -3,6 +3,8 @@ import ./app { Link }
 import ./helpers { buffeted, moving, short_test, still, watched }
 import ./samples { Sample }
 
+const up = "\x1b[A"
+
 fn render(edit session: ui.Session, edit app: App) -> tui.Frame {
   session.render((edit provider) => with ui.View = edit provider { show(edit app) })
 }
@@ -47,4 +49,72 @@ test "holds that gave no point and damaged lines are counted" {
   app.watch.follow_damaged_line()
   expect screen_after(edit app, "")
     .contains("1 damaged line · 1 hold ended unsettled, last at wing")
+}
+
+// The words in the table's row for a point.
+fn row_of(screen: Str, number: Int) -> Text {
+  rows = screen.lines().map(line => line.words().list().join(" "))
+  rows.first_where(row => row.starts_with("{number} ")) else panic("no row {number} in {screen}")
+}
+
+test "accepting baselines gives a comparison, and then corrects it for drift" {
+  var app = App.new(watched(short_test()))
+  expect row_of(screen_after(edit app, ""), 2) == "2 wing 1510.20 0.01 pending"
+
+  first = screen_after(edit app, "aar")
+  expect row_of(first, 1) == "1 baseline 1500.00 0.01 baseline 0.00 N accepted"
+  expect row_of(first, 2) == "2 wing 1510.20 0.01 +10.20 0.02 gain provisional accepted"
+  expect row_of(first, 3) == "3 floor 1500.40 0.01 +0.40 0.02 gain provisional rejected"
+
+  second = screen_after(edit app, "a{up}{up}")
+  expect row_of(second, 2) == "2 wing 1510.20 0.01 +10.00 0.03 gain bracketed accepted"
+  expect row_of(second, 3) == "3 floor 1500.40 0.01 0.00 0.03 undecided bracketed rejected"
+  expect row_of(second, 4) == "4 baseline 1500.60 0.01 baseline +0.60 N accepted"
+  expect second.contains("Against 1500.40 N, which includes +0.40 N of drift.")
+}
+
+test "taking a baseline back makes the corrections provisional again" {
+  var app = App.new(watched(short_test()))
+  key = each("u", "r", "b")
+  expect row_of(screen_after(edit app, "aaaa{up}{key}"), 2).contains("provisional")
+}
+
+test "a point that arrives doesn't take a key that was meant for the one before" {
+  var app = App.new(watched(short_test()[..200]))
+  for sample in short_test()[200..] { app.follow(sample) }
+  _ = screen_after(edit app, "r")
+  expect app.points().map(point => point.status.name)
+    == ["rejected", "pending", "pending", "pending"]
+}
+
+test "a hold shows in the last row, where it can't be accepted yet" {
+  var app = App.new(watched(still(0, 11, "wing", buffeted)))
+  expect row_of(screen_after(edit app, "arub"), 1) == "1 wing 1500.00 1.45 holding"
+  expect app.points().is_empty()
+}
+
+test "a point that was cut short says so" {
+  expect screen_for(still(0, 11, "wing", buffeted) + moving(11, 12)).contains("Cut short at 10 s.")
+}
+
+test "a number that's too wide for its column isn't shown in part" {
+  expect row_of(screen_for(still(0, 11, "wing", _ => -123456.0)), 1)
+    == "1 wing ######## 0.01 pending"
+}
+
+test "no keys or clicks change a measurement or lose the selection" (choices: List<u8>) {
+  var app = App.new(watched(short_test())), session = ui.Session.new((80, 24))
+  readings = app.points().map(point => point.reading)
+  _ = render(edit session, edit app)
+  for choice in choices.first_items(30) {
+    events = session.active_events()
+    session.send_event(events[choice % events.size])
+    _ = render(edit session, edit app)
+    expect app.selected <= 4 and app.points().map(point => point.reading) == readings
+  }
+}
+
+test "a screen of any size can be drawn" (columns: u8, rows: u8) {
+  var app = App.new(watched(short_test())), session = ui.Session.new((Int(columns), Int(rows)))
+  expect render(edit session, edit app).text().lines().size <= rows
 }

@@ -110,6 +110,6 @@ fn Watch.interrupt(edit self, reason: Obstacle) {
   }
 }
 
-fn new_point(position: Str, reading: Reading) -> Point {
+pub fn new_point(position: Str, reading: Reading) -> Point {
   Point { position, reading, is_baseline: position.equals_no_case_ascii(baseline_position) }
 }
