@@ -9,6 +9,7 @@ pub type Link = live | catching_up | silent(Duration) | broken(Text)
 pub data App {
   watch: Watch,
   link: Link = :live,
+  save_problem: Text? = none,
   // A row of the table. The row after the last point is where the next will appear. Only keys move
   // the selection, so a point that arrives can't take a key that was meant for another.
   selected: Size = 0,

@@ -1,12 +1,16 @@
-// settle watch LOG
+// settle watch LOG RESULTS
 //
 // Says when a wind tunnel's force reading has been averaged for long enough.
 import cli
 import io
+import printf
 import screen_io { ScreenIo }
 import system
 import terminal
 import extra/term_ui as ui
+import ./app { App }
+import ./feed
+import ./results_csv
 import ./setup { Better, BlockLength, Setup, Speed }
 import ./station { Station }
 import ./units { Uncertainty }
@@ -22,7 +26,8 @@ data Options {
 }
 
 type Command =
-  | watch(log: cli.File)  // follow the samples in LOG
+  // follow the samples in LOG, and save points in RESULTS
+  | watch(log: cli.File, results: cli.File)
 
 Options is cli.Cli { better as "--better", command as "COMMAND" }
 
@@ -47,15 +52,39 @@ fn run_on_screen(show: fn(edit ui.ViewProvider)) -> u8 {
   }
 }
 
-fn watch_log(log: Path, setup: Setup) -> u8 {
-  var desk = Station.open(log, setup) catch problem { return refuse("{problem}") }
+fn watch_log(log: Path, table_path: Path, setup: Setup) -> u8 {
+  var desk = Station.open(log, table_path, setup) catch e {
+    return refuse(match e {
+      feed.Problem(problem) => "{problem}"
+      results_csv.Unusable(unusable) => "can't use the results table: {unusable.reason}"
+    })
+  }
+
+  // Mistakes are easier to mend now than with the wind on.
   desk.poll()
   if desk.app.link is :broken(problem) { return refuse(problem) }
+  desk.save_changes()
+  if desk.app.save_problem is some(problem) { return refuse("can't save the results: {problem}") }
 
-  run_on_screen((edit provider) => with ui.View = edit provider {
-    if ui.every("poll", if desk.app.link is :catching_up { 1ms } else { tick }) { desk.poll() }
+  exit_code = run_on_screen((edit provider) => with ui.View = edit provider {
+    if ui.every("poll", if desk.app.link is :catching_up { 1ms } else { tick }) {
+      desk.poll()
+      desk.save_changes()
+    }
+
     view.show(edit desk.app)
   })
+
+  desk.save_changes()
+  problem = desk.app.save_problem else return exit_code
+  print_table(desk.app)
+  refuse("can't save the results, so they're printed above: {problem}")
+}
+
+fn print_table(shown: App) {
+  for line in results_csv.encode(shown.watch.results, shown.watch.setup).lines() {
+    Console.print(printf.replace_control_chars(line))
+  }
 }
 
 fn refuse(reason: Str) -> u8 { io.report(1, "settle: {system.unquoted_line(reason)}") }
@@ -70,6 +99,6 @@ fn main() -> u8 {
   }
 
   match options.command {
-    :watch(log) => watch_log(log.path(), setup)
+    :watch(log, table_file) => watch_log(log.path(), table_file.path(), setup)
   }
 }

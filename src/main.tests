@@ -1,6 +1,8 @@
 // These tests run the real main on a simulated machine, so waiting takes no time.
 import extra/tui
-import server/scenarios { HostProcess, becomes_true, run_command, start_command, write_file }
+import server/scenarios {
+  HostProcess, becomes_true, read_file, run_command, set_disk_fault, start_command, write_file,
+}
 import ./helpers { log_header, log_lines, short_test }
 
 fn screen(program: HostProcess) -> Text {
@@ -13,7 +15,9 @@ fn shows(program: HostProcess, text: Str) -> Bool {
   becomes_true(5s, () => screen(program).contains(text))
 }
 
-fn start_watching() -> HostProcess { start_command("watch log.csv", has_terminal: true) }
+fn start_watching() -> HostProcess {
+  start_command("watch log.csv results.csv", has_terminal: true)
+}
 
 // A machine whose log has the first `count` samples of the short test.
 fn with_log(count: Size, story: fn()) {
@@ -55,15 +59,124 @@ test "it says why it can't start" with scenarios {
   with_log(50, () => {
     write_file("other.csv", "a,b\n")
     for (arguments, code, reason) in [
-      ("watch log.csv", 1, "can't use the terminal"),
-      ("watch nothing.csv", 1, "can't read the log"),
-      ("watch other.csv", 1, "no time_s column"),
-      ("watch log.csv --speed 0", 2, "--speed"),
-      ("watch log.csv --target 0", 2, "--target"),
-      ("watch log.csv --block 0", 2, "--block"),
+      ("watch log.csv results.csv", 1, "can't use the terminal"),
+      ("watch nothing.csv results.csv", 1, "can't read the log"),
+      ("watch other.csv results.csv", 1, "no time_s column"),
+      ("watch log.csv other.csv", 1, "doesn't have the columns"),
+      ("watch log.csv log.csv", 1, "it's the log itself"),
+      ("watch log.csv nowhere/results.csv", 1, "can't save the results"),
+      ("watch log.csv results.csv --speed 0", 2, "--speed"),
+      ("watch log.csv results.csv --target 0", 2, "--target"),
+      ("watch log.csv results.csv --block 0", 2, "--block"),
     ] {
       outcome = run_command(arguments)
       expect outcome.exit_code == code and outcome.stderr.contains(reason)
     }
+  })
+}
+
+// The position and the status of each point in the file.
+fn saved() -> List<Text> {
+  all = results_csv.decode(read_file("results.csv") else "", Setup {}) catch e {
+    panic("{e.reason}")
+  }
+
+  all.points.map(point => "{point.position} {point.status}")
+}
+
+fn run_with_keys(keys: Str) {
+  program = start_watching()
+  expect shows(program, "Settling Watch")
+  program.type_text(keys)
+  expect program.wait_for_exit(5s) == 0
+}
+
+const all_decided: List<Text> = [
+  "baseline accepted", "wing accepted", "floor rejected", "baseline accepted",
+]
+
+test "decisions are saved, even just before quitting" with scenarios {
+  with_log(800, () => {
+    run_with_keys("aaraq")
+    expect saved() == all_decided
+    expect scenarios.holds(read_file("results.csv"), "1500.20,0.20,10.00,0.03,gain,bracketed")
+  })
+}
+
+test "after a kill or a signal, a restart carries on with each point once" with scenarios {
+  // These are just after the second point is taken, during the next move and during the next hold.
+  stop = each(330, 410, 480)
+  with_log(stop, () => {
+    program = start_watching()
+    expect shows(program, "wing")
+    program.type_text("aa")
+    expect becomes_true(200ms, () => saved() == all_decided[..2])
+    program.signal(each(:kill, :term))
+    expect program.wait_for_exit(5s) is not none
+
+    append_to_log(stop, 800)
+    run_with_keys("raq")
+    expect saved() == all_decided
+  })
+}
+
+test "whatever the disk does, earlier decisions survive and no point is doubled" with scenarios {
+  with_log(400, () => {
+    run_with_keys("aaq")
+    append_to_log(400, 800)
+    simulate(() => {
+      program = start_watching()
+      program.type_text("r")
+      scenarios.wait(1s)
+      program.signal(:kill)
+    })
+
+    // The rejection may or may not have been saved.
+    floor = if saved().has("floor rejected") { "floor rejected" } else { "floor pending" }
+    run_with_keys("q")
+    expect saved() == all_decided[..2] + [floor, "baseline pending"]
+  })
+}
+
+test "a table isn't carried into another log" with scenarios {
+  with_log(400, () => {
+    run_with_keys("aaq")
+    before = read_file("results.csv")
+    other = each("", log_lines(short_test()).replace("1510.2", "1510.3"))
+    write_file("log.csv", log_header + other)
+    outcome = run_command("watch log.csv results.csv")
+    expect outcome.exit_code == 1 and outcome.stderr.contains("its last point isn't in this log")
+    expect read_file("results.csv") == before
+  })
+}
+
+test "a full disk is shown, and the save is made once there's room" with scenarios {
+  with_log(800, () => {
+    program = start_watching()
+    expect shows(program, "MOVE ON")
+    set_disk_fault(:full)
+    program.type_text("aara")
+    expect shows(program, "NOT SAVED")
+    set_disk_fault(:ok)
+    expect becomes_true(
+      1s,
+      () => saved() == all_decided and not screen(program).contains("NOT SAVED"),
+    )
+  })
+}
+
+test "of two monitors on one table, one saves, and the other prints its own" with scenarios {
+  with_log(800, () => {
+    programs = [start_watching(), start_watching()]
+    expect programs.all(program => shows(program, "floor"))
+    programs[0].type_text("aq")
+    programs[1].type_text("rq")
+    codes = programs.map(program => program.wait_for_exit(5s))
+    winner = if codes[0] == 0 { 0 } else { 1 }
+    expect codes[winner] == 0 and codes[1 - winner] == 1
+
+    statuses = ["accepted", "rejected"]
+    expect saved()[0] == "baseline {statuses[winner]}"
+    expect programs[1 - winner].terminal_output().contains("1,baseline,true,{statuses[1 - winner]}")
   })
 }

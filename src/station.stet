@@ -1,8 +1,11 @@
-// Joins the interface to the log that it follows.
+// Joins the interface to the log that it follows and the table that it saves.
+import io
 import ./app { App }
 import ./feed { Feed }
+import ./results_csv { Unusable }
+import ./results_file { ResultsFile }
+import ./resume
 import ./setup { Setup }
-import ./watch { Watch }
 
 // How long the log may stand still before the screen stops trusting it.
 const patience = 2s
@@ -10,10 +13,23 @@ const patience = 2s
 // A long log is read in turns of this many lines, so that keys are answered meanwhile.
 const lines_per_turn = 20_000
 
-pub type Station { pub app: App, feed: Feed, last_heard: MonotonicTime }
+pub type Station { pub app: App, feed: Feed, file: ResultsFile, last_heard: MonotonicTime }
 
-pub fn Station.open(log: Path, setup: Setup) -> Station {
-  Station { app: App.new(Watch.new(setup)), feed: Feed.open(log), last_heard: Clock.monotonic() }
+// Carries on from the table, if there is one.
+pub fn Station.open(log: Path, table_path: Path, setup: Setup) -> Station {
+  var source = Feed.open(log)
+  is_log = io.is_same_file(log, table_path) catch e { fail Unusable { reason: e.unquoted() } }
+  if is_log { fail Unusable { reason: "it's the log itself" } }
+
+  (file, saved) = results_file.open(table_path, setup)
+  app = App.new(resume.resume(edit source, saved, setup))
+  Station { app, feed: source, file, last_heard: Clock.monotonic() }
+}
+
+// The tunnel won't wait for a full disk, so a failure is only shown, and the next call tries again.
+pub fn Station.save_changes(edit self) {
+  @app.save_problem = none
+  @file.save_changes(@app.watch.results, @app.watch.setup) catch e { @app.save_problem = e.reason }
 }
 
 // Takes in what has been added to the log.

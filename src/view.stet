@@ -44,6 +44,10 @@ fn show_banner(app: App) {
 }
 
 fn trouble_line(app: App) {
+  if app.save_problem is some(problem) {
+    return ui.label("NOT SAVED: {problem}", style: Style { color: :red, bold: true })
+  }
+
   var troubles = List<Text>()
   if app.watch.damaged_lines > 0 {
     troubles.push(app.watch.damaged_lines.with_noun("damaged line", "damaged lines"))

@@ -35,6 +35,19 @@ pub type Watch {
 
 pub fn Watch.new(setup: Setup) -> Watch { Watch { setup, results: Results.new() } }
 
+// Carries on from `latest`, which is the last sample of the last saved point.
+pub fn Watch.resume(setup: Setup, saved: Results, latest: Sample) -> Watch {
+  claim result.results.points == saved.points
+
+  is_measured = saved.points.last() is some(point) and point.reading.uncertainty <= setup.target
+  Watch {
+    setup,
+    results: saved,
+    phase: if is_measured { :measured } else { :waiting(:no_samples) },
+    latest,
+  }
+}
+
 pub fn Watch.follow(edit self, sample: Sample) {
   // Movement ends the hold, so no average spans it.
   claim if sample.is_moving { @phase is :waiting(_) }

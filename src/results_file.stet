@@ -1,0 +1,45 @@
+// Keeps the results table on disk.
+import io
+import ./results { Results }
+import ./results_csv { Unusable }
+import ./setup { Setup }
+
+// Another program's turn at the file is brief, and the screen stands still meanwhile.
+const max_wait = 1s
+
+pub type ResultsFile {
+  path: Path,
+  // What the file may hold if nobody else has changed it. A save that failed may still have taken
+  // effect, so that leaves two possibilities.
+  expected: List<List<u8>>,
+  saved: Results? = none,
+}
+
+pub fn open(path: Path, setup: Setup) -> (ResultsFile, Results) {
+  contents = io.read(path) catch e {
+    if e.reason is not :missing { fail Unusable { reason: e.unquoted() } }
+    []
+  }
+
+  (ResultsFile { path, expected: [contents] }, results_csv.decode(contents, setup))
+}
+
+// Replaces the whole file or none of it, and never overwrites what someone else has put there.
+pub fn ResultsFile.save_changes(edit self, all: Results, setup: Setup) {
+  if @saved is some(last) and last.points == all.points { return }
+  @saved = none
+  table_text = results_csv.encode(all, setup).into_bytes()
+  io.update(@path, wait: max_wait, found => {
+    contents = copy found else []
+    if not (contents.is_empty() or contents == table_text or @expected.has(contents)) {
+      fail Unusable { reason: "another program has changed it" }
+    }
+
+    @expected = [contents, table_text]
+    table_text
+  }) catch io.Error(e) {
+    fail Unusable { reason: e.unquoted() }
+  }
+
+  @saved = all
+}

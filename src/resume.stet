@@ -1,0 +1,28 @@
+// Finds the place in a log where a saved table left off.
+import ./feed { Feed }
+import ./results { Results }
+import ./results_csv { Unusable }
+import ./setup { Setup }
+import ./watch { Watch }
+
+// Reads the log to the end of the table's last point. That point is averaged again on the way, so
+// that yesterday's baselines can't be carried into today's log just because its clock also starts
+// at zero.
+pub fn resume(edit log: Feed, saved: Results, setup: Setup) -> Watch {
+  reading = saved.points.last()?.reading else return Watch.new(setup)
+  var count = 0, total = 0.0
+  while log.next() is some(line) {
+    if line is :sample(sample) and reading.from <= sample.time <= reading.to {
+      count += 1
+      total += setup.scaled_force(sample)
+      is_last = count == reading.count and sample.time == reading.to
+      if is_last and (total / F64(count) - F64(reading.force)).abs() < 0.01 {
+        return Watch.resume(setup, saved, sample)
+      }
+    } else {
+      (count, total) = (0, 0.0)
+    }
+  }
+
+  fail Unusable { reason: "its last point isn't in this log" }
+}
