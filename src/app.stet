@@ -1,4 +1,5 @@
 // The state of the interface, and what the operator can do to it. There are no ports here.
+import ./history { History }
 import ./results { Point, Status }
 import ./samples { Sample }
 import ./watch { Watch }
@@ -8,6 +9,7 @@ pub type Link = live | catching_up | silent(Duration) | broken(Text)
 
 pub data App {
   watch: Watch,
+  history: History = History.new(),
   link: Link = :live,
   save_problem: Text? = none,
   // A row of the table. The row after the last point is where the next will appear. Only keys move
@@ -27,6 +29,7 @@ pub fn App.follow(edit self, sample: Sample) {
   claim @selected == old @selected
 
   @watch.follow(sample)
+  @history.add(sample, @watch.setup)
 }
 
 pub fn App.decide(edit self, status: Status) {

@@ -28,28 +28,21 @@ table verdict_color(verdict: Verdict) -> Color {
   :undecided => :yellow
 }
 
-pub fn show(edit app: App, height: ui.Length) {
+pub fn show(edit app: App) {
   runs = Baselines.of(app.watch.results)
   count = app.points().size + 1
-  app.selected = ui.table_list(
-    "points",
-    columns,
-    count,
-    app.selected,
-    height: height,
-    (row, column) => {
-      cell = cells_of_row(app, runs, row)[column]
-      is_faint = not (app.points().get(row) is some(point) and point.status is not :rejected)
+  app.selected = ui.table_list("points", columns, count, app.selected, (row, column) => {
+    cell = cells_of_row(app, runs, row)[column]
+    is_faint = not (app.points().get(row) is some(point) and point.status is not :rejected)
 
-      // The selection is in reverse video, where colors would turn into patches.
-      style = Style {
-        color: if row == app.selected { :usual } else { cell.color },
-        dim: is_faint and row != app.selected,
-      }
+    // The selection is in reverse video, where colors would turn into patches.
+    style = Style {
+      color: if row == app.selected { :usual } else { cell.color },
+      dim: is_faint and row != app.selected,
+    }
 
-      ui.label(fitted(cell.text, columns[column]), style: style, align: columns[column].align)
-    },
-  )
+    ui.label(fitted(cell.text, columns[column]), style: style, align: columns[column].align)
+  })
 
   ui.label(describe_selection(app, runs))
 }

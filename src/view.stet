@@ -3,13 +3,15 @@ import extra/term_ui as ui
 import extra/tui { Style }
 import ./app { App }
 import ./banner
+import ./charts
 import ./point_list
 
 // This runs again after every key or timer, so the state is only changed inside a handler.
 pub fn show(edit app: App) {
   header(app)
   show_banner(app)
-  point_list.show(edit app, :fill)
+  charts.show(app)
+  point_list.show(edit app)
   trouble_line(app)
 
   if ui.is_pressed(:char('a'), help: "accept") { app.decide(:accepted) }
