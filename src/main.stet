@@ -1,4 +1,5 @@
 // settle watch LOG RESULTS
+// settle demo
 //
 // Says when a wind tunnel's force reading has been averaged for long enough.
 import cli
@@ -9,12 +10,14 @@ import system
 import terminal
 import extra/term_ui as ui
 import ./app { App }
+import ./demo
 import ./feed
 import ./results_csv
 import ./setup { Better, BlockLength, Setup, Speed }
 import ./station { Station }
 import ./units { Uncertainty }
 import ./view
+import ./watch { Watch }
 
 // Says when a wind tunnel's force reading has been averaged for long enough.
 data Options {
@@ -28,6 +31,7 @@ data Options {
 type Command =
   // follow the samples in LOG, and save points in RESULTS
   | watch(log: cli.File, results: cli.File)
+  | demo  // try it on a made-up tunnel
 
 Options is cli.Cli { better as "--better", command as "COMMAND" }
 
@@ -81,6 +85,19 @@ fn watch_log(log: Path, table_path: Path, setup: Setup) -> u8 {
   refuse("can't save the results, so they're printed above: {problem}")
 }
 
+// Nothing is saved, so the table is printed at the end.
+fn run_demo(setup: Setup) -> u8 {
+  var tunnel = demo.Tunnel.new(Random.below(1 << 32)), shown = App.new(Watch.new(setup))
+  exit_code = run_on_screen((edit provider) => with ui.View = edit provider {
+    if ui.every("demo", tick) { tunnel.run(edit shown, 0.4) }
+    ui.label("Demo, at four times real speed. The model moves once you accept or reject.")
+    view.show(edit shown)
+  })
+
+  if not shown.points().is_empty() { print_table(shown) }
+  exit_code
+}
+
 fn print_table(shown: App) {
   for line in results_csv.encode(shown.watch.results, shown.watch.setup).lines() {
     Console.print(printf.replace_control_chars(line))
@@ -100,5 +117,6 @@ fn main() -> u8 {
 
   match options.command {
     :watch(log, table_file) => watch_log(log.path(), table_file.path(), setup)
+    :demo => run_demo(setup)
   }
 }

@@ -180,3 +180,14 @@ test "of two monitors on one table, one saves, and the other prints its own" wit
     expect programs[1 - winner].terminal_output().contains("1,baseline,true,{statuses[1 - winner]}")
   })
 }
+
+test "the demo takes a point, and prints its table at the end" with scenarios {
+  scenarios.run(main, autostart: false, () => {
+    program = start_command("demo --target 2", has_terminal: true)
+    scenarios.wait(15s)
+    expect shows(program, "MOVE ON")
+    program.type_text("aq")
+    expect program.wait_for_exit(1s) == 0
+    expect program.terminal_output().contains("1,baseline,true,accepted,")
+  })
+}

@@ -25,7 +25,7 @@ pub fn show(edit app: App) {
 
 fn header(app: App) {
   setup = app.watch.setup
-  ui.row(() => {
+  ui.row(gap: 1, () => {
     ui.label("Settling Watch", style: Style { bold: true })
     ui.spacer()
     ui.label(
