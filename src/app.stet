@@ -4,8 +4,9 @@ import ./results { Point, Status }
 import ./samples { Sample }
 import ./watch { Watch }
 
-// Whether the screen shows the tunnel as it is now.
-pub type Link = live | catching_up | silent(Duration) | broken(Text)
+// Whether the screen shows the tunnel as it is now. It's `listening` once the lines that were
+// in the log at the start have been read, since they may be of any age.
+pub type Link = live | catching_up | listening | silent(Duration) | broken(Text)
 
 pub data App {
   watch: Watch,

@@ -23,6 +23,7 @@ pub fn banner_for(app: App) -> Banner {
   match app.link {
     :live => phase_banner(app.watch)
     :catching_up => Banner { signal: :catching_up, detail: "reading what's already in the log" }
+    :listening => Banner { signal: :waiting, detail: "for the log to grow" }
     :silent(time) => Banner { signal: :no_data, detail: "no samples for {time.seconds()} s" }
     :broken(problem) => Banner { signal: :no_data, detail: problem }
   }

@@ -33,8 +33,10 @@ fn append_to_log(from: Size, to: Size) {
 }
 
 test "the screen follows the log as it grows, and says when it stops" with scenarios {
-  with_log(50, () => {
+  with_log(40, () => {
     program = start_watching()
+    expect shows(program, "for the log to grow")
+    append_to_log(40, 50)
     expect shows(program, "SETTLING")
     append_to_log(50, 150)
     expect shows(program, "MOVE ON")
@@ -46,10 +48,28 @@ test "the screen follows the log as it grows, and says when it stops" with scena
   })
 }
 
+test "a log that has stopped never gives the signal" with scenarios {
+  with_log(150, () => {
+    program = start_watching()
+    expect shows(program, "NO DATA") and not program.terminal_output().contains("MOVE ON")
+  })
+}
+
+test "a log that's replaced is reported, and its points are kept" with scenarios {
+  with_log(150, () => {
+    program = start_watching()
+    expect shows(program, "1500.00")
+    write_file("log.csv", log_header)
+    expect shows(program, "the log was removed, replaced or cut short")
+    program.type_text("aq")
+    expect program.wait_for_exit(1s) == 0 and saved() == ["baseline accepted"]
+  })
+}
+
 test "Ctrl-C isn't a success" with scenarios {
   with_log(50, () => {
     program = start_watching()
-    expect shows(program, "SETTLING")
+    expect shows(program, "Settling Watch")
     program.type_text("\x03")
     expect program.wait_for_exit(1s) == 130
   })
@@ -153,7 +173,7 @@ test "a table isn't carried into another log" with scenarios {
 test "a full disk is shown, and the save is made once there's room" with scenarios {
   with_log(800, () => {
     program = start_watching()
-    expect shows(program, "MOVE ON")
+    expect shows(program, "floor")
     set_disk_fault(:full)
     program.type_text("aara")
     expect shows(program, "NOT SAVED")

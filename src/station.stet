@@ -7,13 +7,13 @@ import ./results_file { ResultsFile }
 import ./resume
 import ./setup { Setup }
 
-// How long the log may stand still before the screen stops trusting it.
+// How long the log may stand still, beyond a block's length, before the screen stops trusting it.
 const patience = 2s
 
 // A long log is read in turns of this many lines, so that keys are answered meanwhile.
 const lines_per_turn = 20_000
 
-pub type Station { pub app: App, feed: Feed, file: ResultsFile, last_heard: MonotonicTime }
+pub type Station { pub app: App, feed: Feed, file: ResultsFile, last_heard: MonotonicTime? = none }
 
 // Carries on from the table, if there is one.
 pub fn Station.open(log: Path, table_path: Path, setup: Setup) -> Station {
@@ -23,7 +23,7 @@ pub fn Station.open(log: Path, table_path: Path, setup: Setup) -> Station {
 
   (file, saved) = results_file.open(table_path, setup)
   app = App.new(resume.resume(edit source, saved, setup))
-  Station { app, feed: source, file, last_heard: Clock.monotonic() }
+  Station { app, feed: source, file }
 }
 
 // The tunnel won't wait for a full disk, so a failure is only shown, and the next call tries again.
@@ -39,15 +39,20 @@ pub fn Station.poll(edit self) {
     return
   }
 
+  if count == lines_per_turn {
+    @app.link = :catching_up
+    return
+  }
+
   now = Clock.monotonic()
-  if count > 0 { @last_heard = now }
-  silence = now - @last_heard
-  @app.link = if count == lines_per_turn {
-    :catching_up
-  } else if silence > patience {
-    :silent(silence)
+  if @last_heard is some(heard) {
+    if count > 0 or @app.link is :catching_up {
+      (@app.link, @last_heard) = (:live, now)
+    } else if now - heard > patience + Duration.from_ms(@app.watch.setup.block.units / 1000) {
+      @app.link = :silent(now - heard)
+    }
   } else {
-    :live
+    (@app.link, @last_heard) = (:listening, now)
   }
 }
 

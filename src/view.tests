@@ -35,7 +35,7 @@ test "the banner follows a hold from the move to the signal" {
 
 test "the signal isn't shown unless the log is live" {
   var app = App.new(watched(short_test()))
-  app.link = each(Link.catching_up, :silent(3s), :broken("oh dear"))
+  app.link = each(Link.catching_up, :listening, :silent(3s), :broken("oh dear"))
   expect not screen_after(edit app, "").contains("MOVE ON")
 }
 
