@@ -1,0 +1,107 @@
+#!/usr/bin/env python3
+"""Runs the built program, $PROGRAM, on a pseudo-terminal: on a live log, and on a whole day's."""
+import csv
+import fcntl
+import os
+import pty
+import random
+import select
+import struct
+import subprocess
+import termios
+import time
+
+HEADER = "time_s,speed_mps,force_n,moving,position\n"
+
+
+class Monitor:
+    def __init__(self, *arguments):
+        self.keyboard, terminal = pty.openpty()
+        fcntl.ioctl(terminal, termios.TIOCSWINSZ, struct.pack("4H", 24, 80, 0, 0))
+        command = [os.environ["PROGRAM"], "watch", *arguments]
+        self.process = subprocess.Popen(command, stdin=terminal, stdout=terminal)
+        os.close(terminal)
+
+    def __enter__(self):
+        return self
+
+    def __exit__(self, *_):
+        self.process.kill()
+        self.process.wait()
+
+    def wait_for(self, text):
+        output, deadline = b"", time.monotonic() + 120
+        while text.encode() not in output:
+            assert time.monotonic() < deadline, f"it didn't show {text}: {output[-2000:]}"
+            if select.select([self.keyboard], [], [], 1)[0]:
+                output += os.read(self.keyboard, 65536)
+
+    def finish(self, keys):
+        os.write(self.keyboard, keys.encode())
+        try:
+            while os.read(self.keyboard, 65536):
+                pass
+        except OSError:
+            pass  # On Linux, this is how a read says that the program has closed the terminal.
+        assert self.process.wait() == 0
+
+
+def hold(start, seconds, position, force, rate=20):
+    """The lines for two seconds of movement and then a stay. `force` is a function of the time."""
+    times = (start + i / rate for i in range(seconds * rate))
+    return "".join(
+        f"{t:.3f},50,{force(t):.3f},{int(t < start + 2)},{position}\n" for t in times
+    )
+
+
+def table(path):
+    with open(path, newline="") as file:
+        return list(csv.DictReader(file))
+
+
+def live_log():
+    with open("live.csv", "w") as log:
+        log.write(HEADER)
+        log.flush()
+        with Monitor("live.csv", "live-results.csv") as monitor:
+            monitor.wait_for("Settling")
+            log.write(hold(0, 20, "baseline", lambda _: 1500) + hold(20, 20, "wing", lambda _: 1506))
+            log.flush()
+            monitor.wait_for("point 2 is 1506.00")
+            monitor.finish("aaq")
+        wing = table("live-results.csv")[1]
+        assert (wing["gain_n"], wing["correction"]) == ("6.00", "provisional"), wing
+
+        log.write(hold(40, 20, "baseline", lambda _: 1502))
+
+    with Monitor("live.csv", "live-results.csv") as monitor:
+        monitor.wait_for("1502.00")
+        monitor.finish("aq")
+    _, wing, _ = table("live-results.csv")
+    assert (wing["gain_n"], wing["correction"]) == ("5.00", "bracketed"), wing
+
+
+def whole_day():
+    """Twelve hours of 30 s holds, and then twelve in one hold that never settles."""
+    noise = random.Random(1)
+    with open("day.csv", "w") as log:
+        log.write(HEADER)
+        for i in range(1440):
+            position = "wing" if i % 4 else "baseline"
+            log.write(hold(i * 30, 30, position, lambda _: noise.gauss(1500, 0.5)))
+        log.write(hold(43200, 43200, "creeping", lambda t: t / 10))
+
+    for keys in ["a" * 1440 + "q", "q"]:
+        with Monitor("day.csv", "day-results.csv") as monitor:
+            monitor.wait_for("samples for")
+            monitor.finish(keys)
+        rows = table("day-results.csv")
+        assert len(rows) == 1440 and all(row["status"] == "accepted" for row in rows)
+
+    # Nothing about the car changed, so few gains should be claimed.
+    verdicts = [row["verdict"] for row in rows if row["position"] == "wing"]
+    assert verdicts.count("undecided") > 0.95 * len(verdicts), verdicts.count("undecided")
+
+
+live_log()
+whole_day()
