@@ -28,6 +28,8 @@ pub type Baselines {
 }
 
 pub fn Baselines.of(results: Results) -> Baselines {
+  // Everything here follows from the accepted baselines, so no other point can sway a comparison.
+  claim result.repeatability == repeatability_of(result.runs)
   claim result.runs
     == results.points.filter(point => point.is_accepted_baseline()).map(point => point.reading)
 
@@ -49,6 +51,21 @@ pub fn Baselines.compare(self, reading: Reading, better: Better) -> Comparison? 
 
   claim if result is some(found) {
     (found.verdict == :undecided) == (-found.uncertainty <= found.gain <= found.uncertainty)
+  }
+
+  claim if result is some(found) {
+    found.gain
+      == if better == :more {
+        reading.force - found.reference
+      } else {
+        found.reference - reading.force
+      }
+  }
+
+  // A correction never goes beyond what the accepted baselines measured.
+  claim if result is some(found) {
+    @runs.any(run => run.force <= found.reference)
+      and @runs.any(run => run.force >= found.reference)
   }
 
   // A force that moved the wrong way is never called a gain, nor one that moved the right way a
@@ -111,7 +128,6 @@ fn Baselines.uncertainty_of(self, reading: Reading) -> Uncertainty {
 fn Baselines.between(self, earlier: Reading, reading: Reading, later: Reading) -> Reference {
   require is_before(earlier, reading), is_before(reading, later)
 
-  // A correction never goes beyond what the two baselines measured.
   claim min(earlier.force, later.force) <= result.force <= max(earlier.force, later.force)
 
   elapsed = separation(earlier, reading)
