@@ -7,6 +7,8 @@
   downforce, unless the operator says that less is, as for drag.
 - **What of a gain that exactly equals its uncertainty?** The spec only covers a smaller one. Both
   are rounded to 0.01 N, so a tie is called undecided too.
+- **Does a rejected point belong in the saved table?** Every point is saved, with its status, so
+  that a decision can be changed after a restart. A report should keep just the accepted rows.
 
 ## Rules that must always hold
 1. A sample taken while the model moves never enters an average.
@@ -16,3 +18,43 @@
 5. A baseline that I haven't accepted has no effect on any comparison.
 6. A key changes only the point that I selected, and never a measurement.
 7. A point that was saved is never lost or counted twice, even after a crash.
+
+## Other rules
+Holds
+- A hold also ends at a new position name, air that's more than 5% off the test speed, a gap of more
+  than a block between samples, a step back in time, or a damaged line. That sample isn't averaged.
+- A line is damaged if it has the wrong number of cells, a value that can't be read, a force beyond
+  a million newtons or a time beyond ten billion seconds. A last line with no line ending is waited
+  for.
+- The opening that's discarded is one and a half times the MSER cut, and at least one block. A
+  reading needs 20 blocks after it. A force that's still heading one way isn't settled, unless it
+  moves by less than half the target from one half of the reading to the other.
+- An uncertainty is never less than the difference between those halves, nor than 0.01 N.
+- A point is fixed at the moment that it meets the target. Later samples of that hold aren't used.
+- A hold that ends after settling but before meeting the target gives a point that's shown as cut
+  short, and may be accepted. One that ends unsettled gives none, and is counted on the screen.
+- `m` drops a hold that's under way, and gives no point for it.
+- Nothing is measured until the log's clock is past the last point. If the data system's clock
+  restarts, begin a new log and a new table.
+
+Comparisons
+- A provisional correction uses the nearest accepted baseline as it is, with no guess at the drift
+  since. Drift is reported from the first accepted baseline.
+- From three accepted baselines on, no run counts as more certain than they repeat: twice their
+  scatter about the drift line. So a later baseline can change the verdict on a bracketed point.
+- Rejected and pending points are compared too. Baselines get a drift, and no verdict.
+
+The screen
+- Lines that were in the log at the start give points, but no signal. If the log stands still for
+  2 s more than a block, the signal gives way to NO DATA.
+- A log that's removed, replaced or cut short isn't read any further.
+- A number that's too wide for its column is shown as `####`. The saved table has it in full.
+
+The saved table
+- A change is saved within about a tenth of a second. If that fails, the screen says so and it's
+  tried again. If it still fails at the end, the table is printed and the exit code is 1.
+- A table that another program has changed meanwhile isn't overwritten, so run one monitor for each.
+- A restart is refused if `--speed` or `--better` has changed, if the table's columns have, or if its
+  last point can't be found in the log. The screen opens once that point has been found, which takes
+  about a second for every two million lines.
+- The demo saves nothing, and prints its table at the end.
