@@ -83,6 +83,7 @@ test "it says why it can't start" with scenarios {
       ("watch nothing.csv results.csv", 1, "can't read the log"),
       ("watch other.csv results.csv", 1, "no time_s column"),
       ("watch log.csv other.csv", 1, "doesn't have the columns"),
+      ("watch log.csv .", 1, "it isn't an ordinary file"),
       ("watch log.csv log.csv", 1, "it's the log itself"),
       ("watch log.csv nowhere/results.csv", 1, "can't save the results"),
       ("watch log.csv results.csv --speed 0", 2, "--speed"),

@@ -16,6 +16,12 @@ pub type ResultsFile {
 }
 
 pub fn open(path: Path, setup: Setup) -> (ResultsFile, Results) {
+  // Reading a pipe or a terminal would wait for ever.
+  found = io.stat(path) catch e { fail Unusable { reason: e.unquoted() } }
+  if found is some(stat) and stat.kind is not :file {
+    fail Unusable { reason: "it isn't an ordinary file" }
+  }
+
   contents = io.read(path) catch e {
     if e.reason is not :missing { fail Unusable { reason: e.unquoted() } }
     []
