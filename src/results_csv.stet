@@ -27,7 +27,7 @@ data Row {
   better: Better,
 }
 
-Row is csv.Csv
+Row is csv.Csv { is_saved = true }
 
 pub data Unusable { reason: Text }
 
