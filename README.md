@@ -46,8 +46,8 @@ changes, and the same command carries on from it. NOTES.md has the finer rules.
 - A comparison is undecided exactly when its gain is no larger than its uncertainty, either way. A
   change in the wrong direction is never called a gain.
 - A correction is provisional exactly when it lacks an accepted baseline on one side. Only accepted
-  baselines are used, and a correction stays within what they measured. That it follows the straight
-  line between the nearest two is only tested.
+  baselines are used. A point is compared with the straight line between the nearest on each side, to
+  0.01 N, or with the nearest as it is if they're all on one side.
 - Accepting, rejecting or marking changes only that setting of the selected point. A new sample
   never changes a point, accepts one or moves the selection.
 - No two points overlap in time. That's checked each time one is added.

@@ -26,6 +26,10 @@ pub type Baselines {
   // How well runs repeat once drift is allowed for. It takes three to tell.
   pub readonly repeatability: Uncertainty?,
 }
+  // The runs are in order of time.
+  claim every later in 0..@runs.size {
+    every earlier in 0..later { @runs[earlier].to < @runs[later].from }
+  }
 
 pub fn Baselines.of(results: Results) -> Baselines {
   // Everything here follows from the accepted baselines, so no other point can sway a comparison.
@@ -67,6 +71,29 @@ pub fn Baselines.compare(self, reading: Reading, better: Better) -> Comparison? 
     @runs.any(run => run.force <= found.reference)
       and @runs.any(run => run.force >= found.reference)
   }
+
+  // Between baselines, it's on the straight line from the nearest before to the nearest after.
+  claim if result is some(found) {
+    every earlier in @runs {
+      every later in @runs {
+        if is_nearest_before(earlier, reading, @runs) and is_nearest_after(later, reading, @runs) {
+          is_on_line(found.reference, earlier, reading, later)
+        }
+      }
+    }
+  }
+
+  // With baselines on just one side, it's the nearest as it is.
+  claim if result is some(found) and found.is_provisional {
+    every run in @runs {
+      if is_nearest_before(run, reading, @runs) or is_nearest_after(run, reading, @runs) {
+        found.reference == run.force
+      }
+    }
+  }
+
+  // Drift is counted from the first accepted baseline.
+  claim if result is some(found) { found.drift == found.reference - @runs[0].force }
 
   // A force that moved the wrong way is never called a gain, nor one that moved the right way a
   // loss, and neither is a change that the point's own uncertainty could explain.
@@ -111,6 +138,26 @@ pub fn Baselines.compare(self, reading: Reading, better: Better) -> Comparison? 
   }
 }
 
+spec fn is_nearest_before(run: Reading, reading: Reading, runs: [Reading]) -> Bool {
+  run.to < reading.from and every other in runs { other.to >= reading.from or other.to <= run.to }
+}
+
+spec fn is_nearest_after(run: Reading, reading: Reading, runs: [Reading]) -> Bool {
+  reading.to < run.from
+    and every other in runs { other.from <= reading.to or other.from >= run.from }
+}
+
+// Twice the time of a reading's middle, in microseconds.
+spec fn middle(reading: Reading) -> Int { reading.from.units + reading.to.units }
+
+// Whether `force` is the line's value at the reading's middle, to the nearest 0.01 N.
+spec fn is_on_line(force: Force, earlier: Reading, reading: Reading, later: Reading) -> Bool {
+  elapsed = middle(reading) - middle(earlier)
+  left = middle(later) - middle(reading)
+  miss = force.units * (elapsed + left) - (earlier.force.units * left + later.force.units * elapsed)
+  -(elapsed + left) <= 2 * miss <= elapsed + left
+}
+
 fn is_before(earlier: Reading, later: Reading) -> Bool {
   claim result == (earlier.to < later.from)
 
@@ -129,6 +176,7 @@ fn Baselines.between(self, earlier: Reading, reading: Reading, later: Reading) -
   require is_before(earlier, reading), is_before(reading, later)
 
   claim min(earlier.force, later.force) <= result.force <= max(earlier.force, later.force)
+  claim is_on_line(result.force, earlier, reading, later)
 
   elapsed = separation(earlier, reading)
   span = separation(earlier, later)
