@@ -45,6 +45,10 @@ changes, and the same command carries on from it. NOTES.md has the finer rules.
   has settled, is of the present position and comes from a log that's still growing is only tested.
 - A comparison is undecided exactly when its gain is no larger than its uncertainty, either way. A
   change in the wrong direction is never called a gain.
+- That uncertainty is the root sum of squares of the point's and its baselines', each baseline by its
+  weight in the correction. Rounding never lowers it, and adds less than 0.04 N. From three accepted
+  baselines on, no run counts as more certain than they repeat. Working out how well they repeat is
+  only tested.
 - A correction is provisional exactly when it lacks an accepted baseline on one side. Only accepted
   baselines are used. A point is compared with the straight line between the nearest on each side, to
   0.01 N, or with the nearest as it is if they're all on one side.

@@ -1,4 +1,6 @@
 // Compares a reading with the accepted runs of the unchanged car, allowing for their drift.
+part baselines_lemmas
+
 import ./results { Results }
 import ./settling { Reading }
 import ./setup { Better }
@@ -92,6 +94,33 @@ pub fn Baselines.compare(self, reading: Reading, better: Better) -> Comparison? 
     }
   }
 
+  // The uncertainty combines the point's with the baselines', each by its weight in the correction.
+  // It's never less than that, and rounding adds less than 0.04 N.
+  claim if result is some(found) {
+    every earlier in @runs {
+      every later in @runs {
+        if is_nearest_before(earlier, reading, @runs) and is_nearest_after(later, reading, @runs) {
+          @covers_all_three(found.uncertainty.units, earlier, reading, later)
+            and not @covers_all_three(found.uncertainty.units - 4, earlier, reading, later)
+        }
+      }
+    }
+  }
+
+  claim if result is some(found) and found.is_provisional {
+    every run in @runs {
+      if is_nearest_before(run, reading, @runs) or is_nearest_after(run, reading, @runs) {
+        covers(found.uncertainty.units, @doubt(reading), @doubt(run))
+          and not covers(found.uncertainty.units - 1, @doubt(reading), @doubt(run))
+      }
+    }
+  }
+
+  // A change that the unchanged car shows from run to run is never called a gain or a loss.
+  claim if result is some(found) and @repeatability is some(scatter) {
+    if -scatter <= reading.force - found.reference <= scatter { found.verdict == :undecided }
+  }
+
   // Drift is counted from the first accepted baseline.
   claim if result is some(found) { found.drift == found.reference - @runs[0].force }
 
@@ -122,6 +151,12 @@ pub fn Baselines.compare(self, reading: Reading, better: Better) -> Comparison? 
   }
 
   uncertainty = root_sum_square(@uncertainty_of(reading), reference.uncertainty)
+  if before is some(earlier) and after is some(later) {
+    proof rounding_is_upward_and_small(
+      self, earlier, reading, later, reference.uncertainty.units, uncertainty.units,
+    )
+  }
+
   Comparison {
     reference: reference.force,
     drift: reference.force - @runs[0].force,
@@ -158,6 +193,31 @@ spec fn is_on_line(force: Force, earlier: Reading, reading: Reading, later: Read
   -(elapsed + left) <= 2 * miss <= elapsed + left
 }
 
+// A run's uncertainty or the baselines' repeatability, whichever is larger. This and the next two
+// work in hundredths of a newton.
+spec fn Baselines.doubt(self, run: Reading) -> Int {
+  max(run.uncertainty.units, @repeatability?.units else 0)
+}
+
+// Whether `total` is at least two independent uncertainties combined.
+spec fn covers(total: Int, a: Int, b: Int) -> Bool { total >= 0 and total * total >= a * a + b * b }
+
+// The same for a reading and the line between two baselines. Each term is multiplied by the time
+// between those, so that nothing is rounded.
+spec fn Baselines.covers_all_three(
+  self,
+  total: Int,
+  earlier: Reading,
+  reading: Reading,
+  later: Reading,
+) -> Bool {
+  span = middle(later) - middle(earlier)
+  own = @doubt(reading) * span
+  first = @doubt(earlier) * (middle(later) - middle(reading))
+  second = @doubt(later) * (middle(reading) - middle(earlier))
+  total >= 0 and (total * span) * (total * span) >= own * own + first * first + second * second
+}
+
 fn is_before(earlier: Reading, later: Reading) -> Bool {
   claim result == (earlier.to < later.from)
 
@@ -177,9 +237,14 @@ fn Baselines.between(self, earlier: Reading, reading: Reading, later: Reading) -
 
   claim min(earlier.force, later.force) <= result.force <= max(earlier.force, later.force)
   claim is_on_line(result.force, earlier, reading, later)
+  claim @is_line_uncertainty(result.uncertainty.units, earlier, reading, later)
 
   elapsed = separation(earlier, reading)
   span = separation(earlier, later)
+  prove span == middle(later) - middle(earlier) and elapsed == middle(reading) - middle(earlier)
+  prove span - elapsed == middle(later) - middle(reading)
+  prove @uncertainty_of(earlier).units == @doubt(earlier)
+  prove @uncertainty_of(later).units == @doubt(later)
   Reference {
     force: earlier.force + share(later.force - earlier.force, elapsed, span, :half_even),
     uncertainty: root_sum_square(
@@ -197,12 +262,15 @@ fn separation(earlier: Reading, later: Reading) -> Int {
 fn share(amount: Newtons, part: Int, whole: Int, rounding: Round) -> Newtons {
   require 0 < part < whole
 
+  claim if rounding == :ceiling { result.units == (amount.units * part).ceil_div(whole) }
+
   amount.mul_div(part, whole, rounding) else panic("a share is no larger than the amount")
 }
 
 // Combines two independent uncertainties, rounding up.
 fn root_sum_square(a: Newtons, b: Newtons) -> Newtons {
   claim result >= a
+  claim is_least_cover(result.units, a.units, b.units)
 
   squares = a.units * a.units + b.units * b.units
   root = squares.isqrt()
@@ -212,6 +280,8 @@ fn root_sum_square(a: Newtons, b: Newtons) -> Newtons {
 // Twice the standard deviation of a run, judged by how far each is from the line between its
 // neighbors. Their scatter is in that distance too, which the divisor takes out.
 fn repeatability_of(runs: [Reading]) -> Uncertainty? {
+  claim (result is none) == (runs.size < 3)
+
   if runs.size < 3 { return none }
   var squares = 0.0
   for i in 1..runs.size - 1 {

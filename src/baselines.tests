@@ -1,3 +1,4 @@
+import random
 import ./helpers { baseline_at, point_at, reading_at, results_of }
 import ./results { Point, Status }
 
@@ -61,6 +62,45 @@ test "baselines that don't repeat make a small gain undecided" {
   scattered = [baseline_at(0, 1500), baseline_at(100, 1503), baseline_at(200, 1500)]
   expect Baselines.of(results_of(scattered)).repeatability == 4.9
   expect compared(scattered, reading).verdict == :undecided
+}
+
+test "repeatability allows for uneven spacing, and takes in every run" {
+  // The inner two are 2 and 3 off their neighbors' lines, a quarter and a half of the way along.
+  // 2 * sqrt((4 / 1.625 + 9 / 1.5) / 2) is 4.114.
+  runs = [(0, 1500), (100, 1502), (400, 1500), (700, 1504)].map(
+    ((middle, force)) => baseline_at(middle, Force(force))
+  )
+  expect Baselines.of(results_of(runs)).repeatability == 4.12
+  expect Baselines.of(results_of(runs[..2])).repeatability is none
+}
+
+// Each run claims ± 0.3 N, but is off by a standard deviation of 2 N, on top of a steady drift.
+test "scatter from run to run is measured, and is seldom called a gain or a loss" {
+  var rng = random.new(1), middle = 0
+  points = List.filled_by(1200, i => {
+    middle += 11 + rng.below(200)
+    force = Newtons.from_float(1500.0 + 0.01 * F64(middle) + 2.0 * rng.normal(), :half_even)
+      else panic("it's finite")
+    if i % 2 == 0 { baseline_at(middle, force) } else { point_at(middle, force) }
+  })
+
+  runs = Baselines.of(results_of(points))
+  expect runs.repeatability is some(scatter) and 3.7 <= scatter <= 4.3
+
+  // One in twenty would be 30 of the 600.
+  decided = points.count(
+    point => not point.is_baseline and runs.compare(point.reading, :more)?.verdict != :undecided
+  )
+  expect 15 <= decided <= 45
+}
+
+test "an uncertain baseline makes a gain undecided, as far as it's near the point" {
+  unsure = Point { ..baseline_at(0, 1500), reading: reading_at(0, 1500, 4) }
+  expect compared([unsure], reading_at(100, 1503, 3)).uncertainty == 5
+
+  points = [unsure, baseline_at(1000, 1500)]
+  expect compared(points, reading_at(100, 1503)).verdict == :undecided
+  expect compared(points, reading_at(900, 1503)).verdict == :gain
 }
 
 test "the largest forces, uncertainties and times can be compared" {

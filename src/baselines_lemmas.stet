@@ -1,0 +1,88 @@
+// Why a bracketed comparison's uncertainty, which is rounded at three steps, is what `compare`
+// claims.
+part of baselines
+
+spec fn is_least_cover(total: Int, a: Int, b: Int) -> Bool {
+  covers(total, a, b) and not covers(total - 1, a, b)
+}
+
+// Whether `total` is what `between` works out from the two baselines' shares.
+spec fn Baselines.is_line_uncertainty(
+  self,
+  total: Int,
+  earlier: Reading,
+  reading: Reading,
+  later: Reading,
+) -> Bool {
+  span = middle(later) - middle(earlier)
+  first = @doubt(earlier) * (middle(later) - middle(reading))
+  second = @doubt(later) * (middle(reading) - middle(earlier))
+  span > 0 and is_least_cover(total, first.ceil_div(span), second.ceil_div(span))
+}
+
+proof fn rounding_is_upward_and_small(
+  all: Baselines,
+  earlier: Reading,
+  reading: Reading,
+  later: Reading,
+  line: Int,
+  total: Int,
+) {
+  require earlier.to < reading.from, reading.to < later.from
+  require all.is_line_uncertainty(line, earlier, reading, later)
+  require is_least_cover(total, all.doubt(reading), line)
+
+  claim all.covers_all_three(total, earlier, reading, later)
+  claim not all.covers_all_three(total - 4, earlier, reading, later)
+
+  span = middle(later) - middle(earlier)
+  own = all.doubt(reading)
+  first = all.doubt(earlier) * (middle(later) - middle(reading))
+  second = all.doubt(later) * (middle(reading) - middle(earlier))
+  a = first.ceil_div(span)
+  b = second.ceil_div(span)
+  prove first > 0 and second > 0
+  prove a >= 1 and b >= 1
+  square_grows(first, a * span)
+  square_grows(second, b * span)
+  mul_monotonic(own * own + a * a + b * b, total * total, span * span)
+
+  if total >= 4 {
+    falls_short(total, own, line, a, b)
+    square_grows((a - 1) * span, first)
+    square_grows((b - 1) * span, second)
+    mul_monotonic(
+      (total - 4) * (total - 4) + 1,
+      own * own + (a - 1) * (a - 1) + (b - 1) * (b - 1),
+      span * span,
+    )
+  }
+}
+
+proof fn falls_short(total: Int, own: Int, line: Int, a: Int, b: Int) {
+  require total >= 4, a >= 1, b >= 1, is_least_cover(line, a, b), is_least_cover(total, own, line)
+
+  claim (total - 4) * (total - 4) < own * own + (a - 1) * (a - 1) + (b - 1) * (b - 1)
+
+  widen(line - 3, a - 1, b - 1, 1)
+  widen(line - 2, b, a - 1, 1)
+  widen(total - 4, own, max(line - 3, 0), 3)
+}
+
+// Raising one uncertainty raises the combination by no more.
+proof fn widen(total: Int, a: Int, b: Int, extra: Int) {
+  require b >= 0, extra >= 0
+
+  claim if covers(total, a, b) { covers(total + extra, a, b + extra) }
+
+  if covers(total, a, b) {
+    prove total >= b
+    mul_monotonic(b, total, extra)
+  }
+}
+
+proof fn square_grows(a: Int, b: Int) {
+  require 0 <= a <= b
+
+  claim a * a <= b * b
+}
