@@ -41,6 +41,9 @@ changes, and the same command carries on from it. NOTES.md has the finer rules.
 ## What's proved
 - A sample that's marked as moving is never added to an average, and it ends the hold. Reading that
   mark from the log is only tested.
+- An average never spans a change of position, a gap, a step back in time or air that's more than 5%
+  off speed. It counts just the samples in its time, leaves out at least the first block, and spans
+  20 blocks or more. Adding up their forces is only tested.
 - MOVE ON is shown only while the latest point's uncertainty is within the target. That the point
   has settled, is of the present position and comes from a log that's still growing is only tested.
 - A comparison is undecided exactly when its gain is no larger than its uncertainty, either way. A

@@ -1,39 +1,100 @@
 // One stay of the model in one position, as blocks of samples.
 //
 // The fields are private, so `new` and `add` are the only ways into an average. Every caller has to
-// prove that the model was still.
+// prove that the model was still, and that nothing came between a sample and the one before.
 import ./samples { Sample }
 import ./settling { Block, Reading }
 import ./setup { Setup }
 import ./units { Time }
 
+// Whether the model stayed in one position throughout, at the test speed and with no gap.
+pub spec fn is_steady(samples: [Sample], setup: Setup) -> Bool {
+  every sample in samples { is_usable(sample, setup) }
+    and every i in 1..samples.size { carries_on(samples[i - 1], samples[i], setup) }
+}
+
+pub spec fn is_usable(sample: Sample, setup: Setup) -> Bool {
+  not sample.is_moving and setup.is_at_speed(sample)
+}
+
+pub spec fn carries_on(previous: Sample, next: Sample, setup: Setup) -> Bool {
+  next.position == previous.position and 0 <= next.time - previous.time <= setup.block
+}
+
+// Whether the reading is of just the samples in its time, leaves out at least a block's length of
+// opening, and spans 20 blocks or more.
+pub spec fn is_drawn_from(reading: Reading, samples: [Sample], setup: Setup) -> Bool {
+  samples.size > 0
+    and reading.from - samples[0].time >= setup.block
+    and reading.to - reading.from >= setup.block * 19
+    and reading.to < samples[samples.size - 1].time
+    and reading.count == samples.count(sample => reading.from <= sample.time <= reading.to)
+}
+
 // The open block is never averaged, so a hold loses its last instants when it ends.
 pub type Hold {
+  pub readonly setup: Setup,
   pub readonly position: Text,
   pub readonly start: Time,
   pub readonly reading: Reading? = none,
+  // Every sample that has been added.
+  pub readonly samples: ProofOnly<List<Sample>>,
   closed: List<Block> = [],
   open: Block,
 }
+  claim @samples.size > 0 and @samples[0].time == @start and is_steady(@samples, @setup)
+  claim every sample in @samples { sample.position == @position }
+  claim if @reading is some(reading) { is_drawn_from(reading, @samples, @setup) }
+  claim are_blocks_of(@closed, @open, @samples, @setup)
 
-pub fn Hold.new(first: Sample, setup: Setup) -> Hold {
-  proved require not first.is_moving
-
-  Hold { position: first.position, start: first.time, open: block_of(first, setup) }
+// Blocks begin at least a block's length apart, and count each sample once.
+spec fn are_blocks_of(closed: [Block], open: Block, samples: [Sample], setup: Setup) -> Bool {
+  samples.size > 0
+    and samples[0].time <= open.from <= open.to
+    and open.to == samples[samples.size - 1].time
+    and open.to - open.from < setup.block
+    and every sample in samples { sample.time <= open.to }
+    and open.count == samples.count(sample => sample.time >= open.from)
+    and every i in 0..closed.size {
+      closed[i].from.units >= samples[0].time.units + i * setup.block.units
+        and open.from.units >= closed[i].from.units + (closed.size - i) * setup.block.units
+        and closed[i..].sum(block => block.count)
+          == samples.count(sample => closed[i].from <= sample.time < open.from)
+    }
+    and open.from.units >= samples[0].time.units + closed.size * setup.block.units
 }
 
-pub fn Hold.add(edit self, sample: Sample, setup: Setup) {
-  proved require not sample.is_moving
+pub fn Hold.new(first: Sample, setup: Setup) -> Hold {
+  proved require is_usable(first, setup)
 
-  if sample.time - @open.from < setup.block {
+  claim identical(result.samples, [first]) and identical(result.setup, setup)
+  claim result.reading is none
+
+  Hold {
+    setup,
+    position: first.position,
+    start: first.time,
+    samples: proof_only([first]),
+    open: block_of(first, setup),
+  }
+}
+
+pub fn Hold.add(edit self, sample: Sample) {
+  proved require is_usable(sample, @setup)
+  proved require carries_on(@samples[@samples.size - 1], sample, @setup)
+
+  claim identical(@samples, old @samples + [sample]) and identical(@setup, old @setup)
+
+  @samples = proof_only(@samples + [sample])
+  if sample.time - @open.from < @setup.block {
     @open.to = sample.time
     @open.count += 1
-    @open.total += setup.scaled_force(sample)
+    @open.total += @setup.scaled_force(sample)
     return
   }
 
-  @closed.push(replace(edit @open, block_of(sample, setup)))
-  if is_time_to_judge(@closed.size) { @reading = settling.settled_reading(@closed, setup.target) }
+  @closed.push(replace(edit @open, block_of(sample, @setup)))
+  if is_time_to_judge(@closed.size) { @reading = settling.settled_reading(@closed, @setup.target) }
 }
 
 pub fn Hold.has_a_block(self) -> Bool { not @closed.is_empty() }

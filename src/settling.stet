@@ -19,6 +19,11 @@ pub data Reading { from: Time, to: Time, count: Size, force: Force, uncertainty:
 
 // Returns none until enough of the blocks have settled.
 pub fn settled_reading(blocks: [Block], target: Uncertainty) -> Reading? {
+  // A reading leaves out at least the first block, and is of all the rest, which are 20 or more.
+  claim if result is some(reading) {
+    any first in 1..=blocks.size - 20 { is_reading_of(reading, blocks[first..]) }
+  }
+
   if blocks.size <= min_blocks { return none }
   means = blocks.map(block => block.total / F64(block.count))
 
@@ -41,10 +46,19 @@ pub fn settled_reading(blocks: [Block], target: Uncertainty) -> Reading? {
   average(blocks[first..], uncertainty: max(margin_of_error(groups), creep))
 }
 
+pub spec fn is_reading_of(reading: Reading, blocks: [Block]) -> Bool {
+  blocks.size > 0
+    and reading.from == blocks[0].from
+    and reading.to == blocks[blocks.size - 1].to
+    and reading.count == blocks.sum(block => block.count)
+}
+
 // How many blocks to drop so that the rest have the smallest standard error (the MSER rule). It's
 // at least the first block, and at most half of them.
 fn best_cut(means: [F64]) -> Size {
   require means.size >= 2
+
+  claim 1 <= result <= means.size / 2
 
   // Sums are taken from the last value, or a large force would drown its scatter in rounding.
   origin = means[means.size - 1]
@@ -93,6 +107,8 @@ fn student_t(degrees: F64) -> F64 { 1.96 + 2.37 / degrees + 3.0 / (degrees * deg
 fn mean(values: [F64]) -> F64 { values.sum() / F64(values.size) }
 
 fn average(blocks: [Block], uncertainty: F64) -> Reading {
+  claim is_reading_of(result, blocks)
+
   count = blocks.sum(block => block.count)
   force = Newtons.from_float(blocks.sum(block => block.total) / F64(count), :half_even)
     else panic("an average of forces is finite")

@@ -19,6 +19,10 @@ pub data Setup {
 }
 
 pub fn Setup.is_at_speed(self, sample: Sample) -> Bool {
+  // The limit is 5% either way, give or take a float's rounding.
+  claim if result { @speed * 0.94999 <= sample.speed <= @speed * 1.05001 }
+  claim if @speed * 0.95001 <= sample.speed <= @speed * 1.04999 { result }
+
   (sample.speed - @speed).abs() <= @speed * speed_tolerance
 }
 

@@ -33,6 +33,12 @@ pub type Watch {
     @results.points.last() is some(point) and point.reading.uncertainty <= @setup.target
   }
 
+  // A hold reaches up to the latest sample.
+  claim if @phase is :holding(current) {
+    identical(current.setup, @setup)
+      and identical(@latest, some(current.samples[current.samples.size - 1]))
+  }
+
 pub fn Watch.new(setup: Setup) -> Watch { Watch { setup, results: Results.new() } }
 
 // Carries on from `latest`, which is the last sample of the last saved point.
@@ -57,13 +63,14 @@ pub fn Watch.follow(edit self, sample: Sample) {
   claim every point in @results.points[(old @results).points.size..] { point.status == :pending }
 
   obstacle = @obstacle_to(sample)
+  if obstacle is some(reason) { @interrupt(reason) }
   @latest = sample
-  if obstacle is some(reason) { return @interrupt(reason) }
+  if obstacle is not none { return }
 
   if @phase is :waiting(_) {
     @phase = :holding(Hold.new(sample, @setup))
   } else if edit @phase is :holding(current) {
-    current.add(sample, @setup)
+    current.add(sample)
     if current.reading is some(reading) and reading.uncertainty <= @setup.target {
       @results.add(new_point(current.position, reading))
       @phase = :measured
