@@ -44,8 +44,10 @@ changes, and the same command carries on from it. NOTES.md has the finer rules.
 - An average never spans a change of position, a gap, a step back in time or air that's more than 5%
   off speed. It counts just the samples in its time, leaves out at least the first block, and spans
   20 blocks or more. Adding up their forces is only tested.
-- MOVE ON is shown only while the latest point's uncertainty is within the target. That the point
-  has settled, is of the present position and comes from a log that's still growing is only tested.
+- MOVE ON is shown only while the latest point's uncertainty is within the target. It begins as soon
+  as a hold in the present position meets that, and ends at the first movement, new position, gap,
+  step back in time, damaged line or air that's off speed. Nothing else but `m` ends a hold. That
+  the force has really settled, and that the log is still growing, are only tested.
 - A comparison is undecided exactly when its gain is no larger than its uncertainty, either way. A
   change in the wrong direction is never called a gain.
 - That uncertainty is the root sum of squares of the point's and its baselines', each baseline by its

@@ -163,7 +163,13 @@ test "a table isn't carried into another log" with scenarios {
   with_log(400, () => {
     run_with_keys("aaq")
     before = read_file("results.csv")
-    other = each("", log_lines(short_test()).replace("1510.2", "1510.3"))
+    same = log_lines(short_test())
+    other = each(
+      "",
+      same.replace("1510.2", "1510.3"),
+      same.replace("false,wing", "true,wing"),
+      same.replace("50,1510.2", "25,377.55"),  // At half the speed, this scales to the same force.
+    )
     write_file("log.csv", log_header + other)
     outcome = run_command("watch log.csv results.csv")
     expect outcome.exit_code == 1 and outcome.stderr.contains("its last point isn't in this log")

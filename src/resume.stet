@@ -12,7 +12,10 @@ pub fn resume(edit log: Feed, saved: Results, setup: Setup) -> Watch {
   reading = saved.points.last()?.reading else return Watch.new(setup)
   var count = 0, total = 0.0
   while log.next() is some(line) {
-    if line is :sample(sample) and reading.from <= sample.time <= reading.to {
+    if line is :sample(sample)
+        and reading.from <= sample.time <= reading.to
+        and not sample.is_moving
+        and setup.is_at_speed(sample) {
       count += 1
       total += setup.scaled_force(sample)
       is_last = count == reading.count and sample.time == reading.to

@@ -1,6 +1,6 @@
 // Follows the samples, and turns each hold into a point. It goes by the log's clock alone, so a log
 // gives the same points whether it's read live or afterward.
-import ./hold { Hold }
+import ./hold { Hold, carries_on, is_drawn_from, is_steady, is_usable }
 import ./results { Point, Results, Status }
 import ./samples { Sample }
 import ./settling { Reading }
@@ -27,23 +27,75 @@ pub type Watch {
   pub readonly latest: Sample? = none,
   pub readonly missed: Missed = Missed {},
   pub readonly damaged_lines: Size = 0,
+  // Every sample since the last damaged line.
+  pub readonly followed: ProofOnly<List<Sample>> = proof_only([]),
 }
   // The signal to move on is only given for a point that's as certain as the operator asked.
   claim if @phase is :measured {
     @results.points.last() is some(point) and point.reading.uncertainty <= @setup.target
   }
 
-  // A hold reaches up to the latest sample.
+  // The signal begins with a point of the present stay, and ends at the first break in that stay.
+  claim every method {
+    if @phase is :measured {
+      if old @phase is :measured {
+        @results.points.size == (old @results).points.size
+          and is_steady_since(old @followed, @followed, @setup)
+      } else {
+        @results.points.size == (old @results).points.size + 1
+          and is_taken_from(@results.points[@results.points.size - 1], @followed, @setup)
+      }
+    }
+  }
+
+  // Every new point is of the stay that was under way, even one that's cut short. That stay
+  // reaches either to just before this call or to its end.
+  claim every method {
+    every i in (old @results).points.size..@results.points.size {
+      is_taken_from(@results.points[i], old @followed, @setup)
+        or is_taken_from(@results.points[i], @followed, @setup)
+    }
+  }
+
+  // A hold is of the latest samples, and doesn't go on once it has met the target.
   claim if @phase is :holding(current) {
     identical(current.setup, @setup)
-      and identical(@latest, some(current.samples[current.samples.size - 1]))
+      and current.samples.size <= @followed.size
+      and identical(current.samples, @followed[@followed.size - current.samples.size..])
+      and not (current.reading is some(reading) and reading.uncertainty <= @setup.target)
   }
+
+  // Unless it's waiting, the model was still and the air at speed when last heard of.
+  claim if @phase is not :waiting(_) {
+    @followed.last() is some(sample)
+      and identical(@latest, some(sample))
+      and is_usable(sample, @setup)
+  }
+
+// Whether the samples end with an unbroken stay in the point's position, which its reading is from.
+spec fn is_taken_from(point: Point, samples: [Sample], setup: Setup) -> Bool {
+  any start in 0..samples.size {
+    is_steady(samples[start..], setup)
+      and samples[start].position == point.position
+      and is_drawn_from(point.reading, samples[start..], setup)
+  }
+}
+
+// Whether `now` only adds samples to `before` that carry on from its last.
+spec fn is_steady_since(before: [Sample], now: [Sample], setup: Setup) -> Bool {
+  1 <= before.size <= now.size
+    and identical(now[..before.size], before)
+    and is_steady(now[before.size - 1..], setup)
+}
 
 pub fn Watch.new(setup: Setup) -> Watch { Watch { setup, results: Results.new() } }
 
 // Carries on from `latest`, which is the last sample of the last saved point.
 pub fn Watch.resume(setup: Setup, saved: Results, latest: Sample) -> Watch {
-  claim result.results.points == saved.points
+  proved require is_usable(latest, setup)
+  proved require saved.points.last() is some(point) and point.reading.to == latest.time
+
+  claim result.results.points == saved.points and identical(result.followed, [latest])
 
   is_measured = saved.points.last() is some(point) and point.reading.uncertainty <= setup.target
   Watch {
@@ -51,12 +103,28 @@ pub fn Watch.resume(setup: Setup, saved: Results, latest: Sample) -> Watch {
     results: saved,
     phase: if is_measured { :measured } else { :waiting(:no_samples) },
     latest,
+    followed: proof_only([latest]),
   }
 }
 
 pub fn Watch.follow(edit self, sample: Sample) {
+  claim identical(@followed, old @followed + [sample])
+
   // Movement ends the hold, so no average spans it.
   claim if sample.is_moving { @phase is :waiting(_) }
+
+  // A sample is turned away just when it's unusable, breaks the stay or is in a point's past.
+  claim (@phase is not :waiting(_))
+    == (is_usable(sample, @setup)
+      and (old @results).all_end_before(sample.time)
+      and if old @latest is some(previous) { carries_on(previous, sample, @setup) })
+
+  // Otherwise the hold takes it in, and isn't begun again.
+  claim if old @phase is :holding(before) and @phase is :holding(after) {
+    identical(after.samples, before.samples + [sample])
+  }
+
+  claim if old @phase is :measured { @phase is not :holding(_) }
 
   // Samples never change or remove a point, and never accept one.
   claim @results.points.starts_with((old @results).points)
@@ -64,7 +132,7 @@ pub fn Watch.follow(edit self, sample: Sample) {
 
   obstacle = @obstacle_to(sample)
   if obstacle is some(reason) { @interrupt(reason) }
-  @latest = sample
+  (@latest, @followed) = (sample, proof_only(@followed + [sample]))
   if obstacle is not none { return }
 
   if @phase is :waiting(_) {
@@ -80,11 +148,12 @@ pub fn Watch.follow(edit self, sample: Sample) {
 
 // The line may have said that the model was moving, so it ends the hold.
 pub fn Watch.follow_damaged_line(edit self) {
-  claim @phase is :waiting(_)
+  claim @phase is :waiting(_) and @followed.size == 0
   claim @results.points.starts_with((old @results).points)
 
   @damaged_lines += 1
   @interrupt(:damaged_line)
+  @followed = proof_only([])
 }
 
 // Drops the hold, if there is one, and starts a new one with the next sample.

@@ -42,6 +42,7 @@ test "anything that could hide a move ends the hold, and the signal to move on" 
     (Sample { ..next, is_moving: true }, Obstacle.moving),
     (Sample { ..next, position: "floor" }, Obstacle.moving),
     (Sample { ..next, speed: 47.4 }, Obstacle.off_speed),
+    (Sample { ..next, speed: 52.6 }, Obstacle.off_speed),
     (Sample { ..next, speed: 0.0 }, Obstacle.off_speed),
     (Sample { ..next, time: next.time + 0.41 }, Obstacle.gap),
     (Sample { ..next, time: next.time - 0.11 }, Obstacle.clock_went_back),
@@ -51,6 +52,18 @@ test "anything that could hide a move ends the hold, and the signal to move on" 
   var damaged = watched(steady(0, end))
   damaged.follow_damaged_line()
   expect damaged.phase is :waiting(:damaged_line) and damaged.damaged_lines == 1
+}
+
+test "air that's just 5% off, or a gap of just a block, ends nothing" {
+  end = each(5, 12)
+  next = steady(end, end + 1)[0]
+  sample = each(
+    Sample { ..next, speed: 47.5 },
+    Sample { ..next, speed: 52.5 },
+    Sample { ..next, time: next.time + 0.4 },
+    Sample { ..next, time: next.time - 0.1 },
+  )
+  expect watched(steady(0, end) + [sample]).phase is not :waiting(_)
 }
 
 test "one wild time doesn't stop later points" {
