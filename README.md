@@ -47,7 +47,10 @@ changes, and the same command carries on from it. NOTES.md has the finer rules.
 - MOVE ON is shown only while the latest point's uncertainty is within the target. It begins as soon
   as a hold in the present position meets that, and ends at the first movement, new position, gap,
   step back in time, damaged line or air that's off speed. Nothing else but `m` ends a hold. That
-  the force has really settled, and that the log is still growing, are only tested.
+  the force has really settled is only tested.
+- MOVE ON needs the log to have been read to its end, and to have grown since the start. It goes once
+  no line has been read for 2 s more than a block. No line that's read is passed over. Splitting the
+  log into lines, and looking at it ten times a second, are only tested.
 - A comparison is undecided exactly when its gain is no larger than its uncertainty, either way. A
   change in the wrong direction is never called a gain.
 - That uncertainty is the root sum of squares of the point's and its baselines', each baseline by its

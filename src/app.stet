@@ -28,6 +28,7 @@ pub fn App.points(self) -> [Point] { @watch.results.points }
 
 pub fn App.follow(edit self, sample: Sample) {
   claim @selected == old @selected
+  claim identical(@watch.followed, (old @watch).followed + [sample])
 
   @watch.follow(sample)
   @history.add(sample, @watch.setup)

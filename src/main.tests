@@ -3,7 +3,7 @@ import extra/tui
 import server/scenarios {
   HostProcess, becomes_true, read_file, run_command, set_disk_fault, start_command, write_file,
 }
-import ./helpers { log_header, log_lines, short_test }
+import ./helpers { log_header, log_lines, short_test, still }
 
 fn screen(program: HostProcess) -> Text {
   var pane = tui.Pane.new(80, 24, 0)
@@ -27,10 +27,11 @@ fn with_log(count: Size, story: fn()) {
   })
 }
 
-fn append_to_log(from: Size, to: Size) {
-  scenarios.main_host()
-    .edit_disk(disk => disk.files["log.csv"].extend(log_lines(short_test()[from..to])))
+fn append_text(text: Str) {
+  scenarios.main_host().edit_disk(disk => disk.files["log.csv"].extend(text))
 }
+
+fn append_to_log(from: Size, to: Size) { append_text(log_lines(short_test()[from..to])) }
 
 test "the screen follows the log as it grows, and says when it stops" with scenarios {
   with_log(40, () => {
@@ -48,10 +49,39 @@ test "the screen follows the log as it grows, and says when it stops" with scena
   })
 }
 
+test "one line that could hide a move takes the signal away, and says why" with scenarios {
+  (line, reason) = each(
+    ("15.0,50,1500,1,baseline", "the model is moving"),
+    ("15.0,50,1500,0,wing", "the model is moving"),
+    ("15.0,47,1500,0,baseline", "the air isn't at the test speed, 50 m/s"),
+    ("15.5,50,1500,0,baseline", "samples are more than a block (0.5 s) apart"),
+    ("14.8,50,1500,0,baseline", "the log's clock has gone back"),
+    ("15.0,50,1500,?,baseline", "a line of the log can't be read"),
+  )
+  with_log(40, () => {
+    program = start_watching()
+    expect shows(program, "for the log to grow")
+    append_to_log(40, 150)
+    expect shows(program, "MOVE ON")
+    append_text("{line}\n")
+    expect shows(program, reason) and not screen(program).contains("MOVE ON")
+  })
+}
+
 test "a log that has stopped never gives the signal" with scenarios {
   with_log(150, () => {
     program = start_watching()
     expect shows(program, "NO DATA") and not program.terminal_output().contains("MOVE ON")
+  })
+}
+
+test "a long log gives no signal either, until it grows" with scenarios {
+  with_log(0, () => {
+    append_text(log_lines(still(0, 2001, "wing", _ => 1500.0)))
+    program = start_watching()
+    expect shows(program, "NO DATA") and not program.terminal_output().contains("MOVE ON")
+    append_text(log_lines(still(2001, 2002, "wing", _ => 1500.0)))
+    expect shows(program, "MOVE ON")
   })
 }
 

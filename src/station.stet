@@ -6,6 +6,7 @@ import ./results_csv { Unusable }
 import ./results_file { ResultsFile }
 import ./resume
 import ./setup { Setup }
+import ./watch { Watch }
 
 // How long the log may stand still, beyond a block's length, before the screen stops trusting it.
 const patience = 2s
@@ -17,6 +18,8 @@ pub type Station { pub app: App, feed: Feed, file: ResultsFile, last_heard: Mono
 
 // Carries on from the table, if there is one.
 pub fn Station.open(log: Path, table_path: Path, setup: Setup) -> Station {
+  claim if succeeds { result.last_heard is none }
+
   var source = Feed.open(log)
   is_log = io.is_same_file(log, table_path) catch e { fail Unusable { reason: e.unquoted() } }
   if is_log { fail Unusable { reason: "it's the log itself" } }
@@ -34,6 +37,33 @@ pub fn Station.save_changes(edit self) {
 
 // Takes in what has been added to the log.
 pub fn Station.poll(edit self) {
+  // Lines that were in the log at the start never make the link live, and nor does a failed read.
+  claim if @app.link is :live {
+    old @last_heard is not none and Station.read_lines never failed
+  }
+
+  claim if old @last_heard is none and @last_heard is not none {
+    last Station.read_lines returned count and count < lines_per_turn
+  }
+
+  // It's live only when every line has been read, and for at most 2 s and a block after the last.
+  claim if @app.link is :live {
+    last Station.read_lines returned count
+      and count < lines_per_turn
+      and last Clock.monotonic returned now
+      and @last_heard is some(heard)
+      and (now - heard).micros() <= 2_000_000 + @app.watch.setup.block.units
+  }
+
+  // Only new lines make it live, or keep it so.
+  claim (@app.link is :catching_up)
+    == (last Station.read_lines returned count and count == lines_per_turn)
+  claim if Station.read_lines returned 0
+      and old @app.link is not :catching_up
+      and old @last_heard is not none {
+    @last_heard == old @last_heard and if @app.link is :live { old @app.link is :live }
+  }
+
   count = @read_lines() catch problem {
     @app.link = :broken("{problem}")
     return
@@ -57,6 +87,22 @@ pub fn Station.poll(edit self) {
 }
 
 fn Station.read_lines(edit self) -> Size {
+  claim @last_heard == old @last_heard and @app.link == old @app.link
+  claim if succeeds { result == lines_per_turn or last Feed.next returned none }
+
+  // No line is passed over, since any of them may end a hold.
+  claim before App.follow(_, followed) {
+    last Feed.next returned line and line is some(:sample(sample)) and identical(sample, followed)
+  }
+
+  claim before Feed.next(_) {
+    Feed.next.calls.size == App.follow.calls.size + Watch.follow_damaged_line.calls.size
+  }
+
+  claim if succeeds {
+    result == App.follow.calls.size + Watch.follow_damaged_line.calls.size
+  }
+
   for count in 0..lines_per_turn {
     match (@feed.next() else return count) {
       :sample(sample) => @app.follow(sample)
