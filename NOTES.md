@@ -1,6 +1,9 @@
 # Notes
 
 ## Open questions about the spec
+- **How slowly can the real force settle?** Rule 2 below depends on it. A force whose time constant
+  is more than about four blocks can pass for settled while it's still well off, and README.md has
+  the figures. The default block suits 2 s or less. A longer one is safer, but lengthens every hold.
 - **Where do samples come from?** The spec doesn't say. The program follows a CSV log that the
   tunnel's data system appends to, and trusts its `moving` column.
 - **Which force, and which way is a gain?** One force channel is watched. More is better, as for

@@ -22,7 +22,7 @@ Columns are found by name, and others are ignored. `position` is optional, and a
 |-|-|-|
 | `--speed` | 50 | The test speed, in m/s. Forces are scaled to it. |
 | `--target` | 0.5 | The uncertainty at which to move on, in newtons. |
-| `--block` | 0.5 | A block's length, in seconds. A hold takes at least 21. Make it longer than the time between samples, and than a typical gust. |
+| `--block` | 0.5 | A block's length, in seconds. A hold takes at least 21. Make it longer than the time between samples, and than a typical gust, and at least a quarter of the time constant with which the force settles. |
 | `--better` | more | `more` for downforce, `less` for drag. |
 
 | Key | |
@@ -68,7 +68,22 @@ changes, and the same command carries on from it. NOTES.md has the finer rules.
 The screen and its keys, the saved table, restarts, failing disks, and all of the statistics.
 
 An uncertainty is meant as a 95% interval, but stopping at the first moment that it meets the target
-flatters it a little. On simulated holds, about nine points in ten are within their uncertainty of
-the true force, and about three in four if the force takes half a minute to settle. Unsteadiness
-that's slower than the hold itself can't be seen in it, and only shows in how the baselines repeat.
-It hasn't been tried on a real tunnel's data.
+flatters it a little. Unsteadiness that's slower than the hold itself can't be seen in it, and only
+shows in how the baselines repeat. It hasn't been tried on a real tunnel's data.
+
+**A force that settles slowly gets MOVE ON too soon,** and the uncertainty doesn't show it. Once the
+force changes by less than the gusts hide, it passes for settled, though it may still have far to
+go. How fast it dies away matters much more than how large it was. Each row is 240 simulated holds,
+at 20 samples a second, with gusts of about 1.7 N and the default target of 0.5 N.
+
+| Time constant | Starts off by | `--block` | Points within their uncertainty | Average error |
+|-|-|-|-|-|
+| 1.5 s | 5 N | 0.5 | 90% | 0.1 N |
+| 6 s | 2 N, or 30 N | 0.5 | 60%, or 75% | 0.4 N, or 0.3 N |
+| 10 s | 2, 5 or 30 N | 0.5 | 30% to 40% | 0.7 N |
+| 20 s | 5 N | 0.5 | 10% | 1.5 N |
+| 60 s | 5 N | 0.5 | 0% | 3.8 N |
+| 10 s | 2 or 5 N | 2.5 | 90% | 0.1 N |
+
+The error is toward where the force started, so it can pass for a gain. Make `--block` at least a
+quarter of the slowest time constant that you expect. In the last row, a hold takes 70 to 80 s.

@@ -1,5 +1,6 @@
 import random
 import ./helpers { buffeted, moving, still, watched }
+import ./setup { BlockLength }
 import ./units { Seconds }
 
 fn steady(start: Int, end: Int, position: Str = "wing") -> List<Sample> {
@@ -149,4 +150,43 @@ test "a force that's slow to settle is waited for" {
   readings = List.filled_by(200, seed => realistic_point(seed, 6.0))
   expect readings.count(reading => reading.force.abs() <= reading.uncertainty) >= 150
   expect readings.sum(reading => F64(reading.from)) / 200.0 > 24.0
+}
+
+// The transient starts at `size` newtons and dies away to a true force of zero, under gusts of
+// about 1.7 N, at 20 samples a second.
+fn point_after_transient(seed: Int, size: F64, time_constant: F64, setup: Setup) -> Reading {
+  var rng = random.new(seed), gust = 0.0, time = Seconds(0), monitor = Watch.new(setup)
+  while monitor.phase is not :measured {
+    expect time < 600
+    gust = 0.7 * gust + 1.2 * rng.normal()
+    force = gust + size * (-F64(time) / time_constant).exp()
+    monitor.follow(Sample { time, speed: 50.0, force, is_moving: false, position: "wing" })
+    time += 0.05
+  }
+
+  monitor.results.points[0].reading
+}
+
+// These are README.md's figures. They're held from both sides, so that it's rewritten if they move.
+test "a transient that's much slower than a block passes for settled, be it large or small" {
+  set_time_limit(120s)
+  (time_constant, size, block, percent_within, mean_error) = each(
+    (1.5, 5.0, BlockLength(0.5), 90, 0.1),
+    (6.0, 2.0, BlockLength(0.5), 60, 0.4),
+    (6.0, 30.0, BlockLength(0.5), 75, 0.3),
+    (10.0, 2.0, BlockLength(0.5), 35, 0.7),
+    (10.0, 5.0, BlockLength(0.5), 40, 0.7),
+    (10.0, 30.0, BlockLength(0.5), 35, 0.7),
+    (20.0, 5.0, BlockLength(0.5), 10, 1.5),
+    (60.0, 5.0, BlockLength(0.5), 0, 3.8),
+    // A block that's a quarter of the time constant is long enough.
+    (10.0, 2.0, BlockLength(2.5), 90, 0.1),
+    (10.0, 5.0, BlockLength(2.5), 90, 0.1),
+  )
+  readings =
+    List.filled_by(240, seed => point_after_transient(seed, size, time_constant, Setup { block }))
+  within = readings.count(reading => reading.force.abs() <= reading.uncertainty)
+  error = readings.sum(reading => F64(reading.force)) / 240.0
+  expect (within * 100 / 240 - percent_within).abs() <= 5
+  expect (error - mean_error).abs() <= 0.1
 }
