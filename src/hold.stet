@@ -45,23 +45,30 @@ pub type Hold {
   claim @samples.size > 0 and @samples[0].time == @start and is_steady(@samples, @setup)
   claim every sample in @samples { sample.position == @position }
   claim if @reading is some(reading) { is_drawn_from(reading, @samples, @setup) }
-  claim are_blocks_of(@closed, @open, @samples, @setup)
 
-// Blocks begin at least a block's length apart, and count each sample once.
-spec fn are_blocks_of(closed: [Block], open: Block, samples: [Sample], setup: Setup) -> Bool {
-  samples.size > 0
-    and samples[0].time <= open.from <= open.to
-    and open.to == samples[samples.size - 1].time
-    and open.to - open.from < setup.block
-    and every sample in samples { sample.time <= open.to }
-    and open.count == samples.count(sample => sample.time >= open.from)
-    and every i in 0..closed.size {
-      closed[i].from.units >= samples[0].time.units + i * setup.block.units
-        and open.from.units >= closed[i].from.units + (closed.size - i) * setup.block.units
-        and closed[i..].sum(block => block.count)
-          == samples.count(sample => closed[i].from <= sample.time < open.from)
-    }
-    and open.from.units >= samples[0].time.units + closed.size * setup.block.units
+  // The open block has the latest samples, and they're all after the closed blocks.
+  claim @open.from <= @open.to and @open.to - @open.from < @setup.block
+  claim @samples.last()?.time == @open.to and every sample in @samples { sample.time <= @open.to }
+  claim if @closed.last() is some(last) {
+    last.to < @open.from
+      and every sample in @samples { sample.time <= last.to or sample.time >= @open.from }
+  }
+
+  // Blocks begin at least a block's length apart.
+  claim @open.from.units >= @start.units + @closed.size * @setup.block.units
+  claim every i, block in @closed {
+    block.from.units >= @start.units + i * @setup.block.units
+      and @open.from.units >= block.from.units + (@closed.size - i) * @setup.block.units
+  }
+
+  // Each sample is counted once.
+  claim @open.count == count_from(@open.from, @samples)
+  claim every i in 0..@closed.size {
+    @closed[i..].sum(block => block.count) + @open.count == count_from(@closed[i].from, @samples)
+  }
+
+spec fn count_from(time: Time, samples: [Sample]) -> Int {
+  samples.count(sample => sample.time >= time)
 }
 
 pub fn Hold.new(first: Sample, setup: Setup) -> Hold {
@@ -95,6 +102,21 @@ pub fn Hold.add(edit self, sample: Sample) {
 
   @closed.push(replace(edit @open, block_of(sample, @setup)))
   if is_time_to_judge(@closed.size) { @reading = settling.settled_reading(@closed, @setup.target) }
+}
+
+// The reading of a hold that has ended. A long hold's `reading` lags behind, and a restart would
+// take the blocks since then for another hold.
+pub fn Hold.final_reading(self) -> Reading? {
+  claim if result is some(reading) { is_drawn_from(reading, @samples, @setup) }
+
+  // What's left over is too short to fill a block.
+  claim if result is some(reading) {
+    every sample in @samples {
+      sample.time <= reading.to or @samples[@samples.size - 1].time - sample.time < @setup.block
+    }
+  }
+
+  settling.settled_reading(@closed, @setup.target)
 }
 
 pub fn Hold.has_a_block(self) -> Bool { not @closed.is_empty() }

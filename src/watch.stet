@@ -189,10 +189,10 @@ fn Watch.obstacle_to(self, sample: Sample) -> Obstacle? {
   none
 }
 
-// A hold that has settled still gives a point, though it's less certain than the target.
+// A hold that has settled still gives a point, though it may be less certain than the target.
 fn Watch.interrupt(edit self, reason: Obstacle) {
   :holding(ended) = replace(edit @phase, :waiting(reason)) else return
-  if ended.reading is some(reading) {
+  if ended.final_reading() is some(reading) {
     @results.add(new_point(ended.position, reading))
   } else if ended.has_a_block() {
     @missed = Missed { count: @missed.count + 1, last_position: ended.position }

@@ -1,0 +1,75 @@
+import io
+import random
+import system { FakeDisk }
+import ./helpers { log_header, log_lines, moving, results_of, still }
+import ./results { Point }
+
+with Fs, Disk, FileInfo, FileControl = FakeDisk.new()
+
+// The points at the end of the log, when the monitor starts from a table that has `saved` in it.
+fn points_after(log: Str, saved: [Point], setup: Setup = Setup {}) -> List<Point> {
+  io.save("log.csv", log_header + log)
+  loaded = results_csv.decode(results_csv.encode(results_of(saved), setup), setup)
+  var source = Feed.open("log.csv")
+  var monitor = resume(edit source, loaded, setup)
+  while source.next() is some(line) {
+    match line {
+      :sample(sample) => monitor.follow(sample)
+      :damaged => monitor.follow_damaged_line()
+    }
+  }
+
+  monitor.results.points
+}
+
+// A hold of 25,000 blocks is only judged at every 26th, and these end at various places between.
+test "a very long hold that was cut short gives no second point after a restart" {
+  var rng = random.new(1)
+  setup = Setup { block: 0.1, target: 0.01 }
+  hold = still(0, each(2500..2503), "wing", _ => 1500.0 + 10.0 * rng.normal())
+  log = log_lines(hold + moving(2600, 2601))
+  first = points_after(log, [], setup)
+  expect first.size == 1 and points_after(log, first, setup) == first
+}
+
+test "a restart with a lower target carries on measuring, from after the last point" {
+  var rng = random.new(1)
+  log = log_lines(still(0, 120, "wing", _ => 1500.0 + rng.normal()))
+  first = points_after(log, [])
+  second = points_after(log, first, Setup { target: 0.1 })
+  expect first.size == 1 and second.size == 2 and second[0] == first[0]
+  expect second[1].reading.uncertainty <= 0.1
+}
+
+type Length = Int where 0 <= it <= 25
+type Event = quiet(Length) | noisy(Length) | move | rename | slow_air | clock_jump(i8) | damage
+type Events = List<Event> where it.size <= 12
+
+fn log_of(events: [Event]) -> Text {
+  var log = "", time = 0, position = "a", rng = random.new(1)
+  for index, event in events {
+    match event {
+      :quiet(length) | :noisy(length) => {
+        noise = if event is :noisy(_) { 8.0 } else { 0.1 }
+        log += log_lines(
+          still(time, time + length, position, _ => F64(index) + noise * rng.normal())
+        )
+        time += length
+      }
+      :move => log += "{time},50,999,1,{position}\n"
+      :rename => position = "p{index}"
+      :slow_air => log += "{time},20,999,0,{position}\n"
+      :clock_jump(seconds) => time += Int(seconds) / 4
+      :damage => log += "{time},50\n"
+    }
+  }
+
+  log
+}
+
+test "a restart after any point gives the points of a run that never stopped" (events: Events) {
+  log = log_of([Event.quiet(12), :move, :noisy(15)] + events + [Event.move])
+  all = points_after(log, [])
+  expect not all.is_empty()
+  for count in 1..=all.size { expect points_after(log, all[..count]) == all }
+}
