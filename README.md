@@ -63,6 +63,8 @@ changes, and the same command carries on from it. NOTES.md has the finer rules.
 - Accepting, rejecting or marking changes only that setting of the selected point. A new sample
   never changes a point, accepts one or moves the selection.
 - No two points overlap in time. That's checked each time one is added.
+- Saving the table is the only way in which a file is written, and a save that fails is recorded as
+  failed. What a crash leaves on the disk is only tested.
 
 ## What's only tested
 The screen and its keys, the saved table, restarts, failing disks, and all of the statistics.

@@ -13,6 +13,7 @@ import ./app { App }
 import ./demo
 import ./feed
 import ./results_csv
+import ./results_file
 import ./setup { Better, BlockLength, Setup, Speed }
 import ./station { Station }
 import ./units { Uncertainty }
@@ -34,6 +35,9 @@ type Command =
   | demo  // try it on a made-up tunnel
 
 Options is cli.Cli { better as "--better", command as "COMMAND" }
+
+// Nothing else writes or removes a file.
+claim never uses files except [files.read, results_file.ResultsFile.save_changes]
 
 const tick = 100ms
 

@@ -32,6 +32,13 @@ pub fn open(path: Path, setup: Setup) -> (ResultsFile, Results) {
 
 // Replaces the whole file or none of it, and never overwrites what someone else has put there.
 pub fn ResultsFile.save_changes(edit self, all: Results, setup: Setup) {
+  // It only counts the points as saved once they've been written.
+  claim if succeeds {
+    @saved?.points == all.points and (io.update returned _ or (old @saved)?.points == all.points)
+  }
+
+  claim if fails { @saved is none }
+
   if @saved is some(last) and last.points == all.points { return }
   @saved = none
   table_text = results_csv.encode(all, setup).into_bytes()
@@ -47,5 +54,5 @@ pub fn ResultsFile.save_changes(edit self, all: Results, setup: Setup) {
     fail Unusable { reason: e.unquoted() }
   }
 
-  @saved = all
+  (@saved, @expected) = (all, [table_text])
 }

@@ -31,6 +31,9 @@ pub fn Station.open(log: Path, table_path: Path, setup: Setup) -> Station {
 
 // The tunnel won't wait for a full disk, so a failure is only shown, and the next call tries again.
 pub fn Station.save_changes(edit self) {
+  claim (@app.save_problem is none) == (ResultsFile.save_changes returned _)
+  claim before ResultsFile.save_changes(_, all, _) { all.points == (old @app).points() }
+
   @app.save_problem = none
   @file.save_changes(@app.watch.results, @app.watch.setup) catch e { @app.save_problem = e.reason }
 }
