@@ -60,8 +60,11 @@ changes, and the same command carries on from it. NOTES.md has the finer rules.
 - A correction is provisional exactly when it lacks an accepted baseline on one side. Only accepted
   baselines are used. A point is compared with the straight line between the nearest on each side, to
   0.01 N, or with the nearest as it is if they're all on one side.
-- Accepting, rejecting or marking changes only that setting of the selected point. A new sample
-  never changes a point, accepts one or moves the selection.
+- Each row of the saved table is given its point's measurement, status and comparison. Writing that
+  as CSV, and showing the same on the screen, are only tested.
+- Accepting, rejecting or marking changes only that setting of the selected point. No key adds a
+  point, removes one or changes a measurement. A new sample never changes a point, accepts one or
+  moves the selection. Which key does what is only tested.
 - No two points overlap in time. That's checked each time one is added.
 - Saving the table is the only way in which a file is written, and a save that fails is recorded as
   failed. What a crash leaves on the disk is only tested.

@@ -18,6 +18,15 @@ pub type Results { pub readonly points: List<Point> = [] }
     every earlier in 0..later { @points[earlier].reading.to < @points[later].reading.from }
   }
 
+  claim every method { keeps_measurements(old @points, @points) }
+
+// Whether each point in `before` is still in its place, as it was measured.
+pub spec fn keeps_measurements(before: [Point], after: [Point]) -> Bool {
+  before.size <= after.size and every i, point in before {
+    after[i].reading == point.reading and after[i].position == point.position
+  }
+}
+
 pub fn Results.new() -> Results { Results {} }
 
 pub fn Results.all_end_before(self, time: Time) -> Bool {

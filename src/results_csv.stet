@@ -32,6 +32,14 @@ Row is csv.Csv { is_saved = true }
 pub data Unusable { reason: Text }
 
 pub fn encode(all: Results, setup: Setup) -> Text {
+  claim before row_for(number, point, baselines, used) {
+    point == all.points[number - 1]
+      and baselines == Baselines.of(all)
+      and used.better == setup.better
+  }
+
+  claim row_for.calls.size == all.points.size
+
   runs = Baselines.of(all)
   var writer = csv.Writer.for_people(',', line_ending: :lf)
   writer.write_header<Row>()
@@ -45,6 +53,22 @@ pub fn encode(all: Results, setup: Setup) -> Text {
 }
 
 fn row_for(number: Size, point: Point, runs: Baselines, setup: Setup) -> Row {
+  // A row has the point's own measurement and status.
+  claim result.force_n == point.reading.force and result.uncertainty_n == point.reading.uncertainty
+  claim result.status == point.status and result.baseline == point.is_baseline
+
+  // Its comparison is the one that `compare` makes, and a baseline has none.
+  claim if not point.is_baseline and runs.compare(point.reading, setup.better) is some(comparison) {
+    result.reference_n == some(Newtons(comparison.reference))
+      and result.gain_n == comparison.gain
+      and result.gain_uncertainty_n == comparison.uncertainty
+      and result.verdict == comparison.verdict
+      and result.correction
+        == some(if comparison.is_provisional { "provisional" } else { "bracketed" })
+  } else {
+    result.gain_n is none and result.verdict is none and result.correction is none
+  }
+
   reading = point.reading
   found = if point.is_baseline { none } else { runs.compare(reading, setup.better) }
   Row {

@@ -5,9 +5,14 @@ import ./app { App }
 import ./banner
 import ./charts
 import ./point_list
+import ./results { keeps_measurements }
 
 // This runs again after every key or timer, so the state is only changed inside a handler.
 pub fn show(edit app: App) {
+  // No key adds a point, removes one or changes what was measured.
+  claim app.points().size == (old app).points().size
+  claim keeps_measurements((old app).points(), app.points())
+
   header(app)
   show_banner(app)
   charts.show(app)

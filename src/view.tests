@@ -1,7 +1,11 @@
 // A Session runs the view with no terminal.
+import csv
 import ./app { Link }
 import ./helpers { buffeted, moving, short_test, still, watched }
+import ./results_csv
 import ./samples { Sample }
+import ./setup { Better, Setup }
+import ./watch { Watch }
 
 const up = "\x1b[A"
 
@@ -111,6 +115,51 @@ test "no keys or clicks change a measurement or lose the selection" (choices: Li
     session.send_event(events[choice % events.size])
     _ = render(edit session, edit app)
     expect app.selected <= 4 and app.points().map(point => point.reading) == readings
+  }
+}
+
+table Key   | typed: Str {
+  accept    | "a"
+  reject    | "r"
+  undo      | "u"
+  baseline  | "b"
+  measure   | "m"
+  move_up   | "\x1b[A"
+  move_down | "\x1b[B"
+}
+
+type Keys = List<Key> where it.size <= 20
+
+test "keys do as a plain list would, and the screen agrees with the saved table" (
+  keys: Keys,
+  better: Better,
+) {
+  var app = App.new(Watch.new(Setup { better }))
+  for sample in short_test() { app.follow(sample) }
+  var model = copy app.points(), selected = 0
+  for key in keys {
+    screen = screen_after(edit app, key.typed)
+    match key {
+      :move_up => selected = max(selected - 1, 0)
+      :move_down => selected = min(selected + 1, 4)
+      :measure => {}
+      _ if selected == 4 => {}
+      :baseline => model[selected].is_baseline = not model[selected].is_baseline
+      :undo => model[selected].status = :pending
+      :accept | :reject => {
+        model[selected].status = if key is :accept { :accepted } else { :rejected }
+        while selected < 4 and model[selected].status is not :pending { selected += 1 }
+      }
+    }
+
+    expect app.points() == model and app.selected == selected
+    for number, cells in csv.rows(results_csv.encode(app.watch.results, app.watch.setup), ',') {
+      if number == 0 or cells[2] == "true" { continue }
+
+      // These are the position, the force, the gain, their uncertainties and the three labels.
+      saved = [1, 4, 5, 8, 9, 10, 11, 3].map(at => cells[at]).filter(cell => not cell.is_empty())
+      expect row_of(screen, number).replace("+", "") == "{number} {saved.join(" ")}"
+    }
   }
 }
 

@@ -1,7 +1,7 @@
 // Follows the samples, and turns each hold into a point. It goes by the log's clock alone, so a log
 // gives the same points whether it's read live or afterward.
 import ./hold { Hold, carries_on, is_drawn_from, is_steady, is_usable }
-import ./results { Point, Results, Status }
+import ./results { Point, Results, Status, keeps_measurements }
 import ./samples { Sample }
 import ./settling { Reading }
 import ./setup { Setup }
@@ -47,6 +47,9 @@ pub type Watch {
       }
     }
   }
+
+  // No point is lost or measured anew.
+  claim every method { keeps_measurements((old @results).points, @results.points) }
 
   // Every new point is of the stay that was under way, even one that's cut short. That stay
   // reaches either to just before this call or to its end.
