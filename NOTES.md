@@ -50,7 +50,8 @@ Comparisons
 The screen
 - Lines that were in the log at the start give points, but no signal. If the log stands still for
   2 s more than a block, the signal gives way to NO DATA.
-- A log that's removed, replaced or cut short isn't read any further.
+- A log that's removed, replaced or cut short isn't read any further. One that's written over in
+  place is noticed by a change in the last 256 bytes that were read.
 - A number that's too wide for its column is shown as `####`. The saved table has it in full.
 
 The saved table
@@ -58,6 +59,8 @@ The saved table
   tried again. If it still fails at the end, the table is printed and the exit code is 1.
 - A table that another program has changed meanwhile isn't overwritten, so run one monitor for each.
 - A restart is refused if `--speed` or `--better` has changed, if the table's columns have, or if its
-  last point can't be found in the log. The screen opens once that point has been found, which takes
-  about a second for every two million lines.
+  last point can't be found in the log, with the model still and the air at speed. The screen opens
+  once that point has been found, which takes about a second for every two million lines.
+- A restart reads the log again from the end of the last point. So a hold after it that was dropped
+  by `m` comes back as a pending point, and a lower `--target` may measure the last position again.
 - The demo saves nothing, and prints its table at the end.

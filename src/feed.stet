@@ -4,6 +4,9 @@ import streams
 import system
 import ./samples { Columns, Sample }
 
+// Several lines' worth, so that another log is unlikely to have the same bytes in the same place.
+const tail_size = 256
+
 pub type Line = sample(Sample) | damaged
 
 pub type Problem = unreadable(io.Error) | not_a_file | missing_column(Text) | replaced
@@ -23,6 +26,9 @@ pub type Feed {
   path: Path,
   file: io.File,
   offset: Size = 0,
+  // The bytes just before `offset`. A log that's written over keeps its identity, and may be
+  // longer.
+  tail: List<u8> = [],
   unsplit: List<u8> = [],
   lines: streams.LineReader,
   columns: Columns? = none,
@@ -68,8 +74,10 @@ pub fn Feed.next(edit self) -> Line? {
 
 fn Feed.read_more(edit self) -> Bool {
   opened = @file.stat()
-  is_intact =
-    io.stat(@path) is some(named) and named.is_same_file(opened) and opened.size >= @offset
+  is_intact = io.stat(@path) is some(named)
+    and named.is_same_file(opened)
+    and opened.size >= @offset
+    and @file.read_exact(@offset - @tail.size, @tail.size) == some(@tail)
   if not is_intact {
     @lasting_problem = :replaced
     return false
@@ -78,5 +86,7 @@ fn Feed.read_more(edit self) -> Bool {
   had = @unsplit.size
   has_more = @file.read_more(@offset, edit @unsplit)
   @offset += @unsplit.size - had
+  @tail.extend(@unsplit[had..].last_items(tail_size))
+  @tail = copy @tail.last_items(tail_size)
   has_more
 }

@@ -61,3 +61,11 @@ test "a log that was replaced or cut short isn't read on" {
   append("0,50,9,0\n".repeat(9))
   expect feed.next() fails :replaced
 }
+
+test "a log that was written over between two reads isn't read on, though it's no shorter" {
+  var feed = feed_of("{header}0,50,1500,0\n")
+  expect drain(edit feed).size == 1
+  io.open_to_write("log.csv").resize(0)
+  append(header + "0,50,1700,0\n".repeat(each(1, 9)))
+  expect feed.next() fails :replaced
+}
