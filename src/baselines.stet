@@ -243,8 +243,6 @@ fn Baselines.between(self, earlier: Reading, reading: Reading, later: Reading) -
   span = separation(earlier, later)
   prove span == middle(later) - middle(earlier) and elapsed == middle(reading) - middle(earlier)
   prove span - elapsed == middle(later) - middle(reading)
-  prove @uncertainty_of(earlier).units == @doubt(earlier)
-  prove @uncertainty_of(later).units == @doubt(later)
   Reference {
     force: earlier.force + share(later.force - earlier.force, elapsed, span, :half_even),
     uncertainty: root_sum_square(

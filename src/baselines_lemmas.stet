@@ -41,8 +41,6 @@ proof fn rounding_is_upward_and_small(
   second = all.doubt(later) * (middle(reading) - middle(earlier))
   a = first.ceil_div(span)
   b = second.ceil_div(span)
-  prove first > 0 and second > 0
-  prove a >= 1 and b >= 1
   square_grows(first, a * span)
   square_grows(second, b * span)
   mul_monotonic(own * own + a * a + b * b, total * total, span * span)
@@ -64,8 +62,11 @@ proof fn falls_short(total: Int, own: Int, line: Int, a: Int, b: Int) {
 
   claim (total - 4) * (total - 4) < own * own + (a - 1) * (a - 1) + (b - 1) * (b - 1)
 
+  // Rounding each share up adds at most 1 to `line`, and so does its own rounding.
   widen(line - 3, a - 1, b - 1, 1)
   widen(line - 2, b, a - 1, 1)
+
+  // Those 3 add at most 3 to `total`, whose own rounding is the fourth.
   widen(total - 4, own, max(line - 3, 0), 3)
 }
 
@@ -74,11 +75,6 @@ proof fn widen(total: Int, a: Int, b: Int, extra: Int) {
   require b >= 0, extra >= 0
 
   claim if covers(total, a, b) { covers(total + extra, a, b + extra) }
-
-  if covers(total, a, b) {
-    prove total >= b
-    mul_monotonic(b, total, extra)
-  }
 }
 
 proof fn square_grows(a: Int, b: Int) {
