@@ -3,7 +3,7 @@ import extra/tui
 import server/scenarios {
   HostProcess, becomes_true, read_file, run_command, set_disk_fault, start_command, write_file,
 }
-import ./helpers { log_header, log_lines, short_test, still }
+import ./helpers { buffeted, log_header, log_lines, short_test, still }
 
 fn screen(program: HostProcess) -> Text {
   var pane = tui.Pane.new(80, 24, 0)
@@ -93,6 +93,35 @@ test "a log that's replaced is reported, and its points are kept" with scenarios
     expect shows(program, "the log was removed, replaced or cut short")
     program.type_text("aq")
     expect program.wait_for_exit(1s) == 0 and saved() == ["baseline accepted"]
+  })
+}
+
+test "the signal waits for the target and the block that were asked for" with scenarios {
+  (options, expected) = each(
+    ("", "± 1.45 N, needs ± 0.50"),
+    ("--target 1.44", "± 1.45 N, needs ± 1.44"),
+    ("--target 1.45", "MOVE ON"),
+    ("--target 1.45 --block 0.6", "SETTLING"),
+  )
+  with_log(0, () => {
+    program = start_command("watch log.csv results.csv {options}", has_terminal: true)
+    expect shows(program, "for the log to grow")
+    append_text(log_lines(still(0, 11, "wing", buffeted)))
+    expect shows(program, expected) and not screen(program).contains("Cut short")
+  })
+}
+
+test "forces are scaled to --speed, and --better says which way is a gain" with scenarios {
+  with_log(400, () => {
+    command = "watch log.csv results.csv --speed 51 --better less"
+    program = start_command(command, has_terminal: true)
+    expect shows(program, "wing")
+    program.type_text("aaq")
+    expect program.wait_for_exit(5s) == 0
+
+    // The air was at 50 m/s, so 1500 N and 1510.2 N are multiplied by 1.0404.
+    row = "2,wing,false,accepted,1571.21,0.01,1560.60,0.00,-10.61,0.02,loss,provisional"
+    expect read_file("results.csv") is some(text) and text.replace(`"`, "").contains(row)
   })
 }
 
@@ -197,6 +226,8 @@ test "a table isn't carried into another log" with scenarios {
     other = each(
       "",
       same.replace("1510.2", "1510.3"),
+      same.replace("1510.2", "1510.22"),
+      same.replace("25.000000,50,1510.2,false,wing\n", ""),
       same.replace("false,wing", "true,wing"),
       same.replace("50,1510.2", "25,377.55"),  // At half the speed, this scales to the same force.
     )
