@@ -72,3 +72,62 @@ test "the wildest forces still give a reading in range" {
     none => expect period == 19.0  // So slow a swing is taken for an unsettled opening.
   }
 }
+
+fn plain_mean(values: [F64]) -> F64 { values.sum() / F64(values.size) }
+
+fn plain_squares(values: [F64]) -> F64 {
+  center = plain_mean(values)
+  values.sum(value => (value - center).powi(2))
+}
+
+// The whole rule, worked out the slow way for blocks of one sample each. Returns the first block
+// that's averaged and the uncertainty.
+fn plain_reading(forces: [F64], target: F64) -> (Int, F64)? {
+  size = forces.size
+  cuts = List.filled_by(size / 2, i => i + 1)
+  cut = try cuts.min_by(at => plain_squares(forces[at..]) / F64(size - at).powi(2))
+  left = size - cut * 3 / 2
+  if left < 20 { return none }
+
+  length = left / 20
+  first = size - (left - left % length)
+  groups = forces[first..].chunks(length).map(group => plain_mean(group))
+  half = groups.size / 2
+  creep = (plain_mean(groups[..half]) - plain_mean(groups[groups.size - half..])).abs()
+  if cut == size / 2 and creep > target / 2.0 { return none }
+
+  count = F64(groups.size)
+  offsets = groups.map(group => group - plain_mean(groups))
+  lagged = List.filled_by(groups.size - 1, i => offsets[i] * offsets[i + 1]).sum()
+  measured = lagged / plain_squares(groups)
+  alike = (measured + (1.0 + 3.0 * measured) / count).clamp(0.0, 0.9)
+  error = (plain_squares(groups) / (count - 1.0) / count * (1.0 + alike) / (1.0 - alike)).sqrt()
+  (first, max(student_t(count - 1.0) * error, creep))
+}
+
+test "Student's t matches the tables" {
+  (degrees, tabled) = each((19.0, 2.093), (24.0, 2.064), (30.0, 2.042), (38.0, 2.024))
+  expect (student_t(degrees) - tabled).abs() < 0.001
+}
+
+test "a reading agrees with the plain rule, under any mix of gusts, transient and creep" {
+  (memory, transient, slope) = (each(0.0, 0.6, 0.97), each(0.0, 10.0), each(0.0, 0.02))
+  var rng = random.new(1)
+  for size in 0..160 {
+    var gust = 0.0
+    blocks = blocks_of(size, at => {
+      gust = memory * gust + 0.2 * rng.normal()
+      1500.0 + gust + transient * (-at / 5.0).exp() + slope * at
+    })
+
+    forces = blocks.map(block => block.total)
+    found = settled_reading(blocks, 0.5)
+    expected = plain_reading(forces, 0.5)
+    expect (found is none) == (expected is none)
+    if found is some(reading) and expected is some((first, uncertainty)) {
+      expect reading.from == Time(first)
+      expect (F64(reading.force) - plain_mean(forces[first..])).abs() < 0.0051
+      expect -1e-9 < F64(reading.uncertainty) - uncertainty < 0.01
+    }
+  }
+}
