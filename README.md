@@ -39,18 +39,26 @@ there's an accepted baseline on each side, and then it's `bracketed`. The table 
 changes, and the same command carries on from it. NOTES.md has the finer rules.
 
 ## What's proved
+Averages
 - A sample that's marked as moving is never added to an average, and it ends the hold. Reading that
   mark from the log is only tested.
-- An average never spans a change of position, a gap, a step back in time or air that's more than 5%
-  off speed. It counts just the samples in its time, leaves out at least the first block, and spans
-  20 blocks or more. Adding up their forces is only tested.
-- MOVE ON is shown only while the latest point's uncertainty is within the target. It begins as soon
-  as a hold in the present position meets that, and ends at the first movement, new position, gap,
-  step back in time, damaged line or air that's off speed. Nothing else but `m` ends a hold. That
-  the force has really settled is only tested.
-- MOVE ON needs the log to have been read to its end, and to have grown since the start. It goes once
-  no line has been read for 2 s more than a block. No line that's read is passed over. Splitting the
-  log into lines, and looking at it ten times a second, are only tested.
+- An average never spans a change of position, a gap, a step back in time, a damaged line or air
+  that's more than 5% off speed. It counts just the samples in its time, leaves out at least the
+  first block, and spans 20 blocks or more. Adding up their forces is only tested.
+- Any other sample that's later than the last point begins or continues a hold, unless it's already
+  time to move on. That a steady force then gives a reading is only tested.
+
+The signal
+- MOVE ON is shown only while the latest point's uncertainty is within the target. That the force has
+  really settled is **not** proved, and isn't always so (see below).
+- It's for the present position. It begins with a point from the stay that's under way, and ends at
+  the first line that would have ended the hold. After a restart it carries on from the last saved
+  point, and finding that in the log is only tested.
+- It needs the log to have been read to its end, and to have grown since the start. It goes once no
+  line has been read for 2 s more than a block. No line that's read is passed over. Splitting the log
+  into lines, and looking at it ten times a second, are only tested.
+
+Comparisons
 - A comparison is undecided exactly when its gain is no larger than its uncertainty, either way. A
   change in the wrong direction is never called a gain.
 - That uncertainty is the root sum of squares of the point's and its baselines', each baseline by its
@@ -60,26 +68,32 @@ changes, and the same command carries on from it. NOTES.md has the finer rules.
 - A correction is provisional exactly when it lacks an accepted baseline on one side. Only accepted
   baselines are used. A point is compared with the straight line between the nearest on each side, to
   0.01 N, or with the nearest as it is if they're all on one side.
-- Each row of the saved table is given its point's measurement, status and comparison. Writing that
-  as CSV, and showing the same on the screen, are only tested.
+
+Keys and the table
 - Accepting, rejecting or marking changes only that setting of the selected point. No key adds a
   point, removes one or changes a measurement. A new sample never changes a point, accepts one or
   moves the selection. Which key does what is only tested.
-- No two points overlap in time. That's checked each time one is added.
+- Each row of the saved table is given its point's measurement, status and comparison. Writing that
+  as CSV, and showing the same on the screen, are only tested.
 - Saving the table is the only way in which a file is written, and a save that fails is recorded as
   failed. What a crash leaves on the disk is only tested.
 
+That no two points overlap in time is checked at run time, each time one is added. It isn't proved
+that the program never panics.
+
 ## What's only tested
-The screen and its keys, the saved table, restarts, failing disks, and all of the statistics.
+The options, the screen and its keys, the table's format, restarts, failing disks, and the
+statistics: where the opening is cut, and how uncertain a reading is. The statistics are compared with
+a slow, plain version, and tried on simulated holds.
 
 An uncertainty is meant as a 95% interval, but stopping at the first moment that it meets the target
 flatters it a little. Unsteadiness that's slower than the hold itself can't be seen in it, and only
 shows in how the baselines repeat. It hasn't been tried on a real tunnel's data.
 
 **A force that settles slowly gets MOVE ON too soon,** and the uncertainty doesn't show it. Once the
-force changes by less than the gusts hide, it passes for settled, though it may still have far to
-go. How fast it dies away matters much more than how large it was. Each row is 240 simulated holds,
-at 20 samples a second, with gusts of about 1.7 N and the default target of 0.5 N.
+gusts hide its change, it passes for settled, though it may still have far to go. How fast it dies
+away matters much more than how large it was. Each figure is from 240 simulated holds, at 20 samples
+a second, with gusts of about 1.7 N and the default target of 0.5 N.
 
 | Time constant | Starts off by | `--block` | Points within their uncertainty | Average error |
 |-|-|-|-|-|
