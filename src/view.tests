@@ -167,3 +167,17 @@ test "a screen of any size can be drawn" (columns: u8, rows: u8) {
   var app = App.new(watched(short_test())), session = ui.Session.new((Int(columns), Int(rows)))
   expect render(edit session, edit app).text().lines().size <= rows
 }
+
+// The balance reads 20 N more the next morning, and the seams make no difference.
+test "a log whose clock restarts gives no false gain, and the screen says why it stops" {
+  var app = App.new(watched(short_test()[..400]))
+  for i, position in ["baseline", "wing", "seams", "baseline"] {
+    hold = moving(i * 20, i * 20 + 2) + still(i * 20 + 2, i * 20 + 20, position, _ => 1520.0)
+    for sample in hold { app.follow(sample) }
+  }
+
+  app.link = :silent(3s)
+  screen = screen_after(edit app, "aaaa")
+  expect not results_csv.encode(app.watch.results, app.watch.setup).contains("gain,bracketed")
+  expect screen.contains("the log's clock restarted after point 2")
+}
