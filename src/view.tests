@@ -181,3 +181,26 @@ test "a log whose clock restarts gives no false gain, and the screen says why it
   expect not results_csv.encode(app.watch.results, app.watch.setup).contains("gain,bracketed")
   expect screen.contains("the log's clock restarted after point 2")
 }
+
+type SampleCount = Int where 130 <= it <= 800
+
+test "wherever the clock restarts, no table mixes two clocks, and the screen says so" (
+  stop: SampleCount,
+  clock: u8,
+  begins_moving: Bool,
+  link: Link,
+) {
+  var app = App.new(watched(short_test()[..stop]))
+  start = Int(clock) % app.points()[app.points().size - 1].reading.from.to_int(:down)
+  if begins_moving {
+    for sample in moving(start, start + 90) { app.follow(sample) }
+  }
+
+  for sample in still(if begins_moving { start + 90 } else { start }, 200, "next day", _ => 9.0) {
+    app.follow(sample)
+  }
+
+  app.link = link
+  expect app.points().all(point => point.position != "next day")
+  expect screen_after(edit app, "").contains("the log's clock restarted")
+}
