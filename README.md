@@ -46,7 +46,10 @@ Averages
   that's more than 5% off speed. It counts just the samples in its time, leaves out at least the
   first block, and spans 20 blocks or more. Adding up their forces is only tested.
 - Any other sample that's later than the last point begins or continues a hold, unless it's already
-  time to move on. That a steady force then gives a reading is only tested.
+  time to move on or the log's clock has restarted. That a steady force then gives a reading is only
+  tested.
+- Once the log's clock is found to have restarted, nothing more is measured. Finding that is only
+  tested.
 
 The signal
 - MOVE ON is shown only while the latest point's uncertainty is within the target. That the force has

@@ -56,6 +56,12 @@ fn trouble_line(app: App) {
   }
 
   var troubles = List<Text>()
+  if app.watch.has_clock_restarted {
+    troubles.push(
+      "the log's clock restarted after point {app.points().size}: begin a new log and a new table"
+    )
+  }
+
   if app.watch.damaged_lines > 0 {
     troubles.push(app.watch.damaged_lines.with_noun("damaged line", "damaged lines"))
   }

@@ -27,6 +27,8 @@ pub type Watch {
   pub readonly latest: Sample? = none,
   pub readonly missed: Missed = Missed {},
   pub readonly damaged_lines: Size = 0,
+  // Set for good once the clock is seen running from before the last point.
+  pub readonly has_clock_restarted: Bool = false,
   // Every sample since the last damaged line.
   pub readonly followed: ProofOnly<List<Sample>> = proof_only([]),
 }
@@ -50,6 +52,14 @@ pub type Watch {
 
   // No point is lost or measured anew.
   claim every method { keeps_measurements((old @results).points, @results.points) }
+
+  // Drift can't be worked out across two clocks, so nothing is measured on the second.
+  claim if @has_clock_restarted { @phase is :waiting(_) }
+  claim every method {
+    if old @has_clock_restarted {
+      @has_clock_restarted and @results.points.size == (old @results).points.size
+    }
+  }
 
   // Every new point is of the stay that was under way, even one that's cut short. That stay
   // reaches either to just before this call or to its end.
@@ -116,9 +126,16 @@ pub fn Watch.follow(edit self, sample: Sample) {
   // Movement ends the hold, so no average spans it.
   claim if sample.is_moving { @phase is :waiting(_) }
 
-  // A sample is turned away just when it's unusable, breaks the stay or is in a point's past.
+  // The clock only counts as restarted by a sample in a point's past.
+  claim if @has_clock_restarted and not old @has_clock_restarted {
+    not (old @results).all_end_before(sample.time)
+  }
+
+  // Until then, a sample is turned away just when it's unusable, breaks the stay or is in a point's
+  // past.
   claim (@phase is not :waiting(_))
-    == (is_usable(sample, @setup)
+    == (not @has_clock_restarted
+      and is_usable(sample, @setup)
       and (old @results).all_end_before(sample.time)
       and if old @latest is some(previous) { carries_on(previous, sample, @setup) })
 
@@ -133,8 +150,10 @@ pub fn Watch.follow(edit self, sample: Sample) {
   claim @results.points.starts_with((old @results).points)
   claim every point in @results.points[(old @results).points.size..] { point.status == :pending }
 
+  is_restart = @shows_clock_restart(sample)
   obstacle = @obstacle_to(sample)
   if obstacle is some(reason) { @interrupt(reason) }
+  if is_restart { @has_clock_restarted = true }
   (@latest, @followed) = (sample, proof_only(@followed + [sample]))
   if obstacle is not none { return }
 
@@ -178,7 +197,15 @@ pub fn Watch.toggle_baseline(edit self, index: Size) {
   @results.mark_baseline(index, not @results.points[index].is_baseline)
 }
 
+// It takes two rising times, so that a wild one or a small correction only ends the hold.
+fn Watch.shows_clock_restart(self, sample: Sample) -> Bool {
+  @latest is some(previous)
+    and @results.points.last() is some(point)
+    and previous.time < sample.time <= point.reading.from
+}
+
 fn Watch.obstacle_to(self, sample: Sample) -> Obstacle? {
+  if @has_clock_restarted { return :clock_went_back }
   if sample.is_moving { return :moving }
   if not @results.all_end_before(sample.time) { return :clock_went_back }
   if not @setup.is_at_speed(sample) { return :off_speed }

@@ -72,6 +72,13 @@ test "one wild time doesn't stop later points" {
   expect watched(samples).results.points.size == 1
 }
 
+test "a wild time in the past, or a small step back, isn't taken for a restart" {
+  wild = steady(0, 1)[0]
+  glitch = each([wild], [wild, wild, wild], steady(101, 112))
+  monitor = watched(steady(100, 112) + glitch + moving(112, 114) + steady(114, 126))
+  expect monitor.results.points.size == 2 and not monitor.has_clock_restarted
+}
+
 test "time that a point already covers isn't measured again" {
   monitor = watched(steady(100, 112) + steady(0, 50))
   expect monitor.results.points.size == 1 and monitor.phase is :waiting(:clock_went_back)
