@@ -69,3 +69,10 @@ test "a log that was written over between two reads isn't read on, though it's n
   append(header + "0,50,1700,0\n".repeat(each(1, 9)))
   expect feed.next() fails :replaced
 }
+
+test "after a second header, a force isn't read from where the column used to be" {
+  first = "time_s,speed_mps,force_n,drag_n,moving\n0,50,1500,1400,0\n"
+  second = "time_s,speed_mps,drag_n,force_n,moving\n1,50,1400,1506,0\n"
+  var feed = feed_of(first + second)
+  expect drain(edit feed) == [some(1500.0), none, some(1506.0)]
+}
