@@ -1,3 +1,4 @@
+import random
 import system { FakeDisk }
 
 with Fs, Disk, FileInfo, FileControl = FakeDisk.new()
@@ -75,4 +76,35 @@ test "after a second header, a force isn't read from where the column used to be
   second = "time_s,speed_mps,drag_n,force_n,moving\n1,50,1400,1506,0\n"
   var feed = feed_of(first + second)
   expect drain(edit feed) == [some(1500.0), none, some(1506.0)]
+}
+
+// What a data system adds to the log each time it's started. A crash may leave half a line.
+data Session { order: u8, has_drag: Bool, has_force: Bool, crashes: Bool }
+
+test "a force is only ever read from the column that its own header names" (later: List<Session>) {
+  first = Session { order: 0, has_drag: true, has_force: true, crashes: false }
+  var feed = feed_of(""), is_torn = false
+  for session in [first] + later {
+    var columns: List<(Text, Text)> = [("time_s", "1"), ("speed_mps", "50"), ("moving", "0")]
+    columns.push(if session.has_force { ("force_n", "1500") } else { ("lift_n", "-1500") })
+    if session.has_drag { columns.push(("drag_n", "400")) }
+    var rng = random.new(Int(session.order))
+    rng.shuffle(edit columns)
+    append(columns.map(column => column.0).join(",") + "\n")
+    _ = drain(edit feed)
+
+    append(columns.map(column => column.1).join(",") + "\n")
+    forces = drain(edit feed)
+    if not session.has_force {
+      expect forces == [none]
+    } else if is_torn {
+      // The header ran into the half line, so it may not be legible.
+      expect forces == [some(1500.0)] or forces == [none]
+    } else {
+      expect forces == [some(1500.0)]
+    }
+
+    is_torn = session.crashes
+    if is_torn { append("1,5") }
+  }
 }
