@@ -31,6 +31,8 @@ pub type Feed {
   tail: List<u8> = [],
   unsplit: List<u8> = [],
   lines: streams.LineReader,
+  has_header: Bool = false,
+  // From the latest header. It's none if that lacks a column, and then no line can be read.
   columns: Columns? = none,
   // Set once reading on could only mislead.
   lasting_problem: Problem? = none,
@@ -61,15 +63,31 @@ pub fn Feed.next(edit self) -> Line? {
       if not has_more and @lasting_problem is none { return none }
     } else if @lines.line().trim().is_empty() {
       continue
-    } else if @columns is some(columns) {
-      return if columns.read(@lines.line()) is some(sample) { :sample(sample) } else { :damaged }
+    } else if @has_header {
+      return @read_line()
     } else {
+      @has_header = true
       @columns = Columns.from_header(@lines.line()) catch missing {
         @lasting_problem = :missing_column(missing.name)
         continue
       }
     }
   }
+}
+
+// A later header counts as a damaged line, since the data system has been restarted.
+fn Feed.read_line(edit self) -> Line {
+  line = @lines.line()
+  if @columns is some(columns) {
+    if columns.read(line) is some(sample) { return :sample(sample) }
+    if columns.is_repeated_by(line) { return :damaged }
+  }
+
+  if samples.is_header(line) {
+    @columns = Columns.from_header(line) catch _ { none }
+  }
+
+  :damaged
 }
 
 fn Feed.read_more(edit self) -> Bool {

@@ -78,6 +78,22 @@ test "after a second header, a force isn't read from where the column used to be
   expect drain(edit feed) == [some(1500.0), none, some(1506.0)]
 }
 
+test "the same header is known again, wherever a crash cut the line before it" {
+  torn = "0.5,50,1500,0"[..each(0..=13)]
+  var feed = feed_of(header + torn + each("", "\u{feff}") + header + "1,50,1506,0\n")
+  expect drain(edit feed) == [none, some(1506.0)]
+}
+
+test "a new header that runs into an open quote still ends the old columns" {
+  var feed = feed_of(header + `0,"5` + "time_s,force_n,speed_mps,moving\n1,1506,50,0\n")
+  expect drain(edit feed) == [none, none]
+}
+
+test "a later header may add a column in front, and a damaged line isn't taken for one" {
+  var feed = feed_of("{header}run,{header}moving,0,50,oops,0\nmoving,1,50,1506,0\n")
+  expect drain(edit feed) == [none, none, some(1506.0)]
+}
+
 // What a data system adds to the log each time it's started. A crash may leave half a line.
 data Session { order: u8, has_drag: Bool, has_force: Bool, crashes: Bool }
 

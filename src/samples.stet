@@ -5,6 +5,8 @@ import ./units { Seconds, Time }
 // In newtons. It's far beyond any balance, and keeps the sums of a comparison in range.
 const max_force = 1_000_000.0
 
+const required_names: [Str] = ["time_s", "speed_mps", "force_n", "moving"]
+
 pub data Sample { time: Time, speed: F64, force: F64, is_moving: Bool, position: Text }
 
 // Where each value is in a line, and how many cells a line has.
@@ -15,12 +17,14 @@ pub type Columns {
   moving: Size,
   position: Size?,
   count: Size,
+  header: List<u8>,
 }
 
 pub data MissingColumn { name: Text }
 
 pub fn Columns.from_header(line: [u8]) -> Columns {
-  names = split_cells(line.strip_prefix("\u{feff}") else line) else []
+  header = line.strip_prefix("\u{feff}") else line
+  names = split_cells(header) else []
   Columns {
     time: required_column(names, "time_s"),
     speed: required_column(names, "speed_mps"),
@@ -28,7 +32,22 @@ pub fn Columns.from_header(line: [u8]) -> Columns {
     moving: required_column(names, "moving"),
     position: find_column(names, "position"),
     count: names.size,
+    header,
   }
+}
+
+// One name isn't enough, since a position may be called "moving". Quotes are passed over, since the
+// header may follow half a line that left one open.
+pub fn is_header(line: [u8]) -> Bool {
+  cells = line.utf8_lossy().replace(`"`, "").split(',').map(cell => Text(cell))
+  required_names.count(name => find_column(cells, name) is not none) >= 2
+}
+
+// Whether the line is this header again, perhaps after half a sample that a crash left.
+pub fn Columns.is_repeated_by(self, line: [u8]) -> Bool {
+  before = line.strip_suffix(@header) else return false
+  adds_columns = before.ends_with(",") and before.split(',').all(cell => cell.to_float() is none)
+  not adds_columns
 }
 
 // Returns none for a line that's damaged or has a value out of range.
