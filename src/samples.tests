@@ -38,3 +38,22 @@ test "a damaged line isn't a sample" {
 }
 
 test "no line causes a panic" (line: List<u8>) { _ = read_line(line) }
+
+// These are as a data system on Windows writes them, where ° is the one byte 0xb0.
+test "a degree sign, an inch mark or a space doesn't make a line unreadable" {
+  (cell, text) = each(
+    (concat(["yaw 5", [u8(0xb0)]]), "yaw 5°"),
+    (concat([`gurney 1/2"`]), `gurney 1/2"`),
+    (concat([` "low, yawed"`]), "low, yawed"),
+  )
+  expected = Sample { time: 1, speed: 50.0, force: 1500.0, is_moving: false, position: text }
+  expect read_line(concat(["1,50,1500,0,", cell])) == expected
+
+  columns = Columns.from_header(concat([header, ",", cell]))
+  expect columns.read(concat(["1,50,1500,0,wing,", cell]))?.force == 1500.0
+}
+
+// Python's csv module ends lines in CR CR LF on Windows, and the feed only takes off the CR LF.
+test "a spare carriage return doesn't make a line unreadable" {
+  expect Columns.from_header("{header}\r").read("1,50,1500,0,wing\r")?.position == "wing"
+}
