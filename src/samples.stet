@@ -5,6 +5,9 @@ import ./units { Seconds, Time }
 // In newtons. It's far beyond any balance, and keeps the sums of a comparison in range.
 const max_force = 1_000_000.0
 
+// Data systems seldom quote a name such as gurney 1/2", and may put a space after each comma.
+const leniency = csv.Leniency { quotes: :allow_bare, trim_around_quotes: true }
+
 const required_names: [Str] = ["time_s", "speed_mps", "force_n", "moving"]
 
 pub data Sample { time: Time, speed: F64, force: F64, is_moving: Bool, position: Text }
@@ -70,8 +73,13 @@ pub fn Columns.read(self, line: [u8]) -> Sample? {
 
 // Each line is split by itself, so that a stray quote can't swallow the lines after it.
 fn split_cells(line: [u8]) -> List<Text>? {
-  text = try line.utf8()
-  rows = csv.rows(text, ',') catch _ { return none }
+  text = line.trim().utf8() else return split_cells(Text.from_latin1(line))
+
+  // Few lines need repair, and it would slow the reading of a long log by half.
+  rows = csv.rows(text, ',') catch _ {
+    csv.rows(csv.repair(text, ',', leniency), ',') catch _ { return none }
+  }
+
   if rows.size == 1 { rows[0] } else { none }
 }
 
