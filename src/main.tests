@@ -269,6 +269,21 @@ test "of two monitors on one table, one saves, and the other prints its own" wit
   })
 }
 
+test "decisions aren't lost when an older table is saved over them after the last key"
+    with scenarios {
+  with_log(800, () => {
+    program = start_watching()
+    expect shows(program, "floor")
+    older = read_file("results.csv") else panic("it's saved at the start")
+    program.type_text("aara")
+    expect becomes_true(1s, () => saved() == all_decided)
+    write_file("results.csv", older)
+    program.type_text("q")
+    expect program.wait_for_exit(5s) == 1 and read_file("results.csv") == older
+    expect program.terminal_output().contains("3,floor,false,rejected")
+  })
+}
+
 test "the demo takes a point, and prints its table at the end" with scenarios {
   scenarios.run(main, autostart: false, () => {
     program = start_command("demo --target 2", has_terminal: true)
