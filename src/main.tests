@@ -284,6 +284,43 @@ test "decisions aren't lost when an older table is saved over them after the las
   })
 }
 
+type Meddling = removed | emptied | put_back | written_over
+type Step = accept | meddle(Meddling)
+type Steps = List<Step> where it.size <= 4
+
+test "whatever is done to the table, the decisions end up in it or printed" (steps: Steps)
+    with scenarios {
+  with_log(800, () => {
+    program = start_watching()
+    expect shows(program, "floor")
+    first = read_file("results.csv") else panic("it's saved at the start")
+    for step in steps {
+      match step {
+        :accept => program.type_text("a")
+        :meddle(:removed) =>
+          scenarios.main_host().edit_disk(disk => { _ = disk.files.swap_remove("results.csv") })
+        :meddle(:emptied) => write_file("results.csv", "")
+        :meddle(:put_back) => write_file("results.csv", first)
+        :meddle(:written_over) => write_file("results.csv", "shopping list")
+      }
+
+      scenarios.wait(300ms)
+    }
+
+    before = read_file("results.csv")
+    program.type_text("q")
+    exit_code = program.wait_for_exit(5s)
+    if exit_code != 0 {
+      expect exit_code == 1 and before is some(theirs) and not theirs.is_empty()
+      expect read_file("results.csv") == before
+    }
+
+    kept = if exit_code == 0 { read_file("results.csv") else "" } else { program.terminal_output() }
+    expect kept.contains("4,baseline,true,")
+    expect kept.count(",accepted,") == steps.count(step => step is :accept)
+  })
+}
+
 test "the demo takes a point, and prints its table at the end" with scenarios {
   scenarios.run(main, autostart: false, () => {
     program = start_command("demo --target 2", has_terminal: true)
