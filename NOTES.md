@@ -63,6 +63,8 @@ The saved table
 - A change is saved within about a tenth of a second. If that fails, the screen says so and it's
   tried again. If it still fails at the end, the table is printed and the exit code is 1.
 - A table that another program has changed meanwhile isn't overwritten, so run one monitor for each.
+  That's noticed at the next change, or at the end. One that's removed or emptied is then written
+  again.
 - A restart is refused if `--speed` or `--better` has changed, if the table's columns have, or if its
   last point can't be found in the log, with the model still and the air at speed. The screen opens
   once that point has been found, which takes about a second for every two million lines.

@@ -83,7 +83,7 @@ fn watch_log(log: Path, table_path: Path, setup: Setup) -> u8 {
     view.show(edit desk.app)
   })
 
-  desk.save_changes()
+  desk.save_finally()
   problem = desk.app.save_problem else return exit_code
   print_table(desk.app)
   refuse("can't save the results, so they're printed above: {problem}")

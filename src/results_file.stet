@@ -30,6 +30,12 @@ pub fn open(path: Path, setup: Setup) -> (ResultsFile, Results) {
   (ResultsFile { path, expected: [contents] }, results_csv.decode(contents, setup))
 }
 
+// Stops counting on the last save, unless the file still holds it.
+pub fn ResultsFile.verify(edit self) {
+  is_intact = @expected.has(io.read(@path)) catch _ { false }
+  if not is_intact { @saved = none }
+}
+
 // Replaces the whole file or none of it, and never overwrites what someone else has put there.
 pub fn ResultsFile.save_changes(edit self, all: Results, setup: Setup) {
   // It only counts the points as saved once they've been written.

@@ -38,6 +38,12 @@ pub fn Station.save_changes(edit self) {
   @file.save_changes(@app.watch.results, @app.watch.setup) catch e { @app.save_problem = e.reason }
 }
 
+// Another program may have removed or replaced the table since the last change.
+pub fn Station.save_finally(edit self) {
+  @file.verify()
+  @save_changes()
+}
+
 // Takes in what has been added to the log.
 pub fn Station.poll(edit self) {
   // Lines that were in the log at the start never make the link live, and nor does a failed read.
