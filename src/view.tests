@@ -48,6 +48,16 @@ test "m measures the position again" {
   expect screen_after(edit app, "m").contains("WAITING") and app.points().size == 4
 }
 
+test "m neither drops nor repeats an old hold while the log is being caught up with" {
+  pressed = each(300, 330)  // These are just before and just after the second point is taken.
+  samples = short_test()[..330] + still(33, 50, "wing", _ => 1510.2)
+  var app = App.new(watched(samples[..pressed]))
+  app.link = :catching_up
+  _ = screen_after(edit app, "m")
+  for sample in samples[pressed..] { app.follow(sample) }
+  expect app.points() == watched(samples).results.points
+}
+
 test "holds that gave no point and damaged lines are counted" {
   var app = App.new(watched(still(0, 5, "wing", buffeted)))
   app.watch.follow_damaged_line()
