@@ -13,6 +13,9 @@ pub fn show(edit app: App) {
   claim app.points().size == (old app).points().size
   claim keeps_measurements((old app).points(), app.points())
 
+  // Nor does one affect a hold from the log's past, which would change the points still to come.
+  claim if old app.link is :catching_up { identical(app.watch.phase, (old app).watch.phase) }
+
   header(app)
   show_banner(app)
   charts.show(app)
