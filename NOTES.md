@@ -39,7 +39,7 @@ Holds
 - A point is fixed at the moment that it meets the target. Later samples of that hold aren't used.
 - A hold that ends after settling but before meeting the target gives a point that's shown as cut
   short, and may be accepted. One that ends unsettled gives none, and is counted on the screen.
-- `m` drops a hold that's under way, and gives no point for it.
+- `m` drops a hold that's under way, and gives no point for it. It does nothing during CATCHING UP.
 - Nothing is measured until the log's clock is past the last point. Two rising times in a row from
   before that point's average began mean that the clock has restarted. Nothing more is measured from
   that log, and the screen says to begin a new log and a new table. A smaller step back, or a step

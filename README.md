@@ -75,7 +75,8 @@ Comparisons
 Keys and the table
 - Accepting, rejecting or marking changes only that setting of the selected point. No key adds a
   point, removes one or changes a measurement. A new sample never changes a point, accepts one or
-  moves the selection. Which key does what is only tested.
+  moves the selection. No key affects an old hold while the log is being caught up with. Which key
+  does what is only tested.
 - Each row of the saved table is given its point's measurement, status and comparison. Writing that
   as CSV, and showing the same on the screen, are only tested.
 - Saving the table is the only way in which a file is written, and a save that fails is recorded as

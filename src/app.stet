@@ -55,6 +55,11 @@ pub fn App.toggle_baseline(edit self) {
   if @selected < @points().size { @watch.toggle_baseline(@selected) }
 }
 
+// Until the log has been read to its end, the hold that's under way may be from long ago.
+pub fn App.measure_again(edit self) {
+  if @link is not :catching_up { @watch.measure_again() }
+}
+
 fn App.select_pending(edit self, from: Size) {
   require from <= @points().size
 

@@ -26,7 +26,7 @@ pub fn show(edit app: App) {
   if ui.is_pressed(:char('r'), help: "reject") { app.decide(:rejected) }
   if ui.is_pressed(:char('u'), help: "undo") { app.decide(:pending) }
   if ui.is_pressed(:char('b'), help: "baseline") { app.toggle_baseline() }
-  if ui.is_pressed(:char('m'), help: "measure again") { app.watch.measure_again() }
+  if ui.is_pressed(:char('m'), help: "measure again") { app.measure_again() }
   if ui.is_pressed(:char('q'), help: "quit") { ui.quit() }
   ui.key_help()
 }
