@@ -55,11 +55,14 @@ pub fn encode(all: Results, setup: Setup) -> Text {
 fn row_for(number: Size, point: Point, runs: Baselines, setup: Setup) -> Row {
   // A row has the point's own measurement and status.
   claim result.force_n == point.reading.force and result.uncertainty_n == point.reading.uncertainty
+  claim result.from_s == point.reading.from and result.to_s == point.reading.to
+  claim result.samples == point.reading.count and result.position == point.position
   claim result.status == point.status and result.baseline == point.is_baseline
 
   // Its comparison is the one that `compare` makes, and a baseline has none.
   claim if not point.is_baseline and runs.compare(point.reading, setup.better) is some(comparison) {
     result.reference_n == some(Newtons(comparison.reference))
+      and result.drift_n == comparison.drift
       and result.gain_n == comparison.gain
       and result.gain_uncertainty_n == comparison.uncertainty
       and result.verdict == comparison.verdict
