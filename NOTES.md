@@ -4,6 +4,22 @@
 - **How slowly can the real force settle?** Rule 2 below depends on it. A force whose time constant
   is more than about four blocks can pass for settled while it's still well off, and README.md has
   the figures. The default block suits 2 s or less. A longer one is safer, but lengthens every hold.
+  A quiet tunnel is no protection: with gusts of 0.4 N, a force that starts just 1 N off and has a
+  time constant of 10 s gives 3% of points within their uncertainty.
+- **Should a verdict wait for more baselines?** Scatter from run to run is unknown with two, and
+  poorly known with a few. With 1 N of it, a change that does nothing is called a gain or a loss
+  about 70% of the time with 2 accepted baselines, 30% with 3, 15% with 5 and 10% with 10. Student's t
+  would give 5% from 3 on, but would make the floor six times higher with 3.
+- **Should a force that never varies be trusted?** A balance that's stuck, or that's coarser than the
+  gusts, gets MOVE ON at ± 0.01 N. Refusing it would need the balance's resolution as an option.
+- **Should a restart remember `m`, and should rejecting a point take MOVE ON away?** Neither does.
+  So a restart while a position is being measured again shows MOVE ON for its earlier point, even a
+  rejected one, until `m` is pressed again. Remembering it would need a new column in the table.
+- **Does the end of a log end its last hold?** The log may still grow, so it doesn't. If that hold
+  hasn't met the target it gives no point, even if it's the closing baseline. Adding a line that's
+  marked as moving ends it.
+- **Should a log whose clock restarts be carried on with?** The time between the two clocks is
+  unknown, so measuring stops. That also stops at a log that repeats a whole point's lines.
 - **Where do samples come from?** The spec doesn't say. The program follows a CSV log that the
   tunnel's data system appends to, and trusts its `moving` column.
 - **Which force, and which way is a gain?** One force channel is watched. More is better, as for

@@ -92,7 +92,8 @@ a slow, plain version, and tried on simulated holds.
 
 An uncertainty is meant as a 95% interval, but stopping at the first moment that it meets the target
 flatters it a little. Unsteadiness that's slower than the hold itself can't be seen in it, and only
-shows in how the baselines repeat. It hasn't been tried on a real tunnel's data.
+shows in how the baselines repeat. With few baselines that's poorly known, so a small gain is called
+too readily (NOTES.md has the figures). The program hasn't been tried on a real tunnel's data.
 
 **A force that settles slowly gets MOVE ON too soon,** and the uncertainty doesn't show it. Once the
 gusts hide its change, it passes for settled, though it may still have far to go. How fast it dies
