@@ -1,44 +1,34 @@
 # Notes
 
 ## Open questions about the spec
-- **How slowly can the real force settle?** Rule 2 below depends on it. A force whose time constant
-  is more than about four blocks can pass for settled while it's still well off, and README.md has
-  the figures. The default block suits 2 s or less. A longer one is safer, but lengthens every hold.
-  A quiet tunnel is no protection: with gusts of 0.4 N, a force that starts just 1 N off and has a
-  time constant of 10 s gives 3% of points within their uncertainty.
-- **Should a verdict wait for more baselines?** Scatter from run to run is unknown with two, and
-  poorly known with a few. With 1 N of it, a change that does nothing is called a gain or a loss
-  about 70% of the time with 2 accepted baselines, 30% with 3, 15% with 5 and 10% with 10. Student's t
-  would give 5% from 3 on, but would make the floor six times higher with 3.
+- **Should a longer `--settle` at a restart reach back?** It doesn't, since a saved point is never
+  lost or changed (rule 7). So an earlier point keeps its average and its MOVE ON, and `m` measures
+  it again. The table doesn't say which `--settle` or `--repeat` was used.
 - **Should a force that never varies be trusted?** A balance that's stuck, or that's coarser than the
   gusts, gets MOVE ON at ± 0.01 N. Refusing it would need the balance's resolution as an option.
-- **Should a restart remember `m`, and should rejecting a point take MOVE ON away?** Neither does.
-  So a restart while a position is being measured again shows MOVE ON for its earlier point, even a
-  rejected one, until `m` is pressed again. Remembering it would need a new column in the table.
-- **Does the end of a log end its last hold?** The log may still grow, so it doesn't. If that hold
-  hasn't met the target it gives no point, even if it's the closing baseline. Adding a line that's
-  marked as moving ends it.
-- **Should a log whose clock restarts be carried on with?** The time between the two clocks is
-  unknown, so measuring stops. That also stops at a log that repeats a whole point's lines.
-- **Where do samples come from?** The spec doesn't say. The program follows a CSV log that the
-  tunnel's data system appends to, and trusts its `moving` column.
-- **Which force, and which way is a gain?** One force channel is watched. More is better, as for
-  downforce, unless the operator says that less is, as for drag.
-- **What of a gain that exactly equals its uncertainty?** The spec only covers a smaller one. Both
-  are rounded to 0.01 N, so a tie is called undecided too.
-- **Does a rejected point belong in the saved table?** Every point is saved, with its status, so
-  that a decision can be changed after a restart. A report should keep just the accepted rows.
+- **Should rejecting a point take MOVE ON away?** It doesn't.
 
 ## Rules that must always hold
 1. A sample taken while the model moves never enters an average.
-2. I'm told to move on only when the reading has settled and is as certain as I asked.
+2. I'm told to move on only when the reading has settled and is as certain as I asked. The
+   limit is that a force whose time constant is more than about four blocks can pass for settled
+   while it's still well off, even in a quiet tunnel, unless `--settle` waits it out. README.md has
+   the figures.
 3. A gain that's smaller than its uncertainty is labeled undecided.
 4. A drift correction is provisional until there's an accepted baseline on each side of the point.
 5. A baseline that I haven't accepted has no effect on any comparison.
 6. A key changes only the point that I selected, and never a measurement.
 7. A point that was saved is never lost or counted twice, even after a crash.
+8. No average includes a hold's first S seconds, where S is the `--settle` that it was measured with.
+9. A gain that's no larger than `--repeat` is undecided.
 
 ## Other rules
+The log
+- Samples come from a CSV log that the tunnel's data system appends to. Its `moving` column is
+  trusted, and one force is watched.
+- The end of a log doesn't end its last hold, since the log may still grow. If that hold hasn't met
+  the target it gives no point, even if it's the closing baseline. A line marked as moving ends it.
+
 Holds
 - A hold also ends at a new position name, air that's more than 5% off the test speed, a gap of more
   than a block between samples, a step back in time, or a damaged line. That sample isn't averaged.
@@ -48,13 +38,16 @@ Holds
 - A line that isn't UTF-8 is read as Latin-1. A quote inside an unquoted cell is ordinary text.
 - A later header counts as a damaged line, and names the columns from there on. If it lacks one,
   every line is damaged until the next header. Of two columns with the same name, the first is read.
-- The opening that's discarded is one and a half times the MSER cut, and at least one block. A
+- Every hold waits for `--settle` from its first sample, even one that's begun by `m`, and the banner
+  counts that down. Blocks begin after the wait. A hold that ends during it ended unsettled.
+- The opening that's then discarded is one and a half times the MSER cut, and at least one block. A
   reading needs 20 blocks after it. A force that's still heading one way isn't settled, unless it
   moves by less than half the target from one half of the reading to the other.
 - An uncertainty is never less than the difference between those halves, nor than 0.01 N.
 - A point is fixed at the moment that it meets the target. Later samples of that hold aren't used.
 - A hold that ends after settling but before meeting the target gives a point that's shown as cut
-  short, and may be accepted. One that ends unsettled gives none, and is counted on the screen.
+  short, and may be accepted. One that ends unsettled gives none, and is counted on the screen
+  if it lasted a block or more.
 - `m` drops a hold that's under way, and gives no point for it. It does nothing during CATCHING UP.
 - Nothing is measured until the log's clock is past the last point. Two rising times in a row from
   before that point's average began mean that the clock has restarted. Nothing more is measured from
@@ -62,10 +55,13 @@ Holds
   forward, isn't allowed for in the drift correction.
 
 Comparisons
+- A gain that exactly equals its uncertainty is undecided too. Both are rounded to 0.01 N.
 - A provisional correction uses the nearest accepted baseline as it is, with no guess at the drift
   since. Drift is reported from the first accepted baseline.
 - From three accepted baselines on, no run counts as more certain than they repeat: twice their
   scatter about the drift line. So a later baseline can change the verdict on a bracketed point.
+- No run counts as more certain than `--repeat` either, however few baselines there are. That changes
+  neither a point's own uncertainty nor when MOVE ON comes.
 - Rejected and pending points are compared too. Baselines get a drift, and no verdict.
 
 The screen
@@ -73,9 +69,12 @@ The screen
   2 s more than a block, the signal gives way to NO DATA.
 - A log that's removed, replaced or cut short isn't read any further. One that's written over in
   place is noticed by a change in the last 256 bytes that were read.
+- `--settle` and `--repeat` are each shown unless they're 0.
 - A number that's too wide for its column is shown as `####`. The saved table has it in full.
 
 The saved table
+- Every point is saved with its status, even a rejected one, so that a decision can be changed after
+  a restart. A report should keep just the accepted rows.
 - A change is saved within about a tenth of a second. If that fails, the screen says so and it's
   tried again. If it still fails at the end, the table is printed and the exit code is 1.
 - A table that another program has changed meanwhile isn't overwritten, so run one monitor for each.
@@ -84,6 +83,9 @@ The saved table
 - A restart is refused if `--speed` or `--better` has changed, if the table's columns have, or if its
   last point can't be found in the log, with the model still and the air at speed. The screen opens
   once that point has been found, which takes about a second for every two million lines.
-- A restart reads the log again from the end of the last point. So a hold after it that was dropped
-  by `m` comes back as a pending point, and a lower `--target` may measure the last position again.
+- A restart reads the log again from the end of the last point, and forgets `m`. So a hold after that
+  point that was dropped by `m` comes back as a pending point, and a position that was being measured
+  again is back at its earlier point. A lower `--target` may measure the last position again.
+- `--settle` and `--repeat` may change at a restart. The new `--settle` applies to the holds after
+  the last point, and the new `--repeat` to every comparison.
 - The demo saves nothing, and prints its table at the end.
