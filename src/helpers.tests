@@ -35,6 +35,16 @@ pub fn still(start: Int, end: Int, position: Str, force: fn(F64) -> F64) -> List
   })
 }
 
+// The force ripples about `force`, as a working balance's does, but each block averages just that.
+pub fn steady(start: Int, end: Int, position: Str = "wing", force: F64 = 1500.0) -> List<Sample> {
+  var samples = still(start, end, position, _ => force)
+  for i in 0..samples.size { samples[i].force += ripple(i) }
+  samples
+}
+
+// Any five in a row add up to zero.
+pub fn ripple(index: Int) -> F64 { [0.0, 0.125, -0.125, 0.25, -0.25][index % 5] }
+
 pub fn moving(start: Int, end: Int) -> List<Sample> {
   still(start, end, "", _ => 0.0).map(sample => Sample { ..sample, is_moving: true })
 }
@@ -66,7 +76,7 @@ pub fn short_test() -> List<Sample> {
     ("floor", 1500.4),
     ("baseline", 1500.6),
   ] {
-    samples += moving(i * 20, i * 20 + 2) + still(i * 20 + 2, i * 20 + 20, position, _ => force)
+    samples += moving(i * 20, i * 20 + 2) + steady(i * 20 + 2, i * 20 + 20, position, force)
   }
 
   samples

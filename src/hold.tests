@@ -1,11 +1,12 @@
+import ./helpers { ripple }
 import ./units { Seconds }
 
-// Ten samples a second, starting at time 0.
+// Ten samples a second, starting at time 0. Each block's ripple adds up to zero.
 fn hold_of(count: Size, speed: F64, force: fn(Int) -> F64) -> Hold {
   first = Sample { time: 0, speed, force: force(0), is_moving: false, position: "a" }
   var hold = Hold.new(first, Setup {})
   for i in 1..count {
-    hold.add(Sample { ..first, time: Seconds.units(i * 100_000), force: force(i) })
+    hold.add(Sample { ..first, time: Seconds.units(i * 100_000), force: force(i) + ripple(i) })
   }
 
   hold

@@ -3,7 +3,8 @@ import extra/tui
 import server/scenarios {
   HostProcess, becomes_true, read_file, run_command, set_disk_fault, start_command, write_file,
 }
-import ./helpers { buffeted, log_header, log_lines, short_test, still }
+import ./helpers { buffeted, log_header, log_lines, short_test, steady, still }
+import ./samples { Sample }
 
 fn screen(program: HostProcess) -> Text {
   var pane = tui.Pane.new(80, 24, 0)
@@ -77,10 +78,10 @@ test "a log that has stopped never gives the signal" with scenarios {
 
 test "a long log gives no signal either, until it grows" with scenarios {
   with_log(0, () => {
-    append_text(log_lines(still(0, 2001, "wing", _ => 1500.0)))
+    append_text(log_lines(steady(0, 2001)))
     program = start_watching()
     expect shows(program, "NO DATA") and not program.terminal_output().contains("MOVE ON")
-    append_text(log_lines(still(2001, 2002, "wing", _ => 1500.0)))
+    append_text(log_lines(steady(2001, 2002)))
     expect shows(program, "MOVE ON")
   })
 }
@@ -218,6 +219,12 @@ test "whatever the disk does, earlier decisions survive and no point is doubled"
   })
 }
 
+// The lines of the short test, with a change to each of the wing's samples.
+fn with_wing(change: fn(Sample) -> Sample) -> Text {
+  log_lines(short_test()
+    .map(sample => if sample.position == "wing" { change(sample) } else { sample }))
+}
+
 test "a table isn't carried into another log" with scenarios {
   with_log(400, () => {
     run_with_keys("aaq")
@@ -225,11 +232,12 @@ test "a table isn't carried into another log" with scenarios {
     same = log_lines(short_test())
     other = each(
       "",
-      same.replace("1510.2", "1510.3"),
-      same.replace("1510.2", "1510.22"),
+      with_wing(s => Sample { ..s, force: s.force + 0.1 }),
+      with_wing(s => Sample { ..s, force: s.force + 0.02 }),
       same.replace("25.000000,50,1510.2,false,wing\n", ""),
       same.replace("false,wing", "true,wing"),
-      same.replace("50,1510.2", "25,377.55"),  // At half the speed, this scales to the same force.
+      // At half the speed, this scales to the same force.
+      with_wing(s => Sample { ..s, speed: 25.0, force: s.force / 4.0 }),
     )
     write_file("log.csv", log_header + other)
     outcome = run_command("watch log.csv results.csv")

@@ -1,7 +1,7 @@
 // A Session runs the view with no terminal.
 import csv
 import ./app { Link }
-import ./helpers { buffeted, moving, short_test, still, watched }
+import ./helpers { buffeted, moving, short_test, steady, still, watched }
 import ./results_csv
 import ./samples { Sample }
 import ./setup { Better, Setup }
@@ -50,7 +50,7 @@ test "m measures the position again" {
 
 test "m neither drops nor repeats an old hold while the log is being caught up with" {
   pressed = each(300, 330)  // These are just before and just after the second point is taken.
-  samples = short_test()[..330] + still(33, 50, "wing", _ => 1510.2)
+  samples = short_test()[..330] + steady(33, 50, "wing", 1510.2)
   var app = App.new(watched(samples[..pressed]))
   app.link = :catching_up
   _ = screen_after(edit app, "m")
@@ -112,8 +112,7 @@ test "a point that was cut short says so" {
 }
 
 test "a number that's too wide for its column isn't shown in part" {
-  expect row_of(screen_for(still(0, 11, "wing", _ => -123456.0)), 1)
-    == "1 wing ######## 0.01 pending"
+  expect row_of(screen_for(steady(0, 11, "wing", -123456.0)), 1) == "1 wing ######## 0.01 pending"
 }
 
 test "no keys or clicks change a measurement or lose the selection" (choices: List<u8>) {
@@ -182,7 +181,7 @@ test "a screen of any size can be drawn" (columns: u8, rows: u8) {
 test "a log whose clock restarts gives no false gain, and the screen says why it stops" {
   var app = App.new(watched(short_test()[..400]))
   for i, position in ["baseline", "wing", "seams", "baseline"] {
-    hold = moving(i * 20, i * 20 + 2) + still(i * 20 + 2, i * 20 + 20, position, _ => 1520.0)
+    hold = moving(i * 20, i * 20 + 2) + steady(i * 20 + 2, i * 20 + 20, position, 1520.0)
     for sample in hold { app.follow(sample) }
   }
 
@@ -206,7 +205,7 @@ test "wherever the clock restarts, no table mixes two clocks, and the screen say
     for sample in moving(start, start + 90) { app.follow(sample) }
   }
 
-  for sample in still(if begins_moving { start + 90 } else { start }, 200, "next day", _ => 9.0) {
+  for sample in steady(if begins_moving { start + 90 } else { start }, 200, "next day", 9.0) {
     app.follow(sample)
   }
 

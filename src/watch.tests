@@ -1,11 +1,7 @@
 import random
-import ./helpers { buffeted, moving, still, watched }
+import ./helpers { buffeted, moving, steady, still, watched }
 import ./setup { BlockLength }
 import ./units { Seconds }
-
-fn steady(start: Int, end: Int, position: Str = "wing") -> List<Sample> {
-  still(start, end, position, _ => 1500.0)
-}
 
 test "a point is taken once, as soon as the target is met" {
   expect watched(steady(0, 11)[..105]).phase is :holding(_)
@@ -18,7 +14,7 @@ test "a point is taken once, as soon as the target is met" {
 }
 
 test "each position gives a point, and one named baseline is marked" {
-  samples = steady(0, 12, "Baseline") + moving(12, 14) + still(14, 26, "wing", _ => 1510.0)
+  samples = steady(0, 12, "Baseline") + moving(12, 14) + steady(14, 26, "wing", 1510.0)
   points = watched(samples).results.points
   expect points.map(point => point.is_baseline) == [true, false]
 

@@ -54,6 +54,11 @@ def hold(start, seconds, position, force, rate=20):
     )
 
 
+def steady(force):
+    """Alternates 0.1 N either side of `force`, at 20 samples a second."""
+    return lambda t: force + (0.1 if round(t * 20) % 2 else -0.1)
+
+
 def table(path):
     with open(path, newline="") as file:
         return list(csv.DictReader(file))
@@ -65,14 +70,14 @@ def live_log():
         log.flush()
         with Monitor("live.csv", "live-results.csv") as monitor:
             monitor.wait_for("Settling")
-            log.write(hold(0, 20, "baseline", lambda _: 1500) + hold(20, 20, "wing", lambda _: 1506))
+            log.write(hold(0, 20, "baseline", steady(1500)) + hold(20, 20, "wing", steady(1506)))
             log.flush()
             monitor.wait_for("point 2 is 1506.00")
             monitor.finish("aaq")
         wing = table("live-results.csv")[1]
         assert (wing["gain_n"], wing["correction"]) == ("6.00", "provisional"), wing
 
-        log.write(hold(40, 20, "baseline", lambda _: 1502))
+        log.write(hold(40, 20, "baseline", steady(1502)))
 
     with Monitor("live.csv", "live-results.csv") as monitor:
         monitor.wait_for("1502.00")
