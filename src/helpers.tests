@@ -81,3 +81,20 @@ pub fn short_test() -> List<Sample> {
 
   samples
 }
+
+// Twenty samples a second, which alternate `swing` below and above `force`.
+pub fn stay(start: Int, end: Int, position: Str, force: F64, swing: F64 = 0.1) -> List<Sample> {
+  List.filled_by((end - start) * 20, i => Sample {
+    time: Seconds(start) + Seconds.units(i * 50_000),
+    speed: 50.0,
+    force: if i % 2 == 0 { force - swing } else { force + swing },
+    is_moving: false,
+    position,
+  })
+}
+
+// The same, but the model is moving for the first second.
+pub fn visit(start: Int, end: Int, position: Str, force: F64, swing: F64 = 0.1) -> List<Sample> {
+  stay(start, end, position, force, swing)
+    .map(sample => Sample { ..sample, is_moving: sample.time < Seconds(start + 1) })
+}

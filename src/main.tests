@@ -3,7 +3,8 @@ import extra/tui
 import server/scenarios {
   HostProcess, becomes_true, read_file, run_command, set_disk_fault, start_command, write_file,
 }
-import ./helpers { buffeted, log_header, log_lines, short_test, steady, still }
+import ./helpers { buffeted, log_header, log_lines, short_test, stay, steady, still, visit }
+import ./results { Point }
 import ./samples { Sample }
 
 fn screen(program: HostProcess) -> Text {
@@ -156,13 +157,17 @@ test "it says why it can't start" with scenarios {
   })
 }
 
-// The position and the status of each point in the file.
-fn saved() -> List<Text> {
+fn saved_points() -> List<Point> {
   all = results_csv.decode(read_file("results.csv") else "", Setup {}) catch e {
     panic("{e.reason}")
   }
 
-  all.points.map(point => "{point.position} {point.status}")
+  all.points
+}
+
+// The position and the status of each point in the file.
+fn saved() -> List<Text> {
+  saved_points().map(point => "{point.position} {point.status}")
 }
 
 fn run_with_keys(keys: Str) {
@@ -326,6 +331,33 @@ test "whatever is done to the table, the decisions end up in it or printed" (ste
     kept = if exit_code == 0 { read_file("results.csv") else "" } else { program.terminal_output() }
     expect kept.contains("4,baseline,true,")
     expect kept.count(",accepted,") == steps.count(step => step is :accept)
+  })
+}
+
+test "a frozen balance gives no point, even if the air speed wanders" with scenarios {
+  wander = each(0.0, 0.02)
+  flap = visit(31, 62, "flap", 1503.0, swing: 0.0)
+    .map(sample => Sample { ..sample, speed: 50.0 + wander * (F64(sample.time) * 5.0).sin() })
+  with_log(0, () => {
+    append_text(
+      log_lines(visit(0, 31, "baseline", 1500.0) + flap + visit(62, 93, "baseline", 1500.0))
+    )
+    program = start_watching()
+    expect shows(program, "NO DATA") and saved() == ["baseline pending", "baseline pending"]
+    expect screen(program).contains("1 stuck hold") and not screen(program).contains("unsettled")
+  })
+}
+
+test "the banner says that the force is stuck, and measuring begins once it changes"
+    with scenarios {
+  with_log(0, () => {
+    program = start_watching()
+    expect shows(program, "for the log to grow")
+    append_text(log_lines(visit(0, 7, "flap", 1503.0, swing: 0.0)))
+    expect shows(program, "the force is stuck")
+    append_text(log_lines(stay(7, 9, "flap", 1503.0, swing: 0.0) + stay(9, 39, "flap", 1510.0)))
+    expect shows(program, "MOVE ON")
+    expect saved_points() is [point] and point.reading.force == 1510 and point.reading.from > 9
   })
 }
 
