@@ -21,6 +21,17 @@ pub spec fn carries_on(previous: Sample, next: Sample, setup: Setup) -> Bool {
   next.position == previous.position and 0 <= next.time - previous.time <= setup.block
 }
 
+// Whether the force, as logged, never kept one value for ten blocks' time.
+pub spec fn never_froze(samples: [Sample], setup: Setup) -> Bool {
+  every last in 0..samples.size {
+    every first in 0..last {
+      if samples[last].time - samples[first].time >= setup.block * 10 {
+        any i in first..last { samples[i].force != samples[i + 1].force }
+      }
+    }
+  }
+}
+
 // Whether the reading is of just the samples in its time, leaves out at least a block's length of
 // opening, and spans 20 blocks or more.
 pub spec fn is_drawn_from(reading: Reading, samples: [Sample], setup: Setup) -> Bool {
@@ -44,6 +55,7 @@ pub type Hold {
 }
   claim @samples.size > 0 and @samples[0].time == @start and is_steady(@samples, @setup)
   claim every sample in @samples { sample.position == @position }
+  claim never_froze(@samples, @setup)
   claim if @reading is some(reading) { is_drawn_from(reading, @samples, @setup) }
 
   // The open block has the latest samples, and they're all after the closed blocks.

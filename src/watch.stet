@@ -1,6 +1,6 @@
 // Follows the samples, and turns each hold into a point. It goes by the log's clock alone, so a log
 // gives the same points whether it's read live or afterward.
-import ./hold { Hold, carries_on, is_drawn_from, is_steady, is_usable }
+import ./hold { Hold, carries_on, is_drawn_from, is_steady, is_usable, never_froze }
 import ./results { Point, Results, Status, keeps_measurements }
 import ./samples { Sample }
 import ./settling { Reading }
@@ -85,10 +85,12 @@ pub type Watch {
       and is_usable(sample, @setup)
   }
 
-// Whether the samples end with an unbroken stay in the point's position, which its reading is from.
+// Whether the samples end with an unbroken stay in the point's position, which its reading is from,
+// and in which the balance was working.
 spec fn is_taken_from(point: Point, samples: [Sample], setup: Setup) -> Bool {
   any start in 0..samples.size {
     is_steady(samples[start..], setup)
+      and never_froze(samples[start..], setup)
       and samples[start].position == point.position
       and is_drawn_from(point.reading, samples[start..], setup)
   }
