@@ -4,8 +4,6 @@
 - **Should a longer `--settle` at a restart reach back?** It doesn't, since a saved point is never
   lost or changed (rule 7). So an earlier point keeps its average and its MOVE ON, and `m` measures
   it again. The table doesn't say which `--settle` or `--repeat` was used.
-- **Should a force that never varies be trusted?** A balance that's stuck, or that's coarser than the
-  gusts, gets MOVE ON at ± 0.01 N. Refusing it would need the balance's resolution as an option.
 - **Should rejecting a point take MOVE ON away?** It doesn't.
 
 ## Rules that must always hold
@@ -48,6 +46,11 @@ Holds
 - A hold that ends after settling but before meeting the target gives a point that's shown as cut
   short, and may be accepted. One that ends unsettled gives none, and is counted on the screen
   if it lasted a block or more.
+- A hold is dropped once `force_n`, as logged, has kept exactly one value in it for ten blocks' time.
+  It gives no point, even one cut short, and is counted on the screen as stuck. A point that was
+  already taken stays, and so does its MOVE ON.
+- The banner then says that the force is stuck, and no hold begins until the value changes, even after
+  a move or `m`. So a freeze that lasts through several positions counts as one stuck hold.
 - `m` drops a hold that's under way, and gives no point for it. It does nothing during CATCHING UP.
 - Nothing is measured until the log's clock is past the last point. Two rising times in a row from
   before that point's average began mean that the clock has restarted. Nothing more is measured from
@@ -86,6 +89,7 @@ The saved table
 - A restart reads the log again from the end of the last point, and forgets `m`. So a hold after that
   point that was dropped by `m` comes back as a pending point, and a position that was being measured
   again is back at its earlier point. A lower `--target` may measure the last position again.
+- After a restart, the counts on the screen are of what came after the last saved point.
 - `--settle` and `--repeat` may change at a restart. The new `--settle` applies to the holds after
   the last point, and the new `--repeat` to every comparison.
 - The demo saves nothing, and prints its table at the end.

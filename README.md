@@ -38,6 +38,10 @@ A point's verdict is `gain`, `loss` or `undecided`. Its drift correction is `pro
 there's an accepted baseline on each side, and then it's `bracketed`. The table is saved as it
 changes, and the same command carries on from it. NOTES.md has the finer rules.
 
+A hold is dropped as stuck once `force_n` has kept exactly one value for ten blocks' time, which is
+5 s by default. **A shorter freeze isn't noticed,** and nor is one that hasn't yet lasted that long
+when the point is taken. A balance that's too coarse to show the gusts counts as stuck too.
+
 ## What's proved
 Averages
 - A sample that's marked as moving is never added to an average, and it ends the hold. Reading that
@@ -46,8 +50,11 @@ Averages
   that's more than 5% off speed. It counts just the samples in its time, leaves out at least the
   first block, and spans 20 blocks or more. Adding up their forces is only tested.
 - Any other sample that's later than the last point begins or continues a hold, unless it's already
-  time to move on or the log's clock has restarted. That a steady force then gives a reading is only
-  tested.
+  time to move on, the force is stuck or the log's clock has restarted. That a steady force then gives
+  a reading is only tested.
+- The force counts as stuck from when it has kept one value within a hold for ten blocks' time until
+  it changes. That hold gives no point, and nothing is averaged meanwhile. The banner and the count
+  of such holds are only tested.
 - Once the log's clock is found to have restarted, nothing more is measured. Finding that is only
   tested.
 

@@ -65,5 +65,6 @@ fn explain(obstacle: Obstacle, monitor: Watch) -> Text {
     :gap => "samples are more than a block ({short_seconds(monitor.setup.block)} s) apart"
     :damaged_line => "a line of the log can't be read"
     :clock_went_back => "the log's clock has gone back"
+    :stuck => "the force is stuck at one value, so check the balance"
   }
 }

@@ -1,11 +1,15 @@
 // One stay of the model in one position, as blocks of samples.
 //
 // The fields are private, so `new` and `add` are the only ways into an average. Every caller has to
-// prove that the model was still, and that nothing came between a sample and the one before.
+// prove that the model was still, that nothing came between a sample and the one before, and that
+// the force wasn't stuck.
 import ./samples { Sample }
 import ./settling { Block, Reading }
 import ./setup { Setup }
 import ./units { Time }
+
+// A force that keeps exactly one value for this many blocks' time comes from a stuck balance.
+const blocks_to_stick = 10
 
 // Whether the model stayed in one position throughout, at the test speed and with no gap.
 pub spec fn is_steady(samples: [Sample], setup: Setup) -> Bool {
@@ -32,6 +36,14 @@ pub spec fn never_froze(samples: [Sample], setup: Setup) -> Bool {
   }
 }
 
+// Whether `next` completes ten blocks' time in which the force has had just its value.
+pub spec fn freezes_at(next: Sample, samples: [Sample], setup: Setup) -> Bool {
+  any first in 0..samples.size {
+    next.time - samples[first].time >= setup.block * 10
+      and every i in first..samples.size { samples[i].force == next.force }
+  }
+}
+
 // Whether the reading is of just the samples in its time, leaves out at least a block's length of
 // opening, and spans 20 blocks or more.
 pub spec fn is_drawn_from(reading: Reading, samples: [Sample], setup: Setup) -> Bool {
@@ -52,11 +64,23 @@ pub type Hold {
   pub readonly samples: ProofOnly<List<Sample>>,
   closed: List<Block> = [],
   open: Block,
+  // The latest force as it was logged, and when it took that value. Scaling would hide a freeze.
+  force: F64,
+  changed_at: Time,
 }
   claim @samples.size > 0 and @samples[0].time == @start and is_steady(@samples, @setup)
   claim every sample in @samples { sample.position == @position }
   claim never_froze(@samples, @setup)
   claim if @reading is some(reading) { is_drawn_from(reading, @samples, @setup) }
+
+  // The force has had its latest value since `changed_at`, and had another just before.
+  claim identical(@force, @samples[@samples.size - 1].force)
+  claim any first in 0..@samples.size {
+    @samples[first].time == @changed_at
+      and (first == 0 or @samples[first - 1].force != @samples[first].force)
+      and every i in first..@samples.size { @samples[i].time >= @changed_at }
+      and every i in first + 1..@samples.size { @samples[i - 1].force == @samples[i].force }
+  }
 
   // The open block has the latest samples, and they're all after the closed blocks.
   claim @open.from <= @open.to and @open.to - @open.from < @setup.block
@@ -95,16 +119,21 @@ pub fn Hold.new(first: Sample, setup: Setup) -> Hold {
     start: first.time,
     samples: proof_only([first]),
     open: block_of(first, setup),
+    force: first.force,
+    changed_at: first.time,
   }
 }
 
 pub fn Hold.add(edit self, sample: Sample) {
   proved require is_usable(sample, @setup)
   proved require carries_on(@samples[@samples.size - 1], sample, @setup)
+  proved require not @is_stuck_at(sample)
 
   claim identical(@samples, old @samples + [sample]) and identical(@setup, old @setup)
 
   @samples = proof_only(@samples + [sample])
+  if sample.force != @force { @changed_at = sample.time }
+  @force = sample.force
   if sample.time - @open.from < @setup.block {
     @open.to = sample.time
     @open.count += 1
@@ -114,6 +143,12 @@ pub fn Hold.add(edit self, sample: Sample) {
 
   @closed.push(replace(edit @open, block_of(sample, @setup)))
   if is_time_to_judge(@closed.size) { @reading = settling.settled_reading(@closed, @setup.target) }
+}
+
+pub fn Hold.is_stuck_at(self, next: Sample) -> Bool {
+  claim result == freezes_at(next, @samples, @setup)
+
+  next.force == @force and next.time - @changed_at >= @setup.block * blocks_to_stick
 }
 
 // The reading of a hold that has ended. A long hold's `reading` lags behind, and a restart would

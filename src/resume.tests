@@ -42,7 +42,17 @@ test "a restart with a lower target carries on measuring, from after the last po
 }
 
 type Length = Int where 0 <= it <= 25
-type Event = quiet(Length) | noisy(Length) | move | rename | slow_air | clock_jump(i8) | damage
+
+type Event =
+  | quiet(Length)
+  | noisy(Length)
+  | frozen(Length)
+  | move
+  | rename
+  | slow_air
+  | clock_jump(i8)
+  | damage
+
 type Events = List<Event> where it.size <= 12
 
 fn log_of(events: [Event]) -> Text {
@@ -54,6 +64,10 @@ fn log_of(events: [Event]) -> Text {
         log += log_lines(
           still(time, time + length, position, _ => F64(index) + noise * rng.normal())
         )
+        time += length
+      }
+      :frozen(length) => {
+        log += log_lines(still(time, time + length, position, _ => 999.0))
         time += length
       }
       :move => log += "{time},50,999,1,{position}\n"

@@ -69,6 +69,10 @@ fn trouble_line(app: App) {
     troubles.push(app.watch.damaged_lines.with_noun("damaged line", "damaged lines"))
   }
 
+  if app.watch.stuck_holds > 0 {
+    troubles.push(app.watch.stuck_holds.with_noun("stuck hold", "stuck holds"))
+  }
+
   missed = app.watch.missed
   if missed.count > 0 {
     place = if missed.last_position.is_empty() { "" } else { ", last at {missed.last_position}" }

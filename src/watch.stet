@@ -1,6 +1,6 @@
 // Follows the samples, and turns each hold into a point. It goes by the log's clock alone, so a log
 // gives the same points whether it's read live or afterward.
-import ./hold { Hold, carries_on, is_drawn_from, is_steady, is_usable, never_froze }
+import ./hold { Hold, carries_on, freezes_at, is_drawn_from, is_steady, is_usable, never_froze }
 import ./results { Point, Results, Status, keeps_measurements }
 import ./samples { Sample }
 import ./settling { Reading }
@@ -9,7 +9,7 @@ import ./setup { Setup }
 const baseline_position = "baseline"
 
 // Why nothing is being averaged.
-pub type Obstacle = no_samples | moving | off_speed | gap | damaged_line | clock_went_back
+pub type Obstacle = no_samples | moving | off_speed | gap | damaged_line | clock_went_back | stuck
 
 pub type Phase =
   | waiting(Obstacle)
@@ -26,6 +26,9 @@ pub type Watch {
   pub readonly phase: Phase = :waiting(:no_samples),
   pub readonly latest: Sample? = none,
   pub readonly missed: Missed = Missed {},
+  pub readonly stuck_holds: Size = 0,
+  // The value that the force is stuck at. Only another value clears it, and not a move or a key.
+  pub readonly stuck_force: F64? = none,
   pub readonly damaged_lines: Size = 0,
   // Set for good once the clock is seen running from before the last point.
   pub readonly has_clock_restarted: Bool = false,
@@ -60,6 +63,9 @@ pub type Watch {
       @has_clock_restarted and @results.points.size == (old @results).points.size
     }
   }
+
+  // Nothing is averaged while the force is stuck.
+  claim if @stuck_force is not none { @phase is :waiting(_) }
 
   // Every new point is of the stay that was under way, even one that's cut short. That stay
   // reaches either to just before this call or to its end.
@@ -133,10 +139,25 @@ pub fn Watch.follow(edit self, sample: Sample) {
     not (old @results).all_end_before(sample.time)
   }
 
-  // Until then, a sample is turned away just when it's unusable, breaks the stay or is in a point's
-  // past.
+  // The force is stuck from when it freezes within a hold until it changes. That hold gives no
+  // point.
+  claim (@stuck_force is not none)
+    == (not old @has_clock_restarted
+      and (old @stuck_force == some(sample.force)
+        or (old @phase is :holding(current)
+          and is_usable(sample, @setup)
+          and (old @results).all_end_before(sample.time)
+          and carries_on(current.samples[current.samples.size - 1], sample, @setup)
+          and freezes_at(sample, current.samples, @setup))))
+  claim if @stuck_force is some(force) {
+    force == sample.force and @results.points == (old @results).points
+  }
+
+  // Apart from those, a sample is turned away just when it's unusable, breaks the stay or is in a
+  // point's past.
   claim (@phase is not :waiting(_))
     == (not @has_clock_restarted
+      and @stuck_force is none
       and is_usable(sample, @setup)
       and (old @results).all_end_before(sample.time)
       and if old @latest is some(previous) { carries_on(previous, sample, @setup) })
@@ -155,6 +176,7 @@ pub fn Watch.follow(edit self, sample: Sample) {
   is_restart = @shows_clock_restart(sample)
   obstacle = @obstacle_to(sample)
   if obstacle is some(reason) { @interrupt(reason) }
+  @stuck_force = if obstacle is some(:stuck) { sample.force } else { none }
   if is_restart { @has_clock_restarted = true }
   (@latest, @followed) = (sample, proof_only(@followed + [sample]))
   if obstacle is not none { return }
@@ -172,7 +194,7 @@ pub fn Watch.follow(edit self, sample: Sample) {
 
 // The line may have said that the model was moving, so it ends the hold.
 pub fn Watch.follow_damaged_line(edit self) {
-  claim @phase is :waiting(_) and @followed.size == 0
+  claim @phase is :waiting(_) and @followed.size == 0 and identical(@stuck_force, old @stuck_force)
   claim @results.points.starts_with((old @results).points)
 
   @damaged_lines += 1
@@ -182,7 +204,7 @@ pub fn Watch.follow_damaged_line(edit self) {
 
 // Drops the hold, if there is one, and starts a new one with the next sample.
 pub fn Watch.measure_again(edit self) {
-  claim @results.points == (old @results).points
+  claim @results.points == (old @results).points and identical(@stuck_force, old @stuck_force)
 
   if @phase is not :waiting(_) { @phase = :waiting(:no_samples) }
 }
@@ -208,6 +230,7 @@ fn Watch.shows_clock_restart(self, sample: Sample) -> Bool {
 
 fn Watch.obstacle_to(self, sample: Sample) -> Obstacle? {
   if @has_clock_restarted { return :clock_went_back }
+  if @stuck_force == some(sample.force) { return :stuck }
   if sample.is_moving { return :moving }
   if not @results.all_end_before(sample.time) { return :clock_went_back }
   if not @setup.is_at_speed(sample) { return :off_speed }
@@ -218,13 +241,17 @@ fn Watch.obstacle_to(self, sample: Sample) -> Obstacle? {
 
   // The model could have moved while there were no samples.
   if sample.time - previous.time > @setup.block { return :gap }
+  if @phase is :holding(current) and current.is_stuck_at(sample) { return :stuck }
   none
 }
 
-// A hold that has settled still gives a point, though it may be less certain than the target.
+// A hold that has settled still gives a point, though it may be less certain than the target,
+// unless its force is stuck.
 fn Watch.interrupt(edit self, reason: Obstacle) {
   :holding(ended) = replace(edit @phase, :waiting(reason)) else return
-  if ended.final_reading() is some(reading) {
+  if reason is :stuck {
+    @stuck_holds += 1
+  } else if ended.final_reading() is some(reading) {
     @results.add(new_point(ended.position, reading))
   } else if ended.has_a_block() {
     @missed = Missed { count: @missed.count + 1, last_position: ended.position }

@@ -87,6 +87,53 @@ test "a position can be measured again" {
   expect monitor.results.points.map(point => point.reading.from) == [0.5, 12.5]
 }
 
+fn frozen(start: Int, end: Int) -> List<Sample> { still(start, end, "wing", _ => 1503.0) }
+
+test "a hold is dropped once its force has kept one value for ten blocks' time" {
+  (block, count) = each((BlockLength(0.5), 50), (BlockLength(0.1), 10), (BlockLength(2), 200))
+  var monitor = Watch.new(Setup { block })
+  for sample in steady(0, 1) + frozen(1, 30)[..count] { monitor.follow(sample) }
+  expect monitor.phase is :holding(_) and monitor.stuck_holds == 0
+
+  monitor.follow(frozen(1, 30)[count])
+  expect monitor.phase is :waiting(:stuck) and monitor.stuck_holds == 1
+}
+
+test "a stuck hold gives no point, even if it had settled" {
+  settled = still(0, 15, "wing", buffeted)
+  expect watched(settled + moving(15, 16)).results.points.size == 1
+
+  monitor = watched(settled + frozen(15, 21) + moving(21, 22))
+  expect monitor.results.points.is_empty() and monitor.stuck_holds == 1
+  expect monitor.missed.count == 0
+}
+
+test "only a new value ends the wait for a stuck force, and not a move, a damaged line or m" {
+  var monitor = watched(frozen(0, 6))
+  monitor.follow(Sample { ..frozen(6, 7)[0], is_moving: true })
+  monitor.follow_damaged_line()
+  monitor.measure_again()
+  for sample in frozen(7, 30) {
+    monitor.follow(sample)
+    expect monitor.phase is :waiting(:stuck)
+  }
+
+  for sample in steady(30, 42) { monitor.follow(sample) }
+  expect monitor.results.points.map(point => point.reading.from) == [30.5]
+  expect monitor.stuck_holds == 1
+}
+
+test "a freeze after the point was taken leaves the point and its signal" {
+  monitor = watched(steady(0, 11) + frozen(11, 40))
+  expect monitor.phase is :measured and monitor.stuck_holds == 0
+  expect monitor.results.points == watched(steady(0, 11)).results.points
+}
+
+test "time outside the hold doesn't count toward a freeze" {
+  before = frozen(0, 20).map(sample => Sample { ..sample, is_moving: sample.time >= 4 })
+  expect watched(before + frozen(20, 24)).phase is :holding(_)
+}
+
 type Stretch = quiet(u8) | noisy(u8) | move(u8) | slow_air(u8) | silence(u8) | same_time
 
 fn samples_of(stretches: [Stretch]) -> List<Sample> {
