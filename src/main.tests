@@ -361,6 +361,31 @@ test "the banner says that the force is stuck, and measuring begins once it chan
   })
 }
 
+fn shows_rejection(program: HostProcess) -> Bool {
+  shows(program, "point 1 is rejected · m measures again")
+    and not screen(program).contains("MOVE ON")
+}
+
+test "a rejected point has no signal, even after a restart, until it's taken back" with scenarios {
+  with_log(0, () => {
+    first = start_watching()
+    expect shows(first, "for the log to grow")
+    append_text(log_lines(visit(0, 15, "flap", 1500.0)))
+    expect shows(first, "MOVE ON")
+    first.type_text("r")
+    expect shows_rejection(first)
+    first.type_text("q")
+    expect first.wait_for_exit(1s) == 0
+
+    second = start_watching()
+    expect shows(second, "for the log to grow")
+    append_text(log_lines(stay(15, 16, "flap", 1500.0)))
+    expect shows_rejection(second) and not second.terminal_output().contains("MOVE ON")
+    second.type_text("\x1b[A" + each("u", "a"))
+    expect shows(second, "MOVE ON")
+  })
+}
+
 test "the demo takes a point, and prints its table at the end" with scenarios {
   scenarios.run(main, autostart: false, () => {
     program = start_command("demo --target 2", has_terminal: true)
