@@ -18,7 +18,17 @@ pub data Banner { signal: Signal, detail: Text }
 
 pub fn banner_for(app: App) -> Banner {
   // Old news mustn't pass for a signal, since the model may have been moved since.
-  claim (result.signal == :move_on) == (app.link is :live and app.watch.phase is :measured)
+  claim (result.signal == :move_on)
+    == (app.link is :live
+      and app.watch.phase is :measured
+      and app.points().last()?.status != :rejected)
+
+  // The crew is never sent on without a reading that's good enough and that the operator may keep.
+  claim if result.signal == :move_on {
+    app.points().last() is some(point)
+      and point.status is :pending | :accepted
+      and point.reading.uncertainty <= app.watch.setup.target
+  }
 
   match app.link {
     :live => phase_banner(app.watch)
