@@ -4,7 +4,6 @@
 - **Should a longer `--settle` at a restart reach back?** It doesn't, since a saved point is never
   lost or changed (rule 7). So an earlier point keeps its average and its MOVE ON, and `m` measures
   it again. The table doesn't say which `--settle` or `--repeat` was used.
-- **Should rejecting a point take MOVE ON away?** It doesn't.
 
 ## Rules that must always hold
 1. A sample taken while the model moves never enters an average.
@@ -19,6 +18,7 @@
 7. A point that was saved is never lost or counted twice, even after a crash.
 8. No average includes a hold's first S seconds, where S is the `--settle` that it was measured with.
 9. A gain that's no larger than `--repeat` is undecided.
+10. I'm never told to move on for a point that I've rejected.
 
 ## Other rules
 The log
@@ -70,6 +70,8 @@ Comparisons
 The screen
 - Lines that were in the log at the start give points, but no signal. If the log stands still for
   2 s more than a block, the signal gives way to NO DATA.
+- While the present position's point is rejected, the banner says so in place of MOVE ON, and that `m`
+  measures again. Accepting it, or making it pending, brings MOVE ON back if the stay is unbroken.
 - A log that's removed, replaced or cut short isn't read any further. One that's written over in
   place is noticed by a change in the last 256 bytes that were read.
 - `--settle` and `--repeat` are each shown unless they're 0.

@@ -59,8 +59,8 @@ Averages
   tested.
 
 The signal
-- MOVE ON is shown only while the latest point's uncertainty is within the target. That the force has
-  really settled is **not** proved, and isn't always so (see below).
+- MOVE ON is shown only while the latest point's uncertainty is within the target, and that point
+  isn't rejected. That the force has really settled is **not** proved, and isn't always so (see below).
 - It's for the present position. It begins with a point from the stay that's under way, and ends at
   the first line that would have ended the hold. After a restart it carries on from the last saved
   point, and finding that in the log is only tested.

@@ -2,11 +2,13 @@
 import extra/tui { Color }
 import ./app { App }
 import ./hold { Hold }
+import ./results { Point }
 import ./units { short_seconds }
 import ./watch { Obstacle, Watch }
 
 pub table Signal | title: Str    | color: Color {
   move_on        | "MOVE ON"     | :green
+  rejected       | "REJECTED"    | :red
   averaging      | "AVERAGING"   | :cyan
   settling       | "SETTLING"    | :yellow
   waiting        | "WAITING"     | :white
@@ -43,14 +45,22 @@ fn phase_banner(monitor: Watch) -> Banner {
   match monitor.phase {
     :waiting(obstacle) => Banner { signal: :waiting, detail: explain(obstacle, monitor) }
     :holding(current) => hold_banner(current, monitor)
-    :measured => {
-      points = monitor.results.points
-      reading = points[points.size - 1].reading
-      Banner {
-        signal: :move_on,
-        detail: "point {points.size} is {reading.force} ± {reading.uncertainty} N",
-      }
+    :measured => measured_banner(monitor.results.points)
+  }
+}
+
+fn measured_banner(points: [Point]) -> Banner {
+  point = points[points.size - 1]
+  if point.status is :rejected {
+    return Banner {
+      signal: :rejected,
+      detail: "point {points.size} is rejected · m measures again",
     }
+  }
+
+  Banner {
+    signal: :move_on,
+    detail: "point {points.size} is {point.reading.force} ± {point.reading.uncertainty} N",
   }
 }
 

@@ -48,6 +48,23 @@ test "m measures the position again" {
   expect screen_after(edit app, "m").contains("WAITING") and app.points().size == 4
 }
 
+test "only the present position's point takes the signal away by being rejected" {
+  var app = App.new(watched(short_test()))
+  expect screen_after(edit app, "rrr").contains("MOVE ON")
+  expect screen_after(edit app, "r").contains("point 4 is rejected")
+
+  _ = screen_after(edit app, "m")
+  for sample in steady(80, 91, "baseline") { app.follow(sample) }
+  expect screen_after(edit app, "").contains("point 5 is 1500.00")
+}
+
+test "taking a rejection back doesn't bring the signal back once the stay is broken" {
+  var app = App.new(watched(steady(0, 11)))
+  _ = screen_after(edit app, "r")
+  for sample in moving(11, 12) + steady(12, 14) { app.follow(sample) }
+  expect screen_after(edit app, "{up}{each("u", "a")}").contains("SETTLING")
+}
+
 test "m neither drops nor repeats an old hold while the log is being caught up with" {
   pressed = each(300, 330)  // These are just before and just after the second point is taken.
   samples = short_test()[..330] + steady(33, 50, "wing", 1510.2)

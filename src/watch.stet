@@ -14,7 +14,7 @@ pub type Obstacle = no_samples | moving | off_speed | gap | damaged_line | clock
 pub type Phase =
   | waiting(Obstacle)
   | holding(Hold)
-  // The last point was taken in this position, and it's time to move on.
+  // The last point was taken in this position, and it's time to move on unless that's rejected.
   | measured
 
 // The holds that ended before they settled, and so gave no point.
