@@ -386,6 +386,25 @@ test "a rejected point has no signal, even after a restart, until it's taken bac
   })
 }
 
+test "0.0 and 1.0 under moving give the same table as 0 and 1, and 0.5 is damaged" with scenarios {
+  lines = log_lines(visit(0, 31, "baseline", 1500.0) + visit(31, 62, "flap", 1503.0))
+  with_log(0, () => {
+    var tables = List<Text?>()
+    for point in ["", ".0"] {
+      flagged = lines.replace("false", "0{point}").replace("true", "1{point}")
+      write_file("log.csv", log_header + flagged + "62,50,1503,0.5,flap\n")
+      write_file("results.csv", "")
+      program = start_watching()
+      expect shows(program, "1 damaged line") and saved() == ["baseline pending", "flap pending"]
+      program.type_text("q")
+      expect program.wait_for_exit(1s) == 0
+      tables.push(read_file("results.csv"))
+    }
+
+    expect tables[0] == tables[1]
+  })
+}
+
 test "the demo takes a point, and prints its table at the end" with scenarios {
   scenarios.run(main, autostart: false, () => {
     program = start_command("demo --target 2", has_terminal: true)
