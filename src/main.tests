@@ -395,7 +395,7 @@ test "0.0 and 1.0 under moving give the same table as 0 and 1, and 0.5 is damage
       write_file("log.csv", log_header + flagged + "62,50,1503,0.5,flap\n")
       write_file("results.csv", "")
       program = start_watching()
-      expect shows(program, "1 damaged line") and saved() == ["baseline pending", "flap pending"]
+      expect shows(program, "\n1 damaged line") and saved() == ["baseline pending", "flap pending"]
       program.type_text("q")
       expect program.wait_for_exit(1s) == 0
       tables.push(read_file("results.csv"))

@@ -37,6 +37,30 @@ test "a damaged line isn't a sample" {
   expect read_line(line) is none
 }
 
+test "moving is read by its value, however the number is written" {
+  (sign, tenths, zeros) =
+    (each("", "+", "-"), each(0, 1, 5, 9, 10, 11, 20, 100), "0".repeat(each(0, 1, 18)))
+  cell = sign + each(
+    "{tenths / 10}.{tenths % 10}{zeros}",
+    "{zeros}{tenths / 10}.{tenths % 10}E+00",
+    "{tenths}{zeros}e-{zeros.size + 1}",
+  )
+  expected: Bool? = if tenths == 0 {
+    false
+  } else if tenths == 10 and sign != "-" {
+    true
+  } else {
+    none
+  }
+
+  expect read_line("1,50,1500, {cell} ,a")?.is_moving == expected
+}
+
+test "a number under moving that only rounds to 0 or 1 is damaged" {
+  cell = each("1e-999", "0.99999999999999999999", "1.00000000000000000001")
+  expect read_line("1,50,1500,{cell},a") is none
+}
+
 test "no line causes a panic" (line: List<u8>) { _ = read_line(line) }
 
 // These are as a data system on Windows writes them, where ° is the one byte 0xb0.
