@@ -33,6 +33,7 @@ Holds
 - A line is damaged if it has the wrong number of cells, a value that can't be read, a force beyond
   a million newtons or a time beyond ten billion seconds. A last line with no line ending is waited
   for.
+- `moving` is `true`, `false` or any number that equals 1 or 0. Any other number makes the line damaged.
 - A line that isn't UTF-8 is read as Latin-1. A quote inside an unquoted cell is ordinary text.
 - A later header counts as a damaged line, and names the columns from there on. If it lacks one,
   every line is damaged until the next header. Of two columns with the same name, the first is read.

@@ -8,6 +8,9 @@ const max_force = 1_000_000.0
 // Data systems seldom quote a name such as gurney 1/2", and may put a space after each comma.
 const leniency = csv.Leniency { quotes: :allow_bare, trim_around_quotes: true }
 
+// What may surround a number's significant digits.
+const padding = ascii_set("+-0.")
+
 const required_names: [Str] = ["time_s", "speed_mps", "force_n", "moving"]
 
 pub data Sample { time: Time, speed: F64, force: F64, is_moving: Bool, position: Text }
@@ -99,5 +102,16 @@ fn read_number(cell: Str) -> F64? {
 table read_flag(cell: Str) -> Bool? {
   "1" or "true"  => true
   "0" or "false" => false
-  else           => none
+  else           => read_numeric_flag(cell)
+}
+
+// The digits are looked at too, since a float rounds 1e-999 to 0.
+fn read_numeric_flag(cell: Str) -> Bool? {
+  number = try read_number(cell)
+  (mantissa, _) = cell.cut('e')
+  match mantissa.trim_chars(padding) {
+    "" => false
+    "1" if number == 1.0 => true
+    else => none
+  }
 }
