@@ -132,6 +132,15 @@ test "a number that's too wide for its column isn't shown in part" {
   expect row_of(screen_for(steady(0, 11, "wing", -123456.0)), 1) == "1 wing ######## 0.01 pending"
 }
 
+test "two long names can be told apart at 80 columns" {
+  (first, second) = ("front wing flap +1", "front wing flap +2")
+  var app = App.new(watched(steady(0, 11, first) + steady(11, 22, second)))
+  expect screen_after(edit app, "").contains(first)
+
+  next = screen_after(edit app, Key.move_down.typed)
+  expect next.contains(second) and not next.contains(first)
+}
+
 test "no keys or clicks change a measurement or lose the selection" (choices: List<u8>) {
   var app = App.new(watched(short_test())), session = ui.Session.new((80, 24))
   readings = app.points().map(point => point.reading)
