@@ -141,6 +141,35 @@ test "two long names can be told apart at 80 columns" {
   expect next.contains(second) and not next.contains(first)
 }
 
+table Letter | shown: Str {
+  narrow     | "x"
+  accented   | "é"
+  wide       | "翼"
+  spaced     | "a b"
+}
+
+type Letters = List<Letter> where it.size <= 60
+type Selection = Int where 0 <= it <= 3
+
+// A name of wide letters needs more than a row, so spaces and line endings are passed over.
+test "a selected point's whole name is shown, beside its row and its sentence" (
+  letters: Letters,
+  selected: Selection,
+) {
+  drawn = letters.map(letter => letter.shown).join("") + each("x", "翼").repeat(60)
+  name = drawn.char_list()[..60].map(char => "{char}").join("").trim()
+  plain = short_test().map(sample => Sample { ..sample, position: "p" })
+  var before = App.new(watched(plain))
+  var app = App.new(watched(plain.map(sample => Sample { ..sample, position: name })))
+  keys = "ba" + Key.move_up.typed + Key.move_down.typed.repeat(selected)
+  (was, screen) = (screen_after(edit before, keys), screen_after(edit app, keys))
+  expect screen.words().list().join("").contains(name.replace(" ", ""))
+
+  (_, some(cells)) = row_of(was, selected + 1).cut_text(" p ") else panic("the row has its name")
+  expect row_of(screen, selected + 1).ends_with(cells)
+  expect screen.lines().last_items(2) == was.lines().last_items(2)
+}
+
 test "no keys or clicks change a measurement or lose the selection" (choices: List<u8>) {
   var app = App.new(watched(short_test())), session = ui.Session.new((80, 24))
   readings = app.points().map(point => point.reading)
