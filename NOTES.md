@@ -76,6 +76,7 @@ The screen
 - A log that's removed, replaced or cut short isn't read any further. One that's written over in
   place is noticed by a change in the last 256 bytes that were read.
 - `--settle` and `--repeat` are each shown unless they're 0.
+- The selected row's name is shown below the table, and is whole if it has up to 60 characters.
 - A number that's too wide for its column is shown as `####`. The saved table has it in full.
 
 The saved table

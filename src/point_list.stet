@@ -1,4 +1,5 @@
-// The table of points on the screen, and a sentence about the one that's selected.
+// The table of points on the screen, and the name of the one that's selected, with a sentence about
+// it.
 import extra/term_ui as ui
 import extra/tui { Color, Style }
 import ./app { App }
@@ -44,6 +45,8 @@ pub fn show(edit app: App) {
     ui.label(fitted(cell.text, columns[column]), style: style, align: columns[column].align)
   })
 
+  // At 80 columns, three rows hold 60 characters even if they're double width and wrap badly.
+  ui.column(height: :at_most(3), () => ui.text(name_selection(app)))
   ui.label(describe_selection(app, runs))
 }
 
@@ -99,6 +102,23 @@ fn cells_of_point(point: Point, runs: Baselines, setup: Setup) -> List<Cell> {
       color: if found.is_provisional { :yellow } else { :usual },
     },
   ]
+}
+
+// The table only has room for the start of a name.
+fn name_selection(app: App) -> Text {
+  position: Str = if app.points().get(app.selected) is some(point) {
+    point.position
+  } else if app.watch.phase is :holding(current) {
+    current.position
+  } else {
+    ""
+  }
+
+  if position.is_empty() {
+    "Point {app.selected + 1}"
+  } else {
+    "Point {app.selected + 1}: {position}"
+  }
 }
 
 fn describe_selection(app: App, runs: Baselines) -> Text {

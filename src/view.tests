@@ -141,6 +141,18 @@ test "two long names can be told apart at 80 columns" {
   expect next.contains(second) and not next.contains(first)
 }
 
+test "the hold that's under way has its whole name shown too" {
+  expect screen_for(steady(0, 5, "front wing flap +1")).contains("Point 1: front wing flap +1")
+}
+
+test "a name that's far too long leaves room for the rest of the screen" {
+  screen = screen_for(steady(0, 11, "flap ".repeat(1000).trim()))
+  expect screen.contains("MOVE ON")
+    and screen.contains("Averaged 10 s.")
+    and screen.contains("q quit")
+  expect row_of(screen, 1).ends_with("1500.00 0.01 pending")
+}
+
 table Letter | shown: Str {
   narrow     | "x"
   accented   | "é"
