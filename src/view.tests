@@ -182,6 +182,12 @@ test "a selected point's whole name is shown, beside its row and its sentence" (
   expect screen.lines().last_items(2) == was.lines().last_items(2)
 }
 
+test "the help calls u pending, and promises no undo" {
+  screen = screen_for(short_test())
+  expect screen.contains("a accept  r reject  u pending  b baseline  m measure again  q quit")
+  expect not screen.contains("undo")
+}
+
 test "no keys or clicks change a measurement or lose the selection" (choices: List<u8>) {
   var app = App.new(watched(short_test())), session = ui.Session.new((80, 24))
   readings = app.points().map(point => point.reading)
@@ -197,7 +203,7 @@ test "no keys or clicks change a measurement or lose the selection" (choices: Li
 table Key   | typed: Str {
   accept    | "a"
   reject    | "r"
-  undo      | "u"
+  pending   | "u"
   baseline  | "b"
   measure   | "m"
   move_up   | "\x1b[A"
@@ -221,7 +227,7 @@ test "keys do as a plain list would, and the screen agrees with the saved table"
       :measure => {}
       _ if selected == 4 => {}
       :baseline => model[selected].is_baseline = not model[selected].is_baseline
-      :undo => model[selected].status = :pending
+      :pending => model[selected].status = :pending
       :accept | :reject => {
         model[selected].status = if key is :accept { :accepted } else { :rejected }
         while selected < 4 and model[selected].status is not :pending { selected += 1 }
