@@ -24,7 +24,7 @@ pub fn show(edit app: App) {
 
   if ui.is_pressed(:char('a'), help: "accept") { app.decide(:accepted) }
   if ui.is_pressed(:char('r'), help: "reject") { app.decide(:rejected) }
-  if ui.is_pressed(:char('u'), help: "undo") { app.decide(:pending) }
+  if ui.is_pressed(:char('u'), help: "pending") { app.decide(:pending) }
   if ui.is_pressed(:char('b'), help: "baseline") { app.toggle_baseline() }
   if ui.is_pressed(:char('m'), help: "measure again") { app.measure_again() }
   if ui.is_pressed(:char('q'), help: "quit") { ui.quit() }
