@@ -24,6 +24,7 @@ Columns are found by name, and others are ignored. `position` is optional, and a
 | `--target` | 0.5 | The uncertainty at which to move on, in newtons. |
 | `--block` | 0.5 | A block's length, in seconds. A hold takes at least 21. Make it longer than the time between samples, and than a typical gust, and at least a quarter of the time constant with which the force settles. |
 | `--better` | more | `more` for downforce, `less` for drag. |
+| `--settle` | 0 | How long to wait at the start of each hold, in seconds. Nothing from that time is averaged. |
 
 | Key | |
 |-|-|

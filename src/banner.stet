@@ -65,6 +65,11 @@ fn measured_banner(points: [Point]) -> Banner {
 }
 
 fn hold_banner(current: Hold, monitor: Watch) -> Banner {
+  wait = current.wait_left().to_int(:ceiling)
+  if wait > 0 {
+    return Banner { signal: :settling, detail: "{wait} s left to wait before averaging" }
+  }
+
   now = monitor.latest?.time else current.start
   held = "held {(now - current.start).to_int(:down)} s"
   reading = current.reading

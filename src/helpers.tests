@@ -54,8 +54,8 @@ pub fn buffeted(second: F64) -> F64 {
   if second % 1.0 < 0.45 { 1503.0 } else { 1497.0 }
 }
 
-pub fn watched(samples: [Sample]) -> Watch {
-  var monitor = Watch.new(Setup {})
+pub fn watched(samples: [Sample], setup: Setup = Setup {}) -> Watch {
+  var monitor = Watch.new(setup)
   for sample in samples { monitor.follow(sample) }
   monitor
 }

@@ -6,7 +6,7 @@
 import ./samples { Sample }
 import ./settling { Block, Reading }
 import ./setup { Setup }
-import ./units { Time }
+import ./units { Seconds, Time }
 
 // A force that keeps exactly one value for this many blocks' time comes from a stuck balance.
 const blocks_to_stick = 10
@@ -44,17 +44,18 @@ pub spec fn freezes_at(next: Sample, samples: [Sample], setup: Setup) -> Bool {
   }
 }
 
-// Whether the reading is of just the samples in its time, leaves out at least a block's length of
-// opening, and spans 20 blocks or more.
+// Whether the reading is of just the samples in its time, leaves out the wait and at least a
+// block's length after it, and spans 20 blocks or more.
 pub spec fn is_drawn_from(reading: Reading, samples: [Sample], setup: Setup) -> Bool {
   samples.size > 0
-    and reading.from - samples[0].time >= setup.block
+    and reading.from - samples[0].time >= setup.settle + setup.block
     and reading.to - reading.from >= setup.block * 19
     and reading.to < samples[samples.size - 1].time
     and reading.count == samples.count(sample => reading.from <= sample.time <= reading.to)
 }
 
-// The open block is never averaged, so a hold loses its last instants when it ends.
+// The open block is never averaged, so a hold loses its last instants when it ends. During the
+// wait, it has just the latest sample.
 pub type Hold {
   pub readonly setup: Setup,
   pub readonly position: Text,
@@ -90,15 +91,20 @@ pub type Hold {
       and every sample in @samples { sample.time <= last.to or sample.time >= @open.from }
   }
 
-  // Blocks begin at least a block's length apart.
-  claim @open.from.units >= @start.units + @closed.size * @setup.block.units
+  // Blocks begin after the wait, and at least a block's length apart.
+  claim if @open.from - @start < @setup.settle {
+    @closed.size == 0 and @open.from == @open.to
+  } else {
+    @open.from.units >= @start.units + @setup.settle.units + @closed.size * @setup.block.units
+  }
+
   claim every i, block in @closed {
-    block.from.units >= @start.units + i * @setup.block.units
+    block.from.units >= @start.units + @setup.settle.units + i * @setup.block.units
       and @open.from.units >= block.from.units + (@closed.size - i) * @setup.block.units
   }
 
-  // Each sample is counted once.
-  claim @open.count == count_from(@open.from, @samples)
+  // Each sample after the wait is counted once.
+  claim if @open.from - @start >= @setup.settle { @open.count == count_from(@open.from, @samples) }
   claim every i in 0..@closed.size {
     @closed[i..].sum(block => block.count) + @open.count == count_from(@closed[i].from, @samples)
   }
@@ -134,6 +140,11 @@ pub fn Hold.add(edit self, sample: Sample) {
   @samples = proof_only(@samples + [sample])
   if sample.force != @force { @changed_at = sample.time }
   @force = sample.force
+  if @wait_left() > 0 {
+    @open = block_of(sample, @setup)
+    return
+  }
+
   if sample.time - @open.from < @setup.block {
     @open.to = sample.time
     @open.count += 1
@@ -166,7 +177,9 @@ pub fn Hold.final_reading(self) -> Reading? {
   settling.settled_reading(@closed, @setup.target)
 }
 
-pub fn Hold.has_a_block(self) -> Bool { not @closed.is_empty() }
+pub fn Hold.has_lasted_a_block(self) -> Bool { @open.to - @start >= @setup.block }
+
+pub fn Hold.wait_left(self) -> Seconds { max(@setup.settle - (@open.to - @start), 0) }
 
 fn block_of(sample: Sample, setup: Setup) -> Block {
   Block { from: sample.time, to: sample.time, count: 1, total: setup.scaled_force(sample) }

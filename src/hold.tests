@@ -13,8 +13,8 @@ fn hold_of(count: Size, speed: F64, force: fn(Int) -> F64) -> Hold {
 }
 
 test "a block is only averaged once a later sample has closed it" {
-  expect not hold_of(5, 50.0, _ => 1500.0).has_a_block()
-  expect hold_of(6, 50.0, _ => 1500.0).has_a_block()
+  expect not hold_of(5, 50.0, _ => 1500.0).has_lasted_a_block()
+  expect hold_of(6, 50.0, _ => 1500.0).has_lasted_a_block()
   expect hold_of(105, 50.0, _ => 1500.0).reading is none
   expect hold_of(110, 50.0, i => if i < 105 { 1500.0 } else { 9999.0 }).reading
     == Reading { from: 0.5, to: 10.4, count: 100, force: 1500, uncertainty: 0.01 }

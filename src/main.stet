@@ -14,7 +14,7 @@ import ./demo
 import ./feed
 import ./results_csv
 import ./results_file
-import ./setup { Better, BlockLength, Setup, Speed }
+import ./setup { Better, BlockLength, Setup, Speed, Wait }
 import ./station { Station }
 import ./units { Uncertainty }
 import ./view
@@ -26,6 +26,7 @@ data Options {
   target: Uncertainty = 0.5,  // the uncertainty at which to move on, in newtons
   block: BlockLength = 0.5,   // the length of a block, in seconds
   better: Better = :more,     // whether more force is a gain, or less
+  settle: Wait = 0,           // how long to wait at the start of each hold, in seconds
   command: Command,
 }
 
@@ -117,6 +118,7 @@ fn main() -> u8 {
     target: options.target,
     block: options.block,
     better: options.better,
+    settle: options.settle,
   }
 
   match options.command {

@@ -150,6 +150,8 @@ test "it says why it can't start" with scenarios {
       ("watch log.csv results.csv --speed 0", 2, "--speed"),
       ("watch log.csv results.csv --target 0", 2, "--target"),
       ("watch log.csv results.csv --block 0", 2, "--block"),
+      ("watch log.csv results.csv --settle -1", 2, "--settle"),
+      ("watch log.csv results.csv --settle soon", 2, "--settle"),
     ] {
       outcome = run_command(arguments)
       expect outcome.exit_code == code and outcome.stderr.contains(reason)
@@ -402,6 +404,16 @@ test "0.0 and 1.0 under moving give the same table as 0 and 1, and 0.5 is damage
     }
 
     expect tables[0] == tables[1]
+  })
+}
+
+test "--settle leaves out a hold's opening, and a shorter hold ends unsettled" with scenarios {
+  flap = visit(0, 31, "flap", 1505.0) + stay(31, 61, "flap", 1500.0)
+  with_log(0, () => {
+    append_text(log_lines(flap + visit(61, 87, "brief", 1500.0) + visit(87, 88, "next", 1500.0)))
+    program = start_command("watch log.csv results.csv --settle 30", has_terminal: true)
+    expect shows(program, "1 hold ended unsettled, last at brief")
+    expect saved_points() is [point] and point.reading.force == 1500 and point.reading.from >= 31
   })
 }
 

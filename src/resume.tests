@@ -1,7 +1,7 @@
 import io
 import random
 import system { FakeDisk }
-import ./helpers { log_header, log_lines, moving, results_of, still }
+import ./helpers { log_header, log_lines, moving, results_of, steady, still }
 import ./results { Point }
 
 with Fs, Disk, FileInfo, FileControl = FakeDisk.new()
@@ -39,6 +39,13 @@ test "a restart with a lower target carries on measuring, from after the last po
   second = points_after(log, first, Setup { target: 0.1 })
   expect first.size == 1 and second.size == 2 and second[0] == first[0]
   expect second[1].reading.uncertainty <= 0.1
+}
+
+test "a new wait at a restart keeps the saved points, and applies to the holds after them" {
+  log = log_lines(steady(0, 12) + moving(12, 13) + steady(13, 60))
+  first = points_after(log, [])[..1]
+  expect points_after(log, first, Setup { settle: 30 }).map(point => point.reading.from)
+    == [0.5, 43.6]  // The first sample under a new name counts as part of the move.
 }
 
 type Length = Int where 0 <= it <= 25
@@ -82,8 +89,9 @@ fn log_of(events: [Event]) -> Text {
 }
 
 test "a restart after any point gives the points of a run that never stopped" (events: Events) {
+  setup = each(Setup {}, Setup { settle: 1 })
   log = log_of([Event.quiet(12), :move, :noisy(15)] + events + [Event.move])
-  all = points_after(log, [])
+  all = points_after(log, [], setup)
   expect not all.is_empty()
-  for count in 1..=all.size { expect points_after(log, all[..count]) == all }
+  for count in 1..=all.size { expect points_after(log, all[..count], setup) == all }
 }

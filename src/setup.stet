@@ -7,6 +7,7 @@ const speed_tolerance = 0.05
 
 pub type Speed = F64 where 1.0 <= it <= 1000.0, "must be from 1 to 1000 m/s"
 pub type BlockLength = Seconds where 0.001 <= it <= 3600, "must be from 0.001 to 3600 seconds"
+pub type Wait = Seconds where it >= 0, "can't be negative"
 
 // Which way the force has to change to count as a gain.
 pub type Better = more | less
@@ -16,6 +17,8 @@ pub data Setup {
   target: Uncertainty = 0.5,
   block: BlockLength = 0.5,
   better: Better = :more,
+  // How much of each hold's opening is left out, before the rest is judged.
+  settle: Wait = 0,
 }
 
 pub fn Setup.is_at_speed(self, sample: Sample) -> Bool {

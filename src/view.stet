@@ -6,6 +6,7 @@ import ./banner
 import ./charts
 import ./point_list
 import ./results { keeps_measurements }
+import ./units { short_seconds }
 
 // This runs again after every key or timer, so the state is only changed inside a handler.
 pub fn show(edit app: App) {
@@ -41,6 +42,10 @@ fn header(app: App) {
       style: Style { dim: true },
     )
   })
+
+  if setup.settle > 0 {
+    ui.label("settle {short_seconds(setup.settle)} s", style: Style { dim: true }, align: :right)
+  }
 }
 
 // It's in reverse video, so that it still stands out on a terminal with no colors.

@@ -37,6 +37,21 @@ test "the banner follows a hold from the move to the signal" {
   expect done.contains("MOVE ON") and done.contains("point 4 is 1500.60 ± 0.01 N")
 }
 
+test "the banner counts down the wait, and the header has it unless it's 0" {
+  (count, expected) = each(
+    (1, "30 s left to wait"),
+    (181, "12 s left to wait"),
+    (300, " 1 s left to wait"),
+    (301, "held 30 s, and not yet steady"),
+  )
+  var app = App.new(watched(steady(0, 31)[..count], Setup { settle: 30 }))
+  screen = screen_after(edit app, "")
+  expect screen.contains("SETTLING")
+    and screen.contains(expected)
+    and screen.contains("settle 30 s")
+  expect not screen_for(steady(0, 31)[..count]).contains("settle")
+}
+
 test "the signal isn't shown unless the log is live" {
   var app = App.new(watched(short_test()))
   app.link = each(Link.catching_up, :listening, :silent(3s), :broken("oh dear"))

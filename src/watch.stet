@@ -169,6 +169,12 @@ pub fn Watch.follow(edit self, sample: Sample) {
 
   claim if old @phase is :measured { @phase is not :holding(_) }
 
+  // Every hold has a wait of its own, even if the model has been still for longer, as after `m`.
+  claim if old @phase is :waiting(_) and @phase is :holding(begun) { begun.start == sample.time }
+  claim every point in @results.points[(old @results).points.size..] {
+    old @phase is :holding(ended) and point.reading.from - ended.start > @setup.settle
+  }
+
   // Samples never change or remove a point, and never accept one.
   claim @results.points.starts_with((old @results).points)
   claim every point in @results.points[(old @results).points.size..] { point.status == :pending }
@@ -205,6 +211,7 @@ pub fn Watch.follow_damaged_line(edit self) {
 // Drops the hold, if there is one, and starts a new one with the next sample.
 pub fn Watch.measure_again(edit self) {
   claim @results.points == (old @results).points and identical(@stuck_force, old @stuck_force)
+  claim @phase is :waiting(_)
 
   if @phase is not :waiting(_) { @phase = :waiting(:no_samples) }
 }
@@ -253,7 +260,7 @@ fn Watch.interrupt(edit self, reason: Obstacle) {
     @stuck_holds += 1
   } else if ended.final_reading() is some(reading) {
     @results.add(new_point(ended.position, reading))
-  } else if ended.has_a_block() {
+  } else if ended.has_lasted_a_block() {
     @missed = Missed { count: @missed.count + 1, last_position: ended.position }
   }
 }

@@ -1,7 +1,7 @@
 import random
 import ./helpers { buffeted, moving, steady, still, watched }
-import ./setup { BlockLength }
-import ./units { Seconds }
+import ./setup { BlockLength, Wait }
+import ./units { Seconds, Time }
 
 test "a point is taken once, as soon as the target is met" {
   expect watched(steady(0, 11)[..105]).phase is :holding(_)
@@ -87,12 +87,38 @@ test "a position can be measured again" {
   expect monitor.results.points.map(point => point.reading.from) == [0.5, 12.5]
 }
 
+test "a hold that's begun by m has the whole wait" {
+  var monitor = watched(steady(0, each(3, 20)), Setup { settle: 5 })
+  monitor.measure_again()
+  start = (monitor.latest else panic("there were samples")).time.to_int(:ceiling)
+  for sample in steady(start, start + 16) { monitor.follow(sample) }
+  expect monitor.results.points.last()?.reading.from == Time(start) + 5.5
+}
+
+test "a hold that ends during the wait ended unsettled, if it lasted a block" {
+  (count, missed) = each((5, 0), (6, 1), (299, 1))
+  monitor = watched(steady(0, 30)[..count] + moving(30, 31), Setup { settle: 30 })
+  expect monitor.results.points.is_empty() and monitor.missed.count == missed
+}
+
+type Hundredths = Int where 0 <= it <= 3000
+
+test "a wait gives the point of a hold that began after it" (wait: Hundredths, seed: u8) {
+  var rng = random.new(seed)
+  settle = Seconds.units(wait * 10_000)
+  noise = each(0.5, 8.0)  // With the larger, the point is cut short.
+  hold = still(0, 60, "wing", second => 20.0 * (-second / 4.0).exp() + noise * rng.normal())
+  late = hold.filter(sample => sample.time >= settle)
+  expect watched(hold + moving(60, 61), Setup { settle }).results.points
+    == watched(late + moving(60, 61)).results.points
+}
+
 fn frozen(start: Int, end: Int) -> List<Sample> { still(start, end, "wing", _ => 1503.0) }
 
 test "a hold is dropped once its force has kept one value for ten blocks' time" {
   (block, count) = each((BlockLength(0.5), 50), (BlockLength(0.1), 10), (BlockLength(2), 200))
-  var monitor = Watch.new(Setup { block })
-  for sample in steady(0, 1) + frozen(1, 30)[..count] { monitor.follow(sample) }
+  setup = Setup { block, settle: each(Wait(0), Wait(60)) }
+  var monitor = watched(steady(0, 1) + frozen(1, 30)[..count], setup)
   expect monitor.phase is :holding(_) and monitor.stuck_holds == 0
 
   monitor.follow(frozen(1, 30)[count])
