@@ -48,8 +48,9 @@ Averages
 - A sample that's marked as moving is never added to an average, and it ends the hold. Reading that
   mark from the log is only tested.
 - An average never spans a change of position, a gap, a step back in time, a damaged line or air
-  that's more than 5% off speed. It counts just the samples in its time, leaves out at least the
-  first block, and spans 20 blocks or more. Adding up their forces is only tested.
+  that's more than 5% off speed. It counts just the samples in its time, leaves out the hold's first
+  `--settle` seconds and at least a block more, and spans 20 blocks or more. A hold that's begun by `m`
+  has the whole wait too. Adding up the forces is only tested.
 - Any other sample that's later than the last point begins or continues a hold, unless it's already
   time to move on, the force is stuck or the log's clock has restarted. That a steady force then gives
   a reading is only tested.
@@ -117,5 +118,26 @@ a second, with gusts of about 1.7 N and the default target of 0.5 N.
 | 60 s | 5 N | 0.5 | 0% | 3.8 N |
 | 10 s | 2 or 5 N | 2.5 | 90% | 0.1 N |
 
-The error is toward where the force started, so it can pass for a gain. Make `--block` at least a
-quarter of the slowest time constant that you expect. In the last row, a hold takes 70 to 80 s.
+The error is toward where the force started, so it can pass for a gain. Either use `--settle`, or make
+`--block` at least a quarter of the slowest time constant that you expect. In the last row, a hold takes 70 to 80 s.
+
+### Choosing `--settle`
+Log one long hold after your largest move. Note how far off the force starts, and its time constant,
+which is how long it takes to come 63% of the way. Then wait until what's left is about a fifth of the
+target, which takes the time constant × ln(5 × offset ÷ target). At the default target, that's four
+time constants for 5 N, and six for 30 N. These figures are simulated as above, with the default block.
+
+| Time constant | Starts off by | `--settle` | Points within their uncertainty | Average hold |
+|-|-|-|-|-|
+| 10 s | 5 N | 0 | 39% | 31 s |
+| 10 s | 5 N | 10 | 30% | 30 s |
+| 10 s | 5 N | 20 | 74% | 36 s |
+| 10 s | 5 N | 30 | 87% | 46 s |
+| 10 s | 5 N | 40 | 92% | 56 s |
+| 10 s | 30 N | 30 | 38% | 49 s |
+| 10 s | 30 N | 60 | 94% | 76 s |
+| 20 s | 5 N | 80 | 91% | 96 s |
+| 60 s | 5 N | 240 | 92% | 257 s |
+
+Another 240 holds would move a figure by about three points. A wait that's much too short is no help,
+since what's left of the change then hides in the gusts.

@@ -266,3 +266,24 @@ test "a transient that's much slower than a block passes for settled, be it larg
   expect (within * 100 / 240 - percent_within).abs() <= 5
   expect (error - mean_error).abs() <= 0.1
 }
+
+// These are README.md's figures too.
+test "a wait cures a slow transient, if little of it is left by then" {
+  set_time_limit(120s)
+  (time_constant, size, settle, percent_within, seconds_held) = each(
+    (10.0, 5.0, Wait(0), 39, 31.0),
+    (10.0, 5.0, Wait(10), 30, 30.0),
+    (10.0, 5.0, Wait(20), 74, 36.0),
+    (10.0, 5.0, Wait(30), 87, 46.0),
+    (10.0, 5.0, Wait(40), 92, 56.0),
+    (10.0, 30.0, Wait(30), 38, 49.0),
+    (10.0, 30.0, Wait(60), 94, 76.0),
+    (20.0, 5.0, Wait(80), 91, 96.0),
+    (60.0, 5.0, Wait(240), 92, 257.0),
+  )
+  readings =
+    List.filled_by(240, seed => point_after_transient(seed, size, time_constant, Setup { settle }))
+  within = readings.count(reading => reading.force.abs() <= reading.uncertainty)
+  expect within * 100 / 240 == percent_within
+  expect (readings.sum(reading => F64(reading.to)) / 240.0 - seconds_held).abs() <= 1.0
+}
