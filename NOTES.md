@@ -65,7 +65,8 @@ Comparisons
 - From three accepted baselines on, no run counts as more certain than they repeat: twice their
   scatter about the drift line. So a later baseline can change the verdict on a bracketed point.
 - No run counts as more certain than `--repeat` either, however few baselines there are. That changes
-  neither a point's own uncertainty nor when MOVE ON comes.
+  neither a point's own uncertainty nor when MOVE ON comes. Like `--target`, it has at most two
+  decimal places, and is at most ten million newtons.
 - Rejected and pending points are compared too. Baselines get a drift, and no verdict.
 
 The screen

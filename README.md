@@ -25,6 +25,7 @@ Columns are found by name, and others are ignored. `position` is optional, and a
 | `--block` | 0.5 | A block's length, in seconds. A hold takes at least 21. Make it longer than the time between samples, and than a typical gust, and at least a quarter of the time constant with which the force settles. |
 | `--better` | more | `more` for downforce, `less` for drag. |
 | `--settle` | 0 | How long to wait at the start of each hold, in seconds. Nothing from that time is averaged. |
+| `--repeat` | 0 | How well runs are known to repeat, as a 95% interval in newtons. In a comparison, no run counts as more certain. |
 
 | Key | |
 |-|-|
@@ -74,9 +75,10 @@ Comparisons
 - A comparison is undecided exactly when its gain is no larger than its uncertainty, either way. A
   change in the wrong direction is never called a gain.
 - That uncertainty is the root sum of squares of the point's and its baselines', each baseline by its
-  weight in the correction. Rounding never lowers it, and adds less than 0.04 N. From three accepted
-  baselines on, no run counts as more certain than they repeat. Working out how well they repeat is
-  only tested.
+  weight in the correction. Rounding never lowers it, and adds less than 0.04 N. No run counts as more
+  certain than `--repeat`, nor, from three accepted baselines on, than they repeat. Working out how
+  well they repeat is only tested.
+- A gain or a loss that's no larger than `--repeat` is undecided.
 - A correction is provisional exactly when it lacks an accepted baseline on one side. Only accepted
   baselines are used. A point is compared with the straight line between the nearest on each side, to
   0.01 N, or with the nearest as it is if they're all on one side.
@@ -102,7 +104,7 @@ a slow, plain version, and tried on simulated holds.
 An uncertainty is meant as a 95% interval, but stopping at the first moment that it meets the target
 flatters it a little. Unsteadiness that's slower than the hold itself can't be seen in it, and only
 shows in how the baselines repeat. With few baselines that's poorly known, so a small gain is called
-too readily (NOTES.md has the figures). The program hasn't been tried on a real tunnel's data.
+too readily unless you give `--repeat` (see below). The program hasn't been tried on a real tunnel's data.
 
 **A force that settles slowly gets MOVE ON too soon,** and the uncertainty doesn't show it. Once the
 gusts hide its change, it passes for settled, though it may still have far to go. How fast it dies
@@ -141,3 +143,14 @@ time constants for 5 N, and six for 30 N. These figures are simulated as above, 
 
 Another 240 holds would move a figure by about three points. A wait that's much too short is no help,
 since what's left of the change then hides in the gusts.
+
+### Choosing `--repeat`
+Use twice the standard deviation of an unchanged car's runs, after drift. The screen gives that figure
+for a selected baseline once three are accepted, so take it from a test that had many. This is how
+often a change that does nothing is called a gain or a loss, in 2,000 simulated tests whose runs are
+each within ± 0.3 N by their own account, but have a standard deviation of 1 N.
+
+| Accepted baselines | 2 | 3 | 5 | 10 |
+|-|-|-|-|-|
+| `--repeat 0` | 75% | 26% | 16% | 11% |
+| `--repeat 2` | 4% | 3% | 3% | 3% |

@@ -3,7 +3,7 @@ part baselines_lemmas
 
 import ./results { Results }
 import ./settling { Reading }
-import ./setup { Better }
+import ./setup { Better, Repeat }
 import ./units { Force, Newtons, Uncertainty }
 
 pub type Verdict = gain | loss | undecided
@@ -27,20 +27,22 @@ pub type Baselines {
   pub readonly runs: List<Reading>,
   // How well runs repeat once drift is allowed for. It takes three to tell.
   pub readonly repeatability: Uncertainty?,
+  // How well the operator says that they repeat.
+  pub readonly repeat: Repeat,
 }
   // The runs are in order of time.
   claim every later in 0..@runs.size {
     every earlier in 0..later { @runs[earlier].to < @runs[later].from }
   }
 
-pub fn Baselines.of(results: Results) -> Baselines {
-  // Everything here follows from the accepted baselines, so no other point can sway a comparison.
-  claim result.repeatability == repeatability_of(result.runs)
+pub fn Baselines.of(results: Results, repeat: Repeat) -> Baselines {
+  // Only the accepted baselines are read, so no other point can sway a comparison.
+  claim result.repeatability == repeatability_of(result.runs) and result.repeat == repeat
   claim result.runs
     == results.points.filter(point => point.is_accepted_baseline()).map(point => point.reading)
 
   runs = results.points.filter(point => point.is_accepted_baseline()).map(point => point.reading)
-  Baselines { runs, repeatability: repeatability_of(runs) }
+  Baselines { runs, repeatability: repeatability_of(runs), repeat }
 }
 
 pub fn Baselines.drift_to(self, force: Force) -> Newtons? { force - (try @runs.first()).force }
@@ -121,6 +123,11 @@ pub fn Baselines.compare(self, reading: Reading, better: Better) -> Comparison? 
     if -scatter <= reading.force - found.reference <= scatter { found.verdict == :undecided }
   }
 
+  // Nor is one that the operator knows runs to differ by, however few baselines there are.
+  claim if result is some(found) and -@repeat <= found.gain <= @repeat {
+    found.verdict == :undecided
+  }
+
   // Drift is counted from the first accepted baseline.
   claim if result is some(found) { found.drift == found.reference - @runs[0].force }
 
@@ -193,10 +200,10 @@ spec fn is_on_line(force: Force, earlier: Reading, reading: Reading, later: Read
   -(elapsed + left) <= 2 * miss <= elapsed + left
 }
 
-// A run's uncertainty or the baselines' repeatability, whichever is larger. This and the next two
-// work in hundredths of a newton.
+// The largest of a run's uncertainty, the baselines' repeatability and the operator's. This and the
+// next two work in hundredths of a newton.
 spec fn Baselines.doubt(self, run: Reading) -> Int {
-  max(run.uncertainty.units, @repeatability?.units else 0)
+  max(max(run.uncertainty.units, @repeatability?.units else 0), @repeat.units)
 }
 
 // Whether `total` is at least two independent uncertainties combined.
@@ -228,7 +235,8 @@ data Reference { force: Force, uncertainty: Newtons }
 
 // No run is known better than the unchanged car repeats.
 fn Baselines.uncertainty_of(self, reading: Reading) -> Uncertainty {
-  if @repeatability is some(floor) { max(reading.uncertainty, floor) } else { reading.uncertainty }
+  floor = if @repeatability is some(scatter) { max(scatter, @repeat) } else { @repeat }
+  max(reading.uncertainty, floor)
 }
 
 // Drift is taken to be steady from one baseline to the next.

@@ -2,13 +2,18 @@ import random
 import ./helpers { baseline_at, point_at, reading_at, results_of }
 import ./results { Point, Status }
 
-fn compared(points: [Point], reading: Reading, better: Better = :more) -> Comparison {
-  Baselines.of(results_of(points)).compare(reading, better) else panic("there's a baseline")
+fn compared(
+  points: [Point],
+  reading: Reading,
+  better: Better = :more,
+  repeat: Repeat = 0,
+) -> Comparison {
+  Baselines.of(results_of(points), repeat).compare(reading, better) else panic("there's a baseline")
 }
 
 test "there's no comparison without an accepted baseline" {
   points = [baseline_at(0, 1500, :pending), baseline_at(20, 1500, :rejected), point_at(40, 1500)]
-  expect Baselines.of(results_of(points)).compare(reading_at(60, 1510), :more) is none
+  expect Baselines.of(results_of(points), 0).compare(reading_at(60, 1510), :more) is none
 }
 
 test "with baselines on one side, the nearest is used, provisionally" {
@@ -55,12 +60,12 @@ test "a change has to exceed its uncertainty to be decided" {
 test "baselines that don't repeat make a small gain undecided" {
   reading = reading_at(50, 1503)
   steady = [baseline_at(0, 1500), baseline_at(100, 1503), baseline_at(200, 1506)]
-  expect Baselines.of(results_of(steady)).repeatability == 0.01
+  expect Baselines.of(results_of(steady), 0).repeatability == 0.01
   expect compared(steady, reading).verdict == :gain
 
   // The middle one is 3 off the line, and 2 * 3 / sqrt(1.5) is 4.899.
   scattered = [baseline_at(0, 1500), baseline_at(100, 1503), baseline_at(200, 1500)]
-  expect Baselines.of(results_of(scattered)).repeatability == 4.9
+  expect Baselines.of(results_of(scattered), 0).repeatability == 4.9
   expect compared(scattered, reading).verdict == :undecided
 }
 
@@ -70,8 +75,8 @@ test "repeatability allows for uneven spacing, and takes in every run" {
   runs = [(0, 1500), (100, 1502), (400, 1500), (700, 1504)].map(
     ((middle, force)) => baseline_at(middle, Force(force))
   )
-  expect Baselines.of(results_of(runs)).repeatability == 4.12
-  expect Baselines.of(results_of(runs[..2])).repeatability is none
+  expect Baselines.of(results_of(runs), 0).repeatability == 4.12
+  expect Baselines.of(results_of(runs[..2]), 0).repeatability is none
 }
 
 // Each run claims ± 0.3 N, but is off by a standard deviation of 2 N, on top of a steady drift.
@@ -84,7 +89,7 @@ test "scatter from run to run is measured, and is seldom called a gain or a loss
     if i % 2 == 0 { baseline_at(middle, force) } else { point_at(middle, force) }
   })
 
-  runs = Baselines.of(results_of(points))
+  runs = Baselines.of(results_of(points), 0)
   expect runs.repeatability is some(scatter) and 3.7 <= scatter <= 4.3
 
   // One in twenty would be 30 of the 600.
@@ -92,6 +97,47 @@ test "scatter from run to run is measured, and is seldom called a gain or a loss
     point => not point.is_baseline and runs.compare(point.reading, :more)?.verdict != :undecided
   )
   expect 15 <= decided <= 45
+}
+
+test "a run counts as the least certain of itself, --repeat and how the baselines repeat" {
+  // Against one baseline, each uncertainty is multiplied by the root of 2.
+  reading = reading_at(300, 1503)
+  one = [baseline_at(0, 1500)]
+  expect compared(one, reading, repeat: 0.2) == compared(one, reading)
+  expect compared(one, reading, repeat: 1).uncertainty == 1.42
+
+  // These repeat within 4.9 N.
+  scattered = [baseline_at(0, 1500), baseline_at(100, 1503), baseline_at(200, 1500)]
+  expect compared(scattered, reading, repeat: 2) == compared(scattered, reading)
+  expect compared(scattered, reading, repeat: 10).uncertainty == 14.15
+  expect Baselines.of(results_of(scattered), 10).repeatability == 4.9
+}
+
+// These are README.md's figures. Each run claims ± 0.3 N, but is off by a standard deviation of 1
+// N.
+test "with few baselines, it takes --repeat to leave a change that does nothing undecided" {
+  (count, repeat, percent_decided) = each(
+    (2, Repeat(0), 75),
+    (3, Repeat(0), 26),
+    (5, Repeat(0), 16),
+    (10, Repeat(0), 11),
+    (2, Repeat(2), 4),
+    (3, Repeat(2), 3),
+    (5, Repeat(2), 3),
+    (10, Repeat(2), 3),
+  )
+  var rng = random.new(1), decided = 0
+  for _ in 0..2000 {
+    forces = List.filled_by(count + 1, _ => {
+      Newtons.from_float(1500.0 + rng.normal(), :half_even) else panic("it's finite")
+    })
+
+    runs = List.filled_by(count, i => baseline_at(i * 100, forces[i]))
+    found = compared(runs, reading_at(50, forces[count]), repeat: repeat)
+    if found.verdict is not :undecided { decided += 1 }
+  }
+
+  expect decided * 100 / 2000 == percent_decided
 }
 
 test "an uncertain baseline makes a gain undecided, as far as it's near the point" {
@@ -110,7 +156,8 @@ test "the largest forces, uncertainties and times can be compared" {
       reading: reading_at(middle, Force(force), 10_000_000),
     }
   )
-  found = compared(runs, reading_at(each(-9_999_999_980, 20, 5_000_000_000), 0, 10_000_000))
+  reading = reading_at(each(-9_999_999_980, 20, 5_000_000_000), 0, 10_000_000)
+  found = compared(runs, reading, repeat: each(Repeat(0), Repeat(10_000_000)))
   expect found.verdict == :undecided and not found.is_provisional
 }
 
@@ -126,7 +173,7 @@ test "a reference is the straight line between the nearest accepted baselines" (
     })
   }
 
-  baselines = Baselines.of(results_of(points))
+  baselines = Baselines.of(results_of(points), 0)
   for index, point in points {
     earlier = points[..index].filter(other => other.is_baseline and other.status == :accepted)
     later = points[index + 1..].filter(other => other.is_baseline and other.status == :accepted)

@@ -28,7 +28,7 @@ test "the true gains are found in spite of drift" {
   var within = 0, undecided = 0
   for seed in 0..50 {
     app = played(seed, List.filled(7, Status.accepted))
-    runs = Baselines.of(app.watch.results)
+    runs = Baselines.of(app.watch.results, 0)
     for index in [1, 2, 4, 5] {
       found = runs.compare(app.points()[index].reading, :more) else panic("it has baselines")
       expect not found.is_provisional

@@ -14,7 +14,7 @@ import ./demo
 import ./feed
 import ./results_csv
 import ./results_file
-import ./setup { Better, BlockLength, Setup, Speed, Wait }
+import ./setup { Better, BlockLength, Repeat, Setup, Speed, Wait }
 import ./station { Station }
 import ./units { Uncertainty }
 import ./view
@@ -27,6 +27,7 @@ data Options {
   block: BlockLength = 0.5,   // the length of a block, in seconds
   better: Better = :more,     // whether more force is a gain, or less
   settle: Wait = 0,           // how long to wait at the start of each hold, in seconds
+  repeat: Repeat = 0,         // how well runs repeat, as a 95% interval in newtons
   command: Command,
 }
 
@@ -119,6 +120,7 @@ fn main() -> u8 {
     block: options.block,
     better: options.better,
     settle: options.settle,
+    repeat: options.repeat,
   }
 
   match options.command {

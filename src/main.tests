@@ -152,6 +152,8 @@ test "it says why it can't start" with scenarios {
       ("watch log.csv results.csv --block 0", 2, "--block"),
       ("watch log.csv results.csv --settle -1", 2, "--settle"),
       ("watch log.csv results.csv --settle soon", 2, "--settle"),
+      ("watch log.csv results.csv --repeat -1", 2, "--repeat"),
+      ("watch log.csv results.csv --repeat NaN", 2, "--repeat"),
     ] {
       outcome = run_command(arguments)
       expect outcome.exit_code == code and outcome.stderr.contains(reason)
@@ -414,6 +416,43 @@ test "--settle leaves out a hold's opening, and a shorter hold ends unsettled" w
     program = start_command("watch log.csv results.csv --settle 30", has_terminal: true)
     expect shows(program, "1 hold ended unsettled, last at brief")
     expect saved_points() is [point] and point.reading.force == 1500 and point.reading.from >= 31
+  })
+}
+
+// Logs a flap between two baselines of 1500 N.
+fn log_flap(force: F64) {
+  samples = visit(0, 31, "baseline", 1500.0)
+    + visit(31, 62, "flap", force)
+    + visit(62, 93, "baseline", 1500.0)
+  append_text(log_lines(samples))
+}
+
+fn shows_row(program: HostProcess, row: Str) -> Bool {
+  becomes_true(5s, () => screen(program).words().list().join(" ").contains(row))
+}
+
+test "a restart with --repeat judges the saved points again" with scenarios {
+  with_log(0, () => {
+    log_flap(1501.5)
+    run_with_keys("aaaq")
+    expect scenarios.holds(read_file("results.csv"), "1501.50,0.01,1500.00,0.00,1.50,0.03,gain,")
+
+    // The baselines' shares of 1 N come to 1.42 N, and with the point's 2 N to 2.453 N.
+    program = start_command("watch log.csv results.csv --repeat 2", has_terminal: true)
+    expect shows_row(program, "flap 1501.50 0.01 +1.50 2.46 undecided bracketed accepted")
+    expect scenarios.holds(read_file("results.csv"), "0.01,1500.00,0.00,1.50,2.46,undecided,")
+  })
+}
+
+test "--repeat applies with just one accepted baseline" with scenarios {
+  (force, row) =
+    each((1501.5, "+1.50 2.83 undecided provisional"), (1503.0, "+3.00 2.83 gain provisional"))
+  with_log(0, () => {
+    log_flap(force)
+    program = start_command("watch log.csv results.csv --repeat 2", has_terminal: true)
+    expect shows(program, "flap")
+    program.type_text("aa")
+    expect shows_row(program, row)
   })
 }
 

@@ -30,7 +30,7 @@ table verdict_color(verdict: Verdict) -> Color {
 }
 
 pub fn show(edit app: App) {
-  runs = Baselines.of(app.watch.results)
+  runs = Baselines.of(app.watch.results, app.watch.setup.repeat)
   count = app.points().size + 1
   app.selected = ui.table_list("points", columns, count, app.selected, (row, column) => {
     cell = cells_of_row(app, runs, row)[column]

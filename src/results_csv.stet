@@ -34,13 +34,13 @@ pub data Unusable { reason: Text }
 pub fn encode(all: Results, setup: Setup) -> Text {
   claim before row_for(number, point, baselines, used) {
     point == all.points[number - 1]
-      and baselines == Baselines.of(all)
+      and baselines == Baselines.of(all, setup.repeat)
       and used.better == setup.better
   }
 
   claim row_for.calls.size == all.points.size
 
-  runs = Baselines.of(all)
+  runs = Baselines.of(all, setup.repeat)
   var writer = csv.Writer.for_people(',', line_ending: :lf)
   writer.write_header<Row>()
   for index, point in all.points {

@@ -1,6 +1,6 @@
 // The conditions of a test, which stay the same from its first point to its last.
 import ./samples { Sample }
-import ./units { Seconds, Uncertainty }
+import ./units { Newtons, Seconds, Uncertainty }
 
 // How far the air may be from the test speed, as a share of it.
 const speed_tolerance = 0.05
@@ -8,6 +8,9 @@ const speed_tolerance = 0.05
 pub type Speed = F64 where 1.0 <= it <= 1000.0, "must be from 1 to 1000 m/s"
 pub type BlockLength = Seconds where 0.001 <= it <= 3600, "must be from 0.001 to 3600 seconds"
 pub type Wait = Seconds where it >= 0, "can't be negative"
+
+// It stands in for a run's uncertainty, so it has the same upper limit.
+pub type Repeat = Newtons where 0 <= it <= 10_000_000, "must be from 0 to 10,000,000 newtons"
 
 // Which way the force has to change to count as a gain.
 pub type Better = more | less
@@ -19,6 +22,8 @@ pub data Setup {
   better: Better = :more,
   // How much of each hold's opening is left out, before the rest is judged.
   settle: Wait = 0,
+  // How well runs are known to repeat, as a 95% interval.
+  repeat: Repeat = 0,
 }
 
 pub fn Setup.is_at_speed(self, sample: Sample) -> Bool {

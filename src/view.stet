@@ -43,8 +43,11 @@ fn header(app: App) {
     )
   })
 
-  if setup.settle > 0 {
-    ui.label("settle {short_seconds(setup.settle)} s", style: Style { dim: true }, align: :right)
+  var given = List<Text>()
+  if setup.settle > 0 { given.push("settle {short_seconds(setup.settle)} s") }
+  if setup.repeat > 0 { given.push("repeat ± {setup.repeat} N") }
+  if not given.is_empty() {
+    ui.label(given.join(" · "), style: Style { dim: true }, align: :right)
   }
 }
 

@@ -4,7 +4,7 @@ import ./app { Link }
 import ./helpers { buffeted, moving, short_test, steady, still, watched }
 import ./results_csv
 import ./samples { Sample }
-import ./setup { Better, Setup }
+import ./setup { Better, Repeat, Setup }
 import ./watch { Watch }
 
 const up = "\x1b[A"
@@ -50,6 +50,14 @@ test "the banner counts down the wait, and the header has it unless it's 0" {
     and screen.contains(expected)
     and screen.contains("settle 30 s")
   expect not screen_for(steady(0, 31)[..count]).contains("settle")
+}
+
+test "--repeat is shown unless it's 0, and changes neither a point nor its signal" {
+  var app = App.new(watched(steady(0, 13), Setup { settle: 1.5, repeat: 2 }))
+  screen = screen_after(edit app, "")
+  expect screen.contains("settle 1.5 s · repeat ± 2.00 N") and screen.contains("MOVE ON")
+  expect app.points() == watched(steady(0, 13), Setup { settle: 1.5 }).results.points
+  expect not screen_for(steady(0, 13)).contains("repeat")
 }
 
 test "the signal isn't shown unless the log is live" {
@@ -231,7 +239,7 @@ test "keys do as a plain list would, and the screen agrees with the saved table"
   keys: Keys,
   better: Better,
 ) {
-  var app = App.new(Watch.new(Setup { better }))
+  var app = App.new(Watch.new(Setup { better, repeat: each(Repeat(0), Repeat(2)) }))
   for sample in short_test() { app.follow(sample) }
   var model = copy app.points(), selected = 0
   for key in keys {
