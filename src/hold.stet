@@ -140,7 +140,7 @@ pub fn Hold.add(edit self, sample: Sample) {
   @samples = proof_only(@samples + [sample])
   if sample.force != @force { @changed_at = sample.time }
   @force = sample.force
-  if @wait_left() > 0 {
+  if @open.from - @start < @setup.settle {
     @open = block_of(sample, @setup)
     return
   }
@@ -153,7 +153,7 @@ pub fn Hold.add(edit self, sample: Sample) {
   }
 
   @closed.push(replace(edit @open, block_of(sample, @setup)))
-  if is_time_to_judge(@closed.size) { @reading = settling.settled_reading(@closed, @setup.target) }
+  if is_time_to_judge(@closed.size) { @reading = @fresh_reading() }
 }
 
 pub fn Hold.is_stuck_at(self, next: Sample) -> Bool {
@@ -162,9 +162,9 @@ pub fn Hold.is_stuck_at(self, next: Sample) -> Bool {
   next.force == @force and next.time - @changed_at >= @setup.block * blocks_to_stick
 }
 
-// The reading of a hold that has ended. A long hold's `reading` lags behind, and a restart would
-// take the blocks since then for another hold.
-pub fn Hold.final_reading(self) -> Reading? {
+// A long hold's `reading` lags behind this. So use this when a hold ends, or a restart would take
+// the blocks since then for another hold.
+pub fn Hold.fresh_reading(self) -> Reading? {
   claim if result is some(reading) { is_drawn_from(reading, @samples, @setup) }
 
   // What's left over is too short to fill a block.

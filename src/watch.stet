@@ -102,6 +102,15 @@ spec fn is_taken_from(point: Point, samples: [Sample], setup: Setup) -> Bool {
   }
 }
 
+proof fn is_taken_from_hold(point: Point, current: Hold, samples: [Sample]) {
+  require current.samples.size <= samples.size
+  require identical(current.samples, samples[samples.size - current.samples.size..])
+  require point.position == current.position
+  require is_drawn_from(point.reading, current.samples, current.setup)
+
+  claim is_taken_from(point, samples, current.setup)
+}
+
 // Whether `now` only adds samples to `before` that carry on from its last.
 spec fn is_steady_since(before: [Sample], now: [Sample], setup: Setup) -> Bool {
   1 <= before.size <= now.size
@@ -192,7 +201,9 @@ pub fn Watch.follow(edit self, sample: Sample) {
   } else if edit @phase is :holding(current) {
     current.add(sample)
     if current.reading is some(reading) and reading.uncertainty <= @setup.target {
-      @results.add(new_point(current.position, reading))
+      point = new_point(current.position, reading)
+      proof is_taken_from_hold(point, current, @followed)
+      @results.add(point)
       @phase = :measured
     }
   }
@@ -258,7 +269,7 @@ fn Watch.interrupt(edit self, reason: Obstacle) {
   :holding(ended) = replace(edit @phase, :waiting(reason)) else return
   if reason is :stuck {
     @stuck_holds += 1
-  } else if ended.final_reading() is some(reading) {
+  } else if ended.fresh_reading() is some(reading) {
     @results.add(new_point(ended.position, reading))
   } else if ended.has_lasted_a_block() {
     @missed = Missed { count: @missed.count + 1, last_position: ended.position }
