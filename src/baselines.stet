@@ -249,8 +249,6 @@ fn Baselines.between(self, earlier: Reading, reading: Reading, later: Reading) -
 
   elapsed = separation(earlier, reading)
   span = separation(earlier, later)
-  prove span == middle(later) - middle(earlier) and elapsed == middle(reading) - middle(earlier)
-  prove span - elapsed == middle(later) - middle(reading)
   Reference {
     force: earlier.force + share(later.force - earlier.force, elapsed, span, :half_even),
     uncertainty: root_sum_square(

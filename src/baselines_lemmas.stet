@@ -64,7 +64,7 @@ proof fn falls_short(total: Int, own: Int, line: Int, a: Int, b: Int) {
 
   // Rounding each share up adds at most 1 to `line`, and so does its own rounding.
   widen(line - 3, a - 1, b - 1, 1)
-  widen(line - 2, b, a - 1, 1)
+  widen(line - 2, b, a - 1, 1)  // This is the same for the other share.
 
   // Those 3 add at most 3 to `total`, whose own rounding is the fourth.
   widen(total - 4, own, max(line - 3, 0), 3)
