@@ -64,8 +64,11 @@ pub type Watch {
     }
   }
 
-  // Nothing is averaged while the force is stuck.
+  // Nothing is averaged while the force is stuck, and only a new sample can end that.
   claim if @stuck_force is not none { @phase is :waiting(_) }
+  claim every method {
+    identical(@stuck_force, old @stuck_force) or @followed.size > (old @followed).size
+  }
 
   // Every new point is of the stay that was under way, even one that's cut short. That stay
   // reaches either to just before this call or to its end.
@@ -211,7 +214,7 @@ pub fn Watch.follow(edit self, sample: Sample) {
 
 // The line may have said that the model was moving, so it ends the hold.
 pub fn Watch.follow_damaged_line(edit self) {
-  claim @phase is :waiting(_) and @followed.size == 0 and identical(@stuck_force, old @stuck_force)
+  claim @phase is :waiting(_) and @followed.size == 0
   claim @results.points.starts_with((old @results).points)
 
   @damaged_lines += 1
@@ -221,7 +224,7 @@ pub fn Watch.follow_damaged_line(edit self) {
 
 // Drops the hold, if there is one, and starts a new one with the next sample.
 pub fn Watch.measure_again(edit self) {
-  claim @results.points == (old @results).points and identical(@stuck_force, old @stuck_force)
+  claim @results.points == (old @results).points
   claim @phase is :waiting(_)
 
   if @phase is not :waiting(_) { @phase = :waiting(:no_samples) }
