@@ -24,19 +24,20 @@
 The log
 - Samples come from a CSV log that the tunnel's data system appends to. Its `moving` column is
   trusted, and one force is watched.
+- A line is damaged if it has the wrong number of cells, a value that can't be read, a force beyond
+  a million newtons or a time beyond ten billion seconds. A last line with no line ending is waited
+  for.
+- `moving` is `true`, `false` or any number that equals 1 or 0. Any other number makes the line
+  damaged.
+- A line that isn't UTF-8 is read as Latin-1. A quote inside an unquoted cell is ordinary text.
+- A later header counts as a damaged line, and names the columns from there on. If it lacks one,
+  every line is damaged until the next header. Of two columns with the same name, the first is read.
 - The end of a log doesn't end its last hold, since the log may still grow. If that hold hasn't met
   the target it gives no point, even if it's the closing baseline. A line marked as moving ends it.
 
 Holds
 - A hold also ends at a new position name, air that's more than 5% off the test speed, a gap of more
   than a block between samples, a step back in time, or a damaged line. That sample isn't averaged.
-- A line is damaged if it has the wrong number of cells, a value that can't be read, a force beyond
-  a million newtons or a time beyond ten billion seconds. A last line with no line ending is waited
-  for.
-- `moving` is `true`, `false` or any number that equals 1 or 0. Any other number makes the line damaged.
-- A line that isn't UTF-8 is read as Latin-1. A quote inside an unquoted cell is ordinary text.
-- A later header counts as a damaged line, and names the columns from there on. If it lacks one,
-  every line is damaged until the next header. Of two columns with the same name, the first is read.
 - Every hold waits for `--settle` from its first sample, even one that's begun by `m`, and the banner
   counts that down. Blocks begin after the wait. A hold that ends during it ended unsettled.
 - The opening that's then discarded is one and a half times the MSER cut, and at least one block. A
@@ -50,8 +51,8 @@ Holds
 - A hold is dropped once `force_n`, as logged, has kept exactly one value in it for ten blocks' time.
   It gives no point, even one cut short, and is counted on the screen as stuck. A point that was
   already taken stays, and so does its MOVE ON.
-- The banner then says that the force is stuck, and no hold begins until the value changes, even after
-  a move or `m`. So a freeze that lasts through several positions counts as one stuck hold.
+- The banner then says that the force is stuck, and no hold begins until the value changes, even
+  after a move or `m`. So a freeze that lasts through several positions counts as one stuck hold.
 - `m` drops a hold that's under way, and gives no point for it. It does nothing during CATCHING UP.
 - Nothing is measured until the log's clock is past the last point. Two rising times in a row from
   before that point's average began mean that the clock has restarted. Nothing more is measured from
@@ -72,8 +73,9 @@ Comparisons
 The screen
 - Lines that were in the log at the start give points, but no signal. If the log stands still for
   2 s more than a block, the signal gives way to NO DATA.
-- While the present position's point is rejected, the banner says so in place of MOVE ON, and that `m`
-  measures again. Accepting it, or making it pending, brings MOVE ON back if the stay is unbroken.
+- While the present position's point is rejected, the banner says so in place of MOVE ON, and that
+  `m` measures again. Accepting it, or making it pending, brings MOVE ON back if the stay is
+  unbroken.
 - A log that's removed, replaced or cut short isn't read any further. One that's written over in
   place is noticed by a change in the last 256 bytes that were read.
 - `--settle` and `--repeat` are each shown unless they're 0.

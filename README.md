@@ -22,7 +22,7 @@ Columns are found by name, and others are ignored. `position` is optional, and a
 |-|-|-|
 | `--speed` | 50 | The test speed, in m/s. Forces are scaled to it. |
 | `--target` | 0.5 | The uncertainty at which to move on, in newtons. |
-| `--block` | 0.5 | A block's length, in seconds. A hold takes at least 21. Make it longer than the time between samples, and than a typical gust, and at least a quarter of the time constant with which the force settles. |
+| `--block` | 0.5 | A block's length, in seconds. A hold takes at least 21. Make it longer than the time between samples, and than a typical gust, and at least a quarter of the time constant with which the force settles, unless `--settle` waits that out. |
 | `--better` | more | `more` for downforce, `less` for drag. |
 | `--settle` | 0 | How long to wait at the start of each hold, in seconds. Nothing from that time is averaged. |
 | `--repeat` | 0 | How well runs are known to repeat, as a 95% interval in newtons. In a comparison, no run counts as more certain. |
@@ -50,11 +50,11 @@ Averages
   mark from the log is only tested.
 - An average never spans a change of position, a gap, a step back in time, a damaged line or air
   that's more than 5% off speed. It counts just the samples in its time, leaves out the hold's first
-  `--settle` seconds and at least a block more, and spans 20 blocks or more. A hold that's begun by `m`
-  has the whole wait too. Adding up the forces is only tested.
-- Any other sample that's later than the last point begins or continues a hold, unless it's already
-  time to move on, the force is stuck or the log's clock has restarted. That a steady force then gives
-  a reading is only tested.
+  `--settle` seconds and at least a block more, and spans 20 blocks or more. A hold that's begun by
+  `m` has the whole wait too. Adding up the forces is only tested.
+- Any other sample that's later than the last point begins or continues a hold, unless this stay
+  already has its point, the force is stuck or the log's clock has restarted. That a steady force
+  then gives a reading is only tested.
 - The force counts as stuck from when it has kept one value within a hold for ten blocks' time until
   it changes. That hold gives no point, and nothing is averaged meanwhile. The banner and the count
   of such holds are only tested.
@@ -63,7 +63,8 @@ Averages
 
 The signal
 - MOVE ON is shown only while the latest point's uncertainty is within the target, and that point
-  isn't rejected. That the force has really settled is **not** proved, and isn't always so (see below).
+  isn't rejected. That the force has really settled is **not** proved, and isn't always so (see
+  below).
 - It's for the present position. It begins with a point from the stay that's under way, and ends at
   the first line that would have ended the hold. After a restart it carries on from the last saved
   point, and finding that in the log is only tested.
@@ -74,10 +75,10 @@ The signal
 Comparisons
 - A comparison is undecided exactly when its gain is no larger than its uncertainty, either way. A
   change in the wrong direction is never called a gain.
-- That uncertainty is the root sum of squares of the point's and its baselines', each baseline by its
-  weight in the correction. Rounding never lowers it, and adds less than 0.04 N. No run counts as more
-  certain than `--repeat`, nor, from three accepted baselines on, than they repeat. Working out how
-  well they repeat is only tested.
+- That uncertainty is the root sum of squares of the point's and its baselines', each baseline by
+  its weight in the correction. Rounding never lowers it, and adds less than 0.04 N. No run counts
+  as more certain than `--repeat`, nor, from three accepted baselines on, than they repeat. Working
+  out how well they repeat is only tested.
 - A gain or a loss that's no larger than `--repeat` is undecided.
 - A correction is provisional exactly when it lacks an accepted baseline on one side. Only accepted
   baselines are used. A point is compared with the straight line between the nearest on each side, to
@@ -98,13 +99,14 @@ that the program never panics.
 
 ## What's only tested
 The options, the screen and its keys, the table's format, restarts, failing disks, and the
-statistics: where the opening is cut, and how uncertain a reading is. The statistics are compared with
-a slow, plain version, and tried on simulated holds.
+statistics: where the opening is cut, and how uncertain a reading is. The statistics are compared
+with a slow, plain version, and tried on simulated holds.
 
 An uncertainty is meant as a 95% interval, but stopping at the first moment that it meets the target
 flatters it a little. Unsteadiness that's slower than the hold itself can't be seen in it, and only
 shows in how the baselines repeat. With few baselines that's poorly known, so a small gain is called
-too readily unless you give `--repeat` (see below). The program hasn't been tried on a real tunnel's data.
+too readily unless you give `--repeat` (see below). The program hasn't been tried on a real tunnel's
+data.
 
 **A force that settles slowly gets MOVE ON too soon,** and the uncertainty doesn't show it. Once the
 gusts hide its change, it passes for settled, though it may still have far to go. How fast it dies
@@ -120,14 +122,16 @@ a second, with gusts of about 1.7 N and the default target of 0.5 N.
 | 60 s | 5 N | 0.5 | 0% | 3.8 N |
 | 10 s | 2 or 5 N | 2.5 | 90% | 0.1 N |
 
-The error is toward where the force started, so it can pass for a gain. Either use `--settle`, or make
-`--block` at least a quarter of the slowest time constant that you expect. In the last row, a hold takes 70 to 80 s.
+The error is toward where the force started, so it can pass for a gain. Either use `--settle`, or
+make `--block` at least a quarter of the slowest time constant that you expect. In the last row, a
+hold takes 70 to 80 s.
 
 ### Choosing `--settle`
 Log one long hold after your largest move. Note how far off the force starts, and its time constant,
-which is how long it takes to come 63% of the way. Then wait until what's left is about a fifth of the
-target, which takes the time constant × ln(5 × offset ÷ target). At the default target, that's four
-time constants for 5 N, and six for 30 N. These figures are simulated as above, with the default block.
+which is how long it takes to come 63% of the way. Then wait until what's left is about a fifth of
+the target, which takes the time constant × ln(5 × offset ÷ target). At the default target, that's
+four time constants for 5 N, and six for 30 N. These figures are simulated as above, with the
+default block.
 
 | Time constant | Starts off by | `--settle` | Points within their uncertainty | Average hold |
 |-|-|-|-|-|
@@ -145,10 +149,10 @@ Another 240 holds would move a figure by about three points. A wait that's much 
 since what's left of the change then hides in the gusts.
 
 ### Choosing `--repeat`
-Use twice the standard deviation of an unchanged car's runs, after drift. The screen gives that figure
-for a selected baseline once three are accepted, so take it from a test that had many. This is how
-often a change that does nothing is called a gain or a loss, in 2,000 simulated tests whose runs are
-each within ± 0.3 N by their own account, but have a standard deviation of 1 N.
+Use twice the standard deviation of an unchanged car's runs, after drift. The screen gives that
+figure for a selected baseline once three are accepted, so take it from a test that had many. This
+is how often a change that does nothing is called a gain or a loss, in 2,000 simulated tests whose
+runs are each within ± 0.3 N by their own account, but have a standard deviation of 1 N.
 
 | Accepted baselines | 2 | 3 | 5 | 10 |
 |-|-|-|-|-|
