@@ -1,9 +1,7 @@
 # Notes
 
 ## Open questions about the spec
-- **Should a longer `--settle` at a restart reach back?** It doesn't, since a saved point is never
-  lost or changed (rule 7). So an earlier point keeps its average and its MOVE ON, and `m` measures
-  it again. The table doesn't say which `--settle` or `--repeat` was used.
+None.
 
 ## Rules that must always hold
 1. A sample taken while the model moves never enters an average.
@@ -17,13 +15,17 @@
 6. A key changes only the point that I selected, and never a measurement.
 7. A point that was saved is never lost or counted twice, even after a crash.
 8. No average includes a hold's first S seconds, where S is the `--settle` that it was measured with.
-9. A gain that's no larger than `--repeat` is undecided.
+9. A gain that's no larger than `--repeat` is undecided. For drag, that's `--drag-repeat`.
 10. I'm never told to move on for a point that I've rejected.
+11. A point's force and drag are averages of exactly the same samples.
+12. With drag on, I'm told to move on only when both have settled and each is as certain as I asked.
+    Rule 2's limit applies to each.
+13. Without `--drag-target`, the log's `drag_n` has no effect on any answer or saved table.
 
 ## Other rules
 The log
 - Samples come from a CSV log that the tunnel's data system appends to. Its `moving` column is
-  trusted, and one force is watched.
+  trusted.
 - A line is damaged if it has the wrong number of cells, a value that can't be read, a force beyond
   a million newtons or a time beyond ten billion seconds. A last line with no line ending is waited
   for.
@@ -70,6 +72,24 @@ Comparisons
   decimal places, and is at most ten million newtons.
 - Rejected and pending points are compared too. Baselines get a drift, and no verdict.
 
+Drag, with `--drag-target`
+- `drag_n` is a required column. It's read, scaled and found damaged or stuck as `force_n` is.
+- If both stick at once, that's one stuck hold, and no hold begins until each has changed.
+- Each has its own opening, and is settled or not, by the rule above and against its own target. The
+  longer opening is discarded from both, and each uncertainty is of what's left.
+- A hold that ends with both settled but either target unmet is cut short. If either hasn't settled,
+  it ended unsettled.
+- The banner names whichever hasn't settled. Once both have, it names whichever is over its target.
+- Drag is compared by the rules above, with the same accepted baselines, but less is always a gain.
+  How well the baselines repeat is worked out for each separately.
+- `--drag-target` and `--drag-repeat` have the limits of `--target` and `--repeat`. `--exchange` is
+  from 0.01 to 1000, with at most two decimal places. It and `--drag-repeat`, even 0, are refused
+  without `--drag-target`.
+- The net is worked out from the two gains and uncertainties as they're shown. It's rounded to the
+  nearest 0.01 N, a tie to the even one, and its uncertainty is rounded up. A baseline has no net.
+- The list begins with the force, also after a restart. The sentence below it is about what it shows.
+- The saved table has `exchange` in every row if it was given, even in a row that has no net.
+
 The screen
 - Lines that were in the log at the start give points, but no signal. If the log stands still for
   2 s more than a block, the signal gives way to NO DATA.
@@ -78,7 +98,7 @@ The screen
   unbroken.
 - A log that's removed, replaced or cut short isn't read any further. One that's written over in
   place is noticed by a change in the last 256 bytes that were read.
-- `--settle` and `--repeat` are each shown unless they're 0.
+- `--settle`, `--repeat` and `--drag-repeat` are each shown unless they're 0.
 - The selected row's name is shown below the table, and is whole if it has up to 60 characters.
 - A number that's too wide for its column is shown as `####`. The saved table has it in full.
 
@@ -93,10 +113,15 @@ The saved table
 - A restart is refused if `--speed` or `--better` has changed, if the table's columns have, or if its
   last point can't be found in the log, with the model still and the air at speed. The screen opens
   once that point has been found, which takes about a second for every two million lines.
+- With drag on, the last point has to be found by both its averages. Turning drag on or off is
+  refused if the table has points. If it has none, it's given the new columns.
 - A restart reads the log again from the end of the last point, and forgets `m`. So a hold after that
   point that was dropped by `m` comes back as a pending point, and a position that was being measured
-  again is back at its earlier point. A lower `--target` may measure the last position again.
+  again is back at its earlier point. A lower `--target` or `--drag-target` may measure the last
+  position again, since MOVE ON only carries on if the last point meets the present targets.
 - After a restart, the counts on the screen are of what came after the last saved point.
 - `--settle` and `--repeat` may change at a restart. The new `--settle` applies to the holds after
-  the last point, and the new `--repeat` to every comparison.
+  the last point, and the new `--repeat` to every comparison. A longer `--settle` doesn't reach back,
+  so an earlier point keeps its average and its MOVE ON. The table records neither option.
+- All three drag options may change at a restart too, and every comparison and net follows.
 - The demo saves nothing, and prints its table at the end.
