@@ -25,6 +25,7 @@ pub Problem is Shown {
 pub type Feed {
   path: Path,
   file: io.File,
+  reads_drag: Bool,
   offset: Size = 0,
   // The bytes just before `offset`. A log that's written over keeps its identity, and may be
   // longer.
@@ -38,13 +39,13 @@ pub type Feed {
   lasting_problem: Problem? = none,
 }
 
-pub fn Feed.open(path: Path) -> Feed {
+pub fn Feed.open(path: Path, reads_drag: Bool = false) -> Feed {
   {
     file = io.open(path)
 
     // Reading a pipe would hold up the screen, and couldn't be done again after a restart.
     if file.stat().kind is not :file { fail Problem.not_a_file }
-    Feed { path, file, lines: streams.LineReader.new(system.no_limit) }
+    Feed { path, file, reads_drag, lines: streams.LineReader.new(system.no_limit) }
   } catch io.Error(e) {
     fail Problem.unreadable(e)
   }
@@ -67,7 +68,7 @@ pub fn Feed.next(edit self) -> Line? {
       return @read_line()
     } else {
       @has_header = true
-      @columns = Columns.from_header(@lines.line()) catch missing {
+      @columns = Columns.from_header(@lines.line(), @reads_drag) catch missing {
         @lasting_problem = :missing_column(missing.name)
         continue
       }
@@ -83,8 +84,8 @@ fn Feed.read_line(edit self) -> Line {
     if columns.is_repeated_by(line) { return :damaged }
   }
 
-  if samples.is_header(line) {
-    @columns = Columns.from_header(line) catch _ { none }
+  if samples.is_header(line, @reads_drag) {
+    @columns = Columns.from_header(line, @reads_drag) catch _ { none }
   }
 
   :damaged

@@ -124,3 +124,21 @@ test "a force is only ever read from the column that its own header names" (late
     if is_torn { append("1,5") }
   }
 }
+
+test "with drag on, a log that has no drag_n is refused" {
+  append("{header}0,50,1500,0\n")
+  var feed = Feed.open("log.csv", reads_drag: true)
+  expect feed.next() fails :missing_column("drag_n")
+}
+
+test "with drag on, lines are damaged from a later header that lacks a column until the next" {
+  first = "time_s,speed_mps,force_n,drag_n,moving\n0,50,1500,500,0\n"
+  lacking = each("time_s,speed_mps,force_n,side_n,moving", "time_s,drag_n,lift,air,flag")
+  append("{first}{lacking}\n1,50,1501,9,0\ndrag_n,{header}502,2,50,1502,0\n")
+  var feed = Feed.open("log.csv", reads_drag: true), drags = List<F64?>()
+  while feed.next() is some(line) {
+    drags.push(if line is :sample(sample) { sample.drag } else { none })
+  }
+
+  expect drags == [some(500.0), none, none, none, some(502.0)]
+}

@@ -13,13 +13,24 @@ const padding = ascii_set("+-0.")
 
 const required_names: [Str] = ["time_s", "speed_mps", "force_n", "moving"]
 
-pub data Sample { time: Time, speed: F64, force: F64, is_moving: Bool, position: Text }
+const drag_name = "drag_n"
+
+pub data Sample {
+  time: Time,
+  speed: F64,
+  force: F64,
+  // It's only read if drag is watched, and nothing depends on it otherwise.
+  drag: F64 = 0.0,
+  is_moving: Bool,
+  position: Text,
+}
 
 // Where each value is in a line, and how many cells a line has.
 pub type Columns {
   time: Size,
   speed: Size,
   force: Size,
+  drag: Size?,
   moving: Size,
   position: Size?,
   count: Size,
@@ -28,13 +39,14 @@ pub type Columns {
 
 pub data MissingColumn { name: Text }
 
-pub fn Columns.from_header(line: [u8]) -> Columns {
+pub fn Columns.from_header(line: [u8], reads_drag: Bool = false) -> Columns {
   header = line.strip_prefix("\u{feff}") else line
   names = split_cells(header) else []
   Columns {
     time: required_column(names, "time_s"),
     speed: required_column(names, "speed_mps"),
     force: required_column(names, "force_n"),
+    drag: if reads_drag { required_column(names, drag_name) } else { none },
     moving: required_column(names, "moving"),
     position: find_column(names, "position"),
     count: names.size,
@@ -44,9 +56,10 @@ pub fn Columns.from_header(line: [u8]) -> Columns {
 
 // One name isn't enough, since a position may be called "moving". Quotes are passed over, since the
 // header may follow half a line that left one open.
-pub fn is_header(line: [u8]) -> Bool {
+pub fn is_header(line: [u8], reads_drag: Bool) -> Bool {
   cells = line.utf8_lossy().replace(`"`, "").split(',').map(cell => Text(cell))
-  required_names.count(name => find_column(cells, name) is not none) >= 2
+  found = required_names.count(name => find_column(cells, name) is not none)
+  found >= 2 or (found == 1 and reads_drag and find_column(cells, drag_name) is not none)
 }
 
 // Whether the line is this header again, perhaps after half a sample that a crash left.
@@ -62,13 +75,11 @@ pub fn Columns.read(self, line: [u8]) -> Sample? {
   if cells.size != @count { return none }
 
   time = try Time.of(try Seconds.from_float(try read_number(cells[@time]), :half_even))
-  force = try read_number(cells[@force])
-  if force.abs() > max_force { return none }
-
   Sample {
     time,
     speed: try read_number(cells[@speed]),
-    force,
+    force: try read_force(cells[@force]),
+    drag: if @drag is some(at) { try read_force(cells[at]) } else { 0.0 },
     is_moving: try read_flag(cells[@moving].trim().lower_ascii()),
     position: if @position is some(at) { cells[at].trim() } else { "" },
   }
@@ -97,6 +108,11 @@ fn required_column(names: [Text], name: Str) -> Size {
 fn read_number(cell: Str) -> F64? {
   number = try cell.trim().to_float()
   if number.is_finite() { number } else { none }
+}
+
+fn read_force(cell: Str) -> F64? {
+  force = try read_number(cell)
+  if force.abs() > max_force { none } else { force }
 }
 
 table read_flag(cell: Str) -> Bool? {

@@ -81,3 +81,17 @@ test "a degree sign, an inch mark or a space doesn't make a line unreadable" {
 test "a spare carriage return doesn't make a line unreadable" {
   expect Columns.from_header("{header}\r").read("1,50,1500,0,wing\r")?.position == "wing"
 }
+
+test "drag is read as the force is, but only when it's asked for" {
+  (cell, expected) = each(
+    (" -5.005e2", some(-500.5)),
+    ("1000000", some(1_000_000.0)),
+    ("1000000.1", none),
+    ("", none),
+    ("NaN", none),
+    ("oops", none),
+  )
+  (names, line) = ("{header}, Drag_N", "1,50,1500,0,a,{cell}")
+  expect Columns.from_header(names, reads_drag: true).read(line)?.drag == expected
+  expect Columns.from_header(names).read(line) == read_line("1,50,1500,0,a")
+}
