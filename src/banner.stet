@@ -30,6 +30,9 @@ pub fn banner_for(app: App) -> Banner {
     app.points().last() is some(point)
       and point.status is :pending | :accepted
       and point.reading.uncertainty <= app.watch.setup.target
+      and if app.watch.setup.drag is some(asked) {
+        point.reading.drag is some(drag) and drag.uncertainty <= asked.target
+      }
   }
 
   match app.link {
@@ -72,7 +75,7 @@ fn hold_banner(current: Hold, monitor: Watch) -> Banner {
 
   now = monitor.latest?.time else current.start
   held = "held {(now - current.start).to_int(:down)} s"
-  reading = current.reading
+  reading = current.progress.reading()
     else return Banner { signal: :settling, detail: "{held}, and not yet steady for long enough" }
 
   discarded = (reading.from - current.start).to_int(:half_up)

@@ -96,7 +96,7 @@ fn braille(bits: Int) -> Text {
 
 fn use_of(dot: Dot, monitor: Watch) -> Use {
   if dot.is_moving { return :moving }
-  held = if monitor.phase is :holding(current) { current.reading } else { none }
+  held = if monitor.phase is :holding(current) { current.progress.reading() } else { none }
   taken = monitor.results.points.last_where(point => point.reading.from <= dot.time)?.reading
   is_averaged =
     [held, taken].any(found => found is some(reading) and reading.from <= dot.time <= reading.to)

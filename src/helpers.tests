@@ -1,7 +1,7 @@
 import ./results { Point, Results, Status }
 import ./samples { Sample }
 import ./settling { Reading }
-import ./setup { Setup }
+import ./setup { DragSetup, Setup }
 import ./units { Force, Seconds, Time, Uncertainty }
 import ./watch { Watch }
 
@@ -97,4 +97,45 @@ pub fn stay(start: Int, end: Int, position: Str, force: F64, swing: F64 = 0.1) -
 pub fn visit(start: Int, end: Int, position: Str, force: F64, swing: F64 = 0.1) -> List<Sample> {
   stay(start, end, position, force, swing)
     .map(sample => Sample { ..sample, is_moving: sample.time < Seconds(start + 1) })
+}
+
+pub const drag_on = Setup { drag: DragSetup { target: 0.2 } }
+
+// A second of movement, and then a hold of `length` seconds, at twenty samples a second. The force
+// and the drag are functions of the sample's number in the hold.
+pub fn drag_visit(
+  start: Int,
+  length: Int,
+  position: Str,
+  force: fn(Int) -> F64,
+  drag: fn(Int) -> F64,
+) -> List<Sample> {
+  List.filled_by((length + 1) * 20, i => Sample {
+    time: Seconds(start) + Seconds.units(i * 50_000),
+    speed: 50.0,
+    force: force(max(i - 20, 0)),
+    drag: drag(max(i - 20, 0)),
+    is_moving: i < 20,
+    position,
+  })
+}
+
+// Alternates 0.1 N either side of `value`.
+pub fn about(value: F64, index: Int) -> F64 {
+  if index % 2 == 0 { value - 0.1 } else { value + 0.1 }
+}
+
+// Falls evenly by 20 N over the first 20 s, and is then about `value`.
+pub fn falling_to(value: F64, index: Int) -> F64 {
+  if index < 400 { value + F64(400 - index) / 20.0 } else { about(value, index) }
+}
+
+// Is 1 N below and above `value` by turns, for half a second each.
+pub fn swinging(value: F64, index: Int) -> F64 {
+  if index % 20 < 10 { value - 1.0 } else { value + 1.0 }
+}
+
+// A hold that's steady for 30 s.
+pub fn steady_visit(start: Int, position: Str, force: F64, drag: F64) -> List<Sample> {
+  drag_visit(start, 30, position, i => about(force, i), i => about(drag, i))
 }

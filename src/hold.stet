@@ -4,7 +4,7 @@
 // prove that the model was still, that nothing came between a sample and the one before, and that
 // the force wasn't stuck.
 import ./samples { Sample }
-import ./settling { Block, Reading }
+import ./settling { Block, Progress, Reading }
 import ./setup { Setup }
 import ./units { Seconds, Time }
 
@@ -60,7 +60,7 @@ pub type Hold {
   pub readonly setup: Setup,
   pub readonly position: Text,
   pub readonly start: Time,
-  pub readonly reading: Reading? = none,
+  pub readonly progress: Progress,
   // Every sample that has been added.
   pub readonly samples: ProofOnly<List<Sample>>,
   closed: List<Block> = [],
@@ -72,7 +72,7 @@ pub type Hold {
   claim @samples.size > 0 and @samples[0].time == @start and is_steady(@samples, @setup)
   claim every sample in @samples { sample.position == @position }
   claim never_froze(@samples, @setup)
-  claim if @reading is some(reading) { is_drawn_from(reading, @samples, @setup) }
+  claim if @progress is :settled(reading) { is_drawn_from(reading, @samples, @setup) }
 
   // The force has had its latest value since `changed_at`, and had another just before.
   claim identical(@force, @samples[@samples.size - 1].force)
@@ -117,12 +117,13 @@ pub fn Hold.new(first: Sample, setup: Setup) -> Hold {
   proved require is_usable(first, setup)
 
   claim identical(result.samples, [first]) and identical(result.setup, setup)
-  claim result.reading is none
+  claim result.progress is :unsettled(_)
 
   Hold {
     setup,
     position: first.position,
     start: first.time,
+    progress: :unsettled(if setup.drag is none { :force } else { :both }),
     samples: proof_only([first]),
     open: block_of(first, setup),
     force: first.force,
@@ -148,12 +149,13 @@ pub fn Hold.add(edit self, sample: Sample) {
   if sample.time - @open.from < @setup.block {
     @open.to = sample.time
     @open.count += 1
-    @open.total += @setup.scaled_force(sample)
+    @open.total += @setup.scaled(sample, :force)
+    @open.drag_total += @setup.scaled(sample, :drag)
     return
   }
 
   @closed.push(replace(edit @open, block_of(sample, @setup)))
-  if is_time_to_judge(@closed.size) { @reading = @fresh_reading() }
+  if is_time_to_judge(@closed.size) { @progress = settling.judge(@closed, @setup) }
 }
 
 pub fn Hold.is_stuck_at(self, next: Sample) -> Bool {
@@ -162,7 +164,7 @@ pub fn Hold.is_stuck_at(self, next: Sample) -> Bool {
   next.force == @force and next.time - @changed_at >= @setup.block * blocks_to_stick
 }
 
-// A long hold's `reading` lags behind this. So use this when a hold ends, or a restart would take
+// A long hold's `progress` lags behind this. So use this when a hold ends, or a restart would take
 // the blocks since then for another hold.
 pub fn Hold.fresh_reading(self) -> Reading? {
   claim if result is some(reading) { is_drawn_from(reading, @samples, @setup) }
@@ -174,7 +176,7 @@ pub fn Hold.fresh_reading(self) -> Reading? {
     }
   }
 
-  settling.settled_reading(@closed, @setup.target)
+  settling.judge(@closed, @setup).reading()
 }
 
 pub fn Hold.has_lasted_a_block(self) -> Bool { @open.to - @start >= @setup.block }
@@ -182,7 +184,13 @@ pub fn Hold.has_lasted_a_block(self) -> Bool { @open.to - @start >= @setup.block
 pub fn Hold.wait_left(self) -> Seconds { max(@setup.settle - (@open.to - @start), 0) }
 
 fn block_of(sample: Sample, setup: Setup) -> Block {
-  Block { from: sample.time, to: sample.time, count: 1, total: setup.scaled_force(sample) }
+  Block {
+    from: sample.time,
+    to: sample.time,
+    count: 1,
+    total: setup.scaled(sample, :force),
+    drag_total: setup.scaled(sample, :drag),
+  }
 }
 
 // Judging goes over every block, so a very long hold is judged only as it grows by about 0.1%.

@@ -68,7 +68,7 @@ fn cells_of_row(app: App, runs: Baselines, row: Size) -> List<Cell> {
   }
 
   :holding(current) = app.watch.phase else return number + List.filled(8, Cell {})
-  so_far = if current.reading is some(reading) {
+  so_far = if current.progress is :settled(reading) {
     cells_of_point(watch.new_point(current.position, reading), runs, app.watch.setup)
   } else {
     [Cell { text: current.position }] + List.filled(6, Cell {})
@@ -126,11 +126,7 @@ fn describe_selection(app: App, runs: Baselines) -> Text {
   reading = point.reading
   setup = app.watch.setup
   span = "{(reading.to - reading.from).to_int(:half_up)} s"
-  averaged = if reading.uncertainty > setup.target {
-    "Cut short at {span}"
-  } else {
-    "Averaged {span}"
-  }
+  averaged = if reading.meets_targets(setup) { "Averaged {span}" } else { "Cut short at {span}" }
 
   "{averaged}. "
     + if point.is_baseline {

@@ -26,7 +26,8 @@ test "the table has every point, with its comparison" {
 test "any points read back as they were written" (points: List<Point>, setup: Setup) {
   var all = Results.new()
   for point in points.sorted_by(point => point.reading.to) {
-    if all.all_end_before(point.reading.from) { all.add(point) }
+    reading = Reading { ..point.reading, drag: none }
+    if all.all_end_before(reading.from) { all.add(Point { ..point, reading }) }
   }
 
   expect decode(encode(all, setup), setup).points == all.points

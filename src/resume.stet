@@ -17,7 +17,7 @@ pub fn resume(edit log: Feed, saved: Results, setup: Setup) -> Watch {
         and not sample.is_moving
         and setup.is_at_speed(sample) {
       count += 1
-      total += setup.scaled_force(sample)
+      total += setup.scaled(sample, :force)
       is_last = count == reading.count and sample.time == reading.to
       if is_last and (total / F64(count) - F64(reading.force)).abs() < 0.01 {
         return Watch.resume(setup, saved, sample)

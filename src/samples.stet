@@ -1,6 +1,6 @@
 // Reads the lines of a sample log, which is a CSV file with a header.
 import csv
-import ./units { Seconds, Time }
+import ./units { Quantity, Seconds, Time }
 
 // In newtons. It's far beyond any balance, and keeps the sums of a comparison in range.
 const max_force = 1_000_000.0
@@ -23,6 +23,13 @@ pub data Sample {
   drag: F64 = 0.0,
   is_moving: Bool,
   position: Text,
+}
+
+pub fn Sample.value_of(self, quantity: Quantity) -> F64 {
+  match quantity {
+    :force => @force
+    :drag => @drag
+  }
 }
 
 // Where each value is in a line, and how many cells a line has.

@@ -2,7 +2,8 @@
 //
 // Samples that are close in time are alike, so their scatter would promise far too much. All the
 // judging here is done on the averages of blocks.
-import ./units { Force, Newtons, Time, Uncertainty }
+import ./setup { Setup }
+import ./units { Force, Newtons, Quantity, Time, Uncertainty }
 
 // The fewest settled blocks whose scatter is trusted.
 const min_blocks = 20
@@ -11,21 +12,74 @@ const min_blocks = 20
 const max_correlation = 0.9
 
 // Consecutive samples. `from` and `to` are the times of the first and the last.
-pub data Block { from: Time, to: Time, count: Size, total: F64 } where count >= 1
+pub data Block { from: Time, to: Time, count: Size, total: F64, drag_total: F64 = 0.0 }
+  where count >= 1
 
-// The average of every sample from one time to another, both included.
-pub data Reading { from: Time, to: Time, count: Size, force: Force, uncertainty: Uncertainty }
-  where from < to
+fn Block.total_of(self, quantity: Quantity) -> F64 {
+  match quantity {
+    :force => @total
+    :drag => @drag_total
+  }
+}
 
-// Returns none until enough of the blocks have settled.
-pub fn settled_reading(blocks: [Block], target: Uncertainty) -> Reading? {
+pub data Average { value: Force, uncertainty: Uncertainty }
+
+// The average of every sample from one time to another, both included. The drag has no times of its
+// own, since it's of the same samples.
+pub data Reading {
+  from: Time,
+  to: Time,
+  count: Size,
+  force: Force,
+  uncertainty: Uncertainty,
+  drag: Average? = none,
+} where from < to
+
+pub fn Reading.meets_targets(self, setup: Setup) -> Bool {
+  @uncertainty <= setup.target
+    and (if setup.drag is some(asked) {
+      @drag is some(drag) and drag.uncertainty <= asked.target
+    } else {
+      true
+    })
+}
+
+// What's holding things up.
+pub type Culprit = force | drag | both
+
+pub type Progress = unsettled(Culprit) | settled(Reading)
+
+pub fn Progress.reading(self) -> Reading? {
+  if self is :settled(reading) { reading } else { none }
+}
+
+pub fn judge(blocks: [Block], setup: Setup) -> Progress {
   // A reading leaves out at least the first block, and is of all the rest, which are 20 or more.
-  claim if result is some(reading) {
+  claim if result is :settled(reading) {
     any first in 1..=blocks.size - 20 { is_reading_of(reading, blocks[first..]) }
   }
 
+  force_opening = opening_of(blocks, :force, setup.target)
+  opening = if setup.drag is some(drag) {
+    match (force_opening, opening_of(blocks, :drag, drag.target)) {
+      (some(of_force), some(of_drag)) => max(of_force, of_drag)
+      (none, some(_)) => return :unsettled(:force)
+      (some(_), none) => return :unsettled(:drag)
+      (none, none) => return :unsettled(:both)
+    }
+  } else {
+    force_opening else return :unsettled(:force)
+  }
+
+  :settled(reading_of(blocks[opening..], setup))
+}
+
+// How many blocks to discard. Returns none until enough of them have settled.
+fn opening_of(blocks: [Block], quantity: Quantity, target: Uncertainty) -> Size? {
+  claim if result is some(opening) { 1 <= opening <= blocks.size - 20 }
+
   if blocks.size <= min_blocks { return none }
-  means = blocks.map(block => block.total / F64(block.count))
+  means = means_of(blocks, quantity)
 
   // The best cut is where the transient sinks into the noise, which leaves its tail in. Half as
   // much again takes most of that out.
@@ -33,17 +87,28 @@ pub fn settled_reading(blocks: [Block], target: Uncertainty) -> Reading? {
   settled = means.size - cut - cut / 2
   if settled < min_blocks { return none }
 
-  // A longer hold is judged on longer groups of blocks, in which slower unsteadiness shows.
-  group_size = settled / min_blocks
-  first = means.size - settled.floor_div(group_size) * group_size
-  groups = means[first..].chunks(group_size).map(group => mean(group))
+  // Only whole groups are kept.
+  opening = means.size - settled + settled % group_size(settled)
 
   // If the best cut is the latest one allowed, the force is still on its way somewhere. That's only
   // overlooked if it's moving too slowly to matter.
-  creep = difference_between_halves(groups)
-  if cut == means.size / 2 and creep > F64(target) / 2.0 { return none }
+  if cut == means.size / 2
+      and difference_between_halves(grouped(means[opening..])) > F64(target) / 2.0 {
+    return none
+  }
 
-  average(blocks[first..], uncertainty: max(margin_of_error(groups), creep))
+  opening
+}
+
+fn means_of(blocks: [Block], quantity: Quantity) -> List<F64> {
+  blocks.map(block => block.total_of(quantity) / F64(block.count))
+}
+
+// A longer hold is judged on longer groups of blocks, in which slower unsteadiness shows.
+fn group_size(blocks: Size) -> Size { blocks / min_blocks }
+
+fn grouped(means: [F64]) -> List<F64> {
+  means.chunks(group_size(means.size)).map(group => mean(group))
 }
 
 pub spec fn is_reading_of(reading: Reading, blocks: [Block]) -> Bool {
@@ -106,18 +171,27 @@ fn student_t(degrees: F64) -> F64 { 1.96 + 2.37 / degrees + 3.0 / (degrees * deg
 
 fn mean(values: [F64]) -> F64 { values.sum() / F64(values.size) }
 
-fn average(blocks: [Block], uncertainty: F64) -> Reading {
+fn reading_of(blocks: [Block], setup: Setup) -> Reading {
   claim is_reading_of(result, blocks)
 
-  count = blocks.sum(block => block.count)
-  force = Newtons.from_float(blocks.sum(block => block.total) / F64(count), :half_even)
-    else panic("an average of forces is finite")
-  margin = Newtons.from_float(uncertainty, :ceiling) else panic("the scatter of forces is finite")
+  force = average(blocks, :force)
   Reading {
     from: blocks[0].from,
     to: blocks[blocks.size - 1].to,
-    count,
-    force,
-    uncertainty: max(margin, 0.01),
+    count: blocks.sum(block => block.count),
+    force: force.value,
+    uncertainty: force.uncertainty,
+    drag: if setup.drag is none { none } else { average(blocks, :drag) },
   }
+}
+
+fn average(blocks: [Block], quantity: Quantity) -> Average {
+  total = blocks.sum(block => block.total_of(quantity))
+  value = Newtons.from_float(total / F64(blocks.sum(block => block.count)), :half_even)
+    else panic("an average of forces is finite")
+
+  groups = grouped(means_of(blocks, quantity))
+  uncertainty = max(margin_of_error(groups), difference_between_halves(groups))
+  margin = Newtons.from_float(uncertainty, :ceiling) else panic("the scatter of forces is finite")
+  Average { value, uncertainty: max(margin, 0.01) }
 }

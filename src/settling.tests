@@ -1,8 +1,13 @@
 import random
+import ./setup { DragSetup }
 
 // Blocks of one sample each, a second apart.
 fn blocks_of(count: Size, force: fn(F64) -> F64) -> List<Block> {
   List.filled_by(count, i => Block { from: Time(i), to: Time(i), count: 1, total: force(F64(i)) })
+}
+
+fn settled_reading(blocks: [Block], target: Uncertainty) -> Reading? {
+  judge(blocks, Setup { target }).reading()
 }
 
 fn zigzag(second: F64) -> F64 {
@@ -92,17 +97,24 @@ fn plain_reading(forces: [F64], target: F64) -> (Int, F64)? {
   length = left / 20
   first = size - (left - left % length)
   groups = forces[first..].chunks(length).map(group => plain_mean(group))
-  half = groups.size / 2
-  creep = (plain_mean(groups[..half]) - plain_mean(groups[groups.size - half..])).abs()
+  creep = plain_creep(groups)
   if cut == size / 2 and creep > target / 2.0 { return none }
+  (first, max(plain_margin(groups), creep))
+}
 
+fn plain_creep(groups: [F64]) -> F64 {
+  half = groups.size / 2
+  (plain_mean(groups[..half]) - plain_mean(groups[groups.size - half..])).abs()
+}
+
+fn plain_margin(groups: [F64]) -> F64 {
   count = F64(groups.size)
   offsets = groups.map(group => group - plain_mean(groups))
   lagged = List.filled_by(groups.size - 1, i => offsets[i] * offsets[i + 1]).sum()
   measured = lagged / plain_squares(groups)
   alike = (measured + (1.0 + 3.0 * measured) / count).clamp(0.0, 0.9)
   error = (plain_squares(groups) / (count - 1.0) / count * (1.0 + alike) / (1.0 - alike)).sqrt()
-  (first, max(student_t(count - 1.0) * error, creep))
+  student_t(count - 1.0) * error
 }
 
 test "Student's t matches the tables" {
@@ -128,6 +140,80 @@ test "a reading agrees with the plain rule, under any mix of gusts, transient an
       expect reading.from == Time(first)
       expect (F64(reading.force) - plain_mean(forces[first..])).abs() < 0.0051
       expect -1e-9 < F64(reading.uncertainty) - uncertainty < 0.01
+    }
+  }
+}
+
+fn blocks_of_both(count: Size, force: fn(F64) -> F64, drag: fn(F64) -> F64) -> List<Block> {
+  blocks_of(count, at => force(at))
+    .map(block => Block { ..block, drag_total: drag(F64(block.from)) })
+}
+
+const with_drag = Setup { drag: DragSetup { target: 0.2 } }
+
+test "the longer opening is discarded from both" {
+  (force_step, drag_step) = each((10.0, 2.0), (2.0, 10.0))
+  blocks = blocks_of_both(
+    35,
+    at => if at < force_step { 1600.0 } else { 1500.0 },
+    at => if at < drag_step { 520.0 } else { 500.0 },
+  )
+  drag = Average { value: 500, uncertainty: 0.01 }
+  expect judge(blocks, with_drag)
+    == :settled(Reading { from: 15, to: 34, count: 20, force: 1500, uncertainty: 0.01, drag })
+}
+
+test "a creep is judged against its own target" {
+  // This one moves by 0.2 N from one half to the other.
+  blocks = blocks_of_both(80, at => at * 0.0195, at => at * 0.0195)
+  expect judge(blocks, with_drag) == :unsettled(:drag)
+  expect judge(blocks, Setup { target: 0.2, drag: DragSetup { target: 0.5 } }) == :unsettled(:force)
+  expect judge(blocks, Setup { ..with_drag, target: 0.2 }) == :unsettled(:both)
+  expect judge(blocks, Setup { drag: DragSetup { target: 0.5 } }) is :settled(_)
+}
+
+// The uncertainty of all of these, which are a whole number of groups.
+fn plain_uncertainty(forces: [F64]) -> F64 {
+  length = forces.size / 20
+  expect forces.size % length == 0
+  groups = forces.chunks(length).map(group => plain_mean(group))
+  max(plain_margin(groups), plain_creep(groups))
+}
+
+fn gusty(edit rng: random.Rng, size: Size, transient: F64, slope: F64) -> List<F64> {
+  var gust = 0.0
+  List.filled_by(size, at => {
+    gust = 0.6 * gust + 0.2 * rng.normal()
+    gust + transient * (-F64(at) / 5.0).exp() + slope * F64(at)
+  })
+}
+
+test "two averages agree with the plain rule, whichever of them is slower to settle" {
+  (force_transient, drag_transient, slope) = (each(0.0, 10.0), each(0.0, 10.0), each(0.0, 0.01))
+  var rng = random.new(1)
+  for size in 0..160 {
+    forces = gusty(edit rng, size, force_transient, slope)
+    drags = gusty(edit rng, size, drag_transient, slope)
+    blocks = List.filled_by(size, i => {
+      Block { from: Time(i), to: Time(i), count: 1, total: forces[i], drag_total: drags[i] }
+    })
+
+    found = judge(blocks, with_drag)
+    match (plain_reading(forces, 0.5), plain_reading(drags, 0.2)) {
+      (none, none) => expect found == :unsettled(:both)
+      (none, some(_)) => expect found == :unsettled(:force)
+      (some(_), none) => expect found == :unsettled(:drag)
+      (some((force_first, _)), some((drag_first, _))) => {
+        first = max(force_first, drag_first)
+        reading = found.reading() else panic("both have settled")
+        drag = reading.drag else panic("drag is on")
+        expect reading.from == Time(first) and reading.count == size - first
+        force = Average { value: reading.force, uncertainty: reading.uncertainty }
+        for (mean, values) in [(force, forces[first..]), (drag, drags[first..])] {
+          expect (F64(mean.value) - plain_mean(values)).abs() < 0.0051
+          expect -1e-9 < F64(mean.uncertainty) - plain_uncertainty(values) < 0.01
+        }
+      }
     }
   }
 }

@@ -1,6 +1,6 @@
 // The conditions of a test, which stay the same from its first point to its last.
 import ./samples { Sample }
-import ./units { Newtons, Seconds, Uncertainty }
+import ./units { Newtons, Quantity, Seconds, Uncertainty }
 
 // How far the air may be from the test speed, as a share of it.
 const speed_tolerance = 0.05
@@ -15,6 +15,8 @@ pub type Repeat = Newtons where 0 <= it <= 10_000_000, "must be from 0 to 10,000
 // Which way the force has to change to count as a gain.
 pub type Better = more | less
 
+pub data DragSetup { target: Uncertainty }
+
 pub data Setup {
   speed: Speed = 50.0,
   target: Uncertainty = 0.5,
@@ -24,6 +26,8 @@ pub data Setup {
   settle: Wait = 0,
   // How well runs are known to repeat, as a 95% interval.
   repeat: Repeat = 0,
+  // It's none unless drag is watched along with the force.
+  drag: DragSetup? = none,
 }
 
 pub fn Setup.is_at_speed(self, sample: Sample) -> Bool {
@@ -34,8 +38,8 @@ pub fn Setup.is_at_speed(self, sample: Sample) -> Bool {
   (sample.speed - @speed).abs() <= @speed * speed_tolerance
 }
 
-// The force that the sample would have shown at exactly the test speed. An aerodynamic force goes
+// The value that the sample would have shown at exactly the test speed. An aerodynamic force goes
 // with the square of the speed, so a fan that's 0.1% fast would otherwise pass for a 0.2% gain.
-pub fn Setup.scaled_force(self, sample: Sample) -> F64 {
-  sample.force * (@speed / sample.speed).powi(2)
+pub fn Setup.scaled(self, sample: Sample, quantity: Quantity) -> F64 {
+  sample.value_of(quantity) * (@speed / sample.speed).powi(2)
 }

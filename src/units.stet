@@ -9,7 +9,10 @@ pub type Time = Seconds where -10_000_000_000 <= it <= 10_000_000_000
 
 pub fn short_seconds(time: Seconds) -> Text { time.text().without_trailing_zeros() }
 
-// An average force, scaled to the test speed.
+// What the balance measures.
+pub type Quantity = force | drag
+
+// An average force or drag, scaled to the test speed.
 pub type Force = Newtons where -2_000_000 <= it <= 2_000_000
 
 // Half the width of a 95% interval. It's rounded up, and is never zero.

@@ -37,7 +37,7 @@ pub type Watch {
 }
   // The signal to move on is only given for a point that's as certain as the operator asked.
   claim if @phase is :measured {
-    @results.points.last() is some(point) and point.reading.uncertainty <= @setup.target
+    @results.points.last() is some(point) and point.reading.meets_targets(@setup)
   }
 
   // The signal begins with a point of the present stay, and ends at the first break in that stay.
@@ -79,12 +79,12 @@ pub type Watch {
     }
   }
 
-  // A hold is of the latest samples, and doesn't go on once it has met the target.
+  // A hold is of the latest samples, and doesn't go on once it has met the targets.
   claim if @phase is :holding(current) {
     identical(current.setup, @setup)
       and current.samples.size <= @followed.size
       and identical(current.samples, @followed[@followed.size - current.samples.size..])
-      and not (current.reading is some(reading) and reading.uncertainty <= @setup.target)
+      and not (current.progress is :settled(reading) and reading.meets_targets(@setup))
   }
 
   // Unless it's waiting, the model was still and the air at speed when last heard of.
@@ -130,7 +130,7 @@ pub fn Watch.resume(setup: Setup, saved: Results, latest: Sample) -> Watch {
 
   claim result.results.points == saved.points and identical(result.followed, [latest])
 
-  is_measured = saved.points.last() is some(point) and point.reading.uncertainty <= setup.target
+  is_measured = saved.points.last() is some(point) and point.reading.meets_targets(setup)
   Watch {
     setup,
     results: saved,
@@ -203,7 +203,7 @@ pub fn Watch.follow(edit self, sample: Sample) {
     @phase = :holding(Hold.new(sample, @setup))
   } else if edit @phase is :holding(current) {
     current.add(sample)
-    if current.reading is some(reading) and reading.uncertainty <= @setup.target {
+    if current.progress is :settled(reading) and reading.meets_targets(@setup) {
       point = new_point(current.position, reading)
       proof is_taken_from_hold(point, current, @followed)
       @results.add(point)
@@ -266,7 +266,7 @@ fn Watch.obstacle_to(self, sample: Sample) -> Obstacle? {
   none
 }
 
-// A hold that has settled still gives a point, though it may be less certain than the target,
+// A hold that has settled still gives a point, though it may be less certain than a target,
 // unless its force is stuck.
 fn Watch.interrupt(edit self, reason: Obstacle) {
   :holding(ended) = replace(edit @phase, :waiting(reason)) else return

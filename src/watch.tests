@@ -1,6 +1,9 @@
 import random
-import ./helpers { buffeted, moving, steady, still, watched }
-import ./setup { BlockLength, Wait }
+import ./helpers {
+  about, buffeted, drag_on, drag_visit, falling_to, moving, steady, steady_visit, still, swinging,
+  watched,
+}
+import ./setup { BlockLength, DragSetup, Wait }
 import ./units { Seconds, Time }
 
 test "a point is taken once, as soon as the target is met" {
@@ -201,6 +204,75 @@ test "a point is the plain average of its time, in which nothing moved" (stretch
     mean = inside.sum(sample => sample.force) / F64(inside.size)
     expect (mean - F64(point.reading.force)).abs() < 0.0051
   }
+}
+
+test "a point waits for whichever is slower to settle, and a move before then leaves none" {
+  hold = if each(true, false) {
+    drag_visit(0, 80, "wing", i => about(1500.0, i), i => falling_to(500.0, i))
+  } else {
+    drag_visit(0, 80, "wing", i => falling_to(1500.0, i), i => about(500.0, i))
+  }
+
+  expect watched(hold, drag_on).results.points is [point]
+    and point.reading.force == 1500
+    and point.reading.drag?.value == 500
+    and point.reading.from >= 21
+
+  early = watched(hold[..320] + moving(16, 17), drag_on)
+  expect early.results.points.is_empty() and early.missed.count == 1
+}
+
+test "a point waits for both targets, and is cut short if either is unmet" {
+  hold = if each(true, false) {
+    drag_visit(0, 15, "wing", i => about(1500.0, i), i => swinging(500.0, i))
+  } else {
+    drag_visit(0, 15, "wing", i => swinging(1500.0, i), i => about(500.0, i))
+  }
+
+  strict = Setup { target: 0.2, drag: DragSetup { target: 0.2 } }
+  expect watched(hold, strict).phase is :holding(_)
+  expect watched(hold + moving(16, 17), strict).results.points is [point]
+    and not point.reading.meets_targets(strict)
+
+  // An uncertainty that just equals its target meets it.
+  lenient = Setup { target: 0.49, drag: DragSetup { target: 0.49 } }
+  expect watched(hold, lenient).results.points is [taken] and taken.reading.count == 200
+}
+
+test "drag is scaled to the test speed, and left out during the wait" {
+  hold = steady_visit(0, "wing", 1560.6, 520.2).map(sample => Sample { ..sample, speed: 51.0 })
+  settle = each(Wait(0), Wait(5))
+  expect watched(hold, Setup { ..drag_on, settle }).results.points is [point]
+    and point.reading.force == 1500
+    and point.reading.drag?.value == 500
+    and point.reading.from == settle + 1.5
+}
+
+// The drag has gusts of its own, and falls through the first seconds of every twenty.
+fn with_gusty_drag(samples: [Sample]) -> List<Sample> {
+  var rng = random.new(2)
+  samples.map(sample => {
+    drag = 500.0 + 5.0 * (-(F64(sample.time) % 20.0)).exp() + 0.3 * rng.normal()
+    Sample { ..sample, drag }
+  })
+}
+
+test "a point's force and drag are plain averages of the same samples" (stretches: List<Stretch>) {
+  samples = with_gusty_drag(samples_of([Stretch.quiet(255)] + stretches))
+  points = watched(samples, drag_on).results.points
+  expect not points.is_empty()
+  for point in points {
+    inside = samples.filter(sample => point.reading.from <= sample.time <= point.reading.to)
+    expect inside.all(sample => not sample.is_moving) and inside.size == point.reading.count
+    drag = point.reading.drag else panic("drag is on")
+    expect (inside.sum(s => s.force) / F64(inside.size) - F64(point.reading.force)).abs() < 0.0051
+    expect (inside.sum(s => s.drag) / F64(inside.size) - F64(drag.value)).abs() < 0.0051
+  }
+}
+
+test "with drag off, a sample's drag changes nothing" (stretches: List<Stretch>) {
+  samples = samples_of([Stretch.quiet(60)] + stretches)
+  expect watched(with_gusty_drag(samples)).results.points == watched(samples).results.points
 }
 
 // The force starts 30 N off, and is buffeted by gusts that last about a fifth of a second.
