@@ -2,13 +2,13 @@
 //
 // The fields are private, so `new` and `add` are the only ways into an average. Every caller has to
 // prove that the model was still, that nothing came between a sample and the one before, and that
-// the force wasn't stuck.
+// the balance wasn't stuck.
 import ./samples { Sample }
 import ./settling { Block, Progress, Reading }
 import ./setup { Setup }
-import ./units { Seconds, Time }
+import ./units { Quantity, Seconds, Time }
 
-// A force that keeps exactly one value for this many blocks' time comes from a stuck balance.
+// A force or drag that keeps exactly one value for this many blocks' time is stuck.
 const blocks_to_stick = 10
 
 // Whether the model stayed in one position throughout, at the test speed and with no gap.
@@ -25,22 +25,30 @@ pub spec fn carries_on(previous: Sample, next: Sample, setup: Setup) -> Bool {
   next.position == previous.position and 0 <= next.time - previous.time <= setup.block
 }
 
-// Whether the force, as logged, never kept one value for ten blocks' time.
+// Whether nothing that's watched, as logged, ever kept one value for ten blocks' time.
 pub spec fn never_froze(samples: [Sample], setup: Setup) -> Bool {
+  kept_changing(:force, samples, setup)
+    and if setup.drag is not none { kept_changing(:drag, samples, setup) }
+}
+
+spec fn kept_changing(quantity: Quantity, samples: [Sample], setup: Setup) -> Bool {
   every last in 0..samples.size {
     every first in 0..last {
       if samples[last].time - samples[first].time >= setup.block * 10 {
-        any i in first..last { samples[i].force != samples[i + 1].force }
+        any i in first..last {
+          samples[i].value_of(quantity) != samples[i + 1].value_of(quantity)
+        }
       }
     }
   }
 }
 
-// Whether `next` completes ten blocks' time in which the force has had just its value.
-pub spec fn freezes_at(next: Sample, samples: [Sample], setup: Setup) -> Bool {
-  any first in 0..samples.size {
-    next.time - samples[first].time >= setup.block * 10
-      and every i in first..samples.size { samples[i].force == next.force }
+// Whether `next` completes ten blocks' time in which the quantity has had just its value.
+pub spec fn freezes_at(quantity: Quantity, next: Sample, samples: [Sample], setup: Setup) -> Bool {
+  (quantity == :force or setup.drag is not none) and any first in 0..samples.size {
+    next.time - samples[first].time >= setup.block * 10 and every i in first..samples.size {
+      samples[i].value_of(quantity) == next.value_of(quantity)
+    }
   }
 }
 
@@ -54,6 +62,30 @@ pub spec fn is_drawn_from(reading: Reading, samples: [Sample], setup: Setup) -> 
     and reading.count == samples.count(sample => reading.from <= sample.time <= reading.to)
 }
 
+// The latest value as it was logged, and when that was first seen. Scaling would hide a freeze.
+data Level { value: F64, since: Time }
+
+fn Level.follow(edit self, value: F64, time: Time) {
+  if value != @value { @since = time }
+  @value = value
+}
+
+// Whether the quantity has had its latest value since the level's time, and had another just
+// before.
+spec fn is_level_of(quantity: Quantity, level: Level, samples: [Sample]) -> Bool {
+  samples.size > 0
+    and identical(level.value, samples[samples.size - 1].value_of(quantity))
+    and any first in 0..samples.size {
+      samples[first].time == level.since
+        and (first == 0
+          or samples[first - 1].value_of(quantity) != samples[first].value_of(quantity))
+        and every i in first..samples.size { samples[i].time >= level.since }
+        and every i in first + 1..samples.size {
+          samples[i - 1].value_of(quantity) == samples[i].value_of(quantity)
+        }
+    }
+}
+
 // The open block is never averaged, so a hold loses its last instants when it ends. During the
 // wait, it has just the latest sample.
 pub type Hold {
@@ -65,23 +97,14 @@ pub type Hold {
   pub readonly samples: ProofOnly<List<Sample>>,
   closed: List<Block> = [],
   open: Block,
-  // The latest force as it was logged, and when it took that value. Scaling would hide a freeze.
-  force: F64,
-  changed_at: Time,
+  force: Level,
+  drag: Level,
 }
   claim @samples.size > 0 and @samples[0].time == @start and is_steady(@samples, @setup)
   claim every sample in @samples { sample.position == @position }
   claim never_froze(@samples, @setup)
   claim if @progress is :settled(reading) { is_drawn_from(reading, @samples, @setup) }
-
-  // The force has had its latest value since `changed_at`, and had another just before.
-  claim identical(@force, @samples[@samples.size - 1].force)
-  claim any first in 0..@samples.size {
-    @samples[first].time == @changed_at
-      and (first == 0 or @samples[first - 1].force != @samples[first].force)
-      and every i in first..@samples.size { @samples[i].time >= @changed_at }
-      and every i in first + 1..@samples.size { @samples[i - 1].force == @samples[i].force }
-  }
+  claim is_level_of(:force, @force, @samples) and is_level_of(:drag, @drag, @samples)
 
   // The open block has the latest samples, and they're all after the closed blocks.
   claim @open.from <= @open.to and @open.to - @open.from < @setup.block
@@ -126,21 +149,21 @@ pub fn Hold.new(first: Sample, setup: Setup) -> Hold {
     progress: :unsettled(if setup.drag is none { :force } else { :both }),
     samples: proof_only([first]),
     open: block_of(first, setup),
-    force: first.force,
-    changed_at: first.time,
+    force: Level { value: first.force, since: first.time },
+    drag: Level { value: first.drag, since: first.time },
   }
 }
 
 pub fn Hold.add(edit self, sample: Sample) {
   proved require is_usable(sample, @setup)
   proved require carries_on(@samples[@samples.size - 1], sample, @setup)
-  proved require not @is_stuck_at(sample)
+  proved require not @is_stuck_at(sample, :force) and not @is_stuck_at(sample, :drag)
 
   claim identical(@samples, old @samples + [sample]) and identical(@setup, old @setup)
 
   @samples = proof_only(@samples + [sample])
-  if sample.force != @force { @changed_at = sample.time }
-  @force = sample.force
+  @force.follow(sample.force, sample.time)
+  @drag.follow(sample.drag, sample.time)
   if @open.from - @start < @setup.settle {
     @open = block_of(sample, @setup)
     return
@@ -158,10 +181,13 @@ pub fn Hold.add(edit self, sample: Sample) {
   if is_time_to_judge(@closed.size) { @progress = settling.judge(@closed, @setup) }
 }
 
-pub fn Hold.is_stuck_at(self, next: Sample) -> Bool {
-  claim result == freezes_at(next, @samples, @setup)
+pub fn Hold.is_stuck_at(self, next: Sample, quantity: Quantity) -> Bool {
+  claim result == freezes_at(quantity, next, @samples, @setup)
 
-  next.force == @force and next.time - @changed_at >= @setup.block * blocks_to_stick
+  level = if quantity is :force { @force } else { @drag }
+  @setup.watches(quantity)
+    and next.value_of(quantity) == level.value
+    and next.time - level.since >= @setup.block * blocks_to_stick
 }
 
 // A long hold's `progress` lags behind this. So use this when a hold ends, or a restart would take

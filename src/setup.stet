@@ -30,6 +30,8 @@ pub data Setup {
   drag: DragSetup? = none,
 }
 
+pub fn Setup.watches(self, quantity: Quantity) -> Bool { quantity is :force or @drag is not none }
+
 pub fn Setup.is_at_speed(self, sample: Sample) -> Bool {
   // The limit is 5% either way, give or take a float's rounding.
   claim if result { @speed * 0.94999 <= sample.speed <= @speed * 1.05001 }

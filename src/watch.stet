@@ -5,6 +5,7 @@ import ./results { Point, Results, Status, keeps_measurements }
 import ./samples { Sample }
 import ./settling { Reading }
 import ./setup { Setup }
+import ./units { Quantity }
 
 const baseline_position = "baseline"
 
@@ -20,6 +21,18 @@ pub type Phase =
 // The holds that ended before they settled, and so gave no point.
 pub data Missed { count: Size = 0, last_position: Text = "" }
 
+// The values that the force and the drag are stuck at.
+pub data Stuck { force: F64? = none, drag: F64? = none }
+
+fn Stuck.value_of(self, quantity: Quantity) -> F64? {
+  match quantity {
+    :force => @force
+    :drag => @drag
+  }
+}
+
+spec fn Stuck.is_clear(self) -> Bool { @force is none and @drag is none }
+
 pub type Watch {
   pub readonly setup: Setup,
   pub readonly results: Results,
@@ -27,8 +40,8 @@ pub type Watch {
   pub readonly latest: Sample? = none,
   pub readonly missed: Missed = Missed {},
   pub readonly stuck_holds: Size = 0,
-  // The value that the force is stuck at. Only another value clears it, and not a move or a key.
-  pub readonly stuck_force: F64? = none,
+  // Only another value clears one of these, and not a move or a key.
+  pub readonly stuck: Stuck = Stuck {},
   pub readonly damaged_lines: Size = 0,
   // Set for good once the clock is seen running from before the last point.
   pub readonly has_clock_restarted: Bool = false,
@@ -64,10 +77,10 @@ pub type Watch {
     }
   }
 
-  // Nothing is averaged while the force is stuck, and only a new sample can end that.
-  claim if @stuck_force is not none { @phase is :waiting(_) }
+  // Nothing is averaged while the force or the drag is stuck, and only a new sample can end that.
+  claim if not @stuck.is_clear() { @phase is :waiting(_) }
   claim every method {
-    identical(@stuck_force, old @stuck_force) or @followed.size > (old @followed).size
+    identical(@stuck, old @stuck) or @followed.size > (old @followed).size
   }
 
   // Every new point is of the stay that was under way, even one that's cut short. That stay
@@ -151,25 +164,30 @@ pub fn Watch.follow(edit self, sample: Sample) {
     not (old @results).all_end_before(sample.time)
   }
 
-  // The force is stuck from when it freezes within a hold until it changes. That hold gives no
-  // point.
-  claim (@stuck_force is not none)
-    == (not old @has_clock_restarted
-      and (old @stuck_force == some(sample.force)
-        or (old @phase is :holding(current)
-          and is_usable(sample, @setup)
-          and (old @results).all_end_before(sample.time)
-          and carries_on(current.samples[current.samples.size - 1], sample, @setup)
-          and freezes_at(sample, current.samples, @setup))))
-  claim if @stuck_force is some(force) {
-    force == sample.force and @results.points == (old @results).points
+  // The force or the drag is stuck from when it freezes within a hold until it changes. That hold
+  // gives no point.
+  claim every quantity: Quantity {
+    (@stuck.value_of(quantity) is not none)
+      == (not old @has_clock_restarted
+        and ((old @stuck).value_of(quantity) == some(sample.value_of(quantity))
+          or (old @phase is :holding(current)
+            and is_usable(sample, @setup)
+            and (old @results).all_end_before(sample.time)
+            and carries_on(current.samples[current.samples.size - 1], sample, @setup)
+            and freezes_at(quantity, sample, current.samples, @setup))))
+  }
+
+  claim every quantity: Quantity {
+    if @stuck.value_of(quantity) is some(value) {
+      value == sample.value_of(quantity) and @results.points == (old @results).points
+    }
   }
 
   // Apart from those, a sample is turned away just when it's unusable, breaks the stay or is in a
   // point's past.
   claim (@phase is not :waiting(_))
     == (not @has_clock_restarted
-      and @stuck_force is none
+      and @stuck.is_clear()
       and is_usable(sample, @setup)
       and (old @results).all_end_before(sample.time)
       and if old @latest is some(previous) { carries_on(previous, sample, @setup) })
@@ -193,8 +211,14 @@ pub fn Watch.follow(edit self, sample: Sample) {
 
   is_restart = @shows_clock_restart(sample)
   obstacle = @obstacle_to(sample)
+  stuck = if obstacle is some(:stuck) {
+    Stuck { force: @stuck_value(sample, :force), drag: @stuck_value(sample, :drag) }
+  } else {
+    Stuck {}
+  }
+
   if obstacle is some(reason) { @interrupt(reason) }
-  @stuck_force = if obstacle is some(:stuck) { sample.force } else { none }
+  @stuck = stuck
   if is_restart { @has_clock_restarted = true }
   (@latest, @followed) = (sample, proof_only(@followed + [sample]))
   if obstacle is not none { return }
@@ -251,7 +275,7 @@ fn Watch.shows_clock_restart(self, sample: Sample) -> Bool {
 
 fn Watch.obstacle_to(self, sample: Sample) -> Obstacle? {
   if @has_clock_restarted { return :clock_went_back }
-  if @stuck_force == some(sample.force) { return :stuck }
+  if @stays_stuck(sample, :force) or @stays_stuck(sample, :drag) { return :stuck }
   if sample.is_moving { return :moving }
   if not @results.all_end_before(sample.time) { return :clock_went_back }
   if not @setup.is_at_speed(sample) { return :off_speed }
@@ -262,12 +286,25 @@ fn Watch.obstacle_to(self, sample: Sample) -> Obstacle? {
 
   // The model could have moved while there were no samples.
   if sample.time - previous.time > @setup.block { return :gap }
-  if @phase is :holding(current) and current.is_stuck_at(sample) { return :stuck }
+  if @gets_stuck(sample, :force) or @gets_stuck(sample, :drag) { return :stuck }
   none
 }
 
+fn Watch.stays_stuck(self, sample: Sample, quantity: Quantity) -> Bool {
+  @stuck.value_of(quantity) == some(sample.value_of(quantity))
+}
+
+fn Watch.gets_stuck(self, sample: Sample, quantity: Quantity) -> Bool {
+  @phase is :holding(current) and current.is_stuck_at(sample, quantity)
+}
+
+fn Watch.stuck_value(self, sample: Sample, quantity: Quantity) -> F64? {
+  is_stuck = @stays_stuck(sample, quantity) or @gets_stuck(sample, quantity)
+  if is_stuck { sample.value_of(quantity) } else { none }
+}
+
 // A hold that has settled still gives a point, though it may be less certain than a target,
-// unless its force is stuck.
+// unless its force or drag is stuck.
 fn Watch.interrupt(edit self, reason: Obstacle) {
   :holding(ended) = replace(edit @phase, :waiting(reason)) else return
   if reason is :stuck {

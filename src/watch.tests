@@ -163,6 +163,46 @@ test "time outside the hold doesn't count toward a freeze" {
   expect watched(before + frozen(20, 24)).phase is :holding(_)
 }
 
+test "a hold is dropped once its drag has kept one value for ten blocks' time, if drag is on" {
+  wander = each(0.0, 0.02)
+  hold = drag_visit(0, 30, "wing", i => about(1500.0, i), _ => 501.0)
+    .map(sample => Sample { ..sample, speed: 50.0 + wander * (F64(sample.time) * 5.0).sin() })
+  expect watched(hold[..120], drag_on).phase is :holding(_)
+  expect watched(hold[..121], drag_on).stuck == Stuck { drag: 501.0 }
+
+  monitor = watched(hold + moving(31, 32), drag_on)
+  expect monitor.results.points.is_empty() and monitor.stuck_holds == 1
+  expect monitor.missed.count == 0
+  expect watched(hold + moving(31, 32)).results.points.size == 1
+}
+
+test "if both stick at once, that's one stuck hold, and each has to change" {
+  (force_thaws, drag_thaws) = each((200, 400), (400, 200))
+  hold = drag_visit(
+    0,
+    40,
+    "wing",
+    i => if i < force_thaws { 1500.0 } else { about(1500.0, i) },
+    i => if i < drag_thaws { 500.0 } else { about(500.0, i) },
+  )
+  expect watched(hold[..220], drag_on).stuck == Stuck { force: 1500.0, drag: 500.0 }
+
+  var monitor = watched(hold[..300], drag_on)
+  monitor.follow(Sample { ..hold[300], is_moving: true })
+  monitor.follow_damaged_line()
+  monitor.measure_again()
+  for sample in hold[301..420] {
+    monitor.follow(sample)
+    expect monitor.phase is :waiting(:stuck)
+    expect monitor.stuck
+      == if force_thaws == 200 { Stuck { drag: 500.0 } } else { Stuck { force: 1500.0 } }
+  }
+
+  for sample in hold[420..] { monitor.follow(sample) }
+  expect monitor.results.points is [point] and point.reading.from == 21.5
+  expect monitor.stuck_holds == 1
+}
+
 type Stretch = quiet(u8) | noisy(u8) | move(u8) | slow_air(u8) | silence(u8) | same_time
 
 fn samples_of(stretches: [Stretch]) -> List<Sample> {
