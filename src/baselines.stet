@@ -4,9 +4,13 @@ part baselines_lemmas
 import ./results { Results }
 import ./settling { Reading }
 import ./setup { Better, Repeat }
-import ./units { Force, Newtons, Uncertainty }
+import ./units { Force, Newtons, Quantity, Uncertainty }
 
 pub type Verdict = gain | loss | undecided
+
+pub fn verdict_for(gain: Newtons, uncertainty: Newtons) -> Verdict {
+  if gain > uncertainty { :gain } else if gain < -uncertainty { :loss } else { :undecided }
+}
 
 pub data Comparison {
   // What the unchanged car would have read at the same time.
@@ -35,13 +39,16 @@ pub type Baselines {
     every earlier in 0..later { @runs[earlier].to < @runs[later].from }
   }
 
-pub fn Baselines.of(results: Results, repeat: Repeat) -> Baselines {
+pub fn Baselines.of(results: Results, repeat: Repeat, quantity: Quantity = :force) -> Baselines {
   // Only the accepted baselines are read, so no other point can sway a comparison.
   claim result.repeatability == repeatability_of(result.runs) and result.repeat == repeat
-  claim result.runs
-    == results.points.filter(point => point.is_accepted_baseline()).map(point => point.reading)
+  claim result.runs == results.points
+    .filter(point => point.is_accepted_baseline())
+    .filter_map(point => point.reading.of(quantity))
 
-  runs = results.points.filter(point => point.is_accepted_baseline()).map(point => point.reading)
+  runs = results.points
+    .filter(point => point.is_accepted_baseline())
+    .filter_map(point => point.reading.of(quantity))
   Baselines { runs, repeatability: repeatability_of(runs), repeat }
 }
 
@@ -169,13 +176,7 @@ pub fn Baselines.compare(self, reading: Reading, better: Better) -> Comparison? 
     drift: reference.force - @runs[0].force,
     gain,
     uncertainty,
-    verdict: if gain > uncertainty {
-      :gain
-    } else if gain < -uncertainty {
-      :loss
-    } else {
-      :undecided
-    },
+    verdict: verdict_for(gain, uncertainty),
     is_provisional: before is none or after is none,
   }
 }

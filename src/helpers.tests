@@ -1,6 +1,6 @@
 import ./results { Point, Results, Status }
 import ./samples { Sample }
-import ./settling { Reading }
+import ./settling { Average, Reading }
 import ./setup { DragSetup, Setup }
 import ./units { Force, Seconds, Time, Uncertainty }
 import ./watch { Watch }
@@ -16,6 +16,12 @@ pub fn baseline_at(middle: Int, force: Force, status: Status = :accepted) -> Poi
 
 pub fn point_at(middle: Int, force: Force, position: Str = "wing") -> Point {
   Point { position, reading: reading_at(middle, force), is_baseline: false }
+}
+
+// Gives the point a drag, and makes its force as certain as that.
+pub fn with_drag(point: Point, value: Force, uncertainty: Uncertainty = 0.01) -> Point {
+  drag = Average { value, uncertainty }
+  Point { ..point, reading: Reading { ..point.reading, uncertainty, drag } }
 }
 
 pub fn results_of(points: [Point]) -> Results {

@@ -35,6 +35,21 @@ pub data Reading {
   drag: Average? = none,
 } where from < to
 
+// The reading as it would be if that quantity were the only force. It's none if that wasn't
+// watched.
+pub fn Reading.of(self, quantity: Quantity) -> Reading? {
+  claim match quantity {
+    :force => result == self
+    :drag => result?.force == @drag?.value and result?.uncertainty == @drag?.uncertainty
+  }
+
+  claim if result is some(alone) { alone.from == @from and alone.to == @to }
+
+  if quantity is :force { return self }
+  drag = try @drag
+  Reading { ..self, force: drag.value, uncertainty: drag.uncertainty, drag: none }
+}
+
 pub fn Reading.meets_targets(self, setup: Setup) -> Bool {
   @uncertainty <= setup.target
     and (if setup.drag is some(asked) {

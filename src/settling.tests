@@ -1,4 +1,5 @@
 import random
+import ./helpers { drag_on }
 import ./setup { DragSetup }
 
 // Blocks of one sample each, a second apart.
@@ -149,8 +150,6 @@ fn blocks_of_both(count: Size, force: fn(F64) -> F64, drag: fn(F64) -> F64) -> L
     .map(block => Block { ..block, drag_total: drag(F64(block.from)) })
 }
 
-const with_drag = Setup { drag: DragSetup { target: 0.2 } }
-
 test "the longer opening is discarded from both" {
   (force_step, drag_step) = each((10.0, 2.0), (2.0, 10.0))
   blocks = blocks_of_both(
@@ -159,16 +158,16 @@ test "the longer opening is discarded from both" {
     at => if at < drag_step { 520.0 } else { 500.0 },
   )
   drag = Average { value: 500, uncertainty: 0.01 }
-  expect judge(blocks, with_drag)
+  expect judge(blocks, drag_on)
     == :settled(Reading { from: 15, to: 34, count: 20, force: 1500, uncertainty: 0.01, drag })
 }
 
 test "a creep is judged against its own target" {
   // This one moves by 0.2 N from one half to the other.
   blocks = blocks_of_both(80, at => at * 0.0195, at => at * 0.0195)
-  expect judge(blocks, with_drag) == :unsettled(:drag)
+  expect judge(blocks, drag_on) == :unsettled(:drag)
   expect judge(blocks, Setup { target: 0.2, drag: DragSetup { target: 0.5 } }) == :unsettled(:force)
-  expect judge(blocks, Setup { ..with_drag, target: 0.2 }) == :unsettled(:both)
+  expect judge(blocks, Setup { ..drag_on, target: 0.2 }) == :unsettled(:both)
   expect judge(blocks, Setup { drag: DragSetup { target: 0.5 } }) is :settled(_)
 }
 
@@ -198,7 +197,7 @@ test "two averages agree with the plain rule, whichever of them is slower to set
       Block { from: Time(i), to: Time(i), count: 1, total: forces[i], drag_total: drags[i] }
     })
 
-    found = judge(blocks, with_drag)
+    found = judge(blocks, drag_on)
     match (plain_reading(forces, 0.5), plain_reading(drags, 0.2)) {
       (none, none) => expect found == :unsettled(:both)
       (none, some(_)) => expect found == :unsettled(:force)

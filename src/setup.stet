@@ -15,7 +15,10 @@ pub type Repeat = Newtons where 0 <= it <= 10_000_000, "must be from 0 to 10,000
 // Which way the force has to change to count as a gain.
 pub type Better = more | less
 
-pub data DragSetup { target: Uncertainty }
+// How many newtons of force a newton of drag costs.
+pub type Exchange = Decimal(2) where 0.01 <= it <= 1000, "must be from 0.01 to 1000"
+
+pub data DragSetup { target: Uncertainty, repeat: Repeat = 0, exchange: Exchange? = none }
 
 pub data Setup {
   speed: Speed = 50.0,
