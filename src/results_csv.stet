@@ -1,9 +1,11 @@
 // The results table as CSV. It's both what the team reads and what a restart carries on from.
 import csv
+import format
 import ./baselines { Baselines, Verdict }
+import ./references { Outcome, References }
 import ./results { Point, Results, Status }
-import ./settling { Reading }
-import ./setup { Better, Setup }
+import ./settling { Average, Reading }
+import ./setup { Better, Exchange, Setup }
 import ./units { Force, Newtons, Time, Uncertainty }
 
 // The comparison's columns, from `reference_n` to `correction`, are worked out again at each save.
@@ -29,6 +31,24 @@ data Row {
 
 Row is csv.Csv { is_saved = true }
 
+// A row with drag on. The columns from `drag_reference_n` on are worked out again at each save.
+data DragRow {
+  usual: format.Flat<Row>,
+  drag_n: Force,
+  drag_uncertainty_n: Uncertainty,
+  drag_reference_n: Newtons?,
+  drag_drift_n: Newtons?,
+  drag_gain_n: Newtons?,
+  drag_gain_uncertainty_n: Newtons?,
+  drag_verdict: Verdict?,
+  net_n: Newtons?,
+  net_uncertainty_n: Newtons?,
+  net_verdict: Verdict?,
+  exchange: Exchange?,
+}
+
+DragRow is csv.Csv { is_saved = true }
+
 pub data Unusable { reason: Text }
 
 pub fn encode(all: Results, setup: Setup) -> Text {
@@ -38,13 +58,28 @@ pub fn encode(all: Results, setup: Setup) -> Text {
       and used.better == setup.better
   }
 
-  claim row_for.calls.size == all.points.size
+  claim before drag_row_for(usual, point, references, used) {
+    last row_for(point: point) returned row
+      and identical(usual, row)
+      and references == References.of(all, setup)
+      and identical(used, setup)
+  }
 
-  runs = Baselines.of(all, setup.repeat)
+  claim row_for.calls.size == all.points.size
+  claim drag_row_for.calls.size == if setup.drag is none { 0 } else { all.points.size }
+
+  runs = References.of(all, setup)
   var writer = csv.Writer.for_people(',', line_ending: :lf)
-  writer.write_header<Row>()
+  if setup.drag is none { writer.write_header<Row>() } else { writer.write_header<DragRow>() }
   for index, point in all.points {
-    writer.write_record(row_for(index + 1, point, runs, setup)) catch e {
+    row = row_for(index + 1, point, runs.force, setup)
+    {
+      if setup.drag is none {
+        writer.write_record(row)
+      } else {
+        writer.write_record(drag_row_for(row, point, runs, setup))
+      }
+    } catch e {
       panic("a row can always be written, but {e}")
     }
   }
@@ -95,10 +130,66 @@ fn row_for(number: Size, point: Point, runs: Baselines, setup: Setup) -> Row {
   }
 }
 
+fn drag_row_for(usual: Row, point: Point, runs: References, setup: Setup) -> DragRow {
+  claim identical(result.usual.value, usual) and result.exchange == setup.drag?.exchange
+  claim point.reading.drag
+    == Average { value: result.drag_n, uncertainty: result.drag_uncertainty_n }
+
+  // Its comparison and its net are those that `compare` makes, and a baseline has neither.
+  claim if not point.is_baseline and runs.compare(point.reading, setup).drag is some(comparison) {
+    result.drag_reference_n == some(Newtons(comparison.reference))
+      and result.drag_drift_n == comparison.drift
+      and result.drag_gain_n == comparison.gain
+      and result.drag_gain_uncertainty_n == comparison.uncertainty
+      and result.drag_verdict == comparison.verdict
+  } else {
+    result.drag_gain_n is none and result.drag_verdict is none
+  }
+
+  claim if not point.is_baseline and runs.compare(point.reading, setup).net is some(net) {
+    result.net_n == net.amount
+      and result.net_uncertainty_n == net.uncertainty
+      and result.net_verdict == net.verdict
+  } else {
+    result.net_n is none and result.net_uncertainty_n is none and result.net_verdict is none
+  }
+
+  drag = point.reading.drag else panic("with drag on, every point has a drag")
+  found = if point.is_baseline { Outcome {} } else { runs.compare(point.reading, setup) }
+  DragRow {
+    usual: format.Flat(usual),
+    drag_n: drag.value,
+    drag_uncertainty_n: drag.uncertainty,
+    drag_reference_n: found.drag.map(comparison => Newtons(comparison.reference)),
+    drag_drift_n: if point.is_baseline {
+      runs.drag.drift_to(drag.value)
+    } else {
+      found.drag?.drift
+    },
+    drag_gain_n: found.drag?.gain,
+    drag_gain_uncertainty_n: found.drag?.uncertainty,
+    drag_verdict: found.drag?.verdict,
+    net_n: found.net?.amount,
+    net_uncertainty_n: found.net?.uncertainty,
+    net_verdict: found.net?.verdict,
+    exchange: setup.drag?.exchange,
+  }
+}
+
 // Fails for anything that the next save would lose or misstate.
 pub fn decode(bytes: [u8], setup: Setup) -> Results {
   var all = Results.new()
-  for index, row in read_rows(bytes) {
+  for index, (row, drag) in read_rows(bytes) {
+    if drag is none and setup.drag is not none {
+      fail Unusable { reason: "it was made without --drag-target, so its points have no drag" }
+    }
+
+    if drag is not none and setup.drag is none {
+      fail Unusable {
+        reason: "it was made with --drag-target, and its drag would be lost without it",
+      }
+    }
+
     if row.test_speed_mps != setup.speed or row.better != setup.better {
       fail Unusable {
         reason: "it was made with --speed {row.test_speed_mps} --better {row.better}",
@@ -115,6 +206,7 @@ pub fn decode(bytes: [u8], setup: Setup) -> Results {
       count: row.samples,
       force: row.force_n,
       uncertainty: row.uncertainty_n,
+      drag,
     }
 
     all.add(Point {
@@ -128,15 +220,26 @@ pub fn decode(bytes: [u8], setup: Setup) -> Results {
   all
 }
 
-fn read_rows(bytes: [u8]) -> List<Row> {
+// Returns each row, with its drag if the table has those columns.
+fn read_rows(bytes: [u8]) -> List<(Row, Average?)> {
   if bytes.is_empty() { return [] }
   text = bytes.utf8() else fail Unusable { reason: "it isn't text" }
   lines = csv.rows(text, ',') catch e { fail Unusable { reason: "{e}" } }
-  if lines.first() != some(csv.column_names<Row>()) {
+  if lines.first() == some(csv.column_names<Row>()) {
+    return read_records<Row>(text).map(row => (row, none))
+  }
+
+  if lines.first() != some(csv.column_names<DragRow>()) {
     fail Unusable { reason: "it doesn't have the columns of a results table" }
   }
 
-  csv.decode<Row>(text, ',', csv.RecordOptions { unescape_formulas: true }) catch e {
+  read_records<DragRow>(text).map(row => {
+    (row.usual.value, some(Average { value: row.drag_n, uncertainty: row.drag_uncertainty_n }))
+  })
+}
+
+fn read_records<T: csv.Csv + Owned>(text: Str) -> List<T> {
+  csv.decode<T>(text, ',', csv.RecordOptions { unescape_formulas: true }) catch e {
     fail Unusable { reason: "{e}" }
   }
 }
