@@ -145,3 +145,16 @@ pub fn swinging(value: F64, index: Int) -> F64 {
 pub fn steady_visit(start: Int, position: Str, force: F64, drag: F64) -> List<Sample> {
   drag_visit(start, 30, position, i => about(force, i), i => about(drag, i))
 }
+
+pub const drag_header = "time_s,speed_mps,force_n,drag_n,moving,position\n"
+
+pub fn drag_lines(samples: [Sample]) -> Text {
+  samples.map(s => "{s.time},{s.speed},{s.force},{s.drag},{s.is_moving},{s.position}\n").join("")
+}
+
+// A flap that adds 6 N of force and 1 N of drag, between two baselines.
+pub fn flap_test() -> List<Sample> {
+  steady_visit(0, "baseline", 1500.0, 500.0)
+    + steady_visit(31, "flap", 1506.0, 501.0)
+    + steady_visit(62, "baseline", 1500.0, 500.0)
+}

@@ -14,7 +14,7 @@ import ./demo
 import ./feed
 import ./results_csv
 import ./results_file
-import ./setup { Better, BlockLength, Repeat, Setup, Speed, Wait }
+import ./setup { Better, BlockLength, DragSetup, Exchange, Repeat, Setup, Speed, Wait }
 import ./station { Station }
 import ./units { Uncertainty }
 import ./view
@@ -28,8 +28,13 @@ data Options {
   better: Better = :more,     // whether more force is a gain, or less
   settle: Wait = 0,           // how long to wait at the start of each hold, in seconds
   repeat: Repeat = 0,         // how well runs repeat, as a 95% interval in newtons
+  drag_target: Uncertainty?,  // watch drag too, and move on at this uncertainty, in newtons
+  drag_repeat: Repeat?,       // how well drag repeats, as a 95% interval in newtons
+  exchange: Exchange?,        // how many newtons of force a newton of drag costs
   command: Command,
 }
+  where drag_repeat is none or drag_target is not none, "--drag-repeat needs --drag-target",
+    exchange is none or drag_target is not none, "--exchange needs --drag-target"
 
 type Command =
   // follow the samples in LOG, and save points in RESULTS
@@ -121,6 +126,9 @@ fn main() -> u8 {
     better: options.better,
     settle: options.settle,
     repeat: options.repeat,
+    drag: options.drag_target.map(target => {
+      DragSetup { target, repeat: options.drag_repeat else 0, exchange: options.exchange }
+    }),
   }
 
   match options.command {

@@ -3,7 +3,10 @@ import extra/tui
 import server/scenarios {
   HostProcess, becomes_true, read_file, run_command, set_disk_fault, start_command, write_file,
 }
-import ./helpers { buffeted, log_header, log_lines, short_test, stay, steady, still, visit }
+import ./helpers {
+  about, buffeted, drag_header, drag_lines, drag_visit, flap_test, log_header, log_lines,
+  short_test, stay, steady, steady_visit, still, swinging, visit,
+}
 import ./results { Point }
 import ./samples { Sample }
 
@@ -154,6 +157,15 @@ test "it says why it can't start" with scenarios {
       ("watch log.csv results.csv --settle soon", 2, "--settle"),
       ("watch log.csv results.csv --repeat -1", 2, "--repeat"),
       ("watch log.csv results.csv --repeat NaN", 2, "--repeat"),
+      ("watch log.csv results.csv --drag-target 0.2", 1, "no drag_n column"),
+      ("watch log.csv results.csv --drag-target 0", 2, "--drag-target"),
+      ("watch log.csv results.csv --drag-target 0.2 --drag-repeat -1", 2, "--drag-repeat"),
+      ("watch log.csv results.csv --drag-target 0.2 --exchange 0", 2, "--exchange"),
+      ("watch log.csv results.csv --drag-target 0.2 --exchange 1000.01", 2, "--exchange"),
+      ("watch log.csv results.csv --drag-target 0.2 --exchange 2.995", 2, "--exchange"),
+      ("watch log.csv results.csv --exchange 3", 2, "--exchange needs --drag-target"),
+      ("watch log.csv results.csv --drag-repeat 0", 2, "--drag-repeat needs --drag-target"),
+      ("demo --exchange 3", 2, "--exchange needs --drag-target"),
     ] {
       outcome = run_command(arguments)
       expect outcome.exit_code == code and outcome.stderr.contains(reason)
@@ -464,5 +476,130 @@ test "the demo takes a point, and prints its table at the end" with scenarios {
     program.type_text("aq")
     expect program.wait_for_exit(1s) == 0
     expect program.terminal_output().contains("1,baseline,true,accepted,")
+  })
+}
+
+fn with_drag_log(samples: [Sample], story: fn()) {
+  with_log(0, () => {
+    write_file("log.csv", drag_header + drag_lines(samples))
+    story()
+  })
+}
+
+fn start_with(options: Str) -> HostProcess {
+  start_command("watch log.csv results.csv {options}", has_terminal: true)
+}
+
+// Returns the lines of the saved table, without the quotes that a row with a minus sign gets.
+fn table_after(options: Str, keys: Str = "") -> List<Text> {
+  program = start_with(options)
+  expect shows(program, "Settling Watch")
+  program.type_text("{keys}q")
+  expect program.wait_for_exit(5s) == 0
+  text = read_file("results.csv") else panic("it's saved at the start")
+  text.replace(`"`, "").lines().map(line => Text(line))
+}
+
+test "a part is judged on its force, its drag and its net, and again at a restart" with scenarios {
+  (options, ending) = each(
+    ("--exchange 3", "0.03,loss,3.00,0.12,gain,3.00"),
+    ("--exchange 6", "0.03,loss,0.00,0.21,undecided,6.00"),
+    ("--exchange 8", "0.03,loss,-2.00,0.27,loss,8.00"),
+    ("--exchange 3 --drag-repeat 1", "1.23,undecided,3.00,3.72,undecided,3.00"),
+    ("--exchange 0.01", "0.03,loss,5.99,0.04,gain,0.01"),
+    ("--exchange 1000", "0.03,loss,-994.00,30.03,loss,1000.00"),
+    ("", "0.03,loss,,,,"),
+  )
+  flap = "2,flap,false,accepted,1506.00,0.01,1500.00,0.00,6.00,0.03,gain,bracketed,"
+    + "32.500000,42.450000,200,50,more,501.00,0.01,500.00,0.00,-1.00,"
+  with_drag_log(flap_test(), () => {
+    expect table_after("--drag-target 0.2 --exchange 3", "aaa")[2]
+      == flap + "0.03,loss,3.00,0.12,gain,3.00"
+    expect table_after("--drag-target 0.2 {options}") is [_, _, row, _] and row == flap + ending
+  })
+}
+
+test "drag is corrected for its own drift, while both baselines are accepted" with scenarios {
+  samples = steady_visit(0, "baseline", 1500.0, 500.0)
+    + steady_visit(31, "duct", 1500.0, 500.0)
+    + steady_visit(62, "baseline", 1500.0, 502.0)
+  with_drag_log(samples, () => {
+    bracketed = table_after("--drag-target 0.2", "aaa")[2]
+    expect bracketed.contains(",undecided,bracketed,")
+      and bracketed.ends_with(",500.00,0.01,501.00,1.00,1.00,0.03,gain,,,,")
+
+    provisional = table_after("--drag-target 0.2", "\x1b[Au")[2]
+    expect provisional.contains(",undecided,provisional,")
+      and provisional.ends_with(",500.00,0.01,500.00,0.00,0.00,0.02,undecided,,,,")
+  })
+}
+
+test "a restart is refused if drag is turned on or off, or the log's drag differs" with scenarios {
+  on = "--drag-target 0.2 --exchange 3"
+  (first, second, added_drag, reason) = each(
+    (on, "", 0.0, "it was made with --drag-target"),
+    ("", "--drag-target 0.2", 0.0, "it was made without --drag-target"),
+    (on, on, 1.0, "its last point isn't in this log"),
+    (on, on, 0.02, "its last point isn't in this log"),
+  )
+  with_drag_log(flap_test(), () => {
+    _ = table_after(first, "aaa")
+    before = read_file("results.csv")
+    other = flap_test().map(sample => Sample { ..sample, drag: sample.drag + added_drag })
+    write_file("log.csv", drag_header + drag_lines(other))
+    outcome = run_command("watch log.csv results.csv {second}")
+    expect outcome.exit_code == 1 and outcome.stderr.contains(reason)
+    expect read_file("results.csv") == before
+  })
+}
+
+test "a table with no points is given the columns that are asked for" with scenarios {
+  with_drag_log([], () => {
+    plain = table_after("")
+    expect table_after("--drag-target 0.2") is [header] and header.ends_with(",exchange")
+    expect table_after("") == plain
+  })
+}
+
+test "after a restart, the signal only carries on if the drag meets the present target"
+    with scenarios {
+  hold = drag_visit(0, 15, "wing", i => about(1500.0, i), i => swinging(500.0, i))
+  with_drag_log([], () => {
+    first = start_with("--drag-target 0.5")
+    expect shows(first, "for the log to grow")
+    append_text(drag_lines(hold[..240]))
+    expect shows(first, "MOVE ON")
+    first.type_text("q")
+    expect first.wait_for_exit(1s) == 0
+
+    (target, signal) = each((0.2, "SETTLING"), (0.48, "SETTLING"), (0.49, "MOVE ON"))
+    second = start_with("--drag-target {target}")
+    expect shows(second, "for the log to grow")
+    append_text(drag_lines(hold[240..]))
+    expect shows(second, signal)
+    expect second.terminal_output().contains("MOVE ON") == (signal == "MOVE ON")
+  })
+}
+
+test "without --drag-target, drag_n is ignored even if it's stuck or empty" with scenarios {
+  hold = drag_visit(0, 30, "wing", i => about(1500.0, i), _ => 501.0)
+  with_log(0, () => {
+    append_text(log_lines(hold))
+    expect table_after("").size == 2
+    plain = read_file("results.csv")
+    write_file("log.csv", drag_header + drag_lines(hold).replace(",501,", each(",501,", ",,")))
+    write_file("results.csv", "")
+    expect table_after("").size == 2 and read_file("results.csv") == plain
+  })
+}
+
+test "drag is scaled to the test speed, and a line with none is damaged" with scenarios {
+  hold = steady_visit(0, "wing", 1560.6, 520.2).map(sample => Sample { ..sample, speed: 51.0 })
+  with_drag_log(hold, () => {
+    append_text("31,51,1560.6,,0,wing\n")
+    expect shows(start_with("--drag-target 0.2"), "\n1 damaged line")
+    expect read_file("results.csv") is some(text)
+      and text.contains(",pending,1500.00,0.01,")
+      and text.contains(",more,500.00,0.01,")
   })
 }

@@ -3,6 +3,7 @@ import ./feed { Feed }
 import ./results { Results }
 import ./results_csv { Unusable }
 import ./setup { Setup }
+import ./units { Force }
 import ./watch { Watch }
 
 // Reads the log to the end of the table's last point. That point is averaged again on the way, so
@@ -10,7 +11,7 @@ import ./watch { Watch }
 // at zero.
 pub fn resume(edit log: Feed, saved: Results, setup: Setup) -> Watch {
   reading = saved.points.last()?.reading else return Watch.new(setup)
-  var count = 0, total = 0.0
+  var count = 0, total = 0.0, drag_total = 0.0
   while log.next() is some(line) {
     if line is :sample(sample)
         and reading.from <= sample.time <= reading.to
@@ -18,14 +19,25 @@ pub fn resume(edit log: Feed, saved: Results, setup: Setup) -> Watch {
         and setup.is_at_speed(sample) {
       count += 1
       total += setup.scaled(sample, :force)
-      is_last = count == reading.count and sample.time == reading.to
-      if is_last and (total / F64(count) - F64(reading.force)).abs() < 0.01 {
+      drag_total += setup.scaled(sample, :drag)
+      if count == reading.count
+          and sample.time == reading.to
+          and is_average(reading.force, total, count)
+          and (if reading.drag is some(drag) {
+            is_average(drag.value, drag_total, count)
+          } else {
+            true
+          }) {
         return Watch.resume(setup, saved, sample)
       }
     } else {
-      (count, total) = (0, 0.0)
+      (count, total, drag_total) = (0, 0.0, 0.0)
     }
   }
 
   fail Unusable { reason: "its last point isn't in this log" }
+}
+
+fn is_average(saved: Force, total: F64, count: Size) -> Bool {
+  (total / F64(count) - F64(saved)).abs() < 0.01
 }

@@ -1,16 +1,18 @@
 import io
 import random
 import system { FakeDisk }
-import ./helpers { log_header, log_lines, moving, results_of, steady, still }
+import ./helpers {
+  drag_header, drag_lines, drag_on, log_header, log_lines, moving, results_of, steady, still,
+}
 import ./results { Point }
 
 with Fs, Disk, FileInfo, FileControl = FakeDisk.new()
 
 // The points at the end of the log, when the monitor starts from a table that has `saved` in it.
 fn points_after(log: Str, saved: [Point], setup: Setup = Setup {}) -> List<Point> {
-  io.save("log.csv", log_header + log)
+  io.save("log.csv", (if setup.drag is none { log_header } else { drag_header }) + log)
   loaded = results_csv.decode(results_csv.encode(results_of(saved), setup), setup)
-  var source = Feed.open("log.csv")
+  var source = Feed.open("log.csv", reads_drag: setup.watches(:drag))
   var monitor = resume(edit source, loaded, setup)
   while source.next() is some(line) {
     match line {
@@ -91,6 +93,27 @@ fn log_of(events: [Event]) -> Text {
 test "a restart after any point gives the points of a run that never stopped" (events: Events) {
   setup = each(Setup {}, Setup { settle: 1 })
   log = log_of([Event.quiet(12), :move, :noisy(15)] + events + [Event.move])
+  all = points_after(log, [], setup)
+  expect not all.is_empty()
+  for count in 1..=all.size { expect points_after(log, all[..count], setup) == all }
+}
+
+// Here it's the drag that's noisy or frozen, while the force stays quiet.
+fn drag_log_of(events: [Event]) -> Text {
+  var rng = random.new(2)
+  log_of(events)
+    .lines()
+    .map(line => {
+      var cells = line.split(',').map(cell => Text(cell))
+      cells.insert(2, "{1500.0 + 0.1 * rng.normal()}")
+      "{cells.join(",")}\n"
+    })
+    .join("")
+}
+
+test "so does a restart with drag on" (events: Events) {
+  setup = each(drag_on, Setup { ..drag_on, settle: 1 })
+  log = drag_log_of([Event.quiet(15), :move, :noisy(25)] + events + [Event.move])
   all = points_after(log, [], setup)
   expect not all.is_empty()
   for count in 1..=all.size { expect points_after(log, all[..count], setup) == all }
