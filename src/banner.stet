@@ -3,8 +3,10 @@ import extra/tui { Color }
 import ./app { App }
 import ./hold { Hold }
 import ./results { Point }
+import ./settling { Culprit, Reading }
+import ./setup { Setup }
 import ./units { short_seconds }
-import ./watch { Obstacle, Watch }
+import ./watch { Obstacle, Stuck, Watch }
 
 pub table Signal | title: Str    | color: Color {
   move_on        | "MOVE ON"     | :green
@@ -61,10 +63,9 @@ fn measured_banner(points: [Point]) -> Banner {
     }
   }
 
-  Banner {
-    signal: :move_on,
-    detail: "point {points.size} is {point.reading.force} ± {point.reading.uncertainty} N",
-  }
+  force = "point {points.size} is {point.reading.force} ± {point.reading.uncertainty} N"
+  drag = point.reading.drag else return Banner { signal: :move_on, detail: force }
+  Banner { signal: :move_on, detail: "{force}, drag {drag.value} ± {drag.uncertainty} N" }
 }
 
 fn hold_banner(current: Hold, monitor: Watch) -> Banner {
@@ -75,14 +76,42 @@ fn hold_banner(current: Hold, monitor: Watch) -> Banner {
 
   now = monitor.latest?.time else current.start
   held = "held {(now - current.start).to_int(:down)} s"
-  reading = current.progress.reading()
-    else return Banner { signal: :settling, detail: "{held}, and not yet steady for long enough" }
+  match current.progress {
+    :unsettled(culprit) => {
+      named = if monitor.setup.drag is none { "" } else { "{subject(culprit)} " }
+      Banner { signal: :settling, detail: "{held}, and {named}not yet steady for long enough" }
+    }
+    :settled(reading) => {
+      needs = unmet_targets(reading, monitor.setup)
+      discarded = (reading.from - current.start).to_int(:half_up)
 
-  discarded = (reading.from - current.start).to_int(:half_up)
-  Banner {
-    signal: :averaging,
-    detail: "± {reading.uncertainty} N, needs ± {monitor.setup.target} · {held}, first {discarded} s discarded",
+      // With two targets to tell of, there's no room for what was discarded.
+      rest = if needs.size > 1 { held } else { "{held}, first {discarded} s discarded" }
+      Banner { signal: :averaging, detail: "{needs.join(" · ")} · {rest}" }
+    }
   }
+}
+
+fn unmet_targets(reading: Reading, setup: Setup) -> List<Text> {
+  force = "± {reading.uncertainty} N, needs ± {setup.target}"
+  (some(drag), some(asked)) = (reading.drag, setup.drag) else return [force]
+  var unmet = List<Text>()
+  if reading.uncertainty > setup.target { unmet.push("force {force}") }
+  if drag.uncertainty > asked.target {
+    unmet.push("drag ± {drag.uncertainty} N, needs ± {asked.target}")
+  }
+
+  unmet
+}
+
+table subject(culprit: Culprit) -> Str {
+  :force => "the force is"
+  :drag  => "the drag is"
+  :both  => "the force and the drag are"
+}
+
+fn culprit_of(stuck: Stuck) -> Culprit {
+  if stuck.drag is none { :force } else if stuck.force is none { :drag } else { :both }
 }
 
 fn explain(obstacle: Obstacle, monitor: Watch) -> Text {
@@ -93,6 +122,6 @@ fn explain(obstacle: Obstacle, monitor: Watch) -> Text {
     :gap => "samples are more than a block ({short_seconds(monitor.setup.block)} s) apart"
     :damaged_line => "a line of the log can't be read"
     :clock_went_back => "the log's clock has gone back"
-    :stuck => "the force is stuck at one value, so check the balance"
+    :stuck => "{subject(culprit_of(monitor.stuck))} stuck at one value, so check the balance"
   }
 }

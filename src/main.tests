@@ -4,8 +4,8 @@ import server/scenarios {
   HostProcess, becomes_true, read_file, run_command, set_disk_fault, start_command, write_file,
 }
 import ./helpers {
-  about, buffeted, drag_header, drag_lines, drag_visit, flap_test, log_header, log_lines,
-  short_test, stay, steady, steady_visit, still, swinging, visit,
+  about, buffeted, drag_header, drag_lines, drag_visit, falling_to, flap_test, log_header,
+  log_lines, short_test, stay, steady, steady_visit, still, swinging, visit,
 }
 import ./results { Point }
 import ./samples { Sample }
@@ -601,5 +601,76 @@ test "drag is scaled to the test speed, and a line with none is damaged" with sc
     expect read_file("results.csv") is some(text)
       and text.contains(",pending,1500.00,0.01,")
       and text.contains(",more,500.00,0.01,")
+  })
+}
+
+// The rows of the banner, which come after the header's.
+fn banner_of(program: HostProcess) -> Text {
+  rows = screen(program).lines().map(row => Text(row.trim()))
+  title = rows.find_where(row => row == row.upper_ascii()) else panic("the banner has a title")
+  "{rows[title]}: {rows[title + 1]}"
+}
+
+fn shows_banner(program: HostProcess, banner: Str) -> Bool {
+  becomes_true(5s, () => banner_of(program) == banner)
+}
+
+// Follows a log live, from before its first sample.
+fn with_live_drag(story: fn(HostProcess)) {
+  with_drag_log([], () => {
+    program = start_with("--drag-target 0.2")
+    expect shows(program, "for the log to grow")
+    story(program)
+  })
+}
+
+test "the banner names the one that's still falling, and the signal waits for it" with scenarios {
+  (name, hold) = each(
+    ("drag", drag_visit(0, 80, "wing", i => about(1500.0, i), i => falling_to(500.0, i))),
+    ("force", drag_visit(0, 80, "wing", i => falling_to(1500.0, i), i => about(500.0, i))),
+  )
+  with_live_drag(program => {
+    append_text(drag_lines(hold[..321]))
+    expect shows_banner(
+      program,
+      "SETTLING: held 15 s, and the {name} is not yet steady for long enough",
+    )
+    expect not program.terminal_output().contains("MOVE ON")
+    if each(true, false) {
+      append_text(drag_lines(hold[321..]))
+      expect shows_banner(program, "MOVE ON: point 1 is 1500.00 ± 0.01 N, drag 500.00 ± 0.01 N")
+    } else {
+      append_text(drag_lines([Sample { ..hold[321], is_moving: true }]))
+      expect shows(program, "1 hold ended unsettled")
+      expect read_file("results.csv") is some(text) and text.lines().size == 1
+    }
+  })
+}
+
+test "a drag that misses its target gives no signal, and the point is cut short" with scenarios {
+  hold = drag_visit(0, 15, "wing", i => about(1500.0, i), i => swinging(500.0, i))
+  with_live_drag(program => {
+    append_text(drag_lines(hold))
+    expect shows_banner(
+      program,
+      "AVERAGING: drag ± 0.40 N, needs ± 0.20 · held 14 s, first 1 s discarded",
+    )
+    append_text("16,50,1500,500,1,wing\n")
+    expect shows(program, "Cut short at 14 s.")
+      and not program.terminal_output().contains("MOVE ON")
+  })
+}
+
+test "the banner says which is stuck" with scenarios {
+  (subject, hold) = each(
+    ("the drag is", drag_visit(0, 30, "wing", i => about(1500.0, i), _ => 501.0)),
+    ("the force is", drag_visit(0, 30, "wing", _ => 1500.0, i => about(501.0, i))),
+    ("the force and the drag are", drag_visit(0, 30, "wing", _ => 1500.0, _ => 501.0)),
+  )
+  with_live_drag(program => {
+    append_text(drag_lines(hold))
+    expect shows_banner(program, "WAITING: {subject} stuck at one value, so check the balance")
+    expect screen(program).contains("1 stuck hold")
+    expect read_file("results.csv") is some(text) and text.lines().size == 1
   })
 }

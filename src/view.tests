@@ -1,7 +1,9 @@
 // A Session runs the view with no terminal.
 import csv
 import ./app { Link }
-import ./helpers { buffeted, moving, short_test, steady, still, watched }
+import ./helpers {
+  about, buffeted, drag_on, drag_visit, moving, short_test, steady, still, swinging, watched,
+}
 import ./results_csv
 import ./samples { Sample }
 import ./setup { Better, Repeat, Setup }
@@ -308,4 +310,17 @@ test "wherever the clock restarts, no table mixes two clocks, and the screen say
   app.link = link
   expect app.points().all(point => point.position != "next day")
   expect screen_after(edit app, "").contains("the log's clock restarted")
+}
+
+test "the banner names both while both are holding things up, and the force if only that is" {
+  both = drag_visit(0, 11, "wing", i => swinging(1500.0, i), i => swinging(500.0, i))
+  force = drag_visit(0, 11, "wing", i => swinging(1500.0, i), i => about(500.0, i))
+  (samples, detail) = each(
+    (both[..21], "held 0 s, and the force and the drag are not yet steady for long enough"),
+    (both[..200], "held 8 s, and the force and the drag are not yet steady for long enough"),
+    (both, "force ± 0.49 N, needs ± 0.30 · drag ± 0.49 N, needs ± 0.20 · held 10 s"),
+    (force, "force ± 0.49 N, needs ± 0.30 · held 10 s, first 1 s discarded"),
+  )
+  var app = App.new(watched(samples, Setup { ..drag_on, target: 0.3 }))
+  expect screen_after(edit app, "").lines().any(line => line.trim() == detail)
 }
