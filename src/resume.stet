@@ -2,6 +2,7 @@
 import ./feed { Feed }
 import ./results { Results }
 import ./results_csv { Unusable }
+import ./settling { Reading }
 import ./setup { Setup }
 import ./units { Force }
 import ./watch { Watch }
@@ -20,14 +21,8 @@ pub fn resume(edit log: Feed, saved: Results, setup: Setup) -> Watch {
       count += 1
       total += setup.scaled(sample, :force)
       drag_total += setup.scaled(sample, :drag)
-      if count == reading.count
-          and sample.time == reading.to
-          and is_average(reading.force, total, count)
-          and (if reading.drag is some(drag) {
-            is_average(drag.value, drag_total, count)
-          } else {
-            true
-          }) {
+      is_last = count == reading.count and sample.time == reading.to
+      if is_last and has_averages(reading, total / F64(count), drag_total / F64(count)) {
         return Watch.resume(setup, saved, sample)
       }
     } else {
@@ -38,6 +33,9 @@ pub fn resume(edit log: Feed, saved: Results, setup: Setup) -> Watch {
   fail Unusable { reason: "its last point isn't in this log" }
 }
 
-fn is_average(saved: Force, total: F64, count: Size) -> Bool {
-  (total / F64(count) - F64(saved)).abs() < 0.01
+fn has_averages(saved: Reading, force: F64, drag: F64) -> Bool {
+  if saved.drag is some(average) and not is_near(drag, average.value) { return false }
+  is_near(force, saved.force)
 }
+
+fn is_near(found: F64, saved: Force) -> Bool { (found - F64(saved)).abs() < 0.01 }
