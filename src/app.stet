@@ -8,6 +8,9 @@ import ./watch { Watch }
 // in the log at the start have been read, since they may be of any age.
 pub type Link = live | catching_up | listening | silent(Duration) | broken(Text)
 
+// What the list of points shows.
+pub type Listing = force | drag | net
+
 pub data App {
   watch: Watch,
   history: History = History.new(),
@@ -16,6 +19,7 @@ pub data App {
   // A row of the table. The row after the last point is where the next will appear. Only keys move
   // the selection, so a point that arrives can't take a key that was meant for another.
   selected: Size = 0,
+  listing: Listing = :force,
 }
 
 pub fn App.new(take monitor: Watch) -> App {
@@ -58,6 +62,15 @@ pub fn App.toggle_baseline(edit self) {
 // Until the log has been read to its end, the hold that's under way may be from long ago.
 pub fn App.measure_again(edit self) {
   if @link is not :catching_up { @watch.measure_again() }
+}
+
+pub fn App.step_listing(edit self) {
+  drag = @watch.setup.drag else return
+  @listing = match @listing {
+    :force => :drag
+    :drag if drag.exchange is not none => :net
+    :drag | :net => :force
+  }
 }
 
 fn App.select_pending(edit self, from: Size) {

@@ -23,8 +23,8 @@ pub data Comparison {
   is_provisional: Bool,
 }
 
-pub fn Comparison.correction_name(self) -> Str {
-  if @is_provisional { "provisional" } else { "bracketed" }
+pub fn correction_name(is_provisional: Bool) -> Str {
+  if is_provisional { "provisional" } else { "bracketed" }
 }
 
 pub type Baselines {

@@ -1,4 +1,4 @@
-// Rolling charts of the force and the air speed, drawn in Braille dots.
+// Rolling charts of the force or the drag, and of the air speed, drawn in Braille dots.
 import extra/term_ui as ui
 import extra/tui { Frame, Style }
 import ./app { App }
@@ -18,13 +18,19 @@ table Use  | label: Str     | style: Style {
 
 pub fn show(app: App) {
   latest = app.history.dots.last()
+  is_drag = app.listing is :drag
   ui.row(gap: 2, () => {
-    title("Force", latest?.force, "N")
+    if is_drag { title("Drag", latest?.drag, "N") } else { title("Force", latest?.force, "N") }
     ui.spacer()
     for use in Use.all { ui.label("⣿ {use.label}", style: use.style) }
   })
 
-  ui.canvas((edit frame) => draw(edit frame, app, dot => dot.force))
+  ui.canvas((edit frame) => draw(edit frame, app, dot => if is_drag {
+    dot.drag
+  } else {
+    dot.force
+  }))
+
   title("Air", latest?.speed, "m/s")
   ui.canvas(height: :fixed(2), (edit frame) => draw(edit frame, app, dot => dot.speed))
 }

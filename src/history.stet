@@ -11,6 +11,7 @@ pub data Dot {
   time: Time,
   speed: F64,
   force: F64,
+  drag: F64,
   is_moving: Bool,
   is_at_speed: Bool,
   count: Size = 1,
@@ -36,6 +37,7 @@ pub fn History.add(edit self, sample: Sample, setup: Setup) {
     time: sample.time,
     speed: sample.speed,
     force: sample.force,
+    drag: sample.drag,
     is_moving: sample.is_moving,
     is_at_speed,
   })
@@ -47,4 +49,5 @@ fn Dot.blend(edit self, sample: Sample) {
   @count += 1
   @speed += (sample.speed - @speed) / F64(@count)
   @force += (sample.force - @force) / F64(@count)
+  @drag += (sample.drag - @drag) / F64(@count)
 }

@@ -2,24 +2,35 @@
 // it.
 import extra/term_ui as ui
 import extra/tui { Color, Style }
-import ./app { App }
-import ./baselines { Baselines, Comparison, Verdict }
+import ./app { App, Listing }
+import ./baselines { Baselines, Comparison, Verdict, correction_name }
+import ./references { Gain, References }
 import ./results { Point }
-import ./setup { Setup }
-import ./units { Newtons }
+import ./settling { Reading }
+import ./units { Newtons, Uncertainty }
 import ./watch
 
-const columns = [
-  ui.TableColumn { title: "#", width: :fixed(3), align: :right },
-  ui.TableColumn { title: "Position", width: :fill },
-  ui.TableColumn { title: "Force N", width: :fixed(8), align: :right },
-  ui.TableColumn { title: "±", width: :fixed(5), align: :right },
-  ui.TableColumn { title: "Gain N", width: :fixed(7), align: :right },
-  ui.TableColumn { title: "±", width: :fixed(5), align: :right },
-  ui.TableColumn { title: "Verdict", width: :fixed(9) },
-  ui.TableColumn { title: "Drift", width: :fixed(11) },
-  ui.TableColumn { title: "Status", width: :fixed(8) },
-]
+fn columns_of(listing: Listing) -> List<ui.TableColumn> {
+  figures = match listing {
+    :force => average_and_gain("Force N")
+    :drag => average_and_gain("Drag N")
+    :net => [figure("Net N", 10), figure("±", 8)]
+  }
+
+  [figure("#", 3), ui.TableColumn { title: "Position", width: :fill }] + figures + [
+    ui.TableColumn { title: "Verdict", width: :fixed(9) },
+    ui.TableColumn { title: "Drift", width: :fixed(11) },
+    ui.TableColumn { title: "Status", width: :fixed(8) },
+  ]
+}
+
+fn average_and_gain(title: Str) -> List<ui.TableColumn> {
+  [figure(title, 8), figure("±", 5), figure("Gain N", 7), figure("±", 5)]
+}
+
+fn figure(title: Str, width: u8) -> ui.TableColumn {
+  ui.TableColumn { title, width: :fixed(width), align: :right }
+}
 
 data Cell { text: Text = "", color: Color = :usual }
 
@@ -30,10 +41,11 @@ table verdict_color(verdict: Verdict) -> Color {
 }
 
 pub fn show(edit app: App) {
-  runs = Baselines.of(app.watch.results, app.watch.setup.repeat)
+  runs = References.of(app.watch.results, app.watch.setup)
+  columns = columns_of(app.listing)
   count = app.points().size + 1
   app.selected = ui.table_list("points", columns, count, app.selected, (row, column) => {
-    cell = cells_of_row(app, runs, row)[column]
+    cell = cells_of_row(app, runs, row, columns.size)[column]
     is_faint = not (app.points().get(row) is some(point) and point.status is not :rejected)
 
     // The selection is in reverse video, where colors would turn into patches.
@@ -56,7 +68,7 @@ fn fitted(text: Str, column: ui.TableColumn) -> Text {
 }
 
 // The last row shows the hold that's being averaged, if there is one.
-fn cells_of_row(app: App, runs: Baselines, row: Size) -> List<Cell> {
+fn cells_of_row(app: App, runs: References, row: Size, count: Size) -> List<Cell> {
   number = [Cell { text: "{row + 1}" }]
   if app.points().get(row) is some(point) {
     status = Cell {
@@ -64,41 +76,65 @@ fn cells_of_row(app: App, runs: Baselines, row: Size) -> List<Cell> {
       color: if point.status is :pending { :cyan } else { :usual },
     }
 
-    return number + cells_of_point(point, runs, app.watch.setup) + [status]
+    return number + cells_of_point(point, runs, app) + [status]
   }
 
-  :holding(current) = app.watch.phase else return number + List.filled(8, Cell {})
+  :holding(current) = app.watch.phase else return number + List.filled(count - 1, Cell {})
   so_far = if current.progress is :settled(reading) {
-    cells_of_point(watch.new_point(current.position, reading), runs, app.watch.setup)
+    cells_of_point(watch.new_point(current.position, reading), runs, app)
   } else {
-    [Cell { text: current.position }] + List.filled(6, Cell {})
+    [Cell { text: current.position }] + List.filled(count - 3, Cell {})
   }
 
   number + so_far + [Cell { text: "holding" }]
 }
 
-fn cells_of_point(point: Point, runs: Baselines, setup: Setup) -> List<Cell> {
-  reading = point.reading
-  measured = [
-    Cell { text: point.position },
+fn cells_of_point(point: Point, runs: References, app: App) -> List<Cell> {
+  setup = app.watch.setup
+  found = runs.compare(point.reading, setup)
+  figures = match app.listing {
+    :force => cells_of_average(point.reading, setup.target)
+      + cells_of_comparison(point, runs.force.drift_to(point.reading.force), found.force)
+    :drag => {
+      (some(drag), some(asked)) = (point.reading.of(:drag), setup.drag)
+        else panic("drag is only listed when it's on, and then every point has one")
+      cells_of_average(drag, asked.target)
+        + cells_of_comparison(point, runs.drag.drift_to(drag.force), found.drag)
+    }
+    :net => if point.is_baseline { cells_of_baseline(none) } else { cells_of_gain(found.net) }
+  }
+
+  [Cell { text: point.position }] + figures
+}
+
+fn cells_of_average(reading: Reading, target: Uncertainty) -> List<Cell> {
+  [
     Cell { text: "{reading.force}" },
     Cell {
       text: "{reading.uncertainty}",
-      color: if reading.uncertainty > setup.target { :yellow } else { :usual },
+      color: if reading.uncertainty > target { :yellow } else { :usual },
     },
   ]
-  if point.is_baseline {
-    drift = if runs.drift_to(reading.force) is some(amount) { "{signed(amount)} N" } else { "" }
-    return measured + [Cell {}, Cell {}, Cell { text: "baseline" }, Cell { text: drift }]
-  }
+}
 
-  found = runs.compare(reading, setup.better) else return measured + List.filled(4, Cell {})
-  measured + [
-    Cell { text: signed(found.gain), color: verdict_color(found.verdict) },
+fn cells_of_comparison(point: Point, drift: Newtons?, found: Comparison?) -> List<Cell> {
+  if point.is_baseline { return cells_of_baseline(drift) }
+  cells_of_gain(found.map(comparison => Gain.of(comparison)))
+}
+
+fn cells_of_baseline(drift: Newtons?) -> List<Cell> {
+  shown = if drift is some(amount) { "{signed(amount)} N" } else { "" }
+  [Cell {}, Cell {}, Cell { text: "baseline" }, Cell { text: shown }]
+}
+
+fn cells_of_gain(gain: Gain?) -> List<Cell> {
+  found = gain else return List.filled(4, Cell {})
+  [
+    Cell { text: signed(found.amount), color: verdict_color(found.verdict) },
     Cell { text: "{found.uncertainty}" },
     Cell { text: found.verdict.name, color: verdict_color(found.verdict) },
     Cell {
-      text: found.correction_name(),
+      text: correction_name(found.is_provisional),
       color: if found.is_provisional { :yellow } else { :usual },
     },
   ]
@@ -121,21 +157,24 @@ fn name_selection(app: App) -> Text {
   }
 }
 
-fn describe_selection(app: App, runs: Baselines) -> Text {
+fn describe_selection(app: App, runs: References) -> Text {
   point = app.points().get(app.selected) else return "The next point will appear in this row."
   reading = point.reading
   setup = app.watch.setup
   span = "{(reading.to - reading.from).to_int(:half_up)} s"
   averaged = if reading.meets_targets(setup) { "Averaged {span}" } else { "Cut short at {span}" }
 
-  "{averaged}. "
-    + if point.is_baseline {
-      describe_baselines(runs)
-    } else if runs.compare(reading, setup.better) is some(found) {
-      describe_comparison(found)
-    } else {
-      "Accept a baseline to compare it with."
-    }
+  found = runs.compare(reading, setup)
+  "{averaged}. " + match app.listing {
+    :force if point.is_baseline => describe_baselines(runs.force)
+    :drag if point.is_baseline => describe_baselines(runs.drag)
+    :net if point.is_baseline => "A baseline has no net."
+    :force if found.force is some(force) => describe_comparison(force)
+    :drag if found.drag is some(drag) => describe_comparison(drag)
+    :net if found.net is not none =>
+      "The net is the force's gain plus the exchange times the drag's."
+    else => "Accept a baseline to compare it with."
+  }
 }
 
 fn describe_baselines(runs: Baselines) -> Text {

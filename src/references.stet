@@ -8,6 +8,15 @@ import ./units { Newtons }
 
 pub data Gain { amount: Newtons, uncertainty: Newtons, verdict: Verdict, is_provisional: Bool }
 
+pub fn Gain.of(found: Comparison) -> Gain {
+  Gain {
+    amount: found.gain,
+    uncertainty: found.uncertainty,
+    verdict: found.verdict,
+    is_provisional: found.is_provisional,
+  }
+}
+
 // Each is none without an accepted baseline. The drag also needs drag on, and the net an exchange.
 pub data Outcome { force: Comparison? = none, drag: Comparison? = none, net: Gain? = none }
 

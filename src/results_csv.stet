@@ -1,7 +1,7 @@
 // The results table as CSV. It's both what the team reads and what a restart carries on from.
 import csv
 import format
-import ./baselines { Baselines, Verdict }
+import ./baselines { Baselines, Verdict, correction_name }
 import ./references { Outcome, References }
 import ./results { Point, Results, Status }
 import ./settling { Average, Reading }
@@ -121,7 +121,7 @@ fn row_for(number: Size, point: Point, runs: Baselines, setup: Setup) -> Row {
     gain_n: found?.gain,
     gain_uncertainty_n: found?.uncertainty,
     verdict: found?.verdict,
-    correction: found.map(comparison => Text(comparison.correction_name())),
+    correction: found.map(comparison => Text(correction_name(comparison.is_provisional))),
     from_s: reading.from,
     to_s: reading.to,
     samples: reading.count,

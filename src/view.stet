@@ -28,6 +28,10 @@ pub fn show(edit app: App) {
   if ui.is_pressed(:char('u'), help: "pending") { app.decide(:pending) }
   if ui.is_pressed(:char('b'), help: "baseline") { app.toggle_baseline() }
   if ui.is_pressed(:char('m'), help: "measure again") { app.measure_again() }
+  if app.watch.setup.drag is not none and ui.is_pressed(:char('f'), help: "next list") {
+    app.step_listing()
+  }
+
   if ui.is_pressed(:char('q'), help: "quit") { ui.quit() }
   ui.key_help()
 }

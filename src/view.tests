@@ -2,11 +2,12 @@
 import csv
 import ./app { Link }
 import ./helpers {
-  about, buffeted, drag_on, drag_visit, moving, short_test, steady, still, swinging, watched,
+  about, buffeted, drag_on, drag_visit, flap_test, moving, short_test, steady, steady_visit, still,
+  swinging, watched,
 }
 import ./results_csv
 import ./samples { Sample }
-import ./setup { Better, Repeat, Setup }
+import ./setup { Better, DragSetup, Exchange, Repeat, Setup }
 import ./watch { Watch }
 
 const up = "\x1b[A"
@@ -323,4 +324,75 @@ test "the banner names both while both are holding things up, and the force if o
   )
   var app = App.new(watched(samples, Setup { ..drag_on, target: 0.3 }))
   expect screen_after(edit app, "").lines().any(line => line.trim() == detail)
+}
+
+fn drag_app(samples: [Sample], exchange: Exchange? = none, repeat: Repeat = 0) -> App {
+  var app = App.new(Watch.new(Setup { drag: DragSetup { target: 0.2, repeat, exchange } }))
+  for sample in samples { app.follow(sample) }
+  app
+}
+
+test "f steps the list through force, drag and net, and changes nothing that's saved" {
+  var app = drag_app(flap_test(), exchange: 3), session = ui.Session.new((80, 24))
+  _ = screen_after(edit app, "aaa{up}{up}")
+  saved = results_csv.encode(app.watch.results, app.watch.setup)
+  for (heading, row, chart, scale) in [
+    ("Drag N", "2 flap 501.00 0.01 -1.00 0.03 loss bracketed accepted", "\nDrag 500.", " 501.02│"),
+    ("Net N", "2 flap +3.00 0.12 gain bracketed accepted", "\nForce 1500.", "1506.02│"),
+    (
+      "Force N",
+      "2 flap 1506.00 0.01 +6.00 0.03 gain bracketed accepted",
+      "\nForce 1500.",
+      "1506.02│",
+    ),
+  ] {
+    session.send_keys("f")
+    screen = render(edit session, edit app).text()
+    expect ["Force N", "Drag N", "Net N"].all(title => screen.contains(title) == (title == heading))
+    expect row_of(screen, 2) == row and app.selected == 1
+    expect screen.contains(chart) and screen.contains(scale)
+    expect results_csv.encode(app.watch.results, app.watch.setup) == saved
+  }
+}
+
+test "f passes over the net without an exchange, and isn't a key without drag" {
+  var app = drag_app(flap_test())
+  expect screen_after(edit app, "f").contains("Drag N")
+  expect screen_after(edit app, "f").contains("Force N")
+  expect screen_after(edit app, "").contains("m measure again  f next list  q quit")
+
+  var plain = App.new(watched(flap_test()))
+  expect screen_after(edit plain, "f") == screen_for(flap_test())
+  expect not screen_for(flap_test()).lower_ascii().contains("drag")
+}
+
+test "the drag list has the drag's own drift and repeatability, and the hold that's under way" {
+  samples = steady_visit(0, "baseline", 1500.0, 500.0)
+    + steady_visit(31, "duct", 1500.0, 500.0)
+    + steady_visit(62, "baseline", 1500.0, 502.0)
+    + steady_visit(93, "baseline", 1500.0, 500.0)
+    + drag_visit(124, 11, "wing", i => about(1500.0, i), i => swinging(500.0, i))
+  var app = drag_app(samples, exchange: 3)
+  drag = screen_after(edit app, "aaaaf{up}")
+  expect row_of(drag, 3) == "3 baseline 502.00 0.01 baseline +2.00 N accepted"
+  expect row_of(drag, 5) == "5 wing 500.00 0.49 0.00 4.54 undecided provisional holding"
+  expect drag.contains("The 3 accepted baselines repeat within ± 3.21 N")
+  expect screen_after(edit app, "{up}{up}")
+    .contains("Against 501.00 N, which includes +1.00 N of drift.")
+
+  net = screen_after(edit app, "f")
+  expect row_of(net, 3) == "3 baseline baseline accepted"
+  expect row_of(net, 5) == "5 wing 0.00 13.64 undecided provisional holding"
+}
+
+test "with drag on, any keys can be pressed at any stage of a hold" (choices: List<u8>, stop: u8) {
+  var app = drag_app(flap_test()[..Int(stop) * 7], exchange: 3), session = ui.Session.new((80, 24))
+  readings = app.points().map(point => point.reading)
+  _ = render(edit session, edit app)
+  for choice in choices.first_items(30) {
+    events = session.active_events()
+    session.send_event(events[choice % events.size])
+    _ = render(edit session, edit app)
+    expect app.points().map(point => point.reading) == readings
+  }
 }
