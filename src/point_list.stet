@@ -1,10 +1,10 @@
-// The table of points on the screen, and the name of the one that's selected, with a sentence about
-// it.
+// The table of points on the screen, and the name of the one that's selected, with its gains and a
+// sentence about it.
 import extra/term_ui as ui
 import extra/tui { Color, Style }
 import ./app { App, Listing }
 import ./baselines { Baselines, Comparison, Verdict, correction_name }
-import ./references { Gain, References }
+import ./references { Gain, Outcome, References }
 import ./results { Point }
 import ./settling { Reading }
 import ./units { Newtons, Uncertainty }
@@ -59,6 +59,7 @@ pub fn show(edit app: App) {
 
   // At 80 columns, three rows hold 60 characters even if they're double width and wrap badly.
   ui.column(height: :at_most(3), () => ui.text(name_selection(app)))
+  show_gains(app, runs)
   ui.label(describe_selection(app, runs))
 }
 
@@ -155,6 +156,31 @@ fn name_selection(app: App) -> Text {
   } else {
     "Point {app.selected + 1}: {position}"
   }
+}
+
+// With drag on, the list only has room for one gain. These rows stay even when they're empty, so
+// that the list doesn't jump as the selection moves.
+fn show_gains(app: App, runs: References) {
+  asked = app.watch.setup.drag else return
+  found = if app.points().get(app.selected) is some(point) and not point.is_baseline {
+    runs.compare(point.reading, app.watch.setup)
+  } else {
+    Outcome {}
+  }
+
+  if found.force is some(force) and found.drag is some(drag) {
+    ui.text("Force {describe_gain(Gain.of(force))} · Drag {describe_gain(Gain.of(drag))}")
+  } else {
+    ui.label("")
+  }
+
+  if asked.exchange is not none {
+    ui.label(if found.net is some(net) { "Net {describe_gain(net)}" } else { "" })
+  }
+}
+
+fn describe_gain(gain: Gain) -> Text {
+  "{signed(gain.amount)} ± {gain.uncertainty} N, {gain.verdict}"
 }
 
 fn describe_selection(app: App, runs: References) -> Text {

@@ -50,6 +50,16 @@ fn header(app: App) {
   var given = List<Text>()
   if setup.settle > 0 { given.push("settle {short_seconds(setup.settle)} s") }
   if setup.repeat > 0 { given.push("repeat ± {setup.repeat} N") }
+  options_row(given)
+
+  drag = setup.drag else return
+  given = ["drag target ± {drag.target} N"]
+  if drag.repeat > 0 { given.push("drag repeat ± {drag.repeat} N") }
+  if drag.exchange is some(exchange) { given.push("exchange {exchange}") }
+  options_row(given)
+}
+
+fn options_row(given: [Text]) {
   if not given.is_empty() {
     ui.label(given.join(" · "), style: Style { dim: true }, align: :right)
   }

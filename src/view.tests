@@ -396,3 +396,75 @@ test "with drag on, any keys can be pressed at any stage of a hold" (choices: Li
     expect app.points().map(point => point.reading) == readings
   }
 }
+
+test "the selected point's two gains and its net can be read in every list" {
+  (repeat, gains) = each(
+    (
+      Repeat(0),
+      "Force +6.00 ± 0.03 N, gain · Drag -1.00 ± 0.03 N, loss\nNet +3.00 ± 0.12 N, gain\n",
+    ),
+    (Repeat(1), "gain · Drag -1.00 ± 1.23 N, undecided\nNet +3.00 ± 3.72 N, undecided\n"),
+  )
+  var app = drag_app(flap_test(), exchange: 3, repeat: repeat)
+  expect screen_after(edit app, "aaa{up}{up}" + "f".repeat(each(0..=3))).contains(gains)
+  expect not screen_after(edit app, up).contains("Force +")
+}
+
+test "the drag options that are in use are shown" {
+  var all = drag_app([], exchange: 2.5, repeat: 1), least = drag_app([])
+  expect screen_after(edit all, "")
+    .contains("drag target ± 0.20 N · drag repeat ± 1.00 N · exchange 2.50\n")
+  expect screen_after(edit least, "").contains(" drag target ± 0.20 N\n")
+}
+
+test "the widest options, gains and name all fit 80 by 24, in every list" {
+  drag = DragSetup { target: 10_000_000, repeat: 10_000_000, exchange: 1000 }
+  setup = Setup { settle: 1, repeat: 10_000_000, drag }
+  name = "x" + "翼".repeat(59)
+  samples = steady_visit(0, "baseline", 999_999.0, -999_999.0)
+    + drag_visit(31, 5, "brief", i => about(0.0, i), i => about(0.0, i))
+    + steady_visit(37, name, -999_999.0, 999_999.0)
+  var app = App.new(watched(samples, setup))
+  screen = screen_after(edit app, "a" + "f".repeat(each(0..3)))
+  words = screen.words().list().join(" ")
+  for part in [
+    "settle 1 s · repeat ± 10000000.00 N",
+    "drag target ± 10000000.00 N · drag repeat ± 10000000.00 N · exchange 1000.00",
+    "MOVE ON point 2 is -999999.00 ± 0.01 N, drag 999999.00 ± 0.01 N",
+    "Force -1999998.00 ± 14142135.63 N, undecided · Drag -1999998.00 ± 14142135.63 N, undecided",
+    "Net -2001997998.00 ± 14156277765.63 N, undecided",
+    "1 hold ended unsettled",
+    "q quit",
+  ] {
+    expect words.contains(part)
+  }
+
+  expect words.replace(" ", "").contains(name)
+  expect row_of(screen, 2).ends_with("undecided provisional pending")
+}
+
+test "with drag on, the screen agrees with the saved table" (keys: Keys, better: Better) {
+  setup = Setup { better, drag: DragSetup { target: 0.2, exchange: 2.5 } }
+  samples = flap_test() + steady_visit(93, "duct", 1499.0, 498.0)
+  var app = App.new(watched(samples, setup))
+  for key in keys {
+    screen = screen_after(edit app, "{key.typed}f")
+    rows = csv.rows(results_csv.encode(app.watch.results, setup), ',')
+    cells = rows.get(app.selected + 1) else continue
+    if cells[8].is_empty() {
+      expect not screen.contains("· Drag")
+      continue
+    }
+
+    // These are where each gain is, and its uncertainty and its verdict follow it.
+    for (title, at) in [("Force", 8), ("Drag", 21), ("Net", 24)] {
+      expect screen.replace("+", "")
+        .contains("{title} {cells[at]} ± {cells[at + 1]} N, {cells[at + 2]}")
+      if app.listing.name == title.lower_ascii() {
+        expect row_of(screen, app.selected + 1)
+          .replace("+", "")
+          .ends_with(" {cells[at..at + 3].join(" ")} {cells[11]} {cells[3]}")
+      }
+    }
+  }
+}
