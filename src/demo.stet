@@ -9,15 +9,18 @@ const move_time: Seconds = 3
 
 const baseline_force = 1500.0
 const drift_per_second = 0.01
+const baseline_drag = 500.0
+const drag_drift_per_second = 0.003
 
-// Each position and what it truly adds to the force. The crew goes round these for ever.
-const plan: [(Str, F64)] = [
-  ("baseline", 0.0),
-  ("rear wing +1", 6.0),
-  ("taped seams", 0.1),
-  ("baseline", 0.0),
-  ("ride 5 mm low", 11.0),
-  ("louvres open", -4.0),
+// Each position and what it truly adds to the force and the drag. The crew goes round these for
+// ever.
+const plan: [(Str, F64, F64)] = [
+  ("baseline", 0.0, 0.0),
+  ("rear wing +1", 6.0, 3.0),
+  ("taped seams", 0.1, -1.0),
+  ("baseline", 0.0, 0.0),
+  ("ride 5 mm low", 11.0, 0.0),
+  ("louvres open", -4.0, 1.5),
 ]
 
 pub type Tunnel {
@@ -65,12 +68,17 @@ fn Tunnel.next_sample(edit self, test_speed: F64) -> Sample {
     12.0 * (-held / 2.5).exp() * (held * 2.0).cos()
   }
 
-  (position, change) = plan[@step]
+  (position, change, drag_change) = plan[@step]
   force = baseline_force + change + drift_per_second * F64(@time) + upset + @gust
+
+  // The same gusts move the drag, which also takes a while to fall to its new value.
+  lag = 4.0 * (-max(held, 0.0) / 2.5).exp()
+  drag = baseline_drag + drag_change + drag_drift_per_second * F64(@time) + lag + 0.4 * @gust
   Sample {
     time: @time,
     speed: test_speed * (1.0 + @fan_error),
     force: force * (1.0 + @fan_error).powi(2),
+    drag: drag * (1.0 + @fan_error).powi(2),
     is_moving,
     position,
   }

@@ -1,11 +1,13 @@
 import ./baselines { Baselines }
+import ./helpers { drag_on }
+import ./references { References }
 import ./results { Status }
 import ./setup { Setup }
 import ./watch { Watch }
 
 // Decides each point as soon as it's taken.
-fn played(seed: Int, decisions: [Status]) -> App {
-  var tunnel = Tunnel.new(seed), app = App.new(Watch.new(Setup {}))
+fn played(seed: Int, decisions: [Status], setup: Setup = Setup {}) -> App {
+  var tunnel = Tunnel.new(seed), app = App.new(Watch.new(setup))
   for taken, status in decisions {
     while app.points().size == taken { tunnel.run(edit app, 1) }
     app.decide(status)
@@ -41,4 +43,21 @@ test "the true gains are found in spite of drift" {
   }
 
   expect within >= 180 and undecided >= 45
+}
+
+test "so are the true changes in drag" {
+  var within = 0
+  for seed in 0..50 {
+    app = played(seed, List.filled(7, Status.accepted), drag_on)
+    runs = References.of(app.watch.results, drag_on)
+    for index in [1, 2, 4, 5] {
+      found = runs.compare(app.points()[index].reading, drag_on).drag else panic("it has baselines")
+      if (F64(found.gain) + plan[index].2).abs() <= F64(found.uncertainty) { within += 1 }
+      if index != 4 {
+        expect found.verdict == if index == 2 { :gain } else { :loss }
+      }
+    }
+  }
+
+  expect within >= 180
 }

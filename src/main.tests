@@ -674,3 +674,15 @@ test "the banner says which is stuck" with scenarios {
     expect read_file("results.csv") is some(text) and text.lines().size == 1
   })
 }
+
+test "the demo makes up a drag" with scenarios {
+  scenarios.run(main, autostart: false, () => {
+    program = start_command("demo --target 2 --drag-target 1 --exchange 3", has_terminal: true)
+    scenarios.wait(15s)
+    expect shows(program, "MOVE ON") and screen(program).contains(" N, drag ")
+    program.type_text("aq")
+    expect program.wait_for_exit(1s) == 0
+    expect program.terminal_output().contains(",net_verdict,exchange")
+      and program.terminal_output().contains("1,baseline,true,accepted,")
+  })
+}
