@@ -108,5 +108,35 @@ def whole_day():
     assert verdicts.count("undecided") > 0.95 * len(verdicts), verdicts.count("undecided")
 
 
+def whole_day_with_drag():
+    """As above, but the wing adds 6 N of force and 1 N of drag, and it's the drag that creeps."""
+    noise = random.Random(2)
+
+    def with_drag(lines, drag):
+        return "".join(
+            f"{line},{drag(float(line.split(',')[0])):.3f}\n" for line in lines.splitlines()
+        )
+
+    with open("drag.csv", "w") as log:
+        log.write(HEADER.replace("\n", ",drag_n\n"))
+        for i in range(1440):
+            position, force, drag = ("wing", 1506, 501) if i % 4 else ("baseline", 1500, 500)
+            lines = hold(i * 30, 30, position, lambda _: noise.gauss(force, 0.5))
+            log.write(with_drag(lines, lambda _: noise.gauss(drag, 0.2)))
+        log.write(with_drag(hold(43200, 43200, "creeping", steady(1500)), lambda t: t / 10))
+
+    for keys, exchange, verdict in [("a" * 1440 + "ffq", "3", "gain"), ("q", "9", "loss")]:
+        options = ["--drag-target", "0.2", "--exchange", exchange]
+        with Monitor("drag.csv", "drag-results.csv", *options) as monitor:
+            monitor.wait_for("samples for")
+            monitor.finish(keys)
+        rows = table("drag-results.csv")
+        assert len(rows) == 1440 and all(row["status"] == "accepted" for row in rows)
+        wings = [row for row in rows if row["position"] == "wing"]
+        verdicts = {(row["verdict"], row["drag_verdict"], row["net_verdict"]) for row in wings}
+        assert verdicts == {("gain", "loss", verdict)}, verdicts
+
+
 live_log()
 whole_day()
+whole_day_with_drag()
