@@ -1,7 +1,7 @@
 // Compares a reading with the accepted runs of the unchanged car, allowing for their drift.
 part baselines_lemmas
 
-import ./results { Results }
+import ./results { Point, Results }
 import ./settling { Reading }
 import ./setup { Better, Repeat }
 import ./units { Force, Newtons, Quantity, Uncertainty }
@@ -46,9 +46,9 @@ pub fn Baselines.of(results: Results, repeat: Repeat, quantity: Quantity = :forc
     .filter(point => point.is_accepted_baseline())
     .filter_map(point => point.reading.of(quantity))
 
-  runs = results.points
-    .filter(point => point.is_accepted_baseline())
-    .filter_map(point => point.reading.of(quantity))
+  accepted = results.points.filter(point => point.is_accepted_baseline())
+  proof stay_in_order(accepted, quantity)
+  runs = accepted.filter_map(point => point.reading.of(quantity))
   Baselines { runs, repeatability: repeatability_of(runs), repeat }
 }
 

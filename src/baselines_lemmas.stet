@@ -1,6 +1,23 @@
-// Why a bracketed comparison's uncertainty, which is rounded at three steps, is what `compare`
-// claims.
+// Why the runs are in order, and why a bracketed comparison's uncertainty, which is rounded at
+// three steps, is what `compare` claims.
 part of baselines
+
+proof fn stay_in_order(points: [Point], quantity: Quantity) {
+  require every later in 0..points.size {
+    every earlier in 0..later { points[earlier].reading.to < points[later].reading.from }
+  }
+
+  spec runs = points.filter_map(point => point.reading.of(quantity))
+  claim every run in runs {
+    any point in points { run.to == point.reading.to }
+  }
+
+  claim every later in 0..runs.size {
+    every earlier in 0..later { runs[earlier].to < runs[later].from }
+  }
+
+  if points.size > 0 { stay_in_order(points[..points.size - 1], quantity) }
+}
 
 spec fn is_least_cover(total: Int, a: Int, b: Int) -> Bool {
   covers(total, a, b) and not covers(total - 1, a, b)

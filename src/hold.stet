@@ -178,7 +178,7 @@ pub fn Hold.add(edit self, sample: Sample) {
   }
 
   @closed.push(replace(edit @open, block_of(sample, @setup)))
-  if is_time_to_judge(@closed.size) { @progress = settling.judge(@closed, @setup) }
+  if is_time_to_judge(@closed.size) { @progress = @fresh_progress() }
 }
 
 pub fn Hold.is_stuck_at(self, next: Sample, quantity: Quantity) -> Bool {
@@ -192,17 +192,17 @@ pub fn Hold.is_stuck_at(self, next: Sample, quantity: Quantity) -> Bool {
 
 // A long hold's `progress` lags behind this. So use this when a hold ends, or a restart would take
 // the blocks since then for another hold.
-pub fn Hold.fresh_reading(self) -> Reading? {
-  claim if result is some(reading) { is_drawn_from(reading, @samples, @setup) }
+pub fn Hold.fresh_progress(self) -> Progress {
+  claim if result is :settled(reading) { is_drawn_from(reading, @samples, @setup) }
 
   // What's left over is too short to fill a block.
-  claim if result is some(reading) {
+  claim if result is :settled(reading) {
     every sample in @samples {
       sample.time <= reading.to or @samples[@samples.size - 1].time - sample.time < @setup.block
     }
   }
 
-  settling.judge(@closed, @setup).reading()
+  settling.judge(@closed, @setup)
 }
 
 pub fn Hold.has_lasted_a_block(self) -> Bool { @open.to - @start >= @setup.block }

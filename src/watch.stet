@@ -309,7 +309,7 @@ fn Watch.interrupt(edit self, reason: Obstacle) {
   :holding(ended) = replace(edit @phase, :waiting(reason)) else return
   if reason is :stuck {
     @stuck_holds += 1
-  } else if ended.fresh_reading() is some(reading) {
+  } else if ended.fresh_progress() is :settled(reading) {
     @results.add(new_point(ended.position, reading))
   } else if ended.has_lasted_a_block() {
     @missed = Missed { count: @missed.count + 1, last_position: ended.position }
