@@ -74,6 +74,11 @@ pub fn judge(blocks: [Block], setup: Setup) -> Progress {
     any first in 1..=blocks.size - 20 { is_reading_of(reading, blocks[first..]) }
   }
 
+  // It's given once all that's watched has settled, and until then the culprit is what hasn't.
+  claim (result is :unsettled(:force | :both)) == (opening_of(blocks, :force, setup.target) is none)
+  claim (result is :unsettled(:drag | :both))
+    == (setup.drag is some(drag) and opening_of(blocks, :drag, drag.target) is none)
+
   force_opening = opening_of(blocks, :force, setup.target)
   opening = if setup.drag is some(drag) {
     match (force_opening, opening_of(blocks, :drag, drag.target)) {
@@ -87,6 +92,21 @@ pub fn judge(blocks: [Block], setup: Setup) -> Progress {
   }
 
   :settled(reading_of(blocks[opening..], setup))
+}
+
+// The longer opening is discarded from both, and both averages are of all the blocks that are left.
+pub proof fn averages_share_their_blocks(blocks: [Block], setup: Setup) {
+  claim if judge(blocks, setup) is :settled(reading) {
+    opening_of(blocks, :force, setup.target) is some(of_force)
+      and if setup.drag is some(drag) {
+        opening_of(blocks, :drag, drag.target) is some(of_drag)
+          and is_reading_of(reading, blocks[max(of_force, of_drag)..])
+          and has_means_of(reading, blocks[max(of_force, of_drag)..], setup)
+      } else {
+        is_reading_of(reading, blocks[of_force..])
+          and has_means_of(reading, blocks[of_force..], setup)
+      }
+  }
 }
 
 // How many blocks to discard. Returns none until enough of them have settled.
@@ -131,6 +151,19 @@ pub spec fn is_reading_of(reading: Reading, blocks: [Block]) -> Bool {
     and reading.from == blocks[0].from
     and reading.to == blocks[blocks.size - 1].to
     and reading.count == blocks.sum(block => block.count)
+}
+
+// Whether the force, and the drag if it's watched, are both the means of just these blocks.
+spec fn has_means_of(reading: Reading, blocks: [Block], setup: Setup) -> Bool {
+  count = F64(blocks.sum(block => block.count))
+  force = Newtons.from_float(blocks.sum(block => block.total) / count, :half_even)
+  drag = Newtons.from_float(blocks.sum(block => block.drag_total) / count, :half_even)
+  force == some(Newtons(reading.force))
+    and if reading.drag is some(found) {
+      setup.drag is not none and drag == some(Newtons(found.value))
+    } else {
+      setup.drag is none
+    }
 }
 
 // How many blocks to drop so that the rest have the smallest standard error (the MSER rule). It's
@@ -187,7 +220,7 @@ fn student_t(degrees: F64) -> F64 { 1.96 + 2.37 / degrees + 3.0 / (degrees * deg
 fn mean(values: [F64]) -> F64 { values.sum() / F64(values.size) }
 
 fn reading_of(blocks: [Block], setup: Setup) -> Reading {
-  claim is_reading_of(result, blocks)
+  claim is_reading_of(result, blocks) and has_means_of(result, blocks, setup)
 
   force = average(blocks, :force)
   Reading {
