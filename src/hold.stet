@@ -132,6 +132,56 @@ pub type Hold {
     @closed[i..].sum(block => block.count) + @open.count == count_from(@closed[i].from, @samples)
   }
 
+  // A block's force and drag are both added up over just the samples in its time.
+  claim every block in @closed {
+    block.to < @open.from and has_totals_of(block, @samples, @setup)
+  }
+  claim if @open.from - @start >= @setup.settle { has_totals_of(@open, @samples, @setup) }
+
+spec fn has_totals_of(block: Block, samples: [Sample], setup: Setup) -> Bool {
+  identical(total_between(block.from, block.to, :force, samples, setup), some(block.total))
+    and identical(
+      total_between(block.from, block.to, :drag, samples, setup),
+      some(block.drag_total),
+    )
+}
+
+// It's none if there's no sample in that time.
+spec fn total_between(
+  from: Time,
+  to: Time,
+  quantity: Quantity,
+  samples: [Sample],
+  setup: Setup,
+) -> F64? {
+  claim if every sample in samples { sample.time < from } { result is none }
+
+  last = samples.last() else return none
+  before = total_between(from, to, quantity, samples[..samples.size - 1], setup)
+  if last.time < from or last.time > to { return before }
+  value = setup.scaled(last, quantity)
+  if before is some(total) { total + value } else { value }
+}
+
+proof fn later_end_adds_nothing(
+  block: Block,
+  to: Time,
+  quantity: Quantity,
+  samples: [Sample],
+  setup: Setup,
+) {
+  require block.to <= to, every sample in samples { sample.time <= block.to }
+
+  claim identical(
+    total_between(block.from, to, quantity, samples, setup),
+    total_between(block.from, block.to, quantity, samples, setup),
+  )
+
+  if samples.size > 0 {
+    later_end_adds_nothing(block, to, quantity, samples[..samples.size - 1], setup)
+  }
+}
+
 spec fn count_from(time: Time, samples: [Sample]) -> Int {
   samples.count(sample => sample.time >= time)
 }
@@ -161,6 +211,8 @@ pub fn Hold.add(edit self, sample: Sample) {
 
   claim identical(@samples, old @samples + [sample]) and identical(@setup, old @setup)
 
+  proof later_end_adds_nothing(@open, sample.time, :force, @samples, @setup)
+  proof later_end_adds_nothing(@open, sample.time, :drag, @samples, @setup)
   @samples = proof_only(@samples + [sample])
   @force.follow(sample.force, sample.time)
   @drag.follow(sample.drag, sample.time)
