@@ -18,21 +18,20 @@ table Use  | label: Str     | style: Style {
 
 pub fn show(app: App) {
   latest = app.history.dots.last()
-  is_drag = app.listing is :drag
   ui.row(gap: 2, () => {
-    if is_drag { title("Drag", latest?.drag, "N") } else { title("Force", latest?.force, "N") }
+    name = if app.listing is :drag { "Drag" } else { "Force" }
+    title(name, latest.map(dot => charted(dot, app)), "N")
     ui.spacer()
     for use in Use.all { ui.label("⣿ {use.label}", style: use.style) }
   })
 
-  ui.canvas((edit frame) => draw(edit frame, app, dot => if is_drag {
-    dot.drag
-  } else {
-    dot.force
-  }))
-
+  ui.canvas((edit frame) => draw(edit frame, app, dot => charted(dot, app)))
   title("Air", latest?.speed, "m/s")
   ui.canvas(height: :fixed(2), (edit frame) => draw(edit frame, app, dot => dot.speed))
+}
+
+fn charted(dot: Dot, app: App) -> F64 {
+  if app.listing is :drag { dot.drag } else { dot.force }
 }
 
 fn title(name: Str, value: F64?, unit: Str) {
