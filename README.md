@@ -2,7 +2,7 @@
 A terminal monitor that says when a force reading has been averaged for long enough. It discards the
 unsettled opening of each hold, averages the rest in blocks, and shows **MOVE ON** once the
 uncertainty meets your target. Each point is compared with runs of the unchanged car, allowing for
-the drift between them.
+the drift between them. It can watch drag along with the force, and weigh one against the other.
 
     stet build -o out/settle
     out/settle demo
@@ -26,6 +26,9 @@ Columns are found by name, and others are ignored. `position` is optional, and a
 | `--better` | more | `more` for downforce, `less` for drag. |
 | `--settle` | 0 | How long to wait at the start of each hold, in seconds. Nothing from that time is averaged. |
 | `--repeat` | 0 | How well runs are known to repeat, as a 95% interval in newtons. In a comparison, no run counts as more certain. |
+| `--drag-target` | | Watch the log's `drag_n` too, and move on only when its uncertainty is within this many newtons. |
+| `--drag-repeat` | 0 | What `--repeat` is to the force, for drag. It needs `--drag-target`. |
+| `--exchange` | | How many newtons of force a newton of drag costs, from 0.01 to 1000. It needs `--drag-target`. |
 
 | Key | |
 |-|-|
@@ -33,6 +36,7 @@ Columns are found by name, and others are ignored. `position` is optional, and a
 | `u` | Make it pending again. |
 | `b` | Mark it as a baseline, or unmark it. |
 | `m` | Measure the present position again. |
+| `f` | With drag on, step the list through force, drag and, given `--exchange`, net. |
 | `↑` `↓` | Select a point. |
 | `q` | Quit. |
 
@@ -44,6 +48,26 @@ A hold is dropped as stuck once `force_n` has kept exactly one value for ten blo
 5 s by default. **A shorter freeze isn't noticed,** and nor is one that hasn't yet lasted that long
 when the point is taken. A balance that's too coarse to show the gusts counts as stuck too.
 
+## Drag
+    out/settle watch samples.csv results.csv --drag-target 0.2 --exchange 3
+
+`drag_n` is then read, scaled and found damaged or stuck just as `force_n` is. A point has two
+averages of the same samples, and is taken once both have settled and each meets its target. Until
+then the banner says which is holding things up. The demo takes these options too.
+
+Drag is compared with the same accepted baselines, and has its own drift, gain, uncertainty and
+verdict. Less drag is always a gain. The **net** is the force's gain plus the exchange times the
+drag's, so 6 N more force for 1 N more drag is a net of 3 N above. The same gusts move both, so the
+net's uncertainty is the plain sum of the force gain's and the exchange times the drag gain's. The
+selected point's two gains and its net are shown below the list, and the chart shows drag along with
+the drag list.
+
+The saved table gains the columns `drag_n`, `drag_uncertainty_n`, `drag_reference_n`,
+`drag_drift_n`, `drag_gain_n`, `drag_gain_uncertainty_n`, `drag_verdict`, `net_n`,
+`net_uncertainty_n`, `net_verdict` and `exchange`. A restart may change all three options, but can't
+turn drag on or off for a table that has points. The warnings below about a force that settles
+slowly apply to drag too.
+
 ## What's proved
 Averages
 - A sample that's marked as moving is never added to an average, and it ends the hold. Reading that
@@ -51,20 +75,24 @@ Averages
 - An average never spans a change of position, a gap, a step back in time, a damaged line or air
   that's more than 5% off speed. It counts just the samples in its time, leaves out the hold's first
   `--settle` seconds and at least a block more, and spans 20 blocks or more. A hold that's begun by
-  `m` has the whole wait too. Adding up the forces is only tested.
+  `m` has the whole wait too.
+- A block's force and drag are added up over the same samples, which are just those in its time. A
+  reading averages the same blocks for both. It's only made once each has an opening to discard, and
+  begins after the longer one. Finding an opening, scaling to the test speed and passing the averages
+  on to the point are only tested.
 - Any other sample that's later than the last point begins or continues a hold, unless this stay
-  already has its point, the force is stuck or the log's clock has restarted. That a steady force
-  then gives a reading is only tested.
+  already has its point, the force or the drag is stuck or the log's clock has restarted. That a
+  steady force then gives a reading is only tested.
 - The force counts as stuck from when it has kept one value within a hold for ten blocks' time until
-  it changes. That hold gives no point, and nothing is averaged meanwhile. The banner and the count
-  of such holds are only tested.
+  it changes. That hold gives no point, and nothing is averaged meanwhile. With drag on, the same
+  goes for the drag. The banner and the count of such holds are only tested.
 - Once the log's clock is found to have restarted, nothing more is measured. Finding that is only
   tested.
 
 The signal
 - MOVE ON is shown only while the latest point's uncertainty is within the target, and that point
-  isn't rejected. That the force has really settled is **not** proved, and isn't always so (see
-  below).
+  isn't rejected. With drag on, the point also has a drag that's within `--drag-target`. That either
+  has really settled is **not** proved, and isn't always so (see below).
 - It's for the present position. It begins with a point from the stay that's under way, and ends at
   the first line that would have ended the hold. After a restart it carries on from the last saved
   point, and finding that in the log is only tested.
@@ -83,14 +111,21 @@ Comparisons
 - A correction is provisional exactly when it lacks an accepted baseline on one side. Only accepted
   baselines are used. A point is compared with the straight line between the nearest on each side, to
   0.01 N, or with the nearest as it is if they're all on one side.
+- All of that holds for drag, with `--drag-repeat`. More drag is never called a gain, nor less a
+  loss, whatever `--better` says.
+- The net is the force's gain plus the exchange times the drag's, to the nearest 0.01 N, and its
+  uncertainty is the same sum of theirs, rounded up. It's undecided exactly when it's no larger than
+  that, and provisional exactly when either of them is. It's never a gain unless the force or the
+  drag is one, nor a loss unless one of them is.
 
 Keys and the table
 - Accepting, rejecting or marking changes only that setting of the selected point. No key adds a
   point, removes one or changes a measurement. A new sample never changes a point, accepts one or
   moves the selection. No key affects an old hold while the log is being caught up with. Which key
   does what is only tested.
-- Each row of the saved table is given its point's measurement, status and comparison. Writing that
-  as CSV, and showing the same on the screen, are only tested.
+- Each row of the saved table is given its point's measurement, status and comparison, and with
+  drag on, its drag, that comparison and its net. Writing that as CSV, and showing the same on the
+  screen, are only tested.
 - Saving the table is the only way in which a file is written, and a save that fails is recorded as
   failed. What a crash leaves on the disk is only tested.
 
@@ -100,7 +135,8 @@ that the program never panics.
 ## What's only tested
 The options, the screen and its keys, the table's format, restarts, failing disks, and the
 statistics: where the opening is cut, and how uncertain a reading is. The statistics are compared
-with a slow, plain version, and tried on simulated holds.
+with a slow, plain version, and tried on simulated holds. That `drag_n` changes nothing without
+`--drag-target` is only tested too.
 
 An uncertainty is meant as a 95% interval, but stopping at the first moment that it meets the target
 flatters it a little. Unsteadiness that's slower than the hold itself can't be seen in it, and only
