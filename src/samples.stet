@@ -26,6 +26,8 @@ pub data Sample {
 }
 
 pub fn Sample.value_of(self, quantity: Quantity) -> F64 {
+  claim identical(result, if quantity == :drag { @drag } else { @force })
+
   match quantity {
     :force => @force
     :drag => @drag

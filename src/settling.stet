@@ -51,6 +51,11 @@ pub fn Reading.of(self, quantity: Quantity) -> Reading? {
 }
 
 pub fn Reading.meets_targets(self, setup: Setup) -> Bool {
+  claim result
+    == not (@uncertainty > setup.target
+      or (setup.drag is some(asked)
+        and not (@drag is some(drag) and drag.uncertainty <= asked.target)))
+
   @uncertainty <= setup.target
     and (if setup.drag is some(asked) {
       @drag is some(drag) and drag.uncertainty <= asked.target
