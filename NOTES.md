@@ -1,7 +1,9 @@
 # Notes
 
 ## Open questions about the spec
-None.
+- Should an empty `moving` reach back past a line whose own `moving` can't be made out? That line may
+  have been the only one to say that a move began, so rule 1 wins, and it doesn't. Such a line then
+  costs every sample until `moving` is next given, which may be the rest of that position.
 
 ## Rules that must always hold
 1. A sample taken while the model moves never enters an average.
@@ -21,6 +23,10 @@ None.
 12. With drag on, I'm told to move on only when both have settled and each is as certain as I asked.
     Rule 2's limit applies to each.
 13. Without `--drag-target`, the log's `drag_n` has no effect on any answer or saved table.
+14. A line that gives `moving` takes nothing from the lines before it, so a log that never leaves it
+    empty is read just as it's written.
+15. A time, speed, force or drag is never filled in from another line. An empty one makes its line
+    damaged, though for drag only with `--drag-target`.
 
 ## Other rules
 The log
@@ -31,6 +37,16 @@ The log
   for.
 - `moving` is `true`, `false` or any number that equals 1 or 0. Any other number makes the line
   damaged.
+- A `moving` that's empty, or has only spaces, is as on the line before. On such a line, so is an
+  empty `position`. On a line that gives `moving`, an empty `position` is a position with no name.
+- A line that leaves `moving` empty is damaged while the model's state isn't known. That's from the
+  start of the log until a line gives `moving`, and again from any of these:
+  - a later header, or a line with the wrong number of cells or a `moving` that can't be read
+  - a line that leaves `moving` empty and has a time that's there but can't be read, since that may
+    be the start of a lost line run into the next.
+- Any other damaged line, such as one with no force, still passes on its `moving` and `position`.
+  They also carry across blank lines, gaps and steps back in time. So a line that's lost and leaves no
+  damage isn't noticed, even if it was the one to say that a move began.
 - A line that isn't UTF-8 is read as Latin-1. A quote inside an unquoted cell is ordinary text.
 - A later header counts as a damaged line, and names the columns from there on. If it lacks one,
   every line is damaged until the next header. Of two columns with the same name, the first is read.
