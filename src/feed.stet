@@ -2,7 +2,7 @@
 import io
 import streams
 import system
-import ./samples { Columns, Sample }
+import ./samples { Columns, ModelState, Sample }
 
 // Several lines' worth, so that another log is unlikely to have the same bytes in the same place.
 const tail_size = 256
@@ -35,6 +35,8 @@ pub type Feed {
   has_header: Bool = false,
   // From the latest header. It's none if that lacks a column, and then no line can be read.
   columns: Columns? = none,
+  // As of the latest line. It's none if that isn't known, and then a line has to give `moving`.
+  model: ModelState? = none,
   // Set once reading on could only mislead.
   lasting_problem: Problem? = none,
 }
@@ -76,16 +78,21 @@ pub fn Feed.next(edit self) -> Line? {
   }
 }
 
-// A later header counts as a damaged line, since the data system has been restarted.
+// A later header counts as a damaged line, since the data system has been restarted. The model may
+// have been set moving meanwhile.
 fn Feed.read_line(edit self) -> Line {
   line = @lines.line()
   if @columns is some(columns) {
-    if columns.read(line) is some(sample) { return :sample(sample) }
-    if columns.is_repeated_by(line) { return :damaged }
+    if columns.read(line, edit @model) is some(sample) { return :sample(sample) }
+    if columns.is_repeated_by(line) {
+      @model = none
+      return :damaged
+    }
   }
 
   if samples.is_header(line, @reads_drag) {
     @columns = Columns.from_header(line, @reads_drag) catch _ { none }
+    @model = none
   }
 
   :damaged

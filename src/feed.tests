@@ -142,3 +142,25 @@ test "with drag on, lines are damaged from a later header that lacks a column un
 
   expect drags == [some(500.0), none, none, none, some(502.0)]
 }
+
+test "an empty moving is filled in across a blank line, wherever a write ends" {
+  lines = "0,50,1500,0\r\n\n1,50,1501,\r\n2,50,1502, \n".bytes
+  cut = each(0..=lines.size)
+  var feed = feed_of(header)
+  append(lines[..cut])
+  first = drain(edit feed)
+  append(lines[cut..])
+  expect first + drain(edit feed) == [some(1500.0), some(1501.0), some(1502.0)]
+}
+
+// Read by the old columns, the last header has an empty time and leaves `moving` empty.
+test "an empty moving doesn't reach back past a later header" {
+  first = "time_s,moving,speed_mps,force_n,a,b\n0,0,50,1500,,\n"
+  (later, thin, whole) = each(
+    ("time_s,moving,speed_mps,force_n,a,b", "1,,50,1501,,", "2,0,50,1502,,"),
+    ("0.5,,50time_s,moving,speed_mps,force_n,a,b", "1,,50,1501,,", "2,0,50,1502,,"),
+    (",,time_s,moving,speed_mps,force_n", ",,1,,50,1501", ",,2,0,50,1502"),
+  )
+  var feed = feed_of("{first}{later}\n{thin}\n{whole}\n{thin}\n")
+  expect drain(edit feed) == [some(1500.0), none, none, some(1502.0), some(1501.0)]
+}

@@ -34,6 +34,9 @@ pub fn Sample.value_of(self, quantity: Quantity) -> F64 {
   }
 }
 
+// What a line says about the model, which the next line may leave out.
+pub data ModelState { is_moving: Bool, position: Text }
+
 // Where each value is in a line, and how many cells a line has.
 pub type Columns {
   time: Size,
@@ -78,20 +81,39 @@ pub fn Columns.is_repeated_by(self, line: [u8]) -> Bool {
   not adds_columns
 }
 
-// Returns none for a line that's damaged or has a value out of range.
-pub fn Columns.read(self, line: [u8]) -> Sample? {
+// Returns none for a line that's damaged or has a value out of range. `model` goes from the state
+// on the line before to the state on this one, even if it's damaged, and is none if that's unknown.
+pub fn Columns.read(self, line: [u8], edit model: ModelState?) -> Sample? {
+  // A line that can't be made out may have said that the model was moving.
+  var before = model.take()
   cells = try split_cells(line)
   if cells.size != @count { return none }
 
-  time = try Time.of(try Seconds.from_float(try read_number(cells[@time]), :half_even))
+  // So may one that was cut off in its time, and has run into this one.
+  time = read_time(cells[@time])
+  if time is none and not cells[@time].is_blank() { before = none }
+
+  name = if @position is some(at) { cells[at].trim() } else { "" }
+  model = next_state(before, cells[@moving].trim(), name)
+  state = try model
   Sample {
-    time,
+    time: try time,
     speed: try read_number(cells[@speed]),
     force: try read_force(cells[@force]),
     drag: if @drag is some(at) { try read_force(cells[at]) } else { 0.0 },
-    is_moving: try read_flag(cells[@moving].trim().lower_ascii()),
-    position: if @position is some(at) { cells[at].trim() } else { "" },
+    is_moving: state.is_moving,
+    position: state.position,
   }
+}
+
+fn next_state(take before: ModelState?, moving: Str, position: Str) -> ModelState? {
+  if not moving.is_empty() {
+    return ModelState { is_moving: try read_flag(moving.lower_ascii()), position }
+  }
+
+  var state = try before
+  if not position.is_empty() { state.position = position }
+  state
 }
 
 // Each line is split by itself, so that a stray quote can't swallow the lines after it.
@@ -117,6 +139,10 @@ fn required_column(names: [Text], name: Str) -> Size {
 fn read_number(cell: Str) -> F64? {
   number = try cell.trim().to_float()
   if number.is_finite() { number } else { none }
+}
+
+fn read_time(cell: Str) -> Time? {
+  Time.of(try Seconds.from_float(try read_number(cell), :half_even))
 }
 
 fn read_force(cell: Str) -> F64? {

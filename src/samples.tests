@@ -1,6 +1,12 @@
 const header = "time_s,speed_mps,force_n,moving,position"
 
-fn read_line(line: [u8]) -> Sample? { Columns.from_header(header).read(line) }
+// Reads a line that has none before it.
+fn Columns.read_first(self, line: [u8]) -> Sample? {
+  var model: ModelState? = none
+  @read(line, edit model)
+}
+
+fn read_line(line: [u8]) -> Sample? { Columns.from_header(header).read_first(line) }
 
 test "a line becomes a sample" {
   expect read_line("12.25,49.9,-1500.5,0,wing +2")
@@ -11,7 +17,7 @@ test "a line becomes a sample" {
 
 test "columns are found by name, and others are ignored" {
   columns = Columns.from_header("\u{feff}Moving, drag_n, force_n, speed_mps, time_s")
-  expect columns.read("0, 400, 1500, 50, 1799312400.001")
+  expect columns.read_first("0, 400, 1500, 50, 1799312400.001")
     == Sample { time: 1799312400.001, speed: 50.0, force: 1500.0, is_moving: false, position: "" }
 }
 
@@ -74,12 +80,12 @@ test "a degree sign, an inch mark or a space doesn't make a line unreadable" {
   expect read_line(concat(["1,50,1500,0,", cell])) == expected
 
   columns = Columns.from_header(concat([header, ",", cell]))
-  expect columns.read(concat(["1,50,1500,0,wing,", cell]))?.force == 1500.0
+  expect columns.read_first(concat(["1,50,1500,0,wing,", cell]))?.force == 1500.0
 }
 
 // Python's csv module ends lines in CR CR LF on Windows, and the feed only takes off the CR LF.
 test "a spare carriage return doesn't make a line unreadable" {
-  expect Columns.from_header("{header}\r").read("1,50,1500,0,wing\r")?.position == "wing"
+  expect Columns.from_header("{header}\r").read_first("1,50,1500,0,wing\r")?.position == "wing"
 }
 
 test "drag is read as the force is, but only when it's asked for" {
@@ -92,6 +98,61 @@ test "drag is read as the force is, but only when it's asked for" {
     ("oops", none),
   )
   (names, line) = ("{header}, Drag_N", "1,50,1500,0,a,{cell}")
-  expect Columns.from_header(names, reads_drag: true).read(line)?.drag == expected
-  expect Columns.from_header(names).read(line) == read_line("1,50,1500,0,a")
+  expect Columns.from_header(names, reads_drag: true).read_first(line)?.drag == expected
+  expect Columns.from_header(names).read_first(line) == read_line("1,50,1500,0,a")
+}
+
+// What each line says about the model, when they're read in turn.
+fn states_of(lines: [Str]) -> List<Text> {
+  columns = Columns.from_header(header)
+  var model: ModelState? = none
+  lines.map(line => match columns.read(line, edit model) {
+    some(sample) => "{if sample.is_moving { "moving" } else { "still" }} at {sample.position}"
+    none => "damaged"
+  })
+}
+
+test "an empty moving is as on the line before, and so is an empty position beside it" {
+  empty = each("", " ", "   ", `""`, `" "`)
+  thin = "1,50,1500,{empty},{empty}"
+  expect states_of(["1,50,1500,1,flap", thin, thin, "1,50,1500,0,flap", thin, thin])
+    == List<Text>.filled(3, "moving at flap") + List<Text>.filled(3, "still at flap")
+}
+
+test "a name is read beside an empty moving, and a line that gives moving may have no name" {
+  thin = "1,50,1500,,"
+  expect states_of(["1,50,1500,0,flap", "1,50,1500,, wing", thin, "1,50,1500,0,", thin])
+    == ["still at flap", "still at wing", "still at wing", "still at ", "still at "]
+}
+
+test "an empty moving is damaged until a line has given it" {
+  expect states_of(["1,50,1500,,flap", "1,50,1500,,", "1,50,1500,0,", "1,50,1500,,"])
+    == ["damaged", "damaged", "still at ", "still at "]
+}
+
+test "an empty moving doesn't reach back past a line that may have begun a move" {
+  line = each(
+    "1,50,15",
+    "1,50,1500,1",
+    "1,50,1500,1,flap,",
+    "1,50,1500,l,flap",
+    `1,50,1500,1,"flap`,
+    "1,50,151.05,50,1500,,",
+    "1.01.05,50,1500,,",
+  )
+  thin = "2,50,1500,,"
+  expect states_of(["0,50,1500,0,flap", line, thin, "2,50,1500,,wing", "2,50,1500,0,wing", thin])
+    == ["still at flap", "damaged", "damaged", "damaged", "still at wing", "still at wing"]
+}
+
+test "no number is filled in, but a line that lacks one still passes on the model's state" {
+  numbers = each(",50,1500", "1,,1500", "1,50,", "1,50, ", ",,", "1,50,NaN", "1,50,2e6")
+  (cells, after) = each(
+    (",", "still at flap"),
+    (",wing", "still at wing"),
+    ("1,wing", "moving at wing"),
+    ("0,", "still at "),
+  )
+  expect states_of(["0,50,1500,0,flap", "{numbers},{cells}", "2,50,1500,,"])
+    == ["still at flap", "damaged", after]
 }
