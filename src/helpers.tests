@@ -158,3 +158,18 @@ pub fn flap_test() -> List<Sample> {
     + steady_visit(31, "flap", 1506.0, 501.0)
     + steady_visit(62, "baseline", 1500.0, 500.0)
 }
+
+// Empties `moving` and `position`, which are a line's last two cells, wherever both are as on the
+// line before. Given `whole_every`, one line in that many is left as it is.
+pub fn thinned(log: Str, empty: Str = "", whole_every: Int? = none) -> Text {
+  var thin = "", before = ""
+  for index, line in log.lines() {
+    (numbers, _) = line.cut_last(',').0.cut_last(',')
+    state = line[numbers.size..]
+    is_kept = state != before or (whole_every is some(step) and index % step == 0)
+    thin.add(if is_kept { "{line}\n" } else { "{numbers},{empty},{empty}\n" })
+    before = state
+  }
+
+  thin
+}

@@ -5,7 +5,7 @@ import server/scenarios {
 }
 import ./helpers {
   about, buffeted, drag_header, drag_lines, drag_visit, falling_to, flap_test, log_header,
-  log_lines, short_test, stay, steady, steady_visit, still, swinging, visit,
+  log_lines, short_test, stay, steady, steady_visit, still, swinging, thinned, visit,
 }
 import ./results { Point }
 import ./samples { Sample }
@@ -684,5 +684,118 @@ test "the demo makes up a drag" with scenarios {
     expect program.wait_for_exit(1s) == 0
     expect program.terminal_output().contains(",net_verdict,exchange")
       and program.terminal_output().contains("1,baseline,true,accepted,")
+  })
+}
+
+// The table from a finished log that has no damaged lines, with its three points accepted.
+fn accepted_table(log: Str, options: Str = "") -> Text {
+  write_file("log.csv", log)
+  write_file("results.csv", "")
+  program = start_with(options)
+  expect shows(program, "NO DATA") and not screen(program).contains("damaged")
+  program.type_text("aaaq")
+  expect program.wait_for_exit(5s) == 0
+  text = read_file("results.csv") else panic("it's saved at the start")
+  expect text.lines().size == 4 and text.count("accepted") == 3
+  text
+}
+
+test "a thinned log gives the same table as the whole log" with scenarios {
+  whole = log_lines(flap_test())
+  expect whole.lines().size == 1860 and thinned(whole).count(",,\n") == 1860 - 6
+  thin = each(thinned(whole), thinned(whole, whole_every: 20), thinned(whole, empty: " "))
+  with_log(0, () => {
+    text = accepted_table(log_header + thin)
+    expect text.contains("2,flap,false,accepted,1506.00,0.01,1500.00,0.00,6.00,0.03,gain,bracketed")
+    expect text == accepted_table(log_header + whole)
+  })
+}
+
+test "so it does with drag on" with scenarios {
+  (whole, options) = (drag_lines(flap_test()), "--drag-target 0.2 --exchange 3")
+  with_log(0, () => {
+    text = accepted_table(drag_header + thinned(whole), options)
+    expect text.lines()[2].replace(`"`, "").ends_with(",3.00,0.12,gain,3.00")
+    expect text == accepted_table(drag_header + whole, options)
+  })
+}
+
+fn saved_spans() -> List<Text> {
+  saved_points().map(point => {
+    reading = point.reading
+    "{point.position}: {reading.force} N from {F64(reading.from)} to {F64(reading.to)}"
+  })
+}
+
+test "a thinned log is followed live, and again after a restart" with scenarios {
+  move = stay(0, 15, "flap", 1400.0).map(sample => Sample { ..sample, is_moving: true })
+  lines = thinned(log_lines(move + stay(15, 57, "flap", 1506.0))).lines().map(line => "{line}\n")
+  only_point: List<Text> = ["flap: 1506.00 N from 15.5 to 25.45"]
+  with_log(0, () => {
+    first = start_watching()
+    expect shows(first, "for the log to grow")
+    append_text(lines[..300].join(""))
+    expect shows_banner(first, "WAITING: the model is moving") and saved().is_empty()
+    append_text(lines[300..540].join(""))
+    expect shows_banner(first, "MOVE ON: point 1 is 1506.00 ± 0.01 N")
+    first.type_text("q")
+    expect first.wait_for_exit(1s) == 0 and saved_spans() == only_point
+
+    second = start_watching()
+    expect shows(second, "for the log to grow")
+    append_text(lines[540..].join(""))
+    expect shows_banner(second, "MOVE ON: point 1 is 1506.00 ± 0.01 N")
+    append_text("57,50,1506,1,wing\n")
+    expect shows_banner(second, "WAITING: the model is moving")
+    expect saved_spans() == only_point and not screen(second).contains("damaged")
+  })
+}
+
+test "a name beside an empty moving begins a position, and so does moving with no name"
+    with scenarios {
+  samples = visit(0, 31, "flap", 1506.0) + stay(31, 61, "wing", 1503.0) + stay(61, 91, "", 1500.0)
+  with_log(0, () => {
+    append_text(thinned(log_lines(samples)).replace("false,wing", ",wing"))
+    program = start_watching()
+    expect shows(program, "NO DATA") and not screen(program).contains("damaged")
+    expect saved_points().map(point => "{point.position}: {point.reading.force}")
+      == ["flap: 1506.00", "wing: 1503.00", ": 1500.00"]
+  })
+}
+
+test "lines that leave moving empty before any has given it are damaged" with scenarios {
+  with_log(0, () => {
+    append_text(log_lines(stay(0, 2, "flap", 1500.0)).replace("false,flap", ","))
+    append_text(thinned(log_lines(stay(2, 32, "flap", 1500.0))))
+    expect shows(start_watching(), "\n40 damaged lines")
+    expect saved_spans() == ["flap: 1500.00 N from 2.5 to 12.45"]
+  })
+}
+
+test "a thinned log needs no position column, but each line needs its force and speed"
+    with scenarios {
+  named = log_header + thinned(log_lines(visit(0, 31, "flap", 1500.0)))
+  with_log(0, () => {
+    write_file("log.csv", named.lines().map(line => "{line.cut_last(',').0}\n").join(""))
+    program = start_watching()
+    expect shows(program, "NO DATA") and not screen(program).contains("damaged")
+    expect saved_spans() == [": 1500.00 N from 1.5 to 11.45"]
+    append_text(each("31,50,,\n", "31,,1500,\n"))
+    expect shows(program, "\n1 damaged line")
+  })
+}
+
+test "a move isn't averaged when the one line that tells of it is damaged" with scenarios {
+  (line, damaged, span) = each(
+    ("31,50,,1,flap", "1 damaged line", "46.5 to 56.45"),
+    // The sample at 46 s is then the first under a new name, so it counts as part of the move.
+    ("31,50,1400,?,flap", "300 damaged lines", "46.55 to 56.5"),
+  )
+  move = stay(31, 46, "flap", 1400.0).map(sample => Sample { ..sample, is_moving: true })
+  log = thinned(log_lines(visit(0, 31, "baseline", 1500.0) + move + stay(46, 58, "flap", 1506.0)))
+  with_log(0, () => {
+    append_text(log.replace(log_lines(move[..1]), "{line}\n"))
+    expect shows(start_watching(), "\n{damaged}")
+    expect saved_spans() == ["baseline: 1500.00 N from 1.5 to 11.45", "flap: 1506.00 N from {span}"]
   })
 }
