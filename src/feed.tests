@@ -164,3 +164,41 @@ test "an empty moving doesn't reach back past a later header" {
   var feed = feed_of("{first}{later}\n{thin}\n{whole}\n{thin}\n")
   expect drain(edit feed) == [some(1500.0), none, none, some(1502.0), some(1501.0)]
 }
+
+type Name = unnamed | flap | wing
+type Fault = intact | no_force | bad_flag | cut_short | after_header
+
+// What the model was really doing, and how the data system logged that.
+data Logged { is_moving: Bool, name: Name, repeats_state: Bool, fault: Fault }
+
+test "whichever lines are damaged, a sample has the model's true state" (truths: List<Logged>) {
+  names = "time_s,speed_mps,force_n,moving,position\n"
+  var feed = feed_of(names), before = "", is_known = false
+  for index, truth in truths {
+    position = if truth.name is :unnamed { "" } else { truth.name.name }
+    state = "{truth.is_moving},{position}"
+    is_given = state != before or truth.repeats_state
+    cells = if is_given { state } else { "," }
+    before = state
+    append(match truth.fault {
+      :intact => "{index},50,{index},{cells}\n"
+      :no_force => "{index},50,,{cells}\n"
+      :bad_flag => "{index},50,{index},?{cells}\n"
+      :cut_short => "{index},50\n"
+      :after_header => "{names}{index},50,{index},{cells}\n"
+    })
+
+    if truth.fault is :after_header {
+      expect feed.next() is some(:damaged)
+      is_known = false
+    }
+
+    is_known = (is_known or is_given) and truth.fault is not :bad_flag | :cut_short
+    line = feed.next() else panic("a whole line was added")
+    expect (line is :sample(_)) == (is_known and truth.fault is not :no_force)
+    if line is :sample(sample) {
+      expect sample.is_moving == truth.is_moving and sample.position == position
+      expect sample.force == F64(index)
+    }
+  }
+}

@@ -3,6 +3,7 @@ import random
 import system { FakeDisk }
 import ./helpers {
   drag_header, drag_lines, drag_on, log_header, log_lines, moving, results_of, steady, still,
+  thinned,
 }
 import ./results { Point }
 
@@ -117,4 +118,16 @@ test "so does a restart with drag on" (events: Events) {
   all = points_after(log, [], setup)
   expect not all.is_empty()
   for count in 1..=all.size { expect points_after(log, all[..count], setup) == all }
+}
+
+// A damaged line would cost a thinned log more than a whole one, so feed.tests has those.
+test "a thinned log gives the whole log's points, with or without a restart" (events: Events) {
+  undamaged = events.filter(event => event is not :damage)
+  story = [Event.quiet(15), :move, :noisy(25)] + undamaged + [Event.move]
+  (setup, log) = each((Setup {}, log_of(story)), (drag_on, drag_log_of(story)))
+  all = points_after(log, [], setup)
+  expect not all.is_empty()
+  for count in 0..=all.size {
+    expect points_after(thinned(log), all[..count], setup) == all
+  }
 }
