@@ -2,6 +2,7 @@
 """Runs the built program, $PROGRAM, on a pseudo-terminal: on a live log, and on a whole day's."""
 import csv
 import fcntl
+import filecmp
 import os
 import pty
 import random
@@ -137,6 +138,23 @@ def whole_day_with_drag():
         assert verdicts == {("gain", "loss", verdict)}, verdicts
 
 
+def thinned_day():
+    """The log from whole_day, giving the model's state only when that changes."""
+    with open("day.csv") as whole, open("thin.csv", "w") as thin:
+        before = None
+        for line in whole:
+            numbers, *state = line.rsplit(",", 2)
+            thin.write(f"{numbers},,\n" if state == before else line)
+            before = state
+
+    for keys in ["a" * 1440 + "q", "q"]:
+        with Monitor("thin.csv", "thin-results.csv") as monitor:
+            monitor.wait_for("samples for")
+            monitor.finish(keys)
+        assert filecmp.cmp("thin-results.csv", "day-results.csv", shallow=False)
+
+
 live_log()
 whole_day()
+thinned_day()
 whole_day_with_drag()
