@@ -84,6 +84,35 @@ pub fn Columns.is_repeated_by(self, line: [u8]) -> Bool {
 // Returns none for a line that's damaged or has a value out of range. `model` goes from the state
 // on the line before to the state on this one, even if it's damaged, and is none if that's unknown.
 pub fn Columns.read(self, line: [u8], edit model: ModelState?) -> Sample? {
+  // The state is the line's own if it gives `moving`, and otherwise comes from the line before.
+  claim if model is some(now) {
+    split_cells(line) is some(cells)
+      and cells.size == @count
+      and follows(now, old model, cells[@moving].trim(), @position_in(cells))
+  }
+
+  // A sample has that state, and its numbers are all from its own line.
+  claim if result is some(sample) {
+    model == some(ModelState { is_moving: sample.is_moving, position: sample.position })
+      and split_cells(line) is some(cells)
+      and read_time(cells[@time]) == some(sample.time)
+      and read_number(cells[@speed]) == some(sample.speed)
+      and read_force(cells[@force]) == some(sample.force)
+      and if @drag is some(at) { read_force(cells[at]) == some(sample.drag) }
+  }
+
+  // Once the state is known, leaving `moving` empty never costs a sample.
+  claim if old model is not none
+      and split_cells(line) is some(cells)
+      and cells.size == @count
+      and cells[@moving].trim() == "" {
+    (result is not none)
+      == (read_time(cells[@time]) is not none
+        and read_number(cells[@speed]) is not none
+        and read_force(cells[@force]) is not none
+        and if @drag is some(at) { read_force(cells[at]) is not none })
+  }
+
   // A line that can't be made out may have said that the model was moving.
   var before = model.take()
   cells = try split_cells(line)
@@ -93,8 +122,7 @@ pub fn Columns.read(self, line: [u8], edit model: ModelState?) -> Sample? {
   time = read_time(cells[@time])
   if time is none and not cells[@time].is_blank() { before = none }
 
-  name = if @position is some(at) { cells[at].trim() } else { "" }
-  model = next_state(before, cells[@moving].trim(), name)
+  model = next_state(before, cells[@moving].trim(), @position_in(cells))
   state = try model
   Sample {
     time: try time,
@@ -106,7 +134,26 @@ pub fn Columns.read(self, line: [u8], edit model: ModelState?) -> Sample? {
   }
 }
 
+fn Columns.position_in(self, cells: [Text]) -> Str {
+  if @position is some(at) { cells[at].trim() } else { "" }
+}
+
+// Whether `now` is what a line with these two cells says, after one whose state was `before`.
+spec fn follows(now: ModelState, before: ModelState?, moving: Str, position: Str) -> Bool {
+  if moving == "" {
+    before is some(was)
+      and now.is_moving == was.is_moving
+      and now.position == (if position == "" { was.position } else { position })
+  } else {
+    read_flag(moving.lower_ascii()) == some(now.is_moving) and now.position == position
+  }
+}
+
 fn next_state(take before: ModelState?, moving: Str, position: Str) -> ModelState? {
+  claim if result is some(now) { follows(now, old before, moving, position) }
+  claim (result is none)
+    == if moving == "" { old before is none } else { read_flag(moving.lower_ascii()) is none }
+
   if not moving.is_empty() {
     return ModelState { is_moving: try read_flag(moving.lower_ascii()), position }
   }
