@@ -18,6 +18,23 @@ finished one. It fits a terminal of 80 by 24.
 Columns are found by name, and others are ignored. `position` is optional, and a position named
 `baseline` is the unchanged car.
 
+A log may give the model's state only now and then, so long as it gives every change.
+
+    time_s,speed_mps,force_n,moving,position
+    11.95,50.01,1490.4,1,flap
+    12.00,50.02,1493.1,,
+    12.05,49.98,1501.7,0,flap
+    12.10,50.00,1506.2,,
+    12.15,49.99,1505.8,,
+
+An empty `moving` means the same as on the line before, and on such a line so does an empty
+`position`. On a line that gives `moving`, an empty `position` is a position with no name. A time,
+speed, force or drag is never filled in.
+
+Lines that leave `moving` empty are damaged until a line has given it. That's so again after a later
+header, or a line whose `moving` can't be made out, since a move may have begun there. So have your
+data system repeat the state every second or so, and one bad line won't cost the rest of a position.
+
 | Option | Default | |
 |-|-|-|
 | `--speed` | 50 | The test speed, in m/s. Forces are scaled to it. |
@@ -69,6 +86,16 @@ turn drag on or off for a table that has points. The warnings below about a forc
 slowly apply to drag too.
 
 ## What's proved
+The log
+- A line that gives `moving` has its own state and name. One that leaves it empty has the state of
+  the line before, and its name unless it gives another. If that state isn't known, it's no sample.
+  If it is, the line is a sample just when its numbers can be read.
+- The state isn't known after a line that has the wrong number of cells, or a `moving` that can't be
+  read. That it isn't after a header or a garbled time, and that it's otherwise kept across a damaged
+  line, a wait for more of the log or a restart, is only tested.
+- A sample's time, speed, force and drag all come from its own line. Splitting a line into cells, and
+  reading the value in each, are only tested.
+
 Averages
 - A sample that's marked as moving is never added to an average, and it ends the hold. Reading that
   mark from the log is only tested.
