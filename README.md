@@ -87,9 +87,9 @@ slowly apply to drag too.
 
 ## What's proved
 The log
-- A line that gives `moving` has its own state and name. One that leaves it empty has the state of
-  the line before, and its name unless it gives another. If that state isn't known, it's no sample.
-  If it is, the line is a sample just when its numbers can be read.
+- A sample whose line gives `moving` has that line's state and name. A line that leaves it empty has
+  the state of the line before, and its name unless it gives another. It's no sample if that state
+  isn't known, and otherwise is one just when its numbers can be read.
 - The state isn't known after a line that has the wrong number of cells, or a `moving` that can't be
   read. That it isn't after a header or a garbled time, and that it's otherwise kept across a damaged
   line, a wait for more of the log or a restart, is only tested.
