@@ -87,18 +87,20 @@ slowly apply to drag too.
 
 ## What's proved
 The log
-- A sample whose line gives `moving` has that line's state and name. A line that leaves it empty has
-  the state of the line before, and its name unless it gives another. It's no sample if that state
-  isn't known, and otherwise is one just when its numbers can be read.
-- The state isn't known after a line that has the wrong number of cells, or a `moving` that can't be
-  read. That it isn't after a header or a garbled time, and that it's otherwise kept across a damaged
-  line, a wait for more of the log or a restart, is only tested.
-- A sample's time, speed, force and drag all come from its own line. Splitting a line into cells, and
-  reading the value in each, are only tested.
+- A line that gives `moving` is read with its own state and position name.
+- A line that leaves `moving` empty takes the state of the line before, and its name unless it gives
+  another. The empty cell makes the line damaged only if that state isn't known.
+- The state isn't known after a line with the wrong number of cells, or an unreadable `moving`.
+- A sample's time, speed, force and drag all come from its own line.
+
+Finding the columns, splitting a line into cells and reading each value are only tested. So are
+telling a later header from a sample, carrying the state from line to line, and forgetting it after a
+header or a garbled time.
 
 Averages
-- A sample that's marked as moving is never added to an average, and it ends the hold. Reading that
-  mark from the log is only tested.
+- A sample that's marked as moving is never added to an average, and it ends the hold. **If the log
+  gives the state only now and then, and loses the line that begins a move,** the samples of that
+  move aren't marked. They can then give a point and MOVE ON, with no warning.
 - An average never spans a change of position, a gap, a step back in time, a damaged line or air
   that's more than 5% off speed. It counts just the samples in its time, leaves out the hold's first
   `--settle` seconds and at least a block more, and spans 20 blocks or more. A hold that's begun by
@@ -107,21 +109,22 @@ Averages
   reading averages the same blocks for both. It's only made once each has an opening to discard, and
   begins after the longer one. Finding an opening, scaling to the test speed and passing the averages
   on to the point are only tested.
-- Any other sample that's later than the last point begins or continues a hold, unless this stay
-  already has its point, the force or the drag is stuck or the log's clock has restarted. That a
-  steady force then gives a reading is only tested.
 - The force counts as stuck from when it has kept one value within a hold for ten blocks' time until
   it changes. That hold gives no point, and nothing is averaged meanwhile. With drag on, the same
   goes for the drag. The banner and the count of such holds are only tested.
 - Once the log's clock is found to have restarted, nothing more is measured. Finding that is only
   tested.
+- A sample that none of these rules turns away begins or continues a hold, if it's later than the
+  last point and the monitor isn't waiting for you to move on. That a steady force then gives a
+  reading is only tested.
 
 The signal
 - MOVE ON is shown only while the latest point's uncertainty is within the target, and that point
   isn't rejected. With drag on, the point also has a drag that's within `--drag-target`. That either
   has really settled is **not** proved, and isn't always so (see below).
-- It's for the present position. It begins with a point from the stay that's under way, and ends at
-  the first line that would have ended the hold. After a restart it carries on from the last saved
+- It's for the present position. It begins with a point taken there, and ends at a move, a new
+  position name, a gap, a step back in time, a damaged line or air that's off speed. A balance that
+  sticks after the point was taken doesn't end it. After a restart it carries on from the last saved
   point, and finding that in the log is only tested.
 - It needs the log to have been read to its end, and to have grown since the start. It goes once no
   line has been read for 2 s more than a block. No line that's read is passed over. Splitting the log
@@ -151,8 +154,8 @@ Keys and the table
   moves the selection. No key affects an old hold while the log is being caught up with. Which key
   does what is only tested.
 - Each row of the saved table is given its point's measurement, status and comparison, and with
-  drag on, its drag, that comparison and its net. Writing that as CSV, and showing the same on the
-  screen, are only tested.
+  drag on, its drag, that comparison and its net. That every point has its row, that each change is
+  saved, writing the CSV and showing the same on the screen are only tested.
 - Saving the table is the only way in which a file is written, and a save that fails is recorded as
   failed. What a crash leaves on the disk is only tested.
 
