@@ -799,3 +799,71 @@ test "a move isn't averaged when the one line that tells of it is damaged" with 
     expect saved_spans() == ["baseline: 1500.00 N from 1.5 to 11.45", "flap: 1506.00 N from {span}"]
   })
 }
+
+// A line for each sample, with its time and force to three places. `more` gives any further cells.
+fn rounded_lines(samples: [Sample], more: Str = "") -> Text {
+  samples
+    .map(s => {
+      flag = if s.is_moving { 1 } else { 0 }
+      "{F64(s.time).to_fixed(3)},50,{s.force.to_fixed(3)},{flag},{s.position}{more}\n"
+    })
+    .join("")
+}
+
+// Reads a finished log, and accepts every point. Returns the screen's count of what went wrong.
+fn troubles_in(log: Str, options: Str = "") -> Text {
+  write_file("log.csv", log)
+  write_file("results.csv", "")
+  program = start_with(options)
+  expect shows(program, "NO DATA")
+  rows = screen(program).lines().map(row => Text(row.trim()))
+  program.type_text("aaaaq")
+  expect program.wait_for_exit(5s) == 0
+  rows.filter(row => row.contains("damaged line") or row.contains("unsettled")).join("")
+}
+
+// Whether the table has three points, of which the flap is a bracketed gain of 6.00 ± 0.03 N.
+fn has_flap_gain() -> Bool {
+  read_file("results.csv") is some(text)
+    and text.lines() is [_, _, flap, _]
+    and flap.replace(`"`, "")
+      .starts_with("2,flap,false,accepted,1506.00,0.01,1500.00,0.00,6.00,0.03,gain,bracketed")
+}
+
+// The move to the flap lasts from 31 s to 46 s, at a steady force that's far from any point's.
+fn slow_move() -> List<Sample> {
+  visit(0, 31, "baseline", 1500.0)
+    + stay(31, 46, "flap", 1400.0).map(sample => Sample { ..sample, is_moving: true })
+    + stay(46, 76, "flap", 1506.0)
+    + visit(76, 107, "baseline", 1500.0)
+}
+
+// The lines up to `end` seconds, without those from 31 s to 32.95 s.
+fn with_loss(lines: Str, end: Int = 107) -> Text {
+  all = lines.lines().map(line => "{line}\n")
+  all[..620].join("") + all[660..end * 20].join("")
+}
+
+test "losing the start of a move costs a thinned log that move, and no more" with scenarios {
+  whole = rounded_lines(slow_move())
+  (log, troubles) = each(
+    (with_loss(thinned(whole)), "260 damaged lines"),
+    (with_loss(whole), ""),
+    (thinned(whole).replace("31.000,50,1399.900,1,flap\n", "31"), "299 damaged lines"),
+  )
+  with_log(0, () => {
+    expect troubles_in(log_header + log) == troubles and has_flap_gain()
+  })
+}
+
+test "after such a loss there's no signal, and the banner waits for moving" with scenarios {
+  with_log(0, () => {
+    program = start_watching()
+    expect shows(program, "for the log to grow")
+    append_text(with_loss(thinned(rounded_lines(slow_move())), end: 45))
+    expect shows_banner(program, "WAITING: for the log to give `moving`")
+    expect saved() == ["baseline pending"] and not program.terminal_output().contains("MOVE ON")
+    append_text("45.000,50,,,\n")
+    expect shows_banner(program, "WAITING: a line of the log can't be read")
+  })
+}
