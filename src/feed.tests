@@ -1,5 +1,6 @@
 import random
 import system { FakeDisk }
+import ./units { Seconds }
 
 with Fs, Disk, FileInfo, FileControl = FakeDisk.new()
 
@@ -200,5 +201,42 @@ test "whichever lines are damaged, a sample has the model's true state" (truths:
       expect sample.is_moving == truth.is_moving and sample.position == position
       expect sample.force == F64(index)
     }
+  }
+}
+
+// What came between a line and the one before. The model may have done anything during a break.
+type Between = no_time | an_instant | just_a_block | over_a_block | lost_lines | step_back
+
+data Timed { between: Between, is_moving: Bool, repeats_state: Bool, omits: Omitted? }
+type Omitted = time | force
+
+test "whichever lines are lost, a sample has the model's true state" (truths: List<Timed>) {
+  var feed = feed_of("{header}0,50,1500,0\n"), time = Seconds(0), logged_time = Seconds(0)
+  var was_moving = false, is_known = true
+  expect drain(edit feed).size == 1
+  for truth in truths {
+    time += match truth.between {
+      :no_time => Seconds(0)
+      :an_instant => 0.05
+      :just_a_block => 0.5
+      :over_a_block => 0.500001
+      :lost_lines => 60
+      :step_back => -0.000001
+    }
+
+    // A break shows only in a line that has a time, and a change during one isn't logged.
+    has_time = truth.omits != :time
+    is_break = has_time and (time < logged_time or time - logged_time > 0.5)
+    is_given = truth.repeats_state or (truth.is_moving != was_moving and not is_break)
+    was_moving = truth.is_moving
+    if has_time { logged_time = time }
+
+    time_cell = if has_time { "{time}" } else { "" }
+    force_cell = if truth.omits == :force { "" } else { "1500" }
+    append("{time_cell},50,{force_cell},{if is_given { "{truth.is_moving}" } else { "" }}\n")
+    is_known = is_given or (is_known and not is_break)
+    line = feed.next() else panic("a whole line was added")
+    if line is :sample(sample) { expect sample.is_moving == truth.is_moving }
+    expect (line is :sample(_)) == (is_known and truth.omits is none)
   }
 }
