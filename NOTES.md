@@ -1,9 +1,7 @@
 # Notes
 
 ## Open questions about the spec
-- Should an empty `moving` reach back past a line whose own `moving` can't be made out? That line may
-  have been the only one to say that a move began, so rule 1 wins, and it doesn't. Such a line then
-  costs every sample until `moving` is next given, which may be the rest of that position.
+None.
 
 ## Rules that must always hold
 1. A sample taken while the model moves never enters an average.
@@ -27,6 +25,7 @@
     empty is read just as it's written.
 15. A time, speed, force or drag is never filled in from another line. An empty one makes its line
     damaged, though for drag only with `--drag-target`.
+16. The model's state is never carried across a gap or a step back in time.
 
 ## Other rules
 The log
@@ -43,10 +42,12 @@ The log
   start of the log until a line gives `moving`, and again from any of these:
   - a later header, or a line with the wrong number of cells or a `moving` that can't be read
   - a line that leaves `moving` empty and has a time that's there but can't be read, since that may
-    be the start of a lost line run into the next.
+    be the start of a lost line run into the next
+  - a line whose time is more than a block after the last that could be read, or is before it. That
+    last time may be from a damaged line, if it had the right number of cells.
 - Any other damaged line, such as one with no force, still passes on its `moving` and `position`.
-  They also carry across blank lines, gaps and steps back in time. So a line that's lost and leaves no
-  damage isn't noticed, even if it was the one to say that a move began.
+  They also carry across blank lines.
+- While that state is all that a line lacks, the banner says that it's waiting for `moving`.
 - A line that isn't UTF-8 is read as Latin-1. A quote inside an unquoted cell is ordinary text.
 - A later header counts as a damaged line, and names the columns from there on. If it lacks one,
   every line is damaged until the next header. Of two columns with the same name, the first is read.

@@ -32,7 +32,9 @@ An empty `moving` means the same as on the line before, and on such a line so do
 speed, force or drag is never filled in.
 
 Lines that leave `moving` empty are damaged until a line has given it. That's so again after a later
-header, or a line whose `moving` can't be made out, since a move may have begun there. So have your
+header, a line whose `moving` can't be made out, a gap of more than a block or a step back in time,
+since a move may have begun there. The banner then says that it's waiting for `moving`. **A loss that
+leaves no such gap still isn't noticed,** even if it takes the line that begins a move. So have your
 data system repeat the state every second or so, and one bad line won't cost the rest of a position.
 
 | Option | Default | |
@@ -90,7 +92,8 @@ The log
 - A line that gives `moving` is read with its own state and position name.
 - A line that leaves `moving` empty takes the state of the line before, and its name unless it gives
   another. The empty cell makes the line damaged only if that state isn't known.
-- The state isn't known after a line with the wrong number of cells, or an unreadable `moving`.
+- The state isn't known after a line with the wrong number of cells, or an unreadable `moving`. It's
+  never carried to a line whose time is before the last readable one, or more than a block after it.
 - A sample's time, speed, force and drag all come from its own line.
 
 Finding the columns, splitting a line into cells and reading each value are only tested. So are
@@ -99,8 +102,9 @@ header or a garbled time.
 
 Averages
 - A sample that's marked as moving is never added to an average, and it ends the hold. **If the log
-  gives the state only now and then, and loses the line that begins a move,** the samples of that
-  move aren't marked. They can then give a point and MOVE ON, with no warning.
+  gives the state only now and then, and loses the line that begins a move but leaves no gap of more
+  than a block,** the samples of that move aren't marked. They can then give a point and MOVE ON, with
+  no warning.
 - An average never spans a change of position, a gap, a step back in time, a damaged line or air
   that's more than 5% off speed. It counts just the samples in its time, leaves out the hold's first
   `--settle` seconds and at least a block more, and spans 20 blocks or more. A hold that's begun by

@@ -121,6 +121,7 @@ fn explain(obstacle: Obstacle, monitor: Watch) -> Text {
     :off_speed => "the air isn't at the test speed, {monitor.setup.speed} m/s"
     :gap => "samples are more than a block ({short_seconds(monitor.setup.block)} s) apart"
     :damaged_line => "a line of the log can't be read"
+    :no_state => "for the log to give `moving`"
     :clock_went_back => "the log's clock has gone back"
     :stuck => "{subject(culprit_of(monitor.stuck))} stuck at one value, so check the balance"
   }

@@ -2,12 +2,11 @@
 import io
 import streams
 import system
-import ./samples { Columns, ModelState, Sample }
+import ./samples { Columns, Line, Trail }
+import ./setup { Setup }
 
 // Several lines' worth, so that another log is unlikely to have the same bytes in the same place.
 const tail_size = 256
-
-pub type Line = sample(Sample) | damaged
 
 pub type Problem = unreadable(io.Error) | not_a_file | missing_column(Text) | replaced
 
@@ -25,7 +24,7 @@ pub Problem is Shown {
 pub type Feed {
   path: Path,
   file: io.File,
-  reads_drag: Bool,
+  setup: Setup,
   offset: Size = 0,
   // The bytes just before `offset`. A log that's written over keeps its identity, and may be
   // longer.
@@ -35,19 +34,18 @@ pub type Feed {
   has_header: Bool = false,
   // From the latest header. It's none if that lacks a column, and then no line can be read.
   columns: Columns? = none,
-  // As of the latest line. It's none if that isn't known, and then a line has to give `moving`.
-  model: ModelState? = none,
+  trail: Trail = Trail {},
   // Set once reading on could only mislead.
   lasting_problem: Problem? = none,
 }
 
-pub fn Feed.open(path: Path, reads_drag: Bool = false) -> Feed {
+pub fn Feed.open(path: Path, setup: Setup) -> Feed {
   {
     file = io.open(path)
 
     // Reading a pipe would hold up the screen, and couldn't be done again after a restart.
     if file.stat().kind is not :file { fail Problem.not_a_file }
-    Feed { path, file, reads_drag, lines: streams.LineReader.new(system.no_limit) }
+    Feed { path, file, setup, lines: streams.LineReader.new(system.no_limit) }
   } catch io.Error(e) {
     fail Problem.unreadable(e)
   }
@@ -70,7 +68,7 @@ pub fn Feed.next(edit self) -> Line? {
       return @read_line()
     } else {
       @has_header = true
-      @columns = Columns.from_header(@lines.line(), @reads_drag) catch missing {
+      @columns = Columns.from_header(@lines.line(), @setup.watches(:drag)) catch missing {
         @lasting_problem = :missing_column(missing.name)
         continue
       }
@@ -83,16 +81,17 @@ pub fn Feed.next(edit self) -> Line? {
 fn Feed.read_line(edit self) -> Line {
   line = @lines.line()
   if @columns is some(columns) {
-    if columns.read(line, edit @model) is some(sample) { return :sample(sample) }
+    found = columns.read(line, edit @trail, @setup.block)
+    if found is not :damaged { return found }
     if columns.is_repeated_by(line) {
-      @model = none
+      @trail.model = none
       return :damaged
     }
   }
 
-  if samples.is_header(line, @reads_drag) {
-    @columns = Columns.from_header(line, @reads_drag) catch _ { none }
-    @model = none
+  if samples.is_header(line, @setup.watches(:drag)) {
+    @columns = Columns.from_header(line, @setup.watches(:drag)) catch _ { none }
+    @trail.model = none
   }
 
   :damaged

@@ -1,5 +1,6 @@
 import random
 import system { FakeDisk }
+import ./helpers { drag_on }
 import ./units { Seconds }
 
 with Fs, Disk, FileInfo, FileControl = FakeDisk.new()
@@ -8,9 +9,10 @@ const header = "time_s,speed_mps,force_n,moving\n"
 
 fn append(bytes: [u8]) { io.open_to_write("log.csv").add(bytes) }
 
-fn feed_of(text: Str) -> Feed {
+// The block is long, so that times can be whole seconds and leave no gap.
+fn feed_of(text: Str, setup: Setup = Setup { block: 10 }) -> Feed {
   append(text)
-  Feed.open("log.csv")
+  Feed.open("log.csv", setup)
 }
 
 // The force on each line that has arrived, or none for a damaged one.
@@ -39,9 +41,9 @@ test "a log that's longer than one read is read whole" {
 }
 
 test "a log that's missing or is a folder is refused" {
-  expect Feed.open("log.csv") fails :unreadable(_)
+  expect Feed.open("log.csv", Setup {}) fails :unreadable(_)
   io.make_folders("logs")
-  expect Feed.open("logs") fails :not_a_file
+  expect Feed.open("logs", Setup {}) fails :not_a_file
 }
 
 test "a wrong header stops the feed for good" {
@@ -128,7 +130,7 @@ test "a force is only ever read from the column that its own header names" (late
 
 test "with drag on, a log that has no drag_n is refused" {
   append("{header}0,50,1500,0\n")
-  var feed = Feed.open("log.csv", reads_drag: true)
+  var feed = Feed.open("log.csv", drag_on)
   expect feed.next() fails :missing_column("drag_n")
 }
 
@@ -136,7 +138,7 @@ test "with drag on, lines are damaged from a later header that lacks a column un
   first = "time_s,speed_mps,force_n,drag_n,moving\n0,50,1500,500,0\n"
   lacking = each("time_s,speed_mps,force_n,side_n,moving", "time_s,drag_n,lift,air,flag")
   append("{first}{lacking}\n1,50,1501,9,0\ndrag_n,{header}502,2,50,1502,0\n")
-  var feed = Feed.open("log.csv", reads_drag: true), drags = List<F64?>()
+  var feed = Feed.open("log.csv", drag_on), drags = List<F64?>()
   while feed.next() is some(line) {
     drags.push(if line is :sample(sample) { sample.drag } else { none })
   }
@@ -158,9 +160,9 @@ test "an empty moving is filled in across a blank line, wherever a write ends" {
 test "an empty moving doesn't reach back past a later header" {
   first = "time_s,moving,speed_mps,force_n,a,b\n0,0,50,1500,,\n"
   (later, thin, whole) = each(
-    ("time_s,moving,speed_mps,force_n,a,b", "1,,50,1501,,", "2,0,50,1502,,"),
-    ("0.5,,50time_s,moving,speed_mps,force_n,a,b", "1,,50,1501,,", "2,0,50,1502,,"),
-    (",,time_s,moving,speed_mps,force_n", ",,1,,50,1501", ",,2,0,50,1502"),
+    ("time_s,moving,speed_mps,force_n,a,b", "1,,50,1501,,", "1,0,50,1502,,"),
+    ("0.5,,50time_s,moving,speed_mps,force_n,a,b", "1,,50,1501,,", "1,0,50,1502,,"),
+    (",,time_s,moving,speed_mps,force_n", ",,1,,50,1501", ",,1,0,50,1502"),
   )
   var feed = feed_of("{first}{later}\n{thin}\n{whole}\n{thin}\n")
   expect drain(edit feed) == [some(1500.0), none, none, some(1502.0), some(1501.0)]
@@ -211,7 +213,7 @@ data Timed { between: Between, is_moving: Bool, repeats_state: Bool, omits: Omit
 type Omitted = time | force
 
 test "whichever lines are lost, a sample has the model's true state" (truths: List<Timed>) {
-  var feed = feed_of("{header}0,50,1500,0\n"), time = Seconds(0), logged_time = Seconds(0)
+  var feed = feed_of("{header}0,50,1500,0\n", Setup {}), time = Seconds(0), logged_time = Seconds(0)
   var was_moving = false, is_known = true
   expect drain(edit feed).size == 1
   for truth in truths {
@@ -238,5 +240,6 @@ test "whichever lines are lost, a sample has the model's true state" (truths: Li
     line = feed.next() else panic("a whole line was added")
     if line is :sample(sample) { expect sample.is_moving == truth.is_moving }
     expect (line is :sample(_)) == (is_known and truth.omits is none)
+    expect (line is :stateless(_)) == (not is_known and truth.omits is none)
   }
 }

@@ -13,12 +13,12 @@ with Fs, Disk, FileInfo, FileControl = FakeDisk.new()
 fn points_after(log: Str, saved: [Point], setup: Setup = Setup {}) -> List<Point> {
   io.save("log.csv", (if setup.drag is none { log_header } else { drag_header }) + log)
   loaded = results_csv.decode(results_csv.encode(results_of(saved), setup), setup)
-  var source = Feed.open("log.csv", reads_drag: setup.watches(:drag))
+  var source = Feed.open("log.csv", setup)
   var monitor = resume(edit source, loaded, setup)
   while source.next() is some(line) {
     match line {
       :sample(sample) => monitor.follow(sample)
-      :damaged => monitor.follow_damaged_line()
+      :stateless(_) | :damaged => monitor.follow_damaged_line()
     }
   }
 
@@ -120,6 +120,20 @@ test "so does a restart with drag on" (events: Events) {
   for count in 1..=all.size { expect points_after(log, all[..count], setup) == all }
 }
 
+// Like `thinned`, but a line that follows a gap or a step back in time is left whole.
+fn thinned_between_breaks(log: Str) -> Text {
+  whole = log.lines()
+  var thin = "", before = 0.0
+  for index, line in thinned(log).lines() {
+    time = line.cut(',').0.to_float() else panic("each line begins with its time")
+    thin.add(if 0.0 <= time - before <= 0.5 { line } else { whole[index] })
+    thin.add("\n")
+    before = time
+  }
+
+  thin
+}
+
 // A damaged line would cost a thinned log more than a whole one, so feed.tests has those.
 test "a thinned log gives the whole log's points, with or without a restart" (events: Events) {
   undamaged = events.filter(event => event is not :damage)
@@ -128,6 +142,6 @@ test "a thinned log gives the whole log's points, with or without a restart" (ev
   all = points_after(log, [], setup)
   expect not all.is_empty()
   for count in 0..=all.size {
-    expect points_after(thinned(log), all[..count], setup) == all
+    expect points_after(thinned_between_breaks(log), all[..count], setup) == all
   }
 }

@@ -37,6 +37,20 @@ pub fn Sample.value_of(self, quantity: Quantity) -> F64 {
 // What a line says about the model, which the next line may leave out.
 pub data ModelState { is_moving: Bool, position: Text }
 
+// What the lines so far leave for the next one.
+pub data Trail {
+  // It's none if that isn't known, and then a line has to give `moving`.
+  model: ModelState? = none,
+  // The last that could be read, even from a damaged line.
+  time: Time? = none,
+}
+
+pub type Line =
+  | sample(Sample)
+  // It's damaged only because the model's state isn't known, so its sample is marked as moving.
+  | stateless(Sample)
+  | damaged
+
 // Where each value is in a line, and how many cells a line has.
 pub type Columns {
   time: Size,
@@ -81,56 +95,92 @@ pub fn Columns.is_repeated_by(self, line: [u8]) -> Bool {
   not adds_columns
 }
 
-// Returns none for a line that's damaged or has a value out of range. `model` goes from the state
-// on the line before to the state on this one, even if it's damaged, and is none if that's unknown.
-pub fn Columns.read(self, line: [u8], edit model: ModelState?) -> Sample? {
+// `trail` goes from the line before to this one, even if it's damaged. `block` is the longest time
+// that the model's state is carried across.
+pub fn Columns.read(self, line: [u8], edit trail: Trail, block: Seconds) -> Line {
   // The state is the line's own if it gives `moving`, and otherwise comes from the line before.
-  claim if model is some(now) {
-    split_cells(line) is some(cells)
-      and cells.size == @count
-      and follows(now, old model, cells[@moving].trim(), @position_in(cells))
+  claim if trail.model is some(now) {
+    @cells_of(line) is some(cells)
+      and follows(now, (old trail).model, cells[@moving].trim(), @position_in(cells))
+  }
+
+  // It's never carried across a gap or a step back from the last time that could be read.
+  claim if @cells_of(line) is some(cells) and read_time(cells[@time]) is some(time) {
+    trail.time == some(time)
+      and if cells[@moving].trim() == "" and trail.model is not none {
+        if (old trail).time is some(last) { last <= time <= last + block }
+      }
+  } else {
+    trail.time == (old trail).time
   }
 
   // A sample has that state, and its numbers are all from its own line.
-  claim if result is some(sample) {
-    model == some(ModelState { is_moving: sample.is_moving, position: sample.position })
-      and split_cells(line) is some(cells)
+  claim if result is :sample(sample) {
+    trail.model == some(ModelState { is_moving: sample.is_moving, position: sample.position })
+      and @cells_of(line) is some(cells)
       and read_time(cells[@time]) == some(sample.time)
       and read_number(cells[@speed]) == some(sample.speed)
       and read_force(cells[@force]) == some(sample.force)
       and if @drag is some(at) { read_force(cells[at]) == some(sample.drag) }
   }
 
-  // Once the state is known, leaving `moving` empty never costs a sample.
-  claim if old model is not none
-      and split_cells(line) is some(cells)
-      and cells.size == @count
-      and cells[@moving].trim() == "" {
-    (result is not none)
+  // Leaving `moving` empty costs a sample only if the state isn't known, or after such a break.
+  claim if @cells_of(line) is some(cells) and cells[@moving].trim() == "" {
+    (result is not :damaged)
       == (read_time(cells[@time]) is not none
         and read_number(cells[@speed]) is not none
         and read_force(cells[@force]) is not none
         and if @drag is some(at) { read_force(cells[at]) is not none })
   }
 
+  claim if result is :stateless(sample) {
+    @cells_of(line) is some(cells)
+      and cells[@moving].trim() == ""
+      and read_time(cells[@time]) == some(sample.time)
+      and ((old trail).model is none
+        or ((old trail).time is some(last) and (sample.time < last or sample.time > last + block)))
+  }
+
   // A line that can't be made out may have said that the model was moving.
-  var before = model.take()
-  cells = try split_cells(line)
-  if cells.size != @count { return none }
+  var before = trail.model.take()
+  cells = @cells_of(line) else return :damaged
 
-  // So may one that was cut off in its time, and has run into this one.
+  // So may one that was lost, or was cut off in its time and has run into this one.
   time = read_time(cells[@time])
-  if time is none and not cells[@time].is_blank() { before = none }
+  if time is some(now) {
+    if trail.time is some(last) and not (0 <= now - last <= block) { before = none }
+    trail.time = now
+  } else if not cells[@time].is_blank() {
+    before = none
+  }
 
-  model = next_state(before, cells[@moving].trim(), @position_in(cells))
-  state = try model
+  moving = cells[@moving].trim()
+  trail.model = next_state(before, moving, @position_in(cells))
+  numbers = @numbers_in(cells, time) else return :damaged
+  if trail.model is some(state) {
+    return :sample(Sample { ..numbers, is_moving: state.is_moving, position: state.position })
+  }
+
+  if moving.is_empty() { :stateless(numbers) } else { :damaged }
+}
+
+// Returns none unless the line has the right number of cells.
+fn Columns.cells_of(self, line: [u8]) -> List<Text>? {
+  claim if result is some(cells) { cells.size == @count and split_cells(line) == some(cells) }
+
+  cells = try split_cells(line)
+  if cells.size == @count { cells } else { none }
+}
+
+// Returns none if a number is missing or out of range. The model is taken to be moving.
+fn Columns.numbers_in(self, cells: [Text], time: Time?) -> Sample? {
   Sample {
     time: try time,
     speed: try read_number(cells[@speed]),
     force: try read_force(cells[@force]),
     drag: if @drag is some(at) { try read_force(cells[at]) } else { 0.0 },
-    is_moving: state.is_moving,
-    position: state.position,
+    is_moving: true,
+    position: "",
   }
 }
 

@@ -2,8 +2,8 @@ const header = "time_s,speed_mps,force_n,moving,position"
 
 // Reads a line that has none before it.
 fn Columns.read_first(self, line: [u8]) -> Sample? {
-  var model: ModelState? = none
-  @read(line, edit model)
+  var trail = Trail {}
+  if @read(line, edit trail, 0.5) is :sample(sample) { sample } else { none }
 }
 
 fn read_line(line: [u8]) -> Sample? { Columns.from_header(header).read_first(line) }
@@ -102,13 +102,13 @@ test "drag is read as the force is, but only when it's asked for" {
   expect Columns.from_header(names).read_first(line) == read_line("1,50,1500,0,a")
 }
 
-// What each line says about the model, when they're read in turn.
+// What each line says about the model, when they're read in turn with a block of 2 s.
 fn states_of(lines: [Str]) -> List<Text> {
   columns = Columns.from_header(header)
-  var model: ModelState? = none
-  lines.map(line => match columns.read(line, edit model) {
-    some(sample) => "{if sample.is_moving { "moving" } else { "still" }} at {sample.position}"
-    none => "damaged"
+  var trail = Trail {}
+  lines.map(line => match columns.read(line, edit trail, 2) {
+    :sample(sample) => "{if sample.is_moving { "moving" } else { "still" }} at {sample.position}"
+    :stateless(_) | :damaged => "damaged"
   })
 }
 

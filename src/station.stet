@@ -20,7 +20,7 @@ pub type Station { pub app: App, feed: Feed, file: ResultsFile, last_heard: Mono
 pub fn Station.open(log: Path, table_path: Path, setup: Setup) -> Station {
   claim if succeeds { result.last_heard is none }
 
-  var source = Feed.open(log, reads_drag: setup.watches(:drag))
+  var source = Feed.open(log, setup)
   is_log = io.is_same_file(log, table_path) catch e { fail Unusable { reason: e.unquoted() } }
   if is_log { fail Unusable { reason: "it's the log itself" } }
 
@@ -115,6 +115,7 @@ fn Station.read_lines(edit self) -> Size {
   for count in 0..lines_per_turn {
     match (@feed.next() else return count) {
       :sample(sample) => @app.follow(sample)
+      :stateless(_) => @app.watch.follow_damaged_line(is_stateless: true)
       :damaged => @app.watch.follow_damaged_line()
     }
   }

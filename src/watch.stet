@@ -10,7 +10,15 @@ import ./units { Quantity }
 const baseline_position = "baseline"
 
 // Why nothing is being averaged.
-pub type Obstacle = no_samples | moving | off_speed | gap | damaged_line | clock_went_back | stuck
+pub type Obstacle =
+  | no_samples
+  | moving
+  | off_speed
+  | gap
+  | damaged_line
+  | no_state
+  | clock_went_back
+  | stuck
 
 pub type Phase =
   | waiting(Obstacle)
@@ -236,13 +244,14 @@ pub fn Watch.follow(edit self, sample: Sample) {
   }
 }
 
-// The line may have said that the model was moving, so it ends the hold.
-pub fn Watch.follow_damaged_line(edit self) {
+// The line may have said that the model was moving, so it ends the hold. `is_stateless` says that
+// all it lacks is the model's state.
+pub fn Watch.follow_damaged_line(edit self, is_stateless: Bool = false) {
   claim @phase is :waiting(_) and @followed.size == 0
   claim @results.points.starts_with((old @results).points)
 
   @damaged_lines += 1
-  @interrupt(:damaged_line)
+  @interrupt(if is_stateless { :no_state } else { :damaged_line })
   @followed = proof_only([])
 }
 
