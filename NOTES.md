@@ -130,6 +130,8 @@ The saved table
 - A restart is refused if `--speed` or `--better` has changed, if the table's columns have, or if its
   last point can't be found in the log, with the model still and the air at speed. The screen opens
   once that point has been found, which takes about a second for every two million lines.
+- That point is found even among lines that now lack the model's state, as they may with a shorter
+  `--block`. Its MOVE ON doesn't carry on then.
 - With drag on, the last point has to be found by both its averages. Turning drag on or off is
   refused if the table has points. If it has none, it's given the new columns.
 - A restart reads the log again from the end of the last point, and forgets `m`. So a hold after that

@@ -867,3 +867,20 @@ test "after such a loss there's no signal, and the banner waits for moving" with
     expect shows_banner(program, "WAITING: a line of the log can't be read")
   })
 }
+
+test "a last point is found in lines that now lack the state, but gives no signal" with scenarios {
+  with_log(0, () => {
+    // The table has the false baseline that the loss would give if the state were carried over it.
+    still_after_loss = rounded_lines(slow_move()).replace(",1,flap", ",0,baseline")
+    expect troubles_in(log_header + with_loss(still_after_loss, end: 45)) == ""
+    before = saved_points()
+    expect before is [_, last] and last.reading.force == 1400
+
+    write_file("log.csv", log_header + with_loss(thinned(rounded_lines(slow_move())), end: 45))
+    program = start_watching()
+    expect shows(program, "for the log to grow")
+    append_text("45.000,50,1400,0,baseline\n45.050,50,1400.1,,\n")
+    expect shows(program, "SETTLING") and not program.terminal_output().contains("MOVE ON")
+    expect saved_points() == before
+  })
+}

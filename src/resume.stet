@@ -2,6 +2,7 @@
 import ./feed { Feed }
 import ./results { Results }
 import ./results_csv { Unusable }
+import ./samples { Line, Sample }
 import ./settling { Reading }
 import ./setup { Setup }
 import ./units { Force }
@@ -14,15 +15,16 @@ pub fn resume(edit log: Feed, saved: Results, setup: Setup) -> Watch {
   reading = saved.points.last()?.reading else return Watch.new(setup)
   var count = 0, total = 0.0, drag_total = 0.0
   while log.next() is some(line) {
-    if line is :sample(sample)
+    if still_sample(line) is some(sample)
         and reading.from <= sample.time <= reading.to
-        and not sample.is_moving
         and setup.is_at_speed(sample) {
       count += 1
       total += setup.scaled(sample, :force)
       drag_total += setup.scaled(sample, :drag)
       is_last = count == reading.count and sample.time == reading.to
       if is_last and has_averages(reading, total / F64(count), drag_total / F64(count)) {
+        // Without the model's state, there's no telling that it's still in that position.
+        if line is :stateless(_) { return Watch.new(setup, saved) }
         return Watch.resume(setup, saved, sample)
       }
     } else {
@@ -31,6 +33,16 @@ pub fn resume(edit log: Feed, saved: Results, setup: Setup) -> Watch {
   }
 
   fail Unusable { reason: "its last point isn't in this log" }
+}
+
+// A line that lacks the model's state counts, since the point may have been taken when that was
+// carried further, as it is with a longer block.
+fn still_sample(line: Line) -> Sample? {
+  match line {
+    :sample(sample) if not sample.is_moving => sample
+    :stateless(sample) => Sample { ..sample, is_moving: false }
+    else => none
+  }
 }
 
 fn has_averages(saved: Reading, force: F64, drag: F64) -> Bool {

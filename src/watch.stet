@@ -142,7 +142,9 @@ spec fn is_steady_since(before: [Sample], now: [Sample], setup: Setup) -> Bool {
     and is_steady(now[before.size - 1..], setup)
 }
 
-pub fn Watch.new(setup: Setup) -> Watch { Watch { setup, results: Results.new() } }
+pub fn Watch.new(setup: Setup, saved: Results = Results.new()) -> Watch {
+  Watch { setup, results: saved }
+}
 
 // Carries on from `latest`, which is the last sample of the last saved point.
 pub fn Watch.resume(setup: Setup, saved: Results, latest: Sample) -> Watch {
