@@ -884,3 +884,43 @@ test "a last point is found in lines that now lack the state, but gives no signa
     expect saved_points() == before
   })
 }
+
+// A flap between two baselines. Its force and drag are functions of the time since it stopped.
+fn flap_with(force: fn(F64) -> F64, drag: fn(F64) -> F64) -> List<Sample> {
+  flap = drag_visit(
+    31,
+    30,
+    "flap",
+    i => about(force(F64(i) / 20.0), i),
+    i => about(drag(F64(i) / 20.0), i),
+  )
+  steady_visit(0, "baseline", 1500.0, 500.0) + flap + steady_visit(62, "baseline", 1500.0, 500.0)
+}
+
+test "a force that keeps climbing or falling gives no point" with scenarios {
+  (upset, slope, curve) =
+    each((5.0, 0.07, 0.0), (0.0, 0.0, 0.007), (0.0, 0.0, 0.05), (0.0, 0.0, -0.05))
+  samples = flap_with(t => 1500.0 + upset * (-t).exp() + slope * t + curve * t * t, _ => 500.0)
+  with_log(0, () => {
+    expect troubles_in(log_header + rounded_lines(samples))
+      == "1 hold ended unsettled, last at flap"
+    expect saved() == ["baseline accepted", "baseline accepted"]
+  })
+}
+
+test "an upset that dies away still gives one" with scenarios {
+  samples = flap_with(t => 1500.0 + 5.0 * (-t).exp(), _ => 500.0)
+  with_log(0, () => {
+    expect troubles_in(log_header + rounded_lines(samples)) == ""
+    expect saved_points() is [_, flap, _] and flap.reading.force == 1500
+  })
+}
+
+test "a drag that keeps climbing gives no point" with scenarios {
+  samples = flap_with(_ => 1506.0, t => 500.0 + 5.0 * (-t).exp() + 0.07 * t)
+  with_log(0, () => {
+    expect troubles_in(drag_header + drag_lines(samples), "--drag-target 0.5")
+      == "1 hold ended unsettled, last at flap"
+    expect read_file("results.csv") is some(text) and not text.contains("flap")
+  })
+}
