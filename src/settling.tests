@@ -216,3 +216,43 @@ test "two averages agree with the plain rule, whichever of them is slower to set
     }
   }
 }
+
+// From block `start` on, a rise of `size` that's spread over `length` blocks in some way.
+data Rise { start: u8, length: u8, size: u8, shape: Shape }
+type Shape = straight | steepening | flattening
+type Rises = List<Rise> where it.size <= 4
+
+fn height_at(block: F64, rises: [Rise]) -> F64 {
+  rises.sum(rise => {
+    share = ((block - F64(rise.start % 64)) / (F64(rise.length) + 1.0)).clamp(0.0, 1.0)
+    F64(rise.size) / 10.0 * match rise.shape {
+      :straight => share
+      :steepening => share.powi(3)
+      :flattening => share.sqrt()
+    }
+  })
+}
+
+test "whatever the shape of a rise or a fall, no reading moves by half the target" (rises: Rises) {
+  (sign, upset, moves_drag) = (each(1.0, -1.0), each(0.0, 5.0), each(false, true))
+
+  // The other one is steady too, but may have a longer opening, which is discarded from both.
+  other_opening = each(0.0, 9.0)
+  moving = List.filled_by(90, i => {
+    sign * height_at(F64(i), rises) + if i < 3 { upset } else { 0.0 }
+  })
+
+  other = List.filled_by(90, i => if F64(i) < other_opening { 20.0 } else { 0.0 })
+  (forces, drags, target) = if moves_drag { (other, moving, 0.2) } else { (moving, other, 0.5) }
+  blocks = List.filled_by(90, i => {
+    Block { from: Time(i), to: Time(i), count: 1, total: forces[i], drag_total: drags[i] }
+  })
+
+  for size in 21..=90 {
+    reading = judge(blocks[..size], drag_on).reading() else continue
+    first = size - reading.count
+    if first >= 3 or upset == 0.0 {
+      expect plain_creep(moving[first..size]) < target / 2.0 + 1e-9
+    }
+  }
+}
