@@ -7,8 +7,8 @@ None.
 1. A sample taken while the model moves never enters an average.
 2. I'm told to move on only when the reading has settled and is as certain as I asked. The
    limit is that a force whose time constant is more than about four blocks can pass for settled
-   while it's still well off, even in a quiet tunnel, unless `--settle` waits it out. README.md has
-   the figures.
+   while it's still well off, even in a quiet tunnel, unless `--settle` waits it out. Gusts can
+   also hide a creep, which nothing waits out. README.md has the figures.
 3. A gain that's smaller than its uncertainty is labeled undecided.
 4. A drift correction is provisional until there's an accepted baseline on each side of the point.
 5. A baseline that I haven't accepted has no effect on any comparison.
@@ -60,8 +60,11 @@ Holds
 - Every hold waits for `--settle` from its first sample, even one that's begun by `m`, and the banner
   counts that down. Blocks begin after the wait. A hold that ends during it ended unsettled.
 - The opening that's then discarded is one and a half times the MSER cut, and at least one block. A
-  reading needs 20 blocks after it. A force that's still heading one way isn't settled, unless it
-  moves by less than half the target from one half of the reading to the other.
+  reading needs 20 blocks after it. While that cut is the latest allowed, which is halfway, the
+  opening isn't over if the reading's halves differ by more than half the target.
+- A force that's still heading one way isn't settled, unless the reading's halves differ by less than
+  half the target. It's heading one way if they differ by more than its average step, up or down,
+  from one block to the next. A reading of 40 blocks or more is judged on 20 to 29 groups of them.
 - An uncertainty is never less than the difference between those halves, nor than 0.01 N.
 - A point is fixed at the moment that it meets the target. Later samples of that hold aren't used.
 - A hold that ends after settling but before meeting the target gives a point that's shown as cut
@@ -92,8 +95,9 @@ Comparisons
 Drag, with `--drag-target`
 - `drag_n` is a required column. It's read, scaled and found damaged or stuck as `force_n` is.
 - If both stick at once, that's one stuck hold, and no hold begins until each has changed.
-- Each has its own opening, and is settled or not, by the rule above and against its own target. The
-  longer opening is discarded from both, and each uncertainty is of what's left.
+- Each has its own opening, and is settled or not, by the rules above and against its own target. The
+  longer opening is discarded from both. Each is judged for heading one way on what's left, and its
+  uncertainty is of that too.
 - A hold that ends with both settled but either target unmet is cut short. If either hasn't settled,
   it ended unsettled.
 - The banner names whichever hasn't settled. Once both have, it names whichever is over its target.

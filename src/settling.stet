@@ -80,23 +80,45 @@ pub fn judge(blocks: [Block], setup: Setup) -> Progress {
   }
 
   // It's given once all that's watched has settled, and until then the culprit is what hasn't.
-  claim (result is :unsettled(:force | :both)) == (opening_of(blocks, :force, setup.target) is none)
+  claim (result is :unsettled(:force | :both))
+    == not has_settled(blocks, :force, setup.target, setup)
   claim (result is :unsettled(:drag | :both))
-    == (setup.drag is some(drag) and opening_of(blocks, :drag, drag.target) is none)
+    == (setup.drag is some(drag) and not has_settled(blocks, :drag, drag.target, setup))
 
   force_opening = opening_of(blocks, :force, setup.target)
-  opening = if setup.drag is some(drag) {
-    match (force_opening, opening_of(blocks, :drag, drag.target)) {
-      (some(of_force), some(of_drag)) => max(of_force, of_drag)
-      (none, some(_)) => return :unsettled(:force)
-      (some(_), none) => return :unsettled(:drag)
-      (none, none) => return :unsettled(:both)
-    }
+  drag_opening = if setup.drag is some(drag) {
+    opening_of(blocks, :drag, drag.target)
   } else {
-    force_opening else return :unsettled(:force)
+    none
   }
 
-  :settled(reading_of(blocks[opening..], setup))
+  kept = blocks[max(force_opening else 0, drag_opening else 0)..]
+  has_force_settled = force_opening is not none and not is_creeping(kept, :force, setup.target)
+  has_drag_settled = if setup.drag is some(drag) {
+    drag_opening is not none and not is_creeping(kept, :drag, drag.target)
+  } else {
+    true
+  }
+
+  match (has_force_settled, has_drag_settled) {
+    (true, true) => :settled(reading_of(kept, setup))
+    (false, true) => :unsettled(:force)
+    (true, false) => :unsettled(:drag)
+    (false, false) => :unsettled(:both)
+  }
+}
+
+// Whether the quantity's own opening is over, and it doesn't creep after the longer one.
+spec fn has_settled(
+  blocks: [Block],
+  quantity: Quantity,
+  target: Uncertainty,
+  setup: Setup,
+) -> Bool {
+  of_force = opening_of(blocks, :force, setup.target) else 0
+  of_drag = if setup.drag is some(drag) { opening_of(blocks, :drag, drag.target) else 0 } else { 0 }
+  opening_of(blocks, quantity, target) is not none
+    and not is_creeping(blocks[max(of_force, of_drag)..], quantity, target)
 }
 
 // The longer opening is discarded from both, and both averages are of all the blocks that are left.
@@ -130,14 +152,23 @@ fn opening_of(blocks: [Block], quantity: Quantity, target: Uncertainty) -> Size?
   // Only whole groups are kept.
   opening = means.size - settled + settled % group_size(settled)
 
-  // If the best cut is the latest one allowed, the force is still on its way somewhere. That's only
-  // overlooked if it's moving too slowly to matter.
+  // If the best cut is the latest one allowed, the opening isn't over. That's only overlooked if
+  // the force is moving too slowly to matter.
   if cut == means.size / 2
       and difference_between_halves(grouped(means[opening..])) > F64(target) / 2.0 {
     return none
   }
 
   opening
+}
+
+// Whether the quantity is still heading one way, and fast enough to matter. Gusts move it further
+// from one group to the next than from one half to the other. A rise or fall of any shape doesn't,
+// since its halves differ by at least 1.9 times its average step.
+fn is_creeping(blocks: [Block], quantity: Quantity, target: Uncertainty) -> Bool {
+  groups = grouped(means_of(blocks, quantity))
+  change = difference_between_halves(groups)
+  change >= F64(target) / 2.0 and change > average_step(groups)
 }
 
 fn means_of(blocks: [Block], quantity: Quantity) -> List<F64> {
@@ -196,6 +227,10 @@ fn best_cut(means: [F64]) -> Size {
 fn difference_between_halves(values: [F64]) -> F64 {
   half = values.size / 2
   (mean(values.first_items(half)) - mean(values.last_items(half))).abs()
+}
+
+fn average_step(values: [F64]) -> F64 {
+  mean(List.filled_by(values.size - 1, i => (values[i + 1] - values[i]).abs()))
 }
 
 // Half the width of the mean's 95% interval, widened if each value tends to follow the one before.

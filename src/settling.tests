@@ -86,9 +86,9 @@ fn plain_squares(values: [F64]) -> F64 {
   values.sum(value => (value - center).powi(2))
 }
 
-// The whole rule, worked out the slow way for blocks of one sample each. Returns the first block
-// that's averaged and the uncertainty.
-fn plain_reading(forces: [F64], target: F64) -> (Int, F64)? {
+// The rule for the opening, worked out the slow way for blocks of one sample each. Returns the
+// first block after it.
+fn plain_opening(forces: [F64], target: F64) -> Int? {
   size = forces.size
   cuts = List.filled_by(size / 2, i => i + 1)
   cut = try cuts.min_by(at => plain_squares(forces[at..]) / F64(size - at).powi(2))
@@ -98,9 +98,24 @@ fn plain_reading(forces: [F64], target: F64) -> (Int, F64)? {
   length = left / 20
   first = size - (left - left % length)
   groups = forces[first..].chunks(length).map(group => plain_mean(group))
-  creep = plain_creep(groups)
-  if cut == size / 2 and creep > target / 2.0 { return none }
-  (first, max(plain_margin(groups), creep))
+  if cut == size / 2 and plain_creep(groups) > target / 2.0 { return none }
+  first
+}
+
+// Whether these, which are a whole number of groups, are level or move too little to matter.
+fn plain_is_level(forces: [F64], target: F64) -> Bool {
+  groups = forces.chunks(forces.size / 20).map(group => plain_mean(group))
+  var travel = 0.0
+  for i in 1..groups.size { travel += (groups[i] - groups[i - 1]).abs() }
+  is_heading_one_way = plain_creep(groups) > travel / F64(groups.size - 1)
+  not is_heading_one_way or plain_creep(groups) < target / 2.0
+}
+
+// The whole rule. Returns the first block that's averaged and the uncertainty.
+fn plain_reading(forces: [F64], target: F64) -> (Int, F64)? {
+  first = try plain_opening(forces, target)
+  if not plain_is_level(forces[first..], target) { return none }
+  (first, plain_uncertainty(forces[first..]))
 }
 
 fn plain_creep(groups: [F64]) -> F64 {
@@ -198,12 +213,15 @@ test "two averages agree with the plain rule, whichever of them is slower to set
     })
 
     found = judge(blocks, drag_on)
-    match (plain_reading(forces, 0.5), plain_reading(drags, 0.2)) {
-      (none, none) => expect found == :unsettled(:both)
-      (none, some(_)) => expect found == :unsettled(:force)
-      (some(_), none) => expect found == :unsettled(:drag)
-      (some((force_first, _)), some((drag_first, _))) => {
-        first = max(force_first, drag_first)
+    (force_first, drag_first) = (plain_opening(forces, 0.5), plain_opening(drags, 0.2))
+    first = max(force_first else 0, drag_first else 0)
+    has_force_settled = force_first is not none and plain_is_level(forces[first..], 0.5)
+    has_drag_settled = drag_first is not none and plain_is_level(drags[first..], 0.2)
+    match (has_force_settled, has_drag_settled) {
+      (false, false) => expect found == :unsettled(:both)
+      (false, true) => expect found == :unsettled(:force)
+      (true, false) => expect found == :unsettled(:drag)
+      (true, true) => {
         reading = found.reading() else panic("both have settled")
         drag = reading.drag else panic("drag is on")
         expect reading.from == Time(first) and reading.count == size - first
