@@ -85,7 +85,7 @@ The saved table gains the columns `drag_n`, `drag_uncertainty_n`, `drag_referenc
 `drag_drift_n`, `drag_gain_n`, `drag_gain_uncertainty_n`, `drag_verdict`, `net_n`,
 `net_uncertainty_n`, `net_verdict` and `exchange`. A restart may change all three options, but can't
 turn drag on or off for a table that has points. The warnings below about a force that settles
-slowly apply to drag too.
+slowly or creeps apply to drag too.
 
 ## What's proved
 The log
@@ -168,9 +168,9 @@ that the program never panics.
 
 ## What's only tested
 The options, the screen and its keys, the table's format, restarts, failing disks, and the
-statistics: where the opening is cut, and how uncertain a reading is. The statistics are compared
-with a slow, plain version, and tried on simulated holds. That `drag_n` changes nothing without
-`--drag-target` is only tested too.
+statistics: where the opening is cut, whether a force is heading one way, and how uncertain a reading
+is. The statistics are compared with a slow, plain version, and tried on simulated holds. That
+`drag_n` changes nothing without `--drag-target` is only tested too.
 
 An uncertainty is meant as a 95% interval, but stopping at the first moment that it meets the target
 flatters it a little. Unsteadiness that's slower than the hold itself can't be seen in it, and only
@@ -195,6 +195,25 @@ a second, with gusts of about 1.7 N and the default target of 0.5 N.
 The error is toward where the force started, so it can pass for a gain. Either use `--settle`, or
 make `--block` at least a quarter of the slowest time constant that you expect. In the last row, a
 hold takes 70 to 80 s.
+
+### A force that creeps
+A force that's still heading one way isn't settled, unless the halves of its reading differ by less
+than half the target. In a quiet tunnel, that catches a rise or fall of any shape. But **gusts can
+hide a creep,** since it only shows once the halves differ by more than the force moves from one
+block to the next. **`--settle` can't wait a creep out,** as it never ends. These holds are simulated
+as above, and each has 30 s after its wait.
+
+| Creep | `--settle` | MOVE ON | Cut short | Ended unsettled |
+|-|-|-|-|-|
+| None | 0 | 97% | 2% | 1% |
+| 0.03 N/s | 0 | 93% | 5% | 2% |
+| 0.07 N/s | 0 | 79% | 7% | 14% |
+| 0.07 N/s | 60 | 78% | 10% | 12% |
+| 0.2 N/s | 0 | 17% | 12% | 71% |
+| 0.5 N/s | 0 | 0% | 0% | 100% |
+
+Gusts that last much longer than a block can themselves look like a creep, and a hold that's ended
+early may then give no point.
 
 ### Choosing `--settle`
 Log one long hold after your largest move. Note how far off the force starts, and its time constant,

@@ -399,3 +399,41 @@ test "a wait cures a slow transient, if little of it is left by then" {
   expect within * 100 / 240 == percent_within
   expect (readings.sum(reading => F64(reading.to)) / 240.0 - seconds_held).abs() <= 1.0
 }
+
+// Holds for 30 s after the wait, in the same gusts, while the force creeps by `slope` each second.
+fn after_creep(seed: Int, slope: F64, setup: Setup) -> Watch {
+  var rng = random.new(seed), gust = 0.0, time = Seconds(0), monitor = Watch.new(setup)
+  while time <= setup.settle + 30 {
+    gust = 0.7 * gust + 1.2 * rng.normal()
+    is_moving = time == setup.settle + 30
+    force = gust + slope * F64(time)
+    monitor.follow(Sample { time, speed: 50.0, force, is_moving, position: "wing" })
+    time += 0.05
+  }
+
+  monitor
+}
+
+// These are README.md's figures too.
+test "gusts can hide a creep, however long the wait" {
+  set_time_limit(120s)
+  (slope, settle, percent_met, percent_cut_short) = each(
+    (0.0, Wait(0), 97, 2),
+    (0.03, Wait(0), 93, 5),
+    (0.07, Wait(0), 79, 7),
+    (0.07, Wait(60), 78, 10),
+    (0.2, Wait(0), 17, 12),
+    (0.5, Wait(0), 0, 0),
+  )
+  setup = Setup { settle }
+  points = List.filled_by(240, seed => after_creep(seed, slope, setup).results.points).join([])
+  met = points.count(point => point.reading.meets_targets(setup))
+  expect met * 100 / 240 == percent_met and (points.size - met) * 100 / 240 == percent_cut_short
+}
+
+// The times are those that it takes if no force is ever found to be heading one way.
+test "looking for a creep makes an ordinary gusty hold less than a tenth longer" {
+  (size, seconds_held) = each((0.0, 16.28), (5.0, 19.22))
+  readings = List.filled_by(240, seed => point_after_transient(seed, size, 1.5, Setup {}))
+  expect readings.sum(reading => F64(reading.to)) / 240.0 < seconds_held * 1.1
+}
