@@ -924,3 +924,36 @@ test "a drag that keeps climbing gives no point" with scenarios {
     expect read_file("results.csv") is some(text) and not text.contains("flap")
   })
 }
+
+// A flap of 6 N between two baselines, with `line` in place of the one at 31 s, which begins a
+// move. The log has an empty note, and before that a steady drag if it's asked for.
+fn noted_log(line: Str, has_drag: Bool = false) -> Text {
+  var log = log_header.replace("\n", if has_drag { ",drag_n,note\n" } else { ",note\n" })
+  for index, sample in flap_test() {
+    more = if has_drag { ",{about(500.0, index)}," } else { "," }
+    log.add(if index == 620 { "{line}\n" } else { rounded_lines([sample], more) })
+  }
+
+  log
+}
+
+test "a note, a position or a comment that names columns costs just its own line" with scenarios {
+  (line, has_drag) = each(
+    (`31.000,50,,1,flap,,"no reading, force_n, drag_n"`, true),
+    ("# zeroed, force_n, drag_n", true),
+    (`31.000,,,1,flap,"speed_mps,force_n"`, false),
+    ("31.000,50,,1,moving,force_n", false),
+  )
+  options = if has_drag { "--drag-target 0.2" } else { "" }
+  with_log(0, () => {
+    expect troubles_in(noted_log(line, has_drag), options) == "1 damaged line" and has_flap_gain()
+  })
+}
+
+test "a real header that lacks a column still costs the rest of the log" with scenarios {
+  lines = "time_s,speed_mps,lift_n,moving,position,note\n31.000,50,1505.900,1,flap,"
+  with_log(0, () => {
+    expect troubles_in(noted_log(lines)) == "1,241 damaged lines"
+    expect saved() == ["baseline accepted"]
+  })
+}
