@@ -243,3 +243,48 @@ test "whichever lines are lost, a sample has the model's true state" (truths: Li
     expect (line is :stateless(_)) == (not is_known and truth.omits is none)
   }
 }
+
+type Word = time_s | speed_mps | force_n | drag_n | moving | position | flap
+type Words = List<Word> where it.size <= 6
+type Value = good | empty | garbled
+
+// A line that may lack any of its values, and has free text in its other cells.
+data Noted { values: [Value; 4], position: Words, note: Words, order: u8 }
+
+fn cell_of(words: [Word]) -> Text {
+  text = words.map(word => word.name).join(", ")
+  if words.size > 1 { `"` + text + `"` } else { text }
+}
+
+test "no note, position or comment changes how later lines are read" (noted: Noted) {
+  values = List.filled_by(4, i => match noted.values[i] {
+    :good => Text(["1", "50", "1500", "0"][i])
+    :empty => ""
+    :garbled => "ERR"
+  })
+
+  // With only words in it, of which two are columns' names, the line would be a header.
+  if values.all(value => value == "ERR") and noted.position.size == 1 and noted.note.size == 1 {
+    return
+  }
+
+  // Each column's name, its cell on that line and its cell on the next.
+  var columns: List<[Text; 3]> = [
+    ["time_s", values[0], "2"],
+    ["speed_mps", values[1], "50"],
+    ["force_n", values[2], "1506"],
+    ["moving", values[3], "0"],
+    ["drag_n", values[2], "500"],
+    ["position", cell_of(noted.position), "flap"],
+    ["note", cell_of(noted.note), ""],
+  ]
+  var rng = random.new(Int(noted.order))
+  rng.shuffle(edit columns)
+  rows = List.filled_by(3, row => columns.map(column => column[row]).join(",") + "\n")
+  comment = "# zeroed, {(noted.position + noted.note).map(word => word.name).join(", ")}\n"
+  log = each(rows[0] + rows[1], rows[0] + comment, rows[0] + "#" + rows[1], comment + rows[0])
+  var feed = feed_of(log + rows[2], each(Setup {}, drag_on))
+  forces = drain(edit feed)
+  expect forces.size == 2 and forces[1] == 1506.0
+  if log.contains("#") { expect forces[0] is none }
+}
