@@ -1,7 +1,11 @@
 # Notes
 
 ## Open questions about the spec
-None.
+- Should a line that begins with `#` leave the model's state as it was? It may have run into the only
+  line to say that a move began, so rule 1 wins, and the state is unknown after it, as after any line
+  that can't be made out. A log that leaves `moving` empty then loses samples until that's next given.
+- Is a sample whose first cell begins with `#`, such as a position called `#3`, meant to be damaged? It
+  can't be told from one that was commented out, so it is, unless that cell is quoted.
 
 ## Rules that must always hold
 1. A sample taken while the model moves never enters an average.
@@ -40,7 +44,8 @@ The log
   empty `position`. On a line that gives `moving`, an empty `position` is a position with no name.
 - A line that leaves `moving` empty is damaged while the model's state isn't known. That's from the
   start of the log until a line gives `moving`, and again from any of these:
-  - a later header, or a line with the wrong number of cells or a `moving` that can't be read
+  - a later header, or a line that begins with `#`, has the wrong number of cells or has a `moving`
+    that can't be read
   - a line that leaves `moving` empty and has a time that's there but can't be read, since that may
     be the start of a lost line run into the next
   - a line whose time is more than a block after the last that could be read, or is before it. That
@@ -49,6 +54,8 @@ The log
   They also carry across blank lines.
 - While that state is all that a line lacks, the banner says that it's waiting for `moving`.
 - A line that isn't UTF-8 is read as Latin-1. A quote inside an unquoted cell is ordinary text.
+- A line that begins with `#`, after any spaces, is damaged, even before the header. The exception is
+  a first header that has all its columns, which may call the first of them `#`.
 - A later header counts as a damaged line, and names the columns from there on. If it lacks one,
   every line is damaged until the next header. Of two columns with the same name, the first is read.
 - The end of a log doesn't end its last hold, since the log may still grow. If that hold hasn't met

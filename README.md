@@ -18,6 +18,16 @@ finished one. It fits a terminal of 80 by 24.
 Columns are found by name, and others are ignored. `position` is optional, and a position named
 `baseline` is the unchanged car.
 
+A later header names the columns from there on, and if it lacks one, every line is damaged until the
+next. A line that can't be read as a sample is taken for a header if two of its cells are the names
+of required columns. It never is if it begins with `#`, which just makes it damaged. Nor is it if it
+fits a sample: it has the right number of cells, and where the time, speed, force, `moving` and any
+watched drag belong there's no such name, and at least one number or empty cell. So a note or a
+position may say anything, with two limits:
+- A line that doesn't fit a sample passes for a header if its free text has two such cells. **Quote
+  a note that has commas in it.**
+- A real later header is missed if its line begins with `#`, or happens to fit a sample.
+
 A log may give the model's state only now and then, so long as it gives every change.
 
     time_s,speed_mps,force_n,moving,position
@@ -92,8 +102,9 @@ The log
 - A line that gives `moving` is read with its own state and position name.
 - A line that leaves `moving` empty takes the state of the line before, and its name unless it gives
   another. The empty cell makes the line damaged only if that state isn't known.
-- The state isn't known after a line with the wrong number of cells, or an unreadable `moving`. It's
-  never carried to a line whose time is before the last readable one, or more than a block after it.
+- The state isn't known after a `#` line, or one with the wrong number of cells or an unreadable
+  `moving`. It's never carried to a line whose time is before the last readable one, or more than a
+  block after it.
 - A sample's time, speed, force and drag all come from its own line.
 
 Finding the columns, splitting a line into cells and reading each value are only tested. So are

@@ -67,11 +67,13 @@ pub fn Feed.next(edit self) -> Line? {
     } else if @has_header {
       return @read_line()
     } else {
-      @has_header = true
       @columns = Columns.from_header(@lines.line(), @setup.watches(:drag)) catch missing {
+        if samples.is_comment(@lines.line()) { return :damaged }
         @lasting_problem = :missing_column(missing.name)
         continue
       }
+
+      @has_header = true
     }
   }
 }
@@ -89,7 +91,7 @@ fn Feed.read_line(edit self) -> Line {
     }
   }
 
-  if samples.is_header(line, @setup.watches(:drag)) {
+  if samples.is_header(line, @columns, @setup.watches(:drag)) {
     @columns = Columns.from_header(line, @setup.watches(:drag)) catch _ { none }
     @trail.model = none
   }

@@ -288,3 +288,20 @@ test "no note, position or comment changes how later lines are read" (noted: Not
   expect forces.size == 2 and forces[1] == 1506.0
   if log.contains("#") { expect forces[0] is none }
 }
+
+test "a real header is known even if its names are all where ignored cells were" {
+  first = "time_s,speed_mps,force_n,moving,a,b,c,d\n0,50,1500,0,,,,\n"
+  var feed = feed_of("{first}a,b,c,d,time_s,speed_mps,force_n,moving\n1,50,9,0,1,50,1506,0\n")
+  expect drain(edit feed) == [some(1500.0), none, some(1506.0)]
+}
+
+test "a quoted note isn't a header, even on a line that has run into another" {
+  note = `"no reading, force_n, moving"`
+  var feed = feed_of("time_s,speed_mps,force_n,moving,note\n0,50,1,50,,0,{note}\n2,50,1506,0,\n")
+  expect drain(edit feed) == [none, some(1506.0)]
+}
+
+test "a first header may begin with #, but a line that does gives no sample or state" {
+  var feed = feed_of("#,{header}1,0,50,1500,0\n#2,1,50,1501,0\n3,2,50,1502,\n\"#4\",3,50,1503,0\n")
+  expect drain(edit feed) == [some(1500.0), none, none, some(1503.0)]
+}

@@ -80,12 +80,37 @@ pub fn Columns.from_header(line: [u8], reads_drag: Bool = false) -> Columns {
   }
 }
 
-// One name isn't enough, since a position may be called "moving". Quotes are passed over, since the
-// header may follow half a line that left one open.
-pub fn is_header(line: [u8], reads_drag: Bool) -> Bool {
-  cells = line.utf8_lossy().replace(`"`, "").split(',').map(cell => Text(cell))
+pub fn is_comment(line: [u8]) -> Bool {
+  (line.strip_prefix("\u{feff}") else line).trim_start().starts_with("#")
+}
+
+// Whether a line is a header, if it comes where a sample with `columns` was expected.
+pub fn is_header(line: [u8], columns: Columns?, reads_drag: Bool) -> Bool {
+  if is_comment(line) { return false }
+
+  // A header may follow half a line that left a quote open.
+  cells =
+    split_cells(line) else line.utf8_lossy().replace(`"`, "").split(',').map(cell => Text(cell))
+  if columns is some(expected) and expected.fits_sample(cells) { return false }
+
+  // One name isn't enough, since a position may be called "moving".
+  count_names(cells, reads_drag) >= 2
+}
+
+// Whether these are a sample's cells, however damaged. Its position and its ignored cells may say
+// anything, so they aren't looked at.
+fn Columns.fits_sample(self, cells: [Text]) -> Bool {
+  if cells.size != @count { return false }
+  var values: List<Text> = [cells[@time], cells[@speed], cells[@force], cells[@moving]]
+  if @drag is some(at) { values.push(cells[at]) }
+  count_names(values, @drag is not none) == 0
+    and values.any(value => value.is_blank() or value.trim().to_float() is not none)
+}
+
+// How many of the required columns are named.
+fn count_names(cells: [Text], reads_drag: Bool) -> Int {
   found = required_names.count(name => find_column(cells, name) is not none)
-  found >= 2 or (found == 1 and reads_drag and find_column(cells, drag_name) is not none)
+  if reads_drag and find_column(cells, drag_name) is not none { found + 1 } else { found }
 }
 
 // Whether the line is this header again, perhaps after half a sample that a crash left.
@@ -164,10 +189,16 @@ pub fn Columns.read(self, line: [u8], edit trail: Trail, block: Seconds) -> Line
   if moving.is_empty() { :stateless(numbers) } else { :damaged }
 }
 
-// Returns none unless the line has the right number of cells.
+// Returns none for a comment, or a line with the wrong number of cells.
 fn Columns.cells_of(self, line: [u8]) -> List<Text>? {
-  claim if result is some(cells) { cells.size == @count and split_cells(line) == some(cells) }
+  claim result
+    == if not is_comment(line) and split_cells(line) is some(cells) and cells.size == @count {
+      some(cells)
+    } else {
+      none
+    }
 
+  if is_comment(line) { return none }
   cells = try split_cells(line)
   if cells.size == @count { cells } else { none }
 }
