@@ -1,4 +1,5 @@
 // These tests run the real main on a simulated machine, so waiting takes no time.
+import math { tau }
 import extra/tui
 import server/scenarios {
   HostProcess, becomes_true, read_file, run_command, set_disk_fault, start_command, write_file,
@@ -9,6 +10,7 @@ import ./helpers {
 }
 import ./results { Point }
 import ./samples { Sample }
+import ./units { Seconds }
 
 fn screen(program: HostProcess) -> Text {
   var pane = tui.Pane.new(80, 24, 0)
@@ -955,5 +957,42 @@ test "a real header that lacks a column still costs the rest of the log" with sc
   with_log(0, () => {
     expect troubles_in(noted_log(lines)) == "1,241 damaged lines"
     expect saved() == ["baseline accepted"]
+  })
+}
+
+// An unchanged car that shakes once a second. From `burst_ms` on, half a second of it is logged at
+// 1,000 samples a second.
+fn flap_with_burst(burst_ms: Int) -> List<Sample> {
+  var samples = visit(0, 31, "baseline", 1500.0)
+  for ms in 31_000..62_000 {
+    if ms % 50 != 0 and not (burst_ms <= ms < burst_ms + 500) { continue }
+    samples.push(Sample {
+      time: Seconds.units(ms * 1000),
+      speed: 50.0,
+      force: 1500.0 + 1.2 * (tau * F64(ms - 32_000) / 1000.0).sin(),
+      is_moving: ms < 32_000,
+      position: "flap",
+    })
+  }
+
+  samples + visit(62, 93, "baseline", 1500.0)
+}
+
+test "a burst of faster samples makes no gain or loss" with scenarios {
+  log = log_header + rounded_lines(flap_with_burst(each(37_000, 37_500)))
+  with_log(0, () => {
+    expect troubles_in(log) == ""
+    expect saved_points() is [_, flap, _] and flap.reading.force == 1500
+    expect scenarios.holds(read_file("results.csv"), ",undecided,bracketed,")
+  })
+}
+
+test "a restart finds a last point that has a burst in it, and adds no other" with scenarios {
+  samples = flap_with_burst(37_000).filter(sample => sample.time < 50)
+  with_log(0, () => {
+    expect troubles_in(log_header + rounded_lines(samples)) == ""
+    before = saved_points()
+    expect before is [_, flap] and flap.reading.force == 1500
+    expect table_after("").size == 3 and saved_points() == before
   })
 }
