@@ -274,3 +274,24 @@ test "whatever the shape of a rise or a fall, no reading moves by half the targe
     }
   }
 }
+
+test "a reading is the same however many samples each block has" (doublings: [u8; 60], seed: u8) {
+  var rng = random.new(seed)
+  (forces, drags) = (gusty(edit rng, 60, 3.0, 0.0), gusty(edit rng, 60, 0.0, 0.0))
+  even = List.filled_by(60, i => {
+    Block { from: Time(i), to: Time(i), count: 1, total: forces[i], drag_total: drags[i] }
+  })
+
+  // The counts are powers of two, so each block's means are exactly as they were.
+  uneven = List.filled_by(60, i => {
+    count = 1 << Int(doublings[i] % 11)
+    (total, drag_total) = (forces[i] * F64(count), drags[i] * F64(count))
+    Block { ..even[i], count, total, drag_total }
+  })
+
+  match (judge(even, drag_on), judge(uneven, drag_on)) {
+    (:settled(expected), :settled(found)) =>
+      expect Reading { ..found, count: expected.count } == expected
+    (expected, found) => expect found == expected
+  }
+}
