@@ -30,6 +30,7 @@
 15. A time, speed, force or drag is never filled in from another line. An empty one makes its line
     damaged, though for drag only with `--drag-target`.
 16. The model's state is never carried across a gap or a step back in time.
+17. A reading's average is never swayed toward a block just because that block has more samples.
 
 ## Other rules
 The log
@@ -72,6 +73,8 @@ Holds
 - A force that's still heading one way isn't settled, unless the reading's halves differ by less than
   half the target. It's heading one way if they differ by more than its average step, up or down,
   from one block to the next. A reading of 40 blocks or more is judged on 20 to 29 groups of them.
+- A reading is the mean of its blocks' means, for the force and for drag. Within a block, each sample
+  counts for the same.
 - An uncertainty is never less than the difference between those halves, nor than 0.01 N.
 - A point is fixed at the moment that it meets the target. Later samples of that hold aren't used.
 - A hold that ends after settling but before meeting the target gives a point that's shown as cut
@@ -141,7 +144,8 @@ The saved table
 - A restart is refused if `--speed` or `--better` has changed, if the table's columns have, or if its
   last point can't be found in the log, with the model still and the air at speed. The screen opens
   once that point has been found, which takes about a second for every two million lines.
-- That point is found even among lines that now lack the model's state, as they may with a shorter
+- A last point that's the plain mean of its samples, as in an older table, is found and kept as it is.
+- The last point is found even among lines that now lack the model's state, as they may with a shorter
   `--block`. Its MOVE ON doesn't carry on then.
 - With drag on, the last point has to be found by both its averages. Turning drag on or off is
   refused if the table has points. If it has none, it's given the new columns.

@@ -1,8 +1,9 @@
 # Wind Tunnel Settling Watch
 A terminal monitor that says when a force reading has been averaged for long enough. It discards the
-unsettled opening of each hold, averages the rest in blocks, and shows **MOVE ON** once the
-uncertainty meets your target. Each point is compared with runs of the unchanged car, allowing for
-the drift between them. It can watch drag along with the force, and weigh one against the other.
+unsettled opening of each hold, averages the rest in blocks that each count for the same, and shows
+**MOVE ON** once the uncertainty meets your target. Each point is compared with runs of the unchanged
+car, allowing for the drift between them. It can watch drag along with the force, and weigh one
+against the other.
 
     stet build -o out/settle
     out/settle demo
@@ -122,8 +123,8 @@ Averages
   `m` has the whole wait too.
 - A block's force and drag are added up over the same samples, which are just those in its time. A
   reading averages the same blocks for both. It's only made once each has an opening to discard, and
-  begins after the longer one. Finding an opening, scaling to the test speed and passing the averages
-  on to the point are only tested.
+  begins after the longer one. Finding an opening, scaling to the test speed, counting each block for
+  the same and passing the averages on to the point are only tested.
 - The force counts as stuck from when it has kept one value within a hold for ten blocks' time until
   it changes. That hold gives no point, and nothing is averaged meanwhile. With drag on, the same
   goes for the drag. The banner and the count of such holds are only tested.

@@ -261,7 +261,7 @@ pub fn Hold.has_lasted_a_block(self) -> Bool { @open.to - @start >= @setup.block
 
 pub fn Hold.wait_left(self) -> Seconds { max(@setup.settle - (@open.to - @start), 0) }
 
-fn block_of(sample: Sample, setup: Setup) -> Block {
+pub fn block_of(sample: Sample, setup: Setup) -> Block {
   Block {
     from: sample.time,
     to: sample.time,

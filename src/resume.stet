@@ -1,11 +1,12 @@
 // Finds the place in a log where a saved table left off.
 import ./feed { Feed }
+import ./hold { block_of }
 import ./results { Results }
 import ./results_csv { Unusable }
 import ./samples { Line, Sample }
-import ./settling { Reading }
+import ./settling { Block, Reading, min_blocks, reading_of }
 import ./setup { Setup }
-import ./units { Force }
+import ./units { Force, Seconds }
 import ./watch { Watch }
 
 // Reads the log to the end of the table's last point. That point is averaged again on the way, so
@@ -13,22 +14,22 @@ import ./watch { Watch }
 // at zero.
 pub fn resume(edit log: Feed, saved: Results, setup: Setup) -> Watch {
   reading = saved.points.last()?.reading else return Watch.new(setup)
-  var count = 0, total = 0.0, drag_total = 0.0
+
+  // A block for each of the point's samples.
+  var singles = List<Block>()
   while log.next() is some(line) {
     if still_sample(line) is some(sample)
         and reading.from <= sample.time <= reading.to
         and setup.is_at_speed(sample) {
-      count += 1
-      total += setup.scaled(sample, :force)
-      drag_total += setup.scaled(sample, :drag)
-      is_last = count == reading.count and sample.time == reading.to
-      if is_last and has_averages(reading, total / F64(count), drag_total / F64(count)) {
+      singles.push(block_of(sample, setup))
+      is_last = singles.size == reading.count and sample.time == reading.to
+      if is_last and is_made_of(reading, singles, setup) {
         // Without the model's state, there's no telling that it's still in that position.
         if line is :stateless(_) { return Watch.new(setup, saved) }
         return Watch.resume(setup, saved, sample)
       }
     } else {
-      (count, total, drag_total) = (0, 0.0, 0.0)
+      singles.clear()
     }
   }
 
@@ -45,9 +46,34 @@ fn still_sample(line: Line) -> Sample? {
   }
 }
 
-fn has_averages(saved: Reading, force: F64, drag: F64) -> Bool {
+fn is_made_of(saved: Reading, singles: [Block], setup: Setup) -> Bool {
+  has_plain_means(saved, singles) or is_reading_by(setup.block, saved, singles, setup)
+}
+
+// An evenly sampled point has these whatever its block was, and so has any point in a table from
+// before blocks counted for the same.
+fn has_plain_means(saved: Reading, singles: [Block]) -> Bool {
+  count = F64(singles.size)
+  drag = singles.sum(single => single.drag_total) / count
   if saved.drag is some(average) and not is_near(drag, average.value) { return false }
-  is_near(force, saved.force)
+  is_near(singles.sum(single => single.total) / count, saved.force)
+}
+
+// Whether the samples give just that reading, when they're put in blocks as a hold does.
+fn is_reading_by(length: Seconds, saved: Reading, singles: [Block], setup: Setup) -> Bool {
+  var blocks = List<Block>()
+  for single in singles {
+    if edit blocks.last() is some(open) and single.from - open.from < length {
+      open.to = single.to
+      open.count += 1
+      open.total += single.total
+      open.drag_total += single.drag_total
+    } else {
+      blocks.push(single)
+    }
+  }
+
+  blocks.size >= min_blocks and reading_of(blocks, setup) == saved
 }
 
 fn is_near(found: F64, saved: Force) -> Bool { (found - F64(saved)).abs() < 0.01 }

@@ -6,7 +6,7 @@ import ./setup { Setup }
 import ./units { Force, Newtons, Quantity, Time, Uncertainty }
 
 // The fewest settled blocks whose scatter is trusted.
-const min_blocks = 20
+pub const min_blocks = 20
 
 // Keeps the allowance for correlation finite.
 const max_correlation = 0.9
@@ -24,8 +24,8 @@ fn Block.total_of(self, quantity: Quantity) -> F64 {
 
 pub data Average { value: Force, uncertainty: Uncertainty }
 
-// The average of every sample from one time to another, both included. The drag has no times of its
-// own, since it's of the same samples.
+// The average of the blocks from one time to another, both included, which have `count` samples.
+// The drag has no times of its own, since it's of the same samples.
 pub data Reading {
   from: Time,
   to: Time,
@@ -191,9 +191,8 @@ pub spec fn is_reading_of(reading: Reading, blocks: [Block]) -> Bool {
 
 // Whether the force, and the drag if it's watched, are both the means of just these blocks.
 spec fn has_means_of(reading: Reading, blocks: [Block], setup: Setup) -> Bool {
-  count = F64(blocks.sum(block => block.count))
-  force = Newtons.from_float(blocks.sum(block => block.total) / count, :half_even)
-  drag = Newtons.from_float(blocks.sum(block => block.drag_total) / count, :half_even)
+  force = Newtons.from_float(mean_of_blocks(blocks, :force), :half_even)
+  drag = Newtons.from_float(mean_of_blocks(blocks, :drag), :half_even)
   force == some(Newtons(reading.force))
     and if reading.drag is some(found) {
       setup.drag is not none and drag == some(Newtons(found.value))
@@ -259,7 +258,9 @@ fn student_t(degrees: F64) -> F64 { 1.96 + 2.37 / degrees + 3.0 / (degrees * deg
 
 fn mean(values: [F64]) -> F64 { values.sum() / F64(values.size) }
 
-fn reading_of(blocks: [Block], setup: Setup) -> Reading {
+pub fn reading_of(blocks: [Block], setup: Setup) -> Reading {
+  require blocks.size >= min_blocks
+
   claim is_reading_of(result, blocks) and has_means_of(result, blocks, setup)
 
   force = average(blocks, :force)
@@ -273,9 +274,16 @@ fn reading_of(blocks: [Block], setup: Setup) -> Reading {
   }
 }
 
+// Each block counts for the same, as if it had as many samples as the first. For even blocks that's
+// the mean of the samples to the last bit, where a mean of means could round a tie the other way.
+fn mean_of_blocks(blocks: [Block], quantity: Quantity) -> F64 {
+  count = F64(blocks[0].count)
+  total = blocks.sum(block => block.total_of(quantity) * (count / F64(block.count)))
+  total / (count * F64(blocks.size))
+}
+
 fn average(blocks: [Block], quantity: Quantity) -> Average {
-  total = blocks.sum(block => block.total_of(quantity))
-  value = Newtons.from_float(total / F64(blocks.sum(block => block.count)), :half_even)
+  value = Newtons.from_float(mean_of_blocks(blocks, quantity), :half_even)
     else panic("an average of forces is finite")
 
   groups = grouped(means_of(blocks, quantity))

@@ -44,10 +44,21 @@ test "a creep that's too slow to matter settles, and counts as uncertainty" {
   expect reading.uncertainty >= 0.2
 }
 
-test "a block with more samples counts for more" {
+test "a block with more samples counts for no more" {
   var blocks = blocks_of(21, at => 100.0 + zigzag(at))
   blocks[2] = Block { from: 2, to: 2.5, count: 21, total: 21.0 * 101.0 }
-  expect settled_reading(blocks, 0.5)?.force == 100.5
+  expect settled_reading(blocks, 0.5)?.force == 100
+}
+
+// Forces to one place often average to a tie between two hundredths.
+test "an evenly sampled reading is the mean of its samples, even at a tie" {
+  var rng = random.new(1)
+  for _ in 0..500 {
+    blocks = blocks_of(20, _ => F64(150_000 + rng.below(100)) / 10.0)
+      .map(block => Block { ..block, count: 10 })
+    expected = Newtons.from_float(blocks.sum(block => block.total) / 200.0, :half_even)
+    expect some(Newtons(reading_of(blocks, Setup {}).force)) == expected
+  }
 }
 
 test "slow unsteadiness widens the interval enough to hold the true force" {
