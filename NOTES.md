@@ -144,6 +144,8 @@ The saved table
 - A restart is refused if `--speed` or `--better` has changed, if the table's columns have, or if its
   last point can't be found in the log, with the model still and the air at speed. The screen opens
   once that point has been found, which takes about a second for every two million lines.
+- `--block` may change at a restart. An unevenly sampled last point is then found only if the old one
+  had at most three significant digits, since the table doesn't record it.
 - A last point that's the plain mean of its samples, as in an older table, is found and kept as it is.
 - The last point is found even among lines that now lack the model's state, as they may with a shorter
   `--block`. Its MOVE ON doesn't carry on then.

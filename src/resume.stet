@@ -47,7 +47,22 @@ fn still_sample(line: Line) -> Sample? {
 }
 
 fn is_made_of(saved: Reading, singles: [Block], setup: Setup) -> Bool {
-  has_plain_means(saved, singles) or is_reading_by(setup.block, saved, singles, setup)
+  has_plain_means(saved, singles)
+    or is_reading_by(setup.block, saved, singles, setup)
+    or likely_blocks(saved).any(length => is_reading_by(length, saved, singles, setup))
+}
+
+// The table doesn't record `--block`, which may have been changed. These are the lengths with up to
+// three significant digits, from a millisecond up to the longest that the reading has room for.
+fn likely_blocks(saved: Reading) -> List<Seconds> {
+  var lengths = List<Seconds>(), micros = 1000, step = 10
+  while micros * (min_blocks - 1) <= (saved.to - saved.from).units {
+    lengths.push(Seconds.units(micros))
+    micros += step
+    if micros == step * 1000 { step *= 10 }
+  }
+
+  lengths.reversed()
 }
 
 // An evenly sampled point has these whatever its block was, and so has any point in a table from

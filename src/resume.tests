@@ -6,6 +6,8 @@ import ./helpers {
   thinned,
 }
 import ./results { Point }
+import ./setup { BlockLength }
+import ./units { Newtons }
 
 with Fs, Disk, FileInfo, FileControl = FakeDisk.new()
 
@@ -144,4 +146,46 @@ test "a thinned log gives the whole log's points, with or without a restart" (ev
   for count in 0..=all.size {
     expect points_after(thinned_between_breaks(log), all[..count], setup) == all
   }
+}
+
+// A gusty hold of two minutes, at about 20 samples a second and now and then at 500.
+fn uneven_hold(seed: Int) -> List<Sample> {
+  var rng = random.new(seed), samples = List<Sample>(), time = Seconds(0), gust = 0.0
+  while time < 120 {
+    gust = 0.7 * gust + 0.5 * rng.normal()
+    (force, drag) = (1500.0 + gust, 500.0 + 0.2 * rng.normal())
+    samples.push(Sample { time, speed: 50.0, force, drag, is_moving: false, position: "wing" })
+    time += Seconds.units(if samples.size % 200 < 100 { 2000 } else { 40_000 + rng.below(20_000) })
+  }
+
+  samples
+}
+
+test "an unevenly sampled point is found again, even with another block" (seed: u8) {
+  (block, later) = (each(BlockLength(0.5), BlockLength(0.125), BlockLength(1.5)), each(0, 1))
+  (setup, hold) = (Setup { ..drag_on, block }, uneven_hold(Int(seed)))
+  log = drag_lines(hold)
+  first = points_after(log, [], setup)
+  expect first.size == 1
+  expect points_after(log, first, Setup { ..setup, block: block + Seconds(later) }) == first
+}
+
+test "it isn't found in a log whose force or drag differs" {
+  hold = uneven_hold(1)
+  (force, drag) = each((0.3, 0.0), (0.0, 0.1))
+  other = hold.map(s => Sample { ..s, force: s.force + force, drag: s.drag + drag })
+  first = points_after(drag_lines(hold), [], drag_on)
+  expect points_after(drag_lines(other), first, drag_on) fails Unusable { .. }
+}
+
+test "a point that was saved as the plain mean of uneven samples is found and kept" {
+  hold = uneven_hold(1)
+  point = points_after(log_lines(hold), [])[0]
+  inside = hold.filter(sample => point.reading.from <= sample.time <= point.reading.to)
+  force = Newtons.from_float(inside.sum(sample => sample.force) / F64(inside.size), :half_even)
+    else panic("it's finite")
+  expect (force - point.reading.force).abs() > 0.01
+
+  older = Point { ..point, reading: Reading { ..point.reading, force } }
+  expect points_after(log_lines(hold), [older]) == [older]
 }
