@@ -996,3 +996,30 @@ test "a restart finds a last point that has a burst in it, and adds no other" wi
     expect table_after("").size == 3 and saved_points() == before
   })
 }
+
+fn usual_log_ending(ending: Str) -> Text {
+  (log_header + rounded_lines(flap_test())).replace("\n", ending)
+}
+
+test "a log whose lines end in a bare CR is refused, and no table is written" with scenarios {
+  with_log(0, () => {
+    write_file("log.csv", usual_log_ending("\r"))
+    outcome = run_command("watch log.csv results.csv")
+    expect outcome.exit_code == 1 and outcome.stderr.contains("lines must end in LF or CRLF")
+    expect read_file("results.csv") is none
+  })
+}
+
+test "a CRLF whose LF hasn't arrived is waited for" with scenarios {
+  (log, cut) = (usual_log_ending("\r\n"), log_header.size)
+  with_log(0, () => {
+    write_file("log.csv", log[..cut])
+    program = start_watching()
+    expect log[..cut].ends_with("\r") and shows(program, "for the log to grow")
+    scenarios.wait(1s)
+    append_text(log[cut..])
+    expect becomes_true(5s, () => saved().size == 3) and not screen(program).contains("damaged")
+    program.type_text("aaaq")
+    expect program.wait_for_exit(5s) == 0 and has_flap_gain()
+  })
+}
