@@ -305,3 +305,39 @@ test "a first header may begin with #, but a line that does gives no sample or s
   var feed = feed_of("#,{header}1,0,50,1500,0\n#2,1,50,1501,0\n3,2,50,1502,\n\"#4\",3,50,1503,0\n")
   expect drain(edit feed) == [some(1500.0), none, none, some(1503.0)]
 }
+
+type Ending = lf | crlf | cr_crlf | lf_cr | cr
+
+table text_of(ending: Ending) -> Str {
+  :lf      => "\n"
+  :crlf    => "\r\n"
+  :cr_crlf => "\r\r\n"
+  :lf_cr   => "\n\r"
+  :cr      => "\r"
+}
+
+test "however its lines end and its writes are cut, a log gives its samples or a reason" {
+  (first, rest, last) = (each(Ending.all), each(Ending.all), each("", "\n"))
+  lines = ["0,50,1500,0", "1,50,1501,0"].map(line => "{line}{text_of(rest)}").join("")
+  log = header.replace("\n", text_of(first)) + lines + last
+  var feed = feed_of(""), forces = List<F64?>(), problem = ""
+  for piece in log.bytes.chunks(each(1, 7, 100)) {
+    append(piece)
+    problem = ""
+    forces += drain(edit feed) catch e {
+      problem = "{e}"
+      []
+    }
+
+    if first != :cr and rest != :cr { expect problem == "" }
+  }
+
+  if first == :cr or (rest == :cr and last == "") {
+    expect forces.is_empty() and problem.contains("must end in LF or CRLF")
+  } else if rest == :cr {
+    // The LF makes them one line, which is like any other that has a stray CR in it.
+    expect forces == [none] and problem == ""
+  } else {
+    expect forces == [some(1500.0), some(1501.0)]
+  }
+}
