@@ -39,6 +39,9 @@ The log
 - A line is damaged if it has the wrong number of cells, a value that can't be read, a force beyond
   a million newtons or a time beyond ten billion seconds. A last line with no line ending is waited
   for.
+- A bare CR is only looked for until a line has given a time. Later, a stray one at worst damages its
+  line, and a log that changes to them just gives NO DATA. If a log's first lines come after the
+  screen has opened, it's the banner that says what's wrong with them.
 - `moving` is `true`, `false` or any number that equals 1 or 0. Any other number makes the line
   damaged.
 - A `moving` that's empty, or has only spaces, is as on the line before. On such a line, so is an

@@ -17,7 +17,8 @@ finished one. It fits a terminal of 80 by 24.
     12.05,49.98,1501.7,0,baseline
 
 Columns are found by name, and others are ignored. `position` is optional, and a position named
-`baseline` is the unchanged car.
+`baseline` is the unchanged car. Lines must end in LF or CRLF. A log whose lines end in a bare CR is
+refused, as is one that lacks a column.
 
 A later header names the columns from there on, and if it lacks one, every line is damaged until the
 next. A line that can't be read as a sample is taken for a header if two of its cells are the names

@@ -8,7 +8,7 @@ import ./setup { Setup }
 // Several lines' worth, so that another log is unlikely to have the same bytes in the same place.
 const tail_size = 256
 
-pub type Problem = unreadable(io.Error) | not_a_file | missing_column(Text) | replaced
+pub type Problem = unreadable(io.Error) | not_a_file | missing_column(Text) | bare_cr | replaced
 
 pub Problem is Shown {
   fn text(self) -> Text {
@@ -16,6 +16,7 @@ pub Problem is Shown {
       :unreadable(e) => "can't read the log: {e.unquoted()}"
       :not_a_file => "the log has to be an ordinary file"
       :missing_column(name) => "the log's header has no {name} column"
+      :bare_cr => "the log's lines must end in LF or CRLF, not in a bare CR"
       :replaced => "the log was removed, replaced or cut short"
     }
   }
@@ -61,7 +62,10 @@ pub fn Feed.next(edit self) -> Line? {
 
     if not has_line {
       has_more = @read_more() catch e { fail Problem.unreadable(e) }
-      if not has_more and @lasting_problem is none { return none }
+      if has_more or @lasting_problem is not none { continue }
+      is_blocked = @is_blocked_by_cr() catch e { fail Problem.unreadable(e) }
+      if is_blocked { fail Problem.bare_cr }
+      return none
     } else if @lines.line().trim().is_empty() {
       continue
     } else if @has_header {
@@ -69,7 +73,12 @@ pub fn Feed.next(edit self) -> Line? {
     } else {
       @columns = Columns.from_header(@lines.line(), @setup.watches(:drag)) catch missing {
         if samples.is_comment(@lines.line()) { return :damaged }
-        @lasting_problem = :missing_column(missing.name)
+        @lasting_problem = if has_bare_cr(@lines.line()) {
+          :bare_cr
+        } else {
+          :missing_column(missing.name)
+        }
+
         continue
       }
 
@@ -98,6 +107,17 @@ fn Feed.read_line(edit self) -> Line {
 
   :damaged
 }
+
+// Whether the log has yet to give a time, and the line that's waited for runs on past a bare CR.
+// That needn't last, since it may turn out to be a stray one in a line that does end.
+fn Feed.is_blocked_by_cr(self) -> Bool {
+  @trail.time is none
+    and @file.read_exact(@lines.at, @offset - @lines.at) is some(unfinished)
+    and has_bare_cr(unfinished)
+}
+
+// One at the end may be part of a CRLF, and one at the start may be left from the line before.
+fn has_bare_cr(line: [u8]) -> Bool { line.trim().has('\r') }
 
 fn Feed.read_more(edit self) -> Bool {
   opened = @file.stat()
