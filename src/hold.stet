@@ -254,6 +254,17 @@ pub fn Hold.fresh_progress(self) -> Progress {
     }
   }
 
+  // The blocks from any one on count just the samples in their time.
+  prove every i in 0..@closed.size {
+    @closed[i..].sum(block => block.count)
+      == @samples.count(sample => @closed[i].from <= sample.time <= @closed[@closed.size - 1].to)
+  }
+
+  // From any that's followed by 19 more, they span at least that many blocks' time.
+  prove every i in 0..@closed.size - 19 {
+    @closed[@closed.size - 1].to - @closed[i].from >= @setup.block * 19
+  }
+
   settling.judge(@closed, @setup)
 }
 
