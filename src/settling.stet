@@ -191,8 +191,12 @@ pub spec fn is_reading_of(reading: Reading, blocks: [Block]) -> Bool {
 
 // Whether the force, and the drag if it's watched, are both the means of just these blocks.
 spec fn has_means_of(reading: Reading, blocks: [Block], setup: Setup) -> Bool {
-  force = Newtons.from_float(mean_of_blocks(blocks, :force), :half_even)
-  drag = Newtons.from_float(mean_of_blocks(blocks, :drag), :half_even)
+  // Each block is given the weight of the first.
+  weight = F64(blocks[0].count)
+  total = blocks.sum(block => block.total * (weight / F64(block.count)))
+  drag_total = blocks.sum(block => block.drag_total * (weight / F64(block.count)))
+  force = Newtons.from_float(total / (weight * F64(blocks.size)), :half_even)
+  drag = Newtons.from_float(drag_total / (weight * F64(blocks.size)), :half_even)
   force == some(Newtons(reading.force))
     and if reading.drag is some(found) {
       setup.drag is not none and drag == some(Newtons(found.value))
