@@ -233,7 +233,19 @@ fn samples_of(stretches: [Stretch]) -> List<Sample> {
   samples
 }
 
-test "a point is the plain average of its time, in which nothing moved" (stretches: List<Stretch>) {
+// The mean of each half second's mean. Each of those begins with a sample.
+fn plain_average(samples: [Sample], quantity: Quantity) -> F64 {
+  var means = List<F64>(), first = 0
+  while first < samples.size {
+    block = samples[first..].filter(sample => sample.time < samples[first].time + 0.5)
+    means.push(block.sum(sample => sample.value_of(quantity)) / F64(block.size))
+    first += block.size
+  }
+
+  means.sum() / F64(means.size)
+}
+
+fn expect_plain_averages(stretches: [Stretch]) {
   samples = samples_of([Stretch.quiet(60)] + stretches)
   points = watched(samples).results.points
   expect not points.is_empty()
@@ -241,9 +253,16 @@ test "a point is the plain average of its time, in which nothing moved" (stretch
     inside = samples.filter(sample => point.reading.from <= sample.time <= point.reading.to)
     expect inside.all(sample => not sample.is_moving and sample.speed == 50.0)
     expect inside.size == point.reading.count
-    mean = inside.sum(sample => sample.force) / F64(inside.size)
-    expect (mean - F64(point.reading.force)).abs() < 0.0051
+    expect (plain_average(inside, :force) - F64(point.reading.force)).abs() < 0.0051
   }
+}
+
+test "a point is the plain average of its time, in which nothing moved" (stretches: List<Stretch>) {
+  expect_plain_averages(stretches)
+}
+
+test "a block that a short silence has thinned counts as much as any" {
+  expect_plain_averages([:same_time, :noisy(1), :silence(10), :noisy(0), :same_time])
 }
 
 test "a point waits for whichever is slower to settle, and a move before then leaves none" {
@@ -305,8 +324,8 @@ test "a point's force and drag are plain averages of the same samples" (stretche
     inside = samples.filter(sample => point.reading.from <= sample.time <= point.reading.to)
     expect inside.all(sample => not sample.is_moving) and inside.size == point.reading.count
     drag = point.reading.drag else panic("drag is on")
-    expect (inside.sum(s => s.force) / F64(inside.size) - F64(point.reading.force)).abs() < 0.0051
-    expect (inside.sum(s => s.drag) / F64(inside.size) - F64(drag.value)).abs() < 0.0051
+    expect (plain_average(inside, :force) - F64(point.reading.force)).abs() < 0.0051
+    expect (plain_average(inside, :drag) - F64(drag.value)).abs() < 0.0051
   }
 }
 
