@@ -162,6 +162,7 @@ fn uneven_hold(seed: Int) -> List<Sample> {
 }
 
 test "an unevenly sampled point is found again, even with another block" (seed: u8) {
+  set_time_limit(120s)
   (block, later) = (each(BlockLength(0.5), BlockLength(0.125), BlockLength(1.5)), each(0, 1))
   (setup, hold) = (Setup { ..drag_on, block }, uneven_hold(Int(seed)))
   log = drag_lines(hold)

@@ -154,7 +154,29 @@ def thinned_day():
         assert filecmp.cmp("thin-results.csv", "day-results.csv", shallow=False)
 
 
+def uneven_hold():
+    """Five minutes in one hold, of which every other five seconds are at 1,000 samples a second."""
+    noise = random.Random(3)
+    with open("uneven.csv", "w") as log:
+        log.write(HEADER)
+        for ms in range(300_000):
+            is_burst = ms % 10_000 < 5000
+            if is_burst or ms % 50 == 0:
+                force = noise.gauss(1501 if is_burst else 1499, 10)
+                log.write(f"{ms / 1000:.3f},50,{force:.3f},0,wing\n")
+        log.write("300,50,1500,1,wing\n")
+
+    for block in ["0.5", "0.5", "2"]:
+        options = ["--target", "0.01", "--block", block]
+        with Monitor("uneven.csv", "uneven-results.csv", *options) as monitor:
+            monitor.wait_for("to grow")
+            monitor.finish("q")
+        (row,) = table("uneven-results.csv")
+        assert abs(float(row["force_n"]) - 1500) < 0.3, row
+
+
 live_log()
 whole_day()
 thinned_day()
 whole_day_with_drag()
+uneven_hold()
