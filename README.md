@@ -110,8 +110,8 @@ The log
 - A sample's time, speed, force and drag all come from its own line.
 
 Finding the columns, splitting a line into cells and reading each value are only tested. So are
-telling a later header from a sample, carrying the state from line to line, and forgetting it after a
-header or a garbled time.
+telling a later header or a `#` line from a sample, carrying the state and the last time from line to
+line, and forgetting the state after a header or a garbled time.
 
 Averages
 - A sample that's marked as moving is never added to an average, and it ends the hold. **If the log
