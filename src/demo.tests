@@ -1,5 +1,5 @@
 import ./baselines { Baselines }
-import ./helpers { drag_on }
+import ./helpers { drag_on, positions }
 import ./references { References }
 import ./results { Status }
 import ./setup { Setup }

@@ -30,46 +30,68 @@ pub fn results_of(points: [Point]) -> Results {
   all
 }
 
-// Samples of a still model at the test speed, ten to a second, from `start` until before `end`.
-pub fn still(start: Int, end: Int, position: Str, force: fn(F64) -> F64) -> List<Sample> {
-  List.filled_by((end - start) * 10, i => Sample {
-    time: Seconds(start) + Seconds.units(i * 100_000),
+// A still model at the test speed, from `start` until before `end`, at `rate` samples a second. Its
+// force and drag are functions of the seconds since `start`.
+pub fn shaped(
+  start: Int,
+  end: Int,
+  position: Str,
+  force: fn(F64) -> F64,
+  drag: fn(F64) -> F64 = usual_drag,
+  rate: Int = 20,
+) -> List<Sample> {
+  List.filled_by((end - start) * rate, i => Sample {
+    time: Seconds(start) + Seconds.units(i * 1_000_000 / rate),
     speed: 50.0,
-    force: force(F64(i) / 10.0),
+    force: force(F64(i) / F64(rate)),
+    drag: drag(F64(i) / F64(rate)),
     is_moving: false,
     position,
   })
 }
 
-// The force ripples about `force`, as a working balance's does, but each block averages just that.
-pub fn steady(start: Int, end: Int, position: Str = "wing", force: F64 = 1500.0) -> List<Sample> {
-  var samples = still(start, end, position, _ => force)
-  for i in 0..samples.size { samples[i].force += ripple(i) }
+pub fn steady(
+  start: Int,
+  end: Int,
+  position: Str = "wing",
+  force: F64 = 1500.0,
+  drag: F64 = 500.0,
+) -> List<Sample> {
+  shaped(start, end, position, t => about(force, t), t => about(drag, t))
+}
+
+// The force keeps exactly one value, as it does when the balance is stuck.
+pub fn frozen(start: Int, end: Int, position: Str = "wing") -> List<Sample> {
+  shaped(start, end, position, _ => 1503.0)
+}
+
+pub fn moving(start: Int, end: Int, position: Str = "", force: F64 = 0.0) -> List<Sample> {
+  steady(start, end, position, force).map(sample => Sample { ..sample, is_moving: true })
+}
+
+// Puts a second of movement before the hold, under the same name.
+pub fn after_move(hold: [Sample]) -> List<Sample> {
+  hold[..20].map(sample => Sample { ..sample, time: sample.time - 1, is_moving: true }) + hold
+}
+
+// Each has a name, a force and a drag, and is steady for 30 s after a second of movement.
+pub fn positions(plan: [(Str, F64, F64)]) -> List<Sample> {
+  var samples = List<Sample>()
+  for i, (name, force, drag) in plan {
+    samples += after_move(steady(i * 31 + 1, i * 31 + 31, name, force, drag))
+  }
+
   samples
 }
 
-// Any five in a row add up to zero.
-pub fn ripple(index: Int) -> F64 { [0.0, 0.125, -0.125, 0.25, -0.25][index % 5] }
-
-pub fn moving(start: Int, end: Int) -> List<Sample> {
-  still(start, end, "", _ => 0.0).map(sample => Sample { ..sample, is_moving: true })
+// Puts a baseline before and after these, which are to last from 31 s to 62 s.
+pub fn between_baselines(samples: [Sample]) -> List<Sample> {
+  after_move(steady(1, 31, "baseline")) + samples + after_move(steady(63, 93, "baseline"))
 }
 
-// Rises and falls by 3 N from one block to the next, which takes a while to average out.
-pub fn buffeted(second: F64) -> F64 {
-  if second % 1.0 < 0.45 { 1503.0 } else { 1497.0 }
-}
-
-pub fn watched(samples: [Sample], setup: Setup = Setup {}) -> Watch {
-  var monitor = Watch.new(setup)
-  for sample in samples { monitor.follow(sample) }
-  monitor
-}
-
-pub const log_header = "time_s,speed_mps,force_n,moving,position\n"
-
-pub fn log_lines(samples: [Sample]) -> Text {
-  samples.map(s => "{s.time},{s.speed},{s.force},{s.is_moving},{s.position}\n").join("")
+// A flap that adds 6 N of force and 1 N of drag, between two baselines.
+pub fn flap_test() -> List<Sample> {
+  between_baselines(after_move(steady(32, 62, "flap", 1506.0, 501.0)))
 }
 
 // A baseline, a better wing, a floor that makes no difference and a second baseline, with 0.01 N of
@@ -88,75 +110,44 @@ pub fn short_test() -> List<Sample> {
   samples
 }
 
-// Twenty samples a second, which alternate `swing` below and above `force`.
-pub fn stay(start: Int, end: Int, position: Str, force: F64, swing: F64 = 0.1) -> List<Sample> {
-  List.filled_by((end - start) * 20, i => Sample {
-    time: Seconds(start) + Seconds.units(i * 50_000),
-    speed: 50.0,
-    force: if i % 2 == 0 { force - swing } else { force + swing },
-    is_moving: false,
-    position,
-  })
+// Alternates 0.1 N below and above `value`, from one twentieth of a second to the next.
+pub fn about(value: F64, second: F64) -> F64 {
+  if (second * 20.0).round() % 2.0 == 0.0 { value - 0.1 } else { value + 0.1 }
 }
 
-// The same, but the model is moving for the first second.
-pub fn visit(start: Int, end: Int, position: Str, force: F64, swing: F64 = 0.1) -> List<Sample> {
-  stay(start, end, position, force, swing)
-    .map(sample => Sample { ..sample, is_moving: sample.time < Seconds(start + 1) })
+pub fn usual_drag(second: F64) -> F64 { about(500.0, second) }
+
+// Falls evenly by 20 N over the first 20 s, and is then about `value`.
+pub fn falling_to(value: F64, second: F64) -> F64 {
+  if second < 20.0 { value + 20.0 - second } else { about(value, second) }
 }
+
+// Is `swing` below and above `value` by turns, for half a second each.
+pub fn swinging(value: F64, second: F64, swing: F64 = 1.0) -> F64 {
+  if second % 1.0 < 0.5 { value - swing } else { value + swing }
+}
+
+// Swings so far that it takes a while to average out.
+pub fn buffeted(second: F64) -> F64 { swinging(1500.0, second, swing: 3.0) }
 
 pub const drag_on = Setup { drag: DragSetup { target: 0.2 } }
 
-// A second of movement, and then a hold of `length` seconds, at twenty samples a second. The force
-// and the drag are functions of the sample's number in the hold.
-pub fn drag_visit(
-  start: Int,
-  length: Int,
-  position: Str,
-  force: fn(Int) -> F64,
-  drag: fn(Int) -> F64,
-) -> List<Sample> {
-  List.filled_by((length + 1) * 20, i => Sample {
-    time: Seconds(start) + Seconds.units(i * 50_000),
-    speed: 50.0,
-    force: force(max(i - 20, 0)),
-    drag: drag(max(i - 20, 0)),
-    is_moving: i < 20,
-    position,
-  })
+pub fn watched(samples: [Sample], setup: Setup = Setup {}) -> Watch {
+  var monitor = Watch.new(setup)
+  for sample in samples { monitor.follow(sample) }
+  monitor
 }
 
-// Alternates 0.1 N either side of `value`.
-pub fn about(value: F64, index: Int) -> F64 {
-  if index % 2 == 0 { value - 0.1 } else { value + 0.1 }
-}
+pub const log_header = "time_s,speed_mps,force_n,moving,position\n"
 
-// Falls evenly by 20 N over the first 20 s, and is then about `value`.
-pub fn falling_to(value: F64, index: Int) -> F64 {
-  if index < 400 { value + F64(400 - index) / 20.0 } else { about(value, index) }
-}
-
-// Is 1 N below and above `value` by turns, for half a second each.
-pub fn swinging(value: F64, index: Int) -> F64 {
-  if index % 20 < 10 { value - 1.0 } else { value + 1.0 }
-}
-
-// A hold that's steady for 30 s.
-pub fn steady_visit(start: Int, position: Str, force: F64, drag: F64) -> List<Sample> {
-  drag_visit(start, 30, position, i => about(force, i), i => about(drag, i))
+pub fn log_lines(samples: [Sample]) -> Text {
+  samples.map(s => "{s.time},{s.speed},{s.force},{s.is_moving},{s.position}\n").join("")
 }
 
 pub const drag_header = "time_s,speed_mps,force_n,drag_n,moving,position\n"
 
 pub fn drag_lines(samples: [Sample]) -> Text {
   samples.map(s => "{s.time},{s.speed},{s.force},{s.drag},{s.is_moving},{s.position}\n").join("")
-}
-
-// A flap that adds 6 N of force and 1 N of drag, between two baselines.
-pub fn flap_test() -> List<Sample> {
-  steady_visit(0, "baseline", 1500.0, 500.0)
-    + steady_visit(31, "flap", 1506.0, 501.0)
-    + steady_visit(62, "baseline", 1500.0, 500.0)
 }
 
 // Empties `moving` and `position`, which are a line's last two cells, wherever both are as on the

@@ -5,8 +5,8 @@ import server/scenarios {
   HostProcess, becomes_true, read_file, run_command, set_disk_fault, start_command, write_file,
 }
 import ./helpers {
-  about, buffeted, drag_header, drag_lines, drag_visit, falling_to, flap_test, log_header,
-  log_lines, short_test, stay, steady, steady_visit, still, swinging, thinned, visit,
+  about, after_move, between_baselines, buffeted, drag_header, drag_lines, falling_to, flap_test,
+  frozen, log_header, log_lines, moving, positions, shaped, short_test, steady, swinging, thinned,
 }
 import ./results { Point }
 import ./samples { Sample }
@@ -41,15 +41,15 @@ fn append_text(text: Str) {
 fn append_to_log(from: Size, to: Size) { append_text(log_lines(short_test()[from..to])) }
 
 test "the screen follows the log as it grows, and says when it stops" with scenarios {
-  with_log(40, () => {
+  with_log(80, () => {
     program = start_watching()
     expect shows(program, "for the log to grow")
-    append_to_log(40, 50)
+    append_to_log(80, 100)
     expect shows(program, "SETTLING")
-    append_to_log(50, 150)
+    append_to_log(100, 300)
     expect shows(program, "MOVE ON")
     expect shows(program, "no samples for 2 s") and not screen(program).contains("MOVE ON")
-    append_to_log(150, 205)
+    append_to_log(300, 410)
     expect shows(program, "the model is moving")
     program.type_text("q")
     expect program.wait_for_exit(1s) == 0
@@ -65,10 +65,10 @@ test "one line that could hide a move takes the signal away, and says why" with 
     ("14.8,50,1500,0,baseline", "the log's clock has gone back"),
     ("15.0,50,1500,?,baseline", "a line of the log can't be read"),
   )
-  with_log(40, () => {
+  with_log(80, () => {
     program = start_watching()
     expect shows(program, "for the log to grow")
-    append_to_log(40, 150)
+    append_to_log(80, 300)
     expect shows(program, "MOVE ON")
     append_text("{line}\n")
     expect shows(program, reason) and not screen(program).contains("MOVE ON")
@@ -76,7 +76,7 @@ test "one line that could hide a move takes the signal away, and says why" with 
 }
 
 test "a log that has stopped never gives the signal" with scenarios {
-  with_log(150, () => {
+  with_log(300, () => {
     program = start_watching()
     expect shows(program, "NO DATA") and not program.terminal_output().contains("MOVE ON")
   })
@@ -84,16 +84,16 @@ test "a log that has stopped never gives the signal" with scenarios {
 
 test "a long log gives no signal either, until it grows" with scenarios {
   with_log(0, () => {
-    append_text(log_lines(steady(0, 2001)))
+    append_text(log_lines(steady(0, 1001)))
     program = start_watching()
     expect shows(program, "NO DATA") and not program.terminal_output().contains("MOVE ON")
-    append_text(log_lines(steady(2001, 2002)))
+    append_text(log_lines(steady(1001, 1002)))
     expect shows(program, "MOVE ON")
   })
 }
 
 test "a log that's replaced is reported, and its points are kept" with scenarios {
-  with_log(150, () => {
+  with_log(300, () => {
     program = start_watching()
     expect shows(program, "1500.00")
     write_file("log.csv", log_header)
@@ -113,13 +113,13 @@ test "the signal waits for the target and the block that were asked for" with sc
   with_log(0, () => {
     program = start_command("watch log.csv results.csv {options}", has_terminal: true)
     expect shows(program, "for the log to grow")
-    append_text(log_lines(still(0, 11, "wing", buffeted)))
+    append_text(log_lines(shaped(0, 11, "wing", buffeted)))
     expect shows(program, expected) and not screen(program).contains("Cut short")
   })
 }
 
 test "forces are scaled to --speed, and --better says which way is a gain" with scenarios {
-  with_log(400, () => {
+  with_log(800, () => {
     command = "watch log.csv results.csv --speed 51 --better less"
     program = start_command(command, has_terminal: true)
     expect shows(program, "wing")
@@ -133,7 +133,7 @@ test "forces are scaled to --speed, and --better says which way is a gain" with 
 }
 
 test "Ctrl-C isn't a success" with scenarios {
-  with_log(50, () => {
+  with_log(100, () => {
     program = start_watching()
     expect shows(program, "Settling Watch")
     program.type_text("\x03")
@@ -142,7 +142,7 @@ test "Ctrl-C isn't a success" with scenarios {
 }
 
 test "it says why it can't start" with scenarios {
-  with_log(50, () => {
+  with_log(100, () => {
     write_file("other.csv", "a,b\n")
     for (arguments, code, reason) in [
       ("watch log.csv results.csv", 1, "can't use the terminal"),
@@ -200,7 +200,7 @@ const all_decided: List<Text> = [
 ]
 
 test "decisions are saved, even just before quitting" with scenarios {
-  with_log(800, () => {
+  with_log(1600, () => {
     run_with_keys("aaraq")
     expect saved() == all_decided
     expect scenarios.holds(read_file("results.csv"), "1500.20,0.20,10.00,0.03,gain,bracketed")
@@ -209,7 +209,7 @@ test "decisions are saved, even just before quitting" with scenarios {
 
 test "after a kill or a signal, a restart carries on with each point once" with scenarios {
   // These are just after the second point is taken, during the next move and during the next hold.
-  stop = each(330, 410, 480)
+  stop = each(660, 820, 960)
   with_log(stop, () => {
     program = start_watching()
     expect shows(program, "wing")
@@ -218,16 +218,16 @@ test "after a kill or a signal, a restart carries on with each point once" with 
     program.signal(each(:kill, :term))
     expect program.wait_for_exit(5s) is not none
 
-    append_to_log(stop, 800)
+    append_to_log(stop, 1600)
     run_with_keys("raq")
     expect saved() == all_decided
   })
 }
 
 test "whatever the disk does, earlier decisions survive and no point is doubled" with scenarios {
-  with_log(400, () => {
+  with_log(800, () => {
     run_with_keys("aaq")
-    append_to_log(400, 800)
+    append_to_log(800, 1600)
     simulate(() => {
       program = start_watching()
       program.type_text("r")
@@ -249,7 +249,7 @@ fn with_wing(change: fn(Sample) -> Sample) -> Text {
 }
 
 test "a table isn't carried into another log" with scenarios {
-  with_log(400, () => {
+  with_log(800, () => {
     run_with_keys("aaq")
     before = read_file("results.csv")
     same = log_lines(short_test())
@@ -257,7 +257,7 @@ test "a table isn't carried into another log" with scenarios {
       "",
       with_wing(s => Sample { ..s, force: s.force + 0.1 }),
       with_wing(s => Sample { ..s, force: s.force + 0.02 }),
-      same.replace("25.000000,50,1510.2,false,wing\n", ""),
+      log_lines(short_test().filter(sample => sample.time != 25)),
       same.replace("false,wing", "true,wing"),
       // At half the speed, this scales to the same force.
       with_wing(s => Sample { ..s, speed: 25.0, force: s.force / 4.0 }),
@@ -270,7 +270,7 @@ test "a table isn't carried into another log" with scenarios {
 }
 
 test "a full disk is shown, and the save is made once there's room" with scenarios {
-  with_log(800, () => {
+  with_log(1600, () => {
     program = start_watching()
     expect shows(program, "floor")
     set_disk_fault(:full)
@@ -285,7 +285,7 @@ test "a full disk is shown, and the save is made once there's room" with scenari
 }
 
 test "of two monitors on one table, one saves, and the other prints its own" with scenarios {
-  with_log(800, () => {
+  with_log(1600, () => {
     programs = [start_watching(), start_watching()]
     expect programs.all(program => shows(program, "floor"))
     programs[0].type_text("aq")
@@ -302,7 +302,7 @@ test "of two monitors on one table, one saves, and the other prints its own" wit
 
 test "decisions aren't lost when an older table is saved over them after the last key"
     with scenarios {
-  with_log(800, () => {
+  with_log(1600, () => {
     program = start_watching()
     expect shows(program, "floor")
     older = read_file("results.csv") else panic("it's saved at the start")
@@ -321,7 +321,7 @@ type Steps = List<Step> where it.size <= 4
 
 test "whatever is done to the table, the decisions end up in it or printed" (steps: Steps)
     with scenarios {
-  with_log(800, () => {
+  with_log(1600, () => {
     program = start_watching()
     expect shows(program, "floor")
     first = read_file("results.csv") else panic("it's saved at the start")
@@ -354,12 +354,10 @@ test "whatever is done to the table, the decisions end up in it or printed" (ste
 
 test "a frozen balance gives no point, even if the air speed wanders" with scenarios {
   wander = each(0.0, 0.02)
-  flap = visit(31, 62, "flap", 1503.0, swing: 0.0)
+  flap = after_move(frozen(32, 62, "flap"))
     .map(sample => Sample { ..sample, speed: 50.0 + wander * (F64(sample.time) * 5.0).sin() })
   with_log(0, () => {
-    append_text(
-      log_lines(visit(0, 31, "baseline", 1500.0) + flap + visit(62, 93, "baseline", 1500.0))
-    )
+    append_text(log_lines(between_baselines(flap)))
     program = start_watching()
     expect shows(program, "NO DATA") and saved() == ["baseline pending", "baseline pending"]
     expect screen(program).contains("1 stuck hold") and not screen(program).contains("unsettled")
@@ -371,9 +369,9 @@ test "the banner says that the force is stuck, and measuring begins once it chan
   with_log(0, () => {
     program = start_watching()
     expect shows(program, "for the log to grow")
-    append_text(log_lines(visit(0, 7, "flap", 1503.0, swing: 0.0)))
+    append_text(log_lines(after_move(frozen(1, 7, "flap"))))
     expect shows(program, "the force is stuck")
-    append_text(log_lines(stay(7, 9, "flap", 1503.0, swing: 0.0) + stay(9, 39, "flap", 1510.0)))
+    append_text(log_lines(frozen(7, 9, "flap") + steady(9, 39, "flap", 1510.0)))
     expect shows(program, "MOVE ON")
     expect saved_points() is [point] and point.reading.force == 1510 and point.reading.from > 9
   })
@@ -388,7 +386,7 @@ test "a rejected point has no signal, even after a restart, until it's taken bac
   with_log(0, () => {
     first = start_watching()
     expect shows(first, "for the log to grow")
-    append_text(log_lines(visit(0, 15, "flap", 1500.0)))
+    append_text(log_lines(after_move(steady(1, 15, "flap"))))
     expect shows(first, "MOVE ON")
     first.type_text("r")
     expect shows_rejection(first)
@@ -397,7 +395,7 @@ test "a rejected point has no signal, even after a restart, until it's taken bac
 
     second = start_watching()
     expect shows(second, "for the log to grow")
-    append_text(log_lines(stay(15, 16, "flap", 1500.0)))
+    append_text(log_lines(steady(15, 16, "flap")))
     expect shows_rejection(second) and not second.terminal_output().contains("MOVE ON")
     second.type_text("\x1b[A" + each("u", "a"))
     expect shows(second, "MOVE ON")
@@ -405,7 +403,7 @@ test "a rejected point has no signal, even after a restart, until it's taken bac
 }
 
 test "0.0 and 1.0 under moving give the same table as 0 and 1, and 0.5 is damaged" with scenarios {
-  lines = log_lines(visit(0, 31, "baseline", 1500.0) + visit(31, 62, "flap", 1503.0))
+  lines = log_lines(positions([("baseline", 1500.0, 500.0), ("flap", 1503.0, 500.0)]))
   with_log(0, () => {
     var tables = List<Text?>()
     for point in ["", ".0"] {
@@ -424,9 +422,9 @@ test "0.0 and 1.0 under moving give the same table as 0 and 1, and 0.5 is damage
 }
 
 test "--settle leaves out a hold's opening, and a shorter hold ends unsettled" with scenarios {
-  flap = visit(0, 31, "flap", 1505.0) + stay(31, 61, "flap", 1500.0)
+  flap = after_move(steady(1, 31, "flap", 1505.0)) + steady(31, 61, "flap")
   with_log(0, () => {
-    append_text(log_lines(flap + visit(61, 87, "brief", 1500.0) + visit(87, 88, "next", 1500.0)))
+    append_text(log_lines(flap + after_move(steady(62, 87, "brief")) + moving(87, 88)))
     program = start_command("watch log.csv results.csv --settle 30", has_terminal: true)
     expect shows(program, "1 hold ended unsettled, last at brief")
     expect saved_points() is [point] and point.reading.force == 1500 and point.reading.from >= 31
@@ -435,10 +433,7 @@ test "--settle leaves out a hold's opening, and a shorter hold ends unsettled" w
 
 // Logs a flap between two baselines of 1500 N.
 fn log_flap(force: F64) {
-  samples = visit(0, 31, "baseline", 1500.0)
-    + visit(31, 62, "flap", force)
-    + visit(62, 93, "baseline", 1500.0)
-  append_text(log_lines(samples))
+  append_text(log_lines(between_baselines(after_move(steady(32, 62, "flap", force)))))
 }
 
 fn shows_row(program: HostProcess, row: Str) -> Bool {
@@ -522,9 +517,8 @@ test "a part is judged on its force, its drag and its net, and again at a restar
 }
 
 test "drag is corrected for its own drift, while both baselines are accepted" with scenarios {
-  samples = steady_visit(0, "baseline", 1500.0, 500.0)
-    + steady_visit(31, "duct", 1500.0, 500.0)
-    + steady_visit(62, "baseline", 1500.0, 502.0)
+  samples =
+    positions([("baseline", 1500.0, 500.0), ("duct", 1500.0, 500.0), ("baseline", 1500.0, 502.0)])
   with_drag_log(samples, () => {
     bracketed = table_after("--drag-target 0.2", "aaa")[2]
     expect bracketed.contains(",undecided,bracketed,")
@@ -565,7 +559,7 @@ test "a table with no points is given the columns that are asked for" with scena
 
 test "after a restart, the signal only carries on if the drag meets the present target"
     with scenarios {
-  hold = drag_visit(0, 15, "wing", i => about(1500.0, i), i => swinging(500.0, i))
+  hold = after_move(shaped(1, 16, "wing", t => about(1500.0, t), t => swinging(500.0, t)))
   with_drag_log([], () => {
     first = start_with("--drag-target 0.5")
     expect shows(first, "for the log to grow")
@@ -584,7 +578,7 @@ test "after a restart, the signal only carries on if the drag meets the present 
 }
 
 test "without --drag-target, drag_n is ignored even if it's stuck or empty" with scenarios {
-  hold = drag_visit(0, 30, "wing", i => about(1500.0, i), _ => 501.0)
+  hold = after_move(shaped(1, 31, "wing", t => about(1500.0, t), _ => 501.0))
   with_log(0, () => {
     append_text(log_lines(hold))
     expect table_after("").size == 2
@@ -596,7 +590,8 @@ test "without --drag-target, drag_n is ignored even if it's stuck or empty" with
 }
 
 test "drag is scaled to the test speed, and a line with none is damaged" with scenarios {
-  hold = steady_visit(0, "wing", 1560.6, 520.2).map(sample => Sample { ..sample, speed: 51.0 })
+  hold =
+    after_move(steady(1, 31, "wing", 1560.6, 520.2)).map(sample => Sample { ..sample, speed: 51.0 })
   with_drag_log(hold, () => {
     append_text("31,51,1560.6,,0,wing\n")
     expect shows(start_with("--drag-target 0.2"), "\n1 damaged line")
@@ -628,8 +623,8 @@ fn with_live_drag(story: fn(HostProcess)) {
 
 test "the banner names the one that's still falling, and the signal waits for it" with scenarios {
   (name, hold) = each(
-    ("drag", drag_visit(0, 80, "wing", i => about(1500.0, i), i => falling_to(500.0, i))),
-    ("force", drag_visit(0, 80, "wing", i => falling_to(1500.0, i), i => about(500.0, i))),
+    ("drag", after_move(shaped(1, 81, "wing", t => about(1500.0, t), t => falling_to(500.0, t)))),
+    ("force", after_move(shaped(1, 81, "wing", t => falling_to(1500.0, t)))),
   )
   with_live_drag(program => {
     append_text(drag_lines(hold[..321]))
@@ -650,7 +645,7 @@ test "the banner names the one that's still falling, and the signal waits for it
 }
 
 test "a drag that misses its target gives no signal, and the point is cut short" with scenarios {
-  hold = drag_visit(0, 15, "wing", i => about(1500.0, i), i => swinging(500.0, i))
+  hold = after_move(shaped(1, 16, "wing", t => about(1500.0, t), t => swinging(500.0, t)))
   with_live_drag(program => {
     append_text(drag_lines(hold))
     expect shows_banner(
@@ -665,9 +660,9 @@ test "a drag that misses its target gives no signal, and the point is cut short"
 
 test "the banner says which is stuck" with scenarios {
   (subject, hold) = each(
-    ("the drag is", drag_visit(0, 30, "wing", i => about(1500.0, i), _ => 501.0)),
-    ("the force is", drag_visit(0, 30, "wing", _ => 1500.0, i => about(501.0, i))),
-    ("the force and the drag are", drag_visit(0, 30, "wing", _ => 1500.0, _ => 501.0)),
+    ("the drag is", after_move(shaped(1, 31, "wing", t => about(1500.0, t), _ => 501.0))),
+    ("the force is", after_move(shaped(1, 31, "wing", _ => 1500.0, t => about(501.0, t)))),
+    ("the force and the drag are", after_move(shaped(1, 31, "wing", _ => 1500.0, _ => 501.0))),
   )
   with_live_drag(program => {
     append_text(drag_lines(hold))
@@ -730,8 +725,8 @@ fn saved_spans() -> List<Text> {
 }
 
 test "a thinned log is followed live, and again after a restart" with scenarios {
-  move = stay(0, 15, "flap", 1400.0).map(sample => Sample { ..sample, is_moving: true })
-  lines = thinned(log_lines(move + stay(15, 57, "flap", 1506.0))).lines().map(line => "{line}\n")
+  move = moving(0, 15, "flap", 1400.0)
+  lines = thinned(log_lines(move + steady(15, 57, "flap", 1506.0))).lines().map(line => "{line}\n")
   only_point: List<Text> = ["flap: 1506.00 N from 15.5 to 25.45"]
   with_log(0, () => {
     first = start_watching()
@@ -755,7 +750,8 @@ test "a thinned log is followed live, and again after a restart" with scenarios 
 
 test "a name beside an empty moving begins a position, and so does moving with no name"
     with scenarios {
-  samples = visit(0, 31, "flap", 1506.0) + stay(31, 61, "wing", 1503.0) + stay(61, 91, "", 1500.0)
+  samples =
+    after_move(steady(1, 31, "flap", 1506.0)) + steady(31, 61, "wing", 1503.0) + steady(61, 91, "")
   with_log(0, () => {
     append_text(thinned(log_lines(samples)).replace("false,wing", ",wing"))
     program = start_watching()
@@ -767,8 +763,8 @@ test "a name beside an empty moving begins a position, and so does moving with n
 
 test "lines that leave moving empty before any has given it are damaged" with scenarios {
   with_log(0, () => {
-    append_text(log_lines(stay(0, 2, "flap", 1500.0)).replace("false,flap", ","))
-    append_text(thinned(log_lines(stay(2, 32, "flap", 1500.0))))
+    append_text(log_lines(steady(0, 2, "flap")).replace("false,flap", ","))
+    append_text(thinned(log_lines(steady(2, 32, "flap"))))
     expect shows(start_watching(), "\n40 damaged lines")
     expect saved_spans() == ["flap: 1500.00 N from 2.5 to 12.45"]
   })
@@ -776,7 +772,7 @@ test "lines that leave moving empty before any has given it are damaged" with sc
 
 test "a thinned log needs no position column, but each line needs its force and speed"
     with scenarios {
-  named = log_header + thinned(log_lines(visit(0, 31, "flap", 1500.0)))
+  named = log_header + thinned(log_lines(after_move(steady(1, 31, "flap"))))
   with_log(0, () => {
     write_file("log.csv", named.lines().map(line => "{line.cut_last(',').0}\n").join(""))
     program = start_watching()
@@ -793,8 +789,10 @@ test "a move isn't averaged when the one line that tells of it is damaged" with 
     // The sample at 46 s is then the first under a new name, so it counts as part of the move.
     ("31,50,1400,?,flap", "300 damaged lines", "46.55 to 56.5"),
   )
-  move = stay(31, 46, "flap", 1400.0).map(sample => Sample { ..sample, is_moving: true })
-  log = thinned(log_lines(visit(0, 31, "baseline", 1500.0) + move + stay(46, 58, "flap", 1506.0)))
+  move = moving(31, 46, "flap", 1400.0)
+  log = thinned(
+    log_lines(after_move(steady(1, 31, "baseline")) + move + steady(46, 58, "flap", 1506.0))
+  )
   with_log(0, () => {
     append_text(log.replace(log_lines(move[..1]), "{line}\n"))
     expect shows(start_watching(), "\n{damaged}")
@@ -834,10 +832,10 @@ fn has_flap_gain() -> Bool {
 
 // The move to the flap lasts from 31 s to 46 s, at a steady force that's far from any point's.
 fn slow_move() -> List<Sample> {
-  visit(0, 31, "baseline", 1500.0)
-    + stay(31, 46, "flap", 1400.0).map(sample => Sample { ..sample, is_moving: true })
-    + stay(46, 76, "flap", 1506.0)
-    + visit(76, 107, "baseline", 1500.0)
+  after_move(steady(1, 31, "baseline"))
+    + moving(31, 46, "flap", 1400.0)
+    + steady(46, 76, "flap", 1506.0)
+    + after_move(steady(77, 107, "baseline"))
 }
 
 // The lines up to `end` seconds, without those from 31 s to 32.95 s.
@@ -889,14 +887,8 @@ test "a last point is found in lines that now lack the state, but gives no signa
 
 // A flap between two baselines. Its force and drag are functions of the time since it stopped.
 fn flap_with(force: fn(F64) -> F64, drag: fn(F64) -> F64) -> List<Sample> {
-  flap = drag_visit(
-    31,
-    30,
-    "flap",
-    i => about(force(F64(i) / 20.0), i),
-    i => about(drag(F64(i) / 20.0), i),
-  )
-  steady_visit(0, "baseline", 1500.0, 500.0) + flap + steady_visit(62, "baseline", 1500.0, 500.0)
+  flap = after_move(shaped(32, 62, "flap", t => about(force(t), t), t => about(drag(t), t)))
+  between_baselines(flap)
 }
 
 test "a force that keeps climbing or falling gives no point" with scenarios {
@@ -932,7 +924,7 @@ test "a drag that keeps climbing gives no point" with scenarios {
 fn noted_log(line: Str, has_drag: Bool = false) -> Text {
   var log = log_header.replace("\n", if has_drag { ",drag_n,note\n" } else { ",note\n" })
   for index, sample in flap_test() {
-    more = if has_drag { ",{about(500.0, index)}," } else { "," }
+    more = if has_drag { ",{about(500.0, F64(sample.time))}," } else { "," }
     log.add(if index == 620 { "{line}\n" } else { rounded_lines([sample], more) })
   }
 
@@ -963,7 +955,7 @@ test "a real header that lacks a column still costs the rest of the log" with sc
 // An unchanged car that shakes once a second. From `burst_ms` on, half a second of it is logged at
 // 1,000 samples a second.
 fn flap_with_burst(burst_ms: Int) -> List<Sample> {
-  var samples = visit(0, 31, "baseline", 1500.0)
+  var samples = List<Sample>()
   for ms in 31_000..62_000 {
     if ms % 50 != 0 and not (burst_ms <= ms < burst_ms + 500) { continue }
     samples.push(Sample {
@@ -975,7 +967,7 @@ fn flap_with_burst(burst_ms: Int) -> List<Sample> {
     })
   }
 
-  samples + visit(62, 93, "baseline", 1500.0)
+  between_baselines(samples)
 }
 
 test "a burst of faster samples makes no gain or loss" with scenarios {

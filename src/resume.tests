@@ -2,8 +2,8 @@ import io
 import random
 import system { FakeDisk }
 import ./helpers {
-  drag_header, drag_lines, drag_on, log_header, log_lines, moving, results_of, steady, still,
-  thinned,
+  drag_header, drag_lines, drag_on, frozen, log_header, log_lines, moving, results_of, shaped,
+  steady, thinned,
 }
 import ./results { Point }
 import ./setup { BlockLength }
@@ -31,7 +31,7 @@ fn points_after(log: Str, saved: [Point], setup: Setup = Setup {}) -> List<Point
 test "a very long hold that was cut short gives no second point after a restart" {
   var rng = random.new(1)
   setup = Setup { block: 0.1, target: 0.01 }
-  hold = still(0, each(2500..2503), "wing", _ => 1500.0 + 10.0 * rng.normal())
+  hold = shaped(0, each(2500..2503), "wing", _ => 1500.0 + 10.0 * rng.normal(), rate: 10)
   log = log_lines(hold + moving(2600, 2601))
   first = points_after(log, [], setup)
   expect first.size == 1 and points_after(log, first, setup) == first
@@ -39,7 +39,7 @@ test "a very long hold that was cut short gives no second point after a restart"
 
 test "a restart with a lower target carries on measuring, from after the last point" {
   var rng = random.new(1)
-  log = log_lines(still(0, 120, "wing", _ => 1500.0 + rng.normal()))
+  log = log_lines(shaped(0, 120, "wing", _ => 1500.0 + rng.normal(), rate: 10))
   first = points_after(log, [])
   second = points_after(log, first, Setup { target: 0.1 })
   expect first.size == 1 and second.size == 2 and second[0] == first[0]
@@ -50,7 +50,7 @@ test "a new wait at a restart keeps the saved points, and applies to the holds a
   log = log_lines(steady(0, 12) + moving(12, 13) + steady(13, 60))
   first = points_after(log, [])[..1]
   expect points_after(log, first, Setup { settle: 30 }).map(point => point.reading.from)
-    == [0.5, 43.6]  // The first sample under a new name counts as part of the move.
+    == [0.5, 43.55]  // The first sample under a new name counts as part of the move.
 }
 
 type Length = Int where 0 <= it <= 25
@@ -74,12 +74,12 @@ fn log_of(events: [Event]) -> Text {
       :quiet(length) | :noisy(length) => {
         noise = if event is :noisy(_) { 8.0 } else { 0.1 }
         log += log_lines(
-          still(time, time + length, position, _ => F64(index) + noise * rng.normal())
+          shaped(time, time + length, position, _ => F64(index) + noise * rng.normal(), rate: 10)
         )
         time += length
       }
       :frozen(length) => {
-        log += log_lines(still(time, time + length, position, _ => 999.0))
+        log += log_lines(shaped(time, time + length, position, _ => 999.0, rate: 10))
         time += length
       }
       :move => log += "{time},50,999,1,{position}\n"

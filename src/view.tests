@@ -2,7 +2,7 @@
 import csv
 import ./app { Link }
 import ./helpers {
-  about, buffeted, drag_on, drag_visit, flap_test, moving, short_test, steady, steady_visit, still,
+  about, after_move, buffeted, drag_on, flap_test, moving, positions, shaped, short_test, steady,
   swinging, watched,
 }
 import ./results_csv
@@ -30,9 +30,9 @@ fn screen_for(samples: [Sample]) -> Text {
 
 test "the banner follows a hold from the move to the signal" {
   expect screen_for(moving(0, 2)).contains("the model is moving")
-  expect screen_for(still(0, 6, "wing", buffeted)).contains("SETTLING")
+  expect screen_for(shaped(0, 6, "wing", buffeted)).contains("SETTLING")
 
-  averaging = screen_for(still(0, 11, "wing", buffeted))
+  averaging = screen_for(shaped(0, 11, "wing", buffeted))
   expect averaging.contains("AVERAGING")
     and averaging.contains("± 1.45 N, needs ± 0.50 · held 10 s")
 
@@ -43,9 +43,9 @@ test "the banner follows a hold from the move to the signal" {
 test "the banner counts down the wait, and the header has it unless it's 0" {
   (count, expected) = each(
     (1, "30 s left to wait"),
-    (181, "12 s left to wait"),
-    (300, " 1 s left to wait"),
-    (301, "held 30 s, and not yet steady"),
+    (361, "12 s left to wait"),
+    (600, " 1 s left to wait"),
+    (601, "held 30 s, and not yet steady"),
   )
   var app = App.new(watched(steady(0, 31)[..count], Setup { settle: 30 }))
   screen = screen_after(edit app, "")
@@ -92,8 +92,8 @@ test "taking a rejection back doesn't bring the signal back once the stay is bro
 }
 
 test "m neither drops nor repeats an old hold while the log is being caught up with" {
-  pressed = each(300, 330)  // These are just before and just after the second point is taken.
-  samples = short_test()[..330] + steady(33, 50, "wing", 1510.2)
+  pressed = each(600, 660)  // These are just before and just after the second point is taken.
+  samples = short_test()[..660] + steady(33, 50, "wing", 1510.2)
   var app = App.new(watched(samples[..pressed]))
   app.link = :catching_up
   _ = screen_after(edit app, "m")
@@ -102,7 +102,7 @@ test "m neither drops nor repeats an old hold while the log is being caught up w
 }
 
 test "holds that gave no point and damaged lines are counted" {
-  var app = App.new(watched(still(0, 5, "wing", buffeted)))
+  var app = App.new(watched(shaped(0, 5, "wing", buffeted)))
   app.watch.follow_damaged_line()
   expect screen_after(edit app, "")
     .contains("1 damaged line · 1 hold ended unsettled, last at wing")
@@ -137,21 +137,21 @@ test "taking a baseline back makes the corrections provisional again" {
 }
 
 test "a point that arrives doesn't take a key that was meant for the one before" {
-  var app = App.new(watched(short_test()[..200]))
-  for sample in short_test()[200..] { app.follow(sample) }
+  var app = App.new(watched(short_test()[..400]))
+  for sample in short_test()[400..] { app.follow(sample) }
   _ = screen_after(edit app, "r")
   expect app.points().map(point => point.status.name)
     == ["rejected", "pending", "pending", "pending"]
 }
 
 test "a hold shows in the last row, where it can't be accepted yet" {
-  var app = App.new(watched(still(0, 11, "wing", buffeted)))
+  var app = App.new(watched(shaped(0, 11, "wing", buffeted)))
   expect row_of(screen_after(edit app, "arub"), 1) == "1 wing 1500.00 1.45 holding"
   expect app.points().is_empty()
 }
 
 test "a point that was cut short says so" {
-  expect screen_for(still(0, 11, "wing", buffeted) + moving(11, 12)).contains("Cut short at 10 s.")
+  expect screen_for(shaped(0, 11, "wing", buffeted) + moving(11, 12)).contains("Cut short at 10 s.")
 }
 
 test "a number that's too wide for its column isn't shown in part" {
@@ -278,7 +278,7 @@ test "a screen of any size can be drawn" (columns: u8, rows: u8) {
 
 // The balance reads 20 N more the next morning, and the seams make no difference.
 test "a log whose clock restarts gives no false gain, and the screen says why it stops" {
-  var app = App.new(watched(short_test()[..400]))
+  var app = App.new(watched(short_test()[..800]))
   for i, position in ["baseline", "wing", "seams", "baseline"] {
     hold = moving(i * 20, i * 20 + 2) + steady(i * 20 + 2, i * 20 + 20, position, 1520.0)
     for sample in hold { app.follow(sample) }
@@ -290,7 +290,7 @@ test "a log whose clock restarts gives no false gain, and the screen says why it
   expect screen.contains("the log's clock restarted after point 2")
 }
 
-type SampleCount = Int where 130 <= it <= 800
+type SampleCount = Int where 260 <= it <= 1600
 
 test "wherever the clock restarts, no table mixes two clocks, and the screen says so" (
   stop: SampleCount,
@@ -314,8 +314,8 @@ test "wherever the clock restarts, no table mixes two clocks, and the screen say
 }
 
 test "the banner names both while both are holding things up, and the force if only that is" {
-  both = drag_visit(0, 11, "wing", i => swinging(1500.0, i), i => swinging(500.0, i))
-  force = drag_visit(0, 11, "wing", i => swinging(1500.0, i), i => about(500.0, i))
+  both = after_move(shaped(1, 12, "wing", t => swinging(1500.0, t), t => swinging(500.0, t)))
+  force = after_move(shaped(1, 12, "wing", t => swinging(1500.0, t)))
   (samples, detail) = each(
     (both[..21], "held 0 s, and the force and the drag are not yet steady for long enough"),
     (both[..200], "held 8 s, and the force and the drag are not yet steady for long enough"),
@@ -367,11 +367,12 @@ test "f passes over the net without an exchange, and isn't a key without drag" {
 }
 
 test "the drag list has the drag's own drift and repeatability, and the hold that's under way" {
-  samples = steady_visit(0, "baseline", 1500.0, 500.0)
-    + steady_visit(31, "duct", 1500.0, 500.0)
-    + steady_visit(62, "baseline", 1500.0, 502.0)
-    + steady_visit(93, "baseline", 1500.0, 500.0)
-    + drag_visit(124, 11, "wing", i => about(1500.0, i), i => swinging(500.0, i))
+  samples = positions([
+    ("baseline", 1500.0, 500.0),
+    ("duct", 1500.0, 500.0),
+    ("baseline", 1500.0, 502.0),
+    ("baseline", 1500.0, 500.0),
+  ]) + after_move(shaped(125, 136, "wing", t => about(1500.0, t), t => swinging(500.0, t)))
   var app = drag_app(samples, exchange: 3)
   drag = screen_after(edit app, "aaaaf{up}")
   expect row_of(drag, 3) == "3 baseline 502.00 0.01 baseline +2.00 N accepted"
@@ -421,9 +422,9 @@ test "the widest options, gains and name all fit 80 by 24, in every list" {
   drag = DragSetup { target: 10_000_000, repeat: 10_000_000, exchange: 1000 }
   setup = Setup { settle: 1, repeat: 10_000_000, drag }
   name = "x" + "翼".repeat(59)
-  samples = steady_visit(0, "baseline", 999_999.0, -999_999.0)
-    + drag_visit(31, 5, "brief", i => about(0.0, i), i => about(0.0, i))
-    + steady_visit(37, name, -999_999.0, 999_999.0)
+  samples = after_move(steady(1, 31, "baseline", 999_999.0, -999_999.0))
+    + after_move(steady(32, 37, "brief", 0.0, 0.0))
+    + after_move(steady(38, 68, name, -999_999.0, 999_999.0))
   var app = App.new(watched(samples, setup))
   screen = screen_after(edit app, "a" + "f".repeat(each(0..3)))
   words = screen.words().list().join(" ")
@@ -445,7 +446,7 @@ test "the widest options, gains and name all fit 80 by 24, in every list" {
 
 test "with drag on, the screen agrees with the saved table" (keys: Keys, better: Better) {
   setup = Setup { better, drag: DragSetup { target: 0.2, exchange: 2.5 } }
-  samples = flap_test() + steady_visit(93, "duct", 1499.0, 498.0)
+  samples = flap_test() + after_move(steady(94, 124, "duct", 1499.0, 498.0))
   var app = App.new(watched(samples, setup))
   for key in keys {
     screen = screen_after(edit app, "{key.typed}f")

@@ -1,17 +1,17 @@
 import random
 import ./helpers {
-  about, buffeted, drag_on, drag_visit, falling_to, moving, steady, steady_visit, still, swinging,
+  about, after_move, buffeted, drag_on, falling_to, frozen, moving, shaped, steady, swinging,
   watched,
 }
 import ./setup { BlockLength, DragSetup, Wait }
 import ./units { Seconds, Time }
 
 test "a point is taken once, as soon as the target is met" {
-  expect watched(steady(0, 11)[..105]).phase is :holding(_)
-  expect watched(steady(0, 11)[..106]).phase is :measured
+  expect watched(steady(0, 11)[..210]).phase is :holding(_)
+  expect watched(steady(0, 11)[..211]).phase is :measured
 
   monitor = watched(steady(0, 60))
-  reading = Reading { from: 0.5, to: 10.4, count: 100, force: 1500, uncertainty: 0.01 }
+  reading = Reading { from: 0.5, to: 10.45, count: 200, force: 1500, uncertainty: 0.01 }
   expect monitor.phase is :measured
   expect monitor.results.points == [Point { position: "wing", reading, is_baseline: false }]
 }
@@ -22,11 +22,11 @@ test "each position gives a point, and one named baseline is marked" {
   expect points.map(point => point.is_baseline) == [true, false]
 
   // The first sample under a new name counts as part of the move.
-  expect points[1].reading.force == 1510 and points[1].reading.from == 14.6
+  expect points[1].reading.force == 1510 and points[1].reading.from == 14.55
 }
 
 test "a hold that's ended early gives a less certain point, if it had settled" {
-  monitor = watched(still(0, 15, "wing", buffeted) + moving(15, 16))
+  monitor = watched(shaped(0, 15, "wing", buffeted) + moving(15, 16))
   expect monitor.results.points.size == 1 and monitor.results.points[0].reading.uncertainty > 1
   expect monitor.phase is :waiting(:moving) and monitor.missed.count == 0
 
@@ -44,8 +44,8 @@ test "anything that could hide a move ends the hold, and the signal to move on" 
     (Sample { ..next, speed: 47.4 }, Obstacle.off_speed),
     (Sample { ..next, speed: 52.6 }, Obstacle.off_speed),
     (Sample { ..next, speed: 0.0 }, Obstacle.off_speed),
-    (Sample { ..next, time: next.time + 0.41 }, Obstacle.gap),
-    (Sample { ..next, time: next.time - 0.11 }, Obstacle.clock_went_back),
+    (Sample { ..next, time: next.time + 0.46 }, Obstacle.gap),
+    (Sample { ..next, time: next.time - 0.06 }, Obstacle.clock_went_back),
   )
   expect watched(steady(0, end) + [sample]).phase is :waiting(found) and found == reason
 
@@ -60,8 +60,8 @@ test "air that's just 5% off, or a gap of just a block, ends nothing" {
   sample = each(
     Sample { ..next, speed: 47.5 },
     Sample { ..next, speed: 52.5 },
-    Sample { ..next, time: next.time + 0.4 },
-    Sample { ..next, time: next.time - 0.1 },
+    Sample { ..next, time: next.time + 0.45 },
+    Sample { ..next, time: next.time - 0.05 },
   )
   expect watched(steady(0, end) + [sample]).phase is not :waiting(_)
 }
@@ -99,7 +99,7 @@ test "a hold that's begun by m has the whole wait" {
 }
 
 test "a hold that ends during the wait ended unsettled, if it lasted a block" {
-  (count, missed) = each((5, 0), (6, 1), (299, 1))
+  (count, missed) = each((10, 0), (11, 1), (599, 1))
   monitor = watched(steady(0, 30)[..count] + moving(30, 31), Setup { settle: 30 })
   expect monitor.results.points.is_empty() and monitor.missed.count == missed
 }
@@ -110,16 +110,14 @@ test "a wait gives the point of a hold that began after it" (wait: Hundredths, s
   var rng = random.new(seed)
   settle = Seconds.units(wait * 10_000)
   noise = each(0.5, 8.0)  // With the larger, the point is cut short.
-  hold = still(0, 60, "wing", second => 20.0 * (-second / 4.0).exp() + noise * rng.normal())
+  hold = shaped(0, 60, "wing", t => 20.0 * (-t / 4.0).exp() + noise * rng.normal(), rate: 10)
   late = hold.filter(sample => sample.time >= settle)
   expect watched(hold + moving(60, 61), Setup { settle }).results.points
     == watched(late + moving(60, 61)).results.points
 }
 
-fn frozen(start: Int, end: Int) -> List<Sample> { still(start, end, "wing", _ => 1503.0) }
-
 test "a hold is dropped once its force has kept one value for ten blocks' time" {
-  (block, count) = each((BlockLength(0.5), 50), (BlockLength(0.1), 10), (BlockLength(2), 200))
+  (block, count) = each((BlockLength(0.5), 100), (BlockLength(0.1), 20), (BlockLength(2), 400))
   setup = Setup { block, settle: each(Wait(0), Wait(60)) }
   var monitor = watched(steady(0, 1) + frozen(1, 30)[..count], setup)
   expect monitor.phase is :holding(_) and monitor.stuck_holds == 0
@@ -129,7 +127,7 @@ test "a hold is dropped once its force has kept one value for ten blocks' time" 
 }
 
 test "a stuck hold gives no point, even if it had settled" {
-  settled = still(0, 15, "wing", buffeted)
+  settled = shaped(0, 15, "wing", buffeted)
   expect watched(settled + moving(15, 16)).results.points.size == 1
 
   monitor = watched(settled + frozen(15, 21) + moving(21, 22))
@@ -165,7 +163,7 @@ test "time outside the hold doesn't count toward a freeze" {
 
 test "a hold is dropped once its drag has kept one value for ten blocks' time, if drag is on" {
   wander = each(0.0, 0.02)
-  hold = drag_visit(0, 30, "wing", i => about(1500.0, i), _ => 501.0)
+  hold = after_move(shaped(1, 31, "wing", t => about(1500.0, t), _ => 501.0))
     .map(sample => Sample { ..sample, speed: 50.0 + wander * (F64(sample.time) * 5.0).sin() })
   expect watched(hold[..120], drag_on).phase is :holding(_)
   expect watched(hold[..121], drag_on).stuck == Stuck { drag: 501.0 }
@@ -177,13 +175,15 @@ test "a hold is dropped once its drag has kept one value for ten blocks' time, i
 }
 
 test "if both stick at once, that's one stuck hold, and each has to change" {
-  (force_thaws, drag_thaws) = each((200, 400), (400, 200))
-  hold = drag_visit(
-    0,
-    40,
-    "wing",
-    i => if i < force_thaws { 1500.0 } else { about(1500.0, i) },
-    i => if i < drag_thaws { 500.0 } else { about(500.0, i) },
+  (force_thaws, drag_thaws) = each((10.0, 20.0), (20.0, 10.0))
+  hold = after_move(
+    shaped(
+      1,
+      41,
+      "wing",
+      t => if t < force_thaws { 1500.0 } else { about(1500.0, t) },
+      t => if t < drag_thaws { 500.0 } else { about(500.0, t) },
+    )
   )
   expect watched(hold[..220], drag_on).stuck == Stuck { force: 1500.0, drag: 500.0 }
 
@@ -195,7 +195,7 @@ test "if both stick at once, that's one stuck hold, and each has to change" {
     monitor.follow(sample)
     expect monitor.phase is :waiting(:stuck)
     expect monitor.stuck
-      == if force_thaws == 200 { Stuck { drag: 500.0 } } else { Stuck { force: 1500.0 } }
+      == if force_thaws == 10.0 { Stuck { drag: 500.0 } } else { Stuck { force: 1500.0 } }
   }
 
   for sample in hold[420..] { monitor.follow(sample) }
@@ -267,9 +267,9 @@ test "a block that a short silence has thinned counts as much as any" {
 
 test "a point waits for whichever is slower to settle, and a move before then leaves none" {
   hold = if each(true, false) {
-    drag_visit(0, 80, "wing", i => about(1500.0, i), i => falling_to(500.0, i))
+    after_move(shaped(1, 81, "wing", t => about(1500.0, t), t => falling_to(500.0, t)))
   } else {
-    drag_visit(0, 80, "wing", i => falling_to(1500.0, i), i => about(500.0, i))
+    after_move(shaped(1, 81, "wing", t => falling_to(1500.0, t)))
   }
 
   expect watched(hold, drag_on).results.points is [point]
@@ -283,9 +283,9 @@ test "a point waits for whichever is slower to settle, and a move before then le
 
 test "a point waits for both targets, and is cut short if either is unmet" {
   hold = if each(true, false) {
-    drag_visit(0, 15, "wing", i => about(1500.0, i), i => swinging(500.0, i))
+    after_move(shaped(1, 16, "wing", t => about(1500.0, t), t => swinging(500.0, t)))
   } else {
-    drag_visit(0, 15, "wing", i => swinging(1500.0, i), i => about(500.0, i))
+    after_move(shaped(1, 16, "wing", t => swinging(1500.0, t)))
   }
 
   strict = Setup { target: 0.2, drag: DragSetup { target: 0.2 } }
@@ -299,7 +299,8 @@ test "a point waits for both targets, and is cut short if either is unmet" {
 }
 
 test "drag is scaled to the test speed, and left out during the wait" {
-  hold = steady_visit(0, "wing", 1560.6, 520.2).map(sample => Sample { ..sample, speed: 51.0 })
+  hold =
+    after_move(steady(1, 31, "wing", 1560.6, 520.2)).map(sample => Sample { ..sample, speed: 51.0 })
   settle = each(Wait(0), Wait(5))
   expect watched(hold, Setup { ..drag_on, settle }).results.points is [point]
     and point.reading.force == 1500
@@ -337,10 +338,10 @@ test "with drag off, a sample's drag changes nothing" (stretches: List<Stretch>)
 // The force starts 30 N off, and is buffeted by gusts that last about a fifth of a second.
 fn realistic_point(seed: Int, time_constant: F64) -> Reading {
   var rng = random.new(seed), gust = 0.0
-  samples = still(0, 150, "wing", second => {
+  samples = shaped(0, 150, "wing", second => {
     gust = 0.6 * gust + 1.6 * rng.normal()
     gust + 30.0 * (-second / time_constant).exp()
-  })
+  }, rate: 10)
 
   monitor = watched(samples)
   expect monitor.phase is :measured
