@@ -1,5 +1,5 @@
 import random
-import ./helpers { baseline_at, point_at, reading_at, results_of, steady }
+import ./helpers { baseline_at, point_at, reading_at, results_of }
 import ./results { Point, Status }
 
 fn compared(

@@ -1,5 +1,5 @@
 import ./baselines { Baselines }
-import ./helpers { drag_on, positions }
+import ./helpers { drag_on }
 import ./references { References }
 import ./results { Status }
 import ./setup { Setup }

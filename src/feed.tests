@@ -1,6 +1,6 @@
 import random
 import system { FakeDisk }
-import ./helpers { drag_on, moving }
+import ./helpers { drag_on }
 import ./units { Seconds }
 
 with Fs, Disk, FileInfo, FileControl = FakeDisk.new()

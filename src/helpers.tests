@@ -69,6 +69,11 @@ pub fn moving(start: Int, end: Int, position: Str = "", force: F64 = 0.0) -> Lis
   steady(start, end, position, force).map(sample => Sample { ..sample, is_moving: true })
 }
 
+// The forces as a balance that reads to three places would give them.
+pub fn rounded(samples: [Sample]) -> List<Sample> {
+  samples.map(sample => Sample { ..sample, force: (sample.force * 1000.0).round() / 1000.0 })
+}
+
 // Puts a second of movement before the hold, under the same name.
 pub fn after_move(hold: [Sample]) -> List<Sample> {
   hold[..20].map(sample => Sample { ..sample, time: sample.time - 1, is_moving: true }) + hold
@@ -139,15 +144,29 @@ pub fn watched(samples: [Sample], setup: Setup = Setup {}) -> Watch {
 }
 
 pub const log_header = "time_s,speed_mps,force_n,moving,position\n"
-
-pub fn log_lines(samples: [Sample]) -> Text {
-  samples.map(s => "{s.time},{s.speed},{s.force},{s.is_moving},{s.position}\n").join("")
-}
-
 pub const drag_header = "time_s,speed_mps,force_n,drag_n,moving,position\n"
 
-pub fn drag_lines(samples: [Sample]) -> Text {
-  samples.map(s => "{s.time},{s.speed},{s.force},{s.drag},{s.is_moving},{s.position}\n").join("")
+// A line for each sample, with the columns that `header` names. Any that a sample lacks is empty.
+pub fn log_lines(samples: [Sample], header: Str = log_header) -> Text {
+  names = header.trim().split(',').list()
+  samples.map(sample => names.map(name => cell_for(sample, name)).join(",") + "\n").join("")
+}
+
+fn cell_for(sample: Sample, column: Str) -> Text {
+  match column {
+    "time_s" => "{sample.time}"
+    "speed_mps" => "{sample.speed}"
+    "force_n" => "{sample.force}"
+    "drag_n" => "{sample.drag}"
+    "moving" => if sample.is_moving { "1" } else { "0" }
+    "position" => sample.position
+    else => ""
+  }
+}
+
+// The header, and then those lines.
+pub fn whole_log(samples: [Sample], header: Str = log_header) -> Text {
+  header + log_lines(samples, header)
 }
 
 // Empties `moving` and `position`, which are a line's last two cells, wherever both are as on the

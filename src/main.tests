@@ -5,8 +5,9 @@ import server/scenarios {
   HostProcess, becomes_true, read_file, run_command, set_disk_fault, start_command, write_file,
 }
 import ./helpers {
-  about, after_move, between_baselines, buffeted, drag_header, drag_lines, falling_to, flap_test,
-  frozen, log_header, log_lines, moving, positions, shaped, short_test, steady, swinging, thinned,
+  about, after_move, between_baselines, buffeted, drag_header, falling_to, flap_test, frozen,
+  log_header, log_lines, moving, positions, rounded, shaped, short_test, steady, swinging, thinned,
+  whole_log,
 }
 import ./results { Point }
 import ./samples { Sample }
@@ -29,7 +30,7 @@ fn start_watching() -> HostProcess {
 // A machine whose log has the first `count` samples of the short test.
 fn with_log(count: Size, story: fn()) {
   scenarios.run(main, autostart: false, () => {
-    write_file("log.csv", log_header + log_lines(short_test()[..count]))
+    write_file("log.csv", whole_log(short_test()[..count]))
     story()
   })
 }
@@ -258,7 +259,7 @@ test "a table isn't carried into another log" with scenarios {
       with_wing(s => Sample { ..s, force: s.force + 0.1 }),
       with_wing(s => Sample { ..s, force: s.force + 0.02 }),
       log_lines(short_test().filter(sample => sample.time != 25)),
-      same.replace("false,wing", "true,wing"),
+      same.replace(",0,wing", ",1,wing"),
       // At half the speed, this scales to the same force.
       with_wing(s => Sample { ..s, speed: 25.0, force: s.force / 4.0 }),
     )
@@ -407,7 +408,8 @@ test "0.0 and 1.0 under moving give the same table as 0 and 1, and 0.5 is damage
   with_log(0, () => {
     var tables = List<Text?>()
     for point in ["", ".0"] {
-      flagged = lines.replace("false", "0{point}").replace("true", "1{point}")
+      flagged = lines.replace(",0,", ",0{point},").replace(",1,", ",1{point},")
+      expect flagged.count(",0{point},") == 1200 and flagged.count(",1{point},") == 40
       write_file("log.csv", log_header + flagged + "62,50,1503,0.5,flap\n")
       write_file("results.csv", "")
       program = start_watching()
@@ -478,7 +480,7 @@ test "the demo takes a point, and prints its table at the end" with scenarios {
 
 fn with_drag_log(samples: [Sample], story: fn()) {
   with_log(0, () => {
-    write_file("log.csv", drag_header + drag_lines(samples))
+    write_file("log.csv", whole_log(samples, drag_header))
     story()
   })
 }
@@ -542,7 +544,7 @@ test "a restart is refused if drag is turned on or off, or the log's drag differ
     _ = table_after(first, "aaa")
     before = read_file("results.csv")
     other = flap_test().map(sample => Sample { ..sample, drag: sample.drag + added_drag })
-    write_file("log.csv", drag_header + drag_lines(other))
+    write_file("log.csv", whole_log(other, drag_header))
     outcome = run_command("watch log.csv results.csv {second}")
     expect outcome.exit_code == 1 and outcome.stderr.contains(reason)
     expect read_file("results.csv") == before
@@ -563,7 +565,7 @@ test "after a restart, the signal only carries on if the drag meets the present 
   with_drag_log([], () => {
     first = start_with("--drag-target 0.5")
     expect shows(first, "for the log to grow")
-    append_text(drag_lines(hold[..240]))
+    append_text(log_lines(hold[..240], drag_header))
     expect shows(first, "MOVE ON")
     first.type_text("q")
     expect first.wait_for_exit(1s) == 0
@@ -571,7 +573,7 @@ test "after a restart, the signal only carries on if the drag meets the present 
     (target, signal) = each((0.2, "SETTLING"), (0.48, "SETTLING"), (0.49, "MOVE ON"))
     second = start_with("--drag-target {target}")
     expect shows(second, "for the log to grow")
-    append_text(drag_lines(hold[240..]))
+    append_text(log_lines(hold[240..], drag_header))
     expect shows(second, signal)
     expect second.terminal_output().contains("MOVE ON") == (signal == "MOVE ON")
   })
@@ -583,7 +585,7 @@ test "without --drag-target, drag_n is ignored even if it's stuck or empty" with
     append_text(log_lines(hold))
     expect table_after("").size == 2
     plain = read_file("results.csv")
-    write_file("log.csv", drag_header + drag_lines(hold).replace(",501,", each(",501,", ",,")))
+    write_file("log.csv", whole_log(hold, drag_header).replace(",501,", each(",501,", ",,")))
     write_file("results.csv", "")
     expect table_after("").size == 2 and read_file("results.csv") == plain
   })
@@ -627,17 +629,17 @@ test "the banner names the one that's still falling, and the signal waits for it
     ("force", after_move(shaped(1, 81, "wing", t => falling_to(1500.0, t)))),
   )
   with_live_drag(program => {
-    append_text(drag_lines(hold[..321]))
+    append_text(log_lines(hold[..321], drag_header))
     expect shows_banner(
       program,
       "SETTLING: held 15 s, and the {name} is not yet steady for long enough",
     )
     expect not program.terminal_output().contains("MOVE ON")
     if each(true, false) {
-      append_text(drag_lines(hold[321..]))
+      append_text(log_lines(hold[321..], drag_header))
       expect shows_banner(program, "MOVE ON: point 1 is 1500.00 ± 0.01 N, drag 500.00 ± 0.01 N")
     } else {
-      append_text(drag_lines([Sample { ..hold[321], is_moving: true }]))
+      append_text(log_lines([Sample { ..hold[321], is_moving: true }], drag_header))
       expect shows(program, "1 hold ended unsettled")
       expect read_file("results.csv") is some(text) and text.lines().size == 1
     }
@@ -647,7 +649,7 @@ test "the banner names the one that's still falling, and the signal waits for it
 test "a drag that misses its target gives no signal, and the point is cut short" with scenarios {
   hold = after_move(shaped(1, 16, "wing", t => about(1500.0, t), t => swinging(500.0, t)))
   with_live_drag(program => {
-    append_text(drag_lines(hold))
+    append_text(log_lines(hold, drag_header))
     expect shows_banner(
       program,
       "AVERAGING: drag ± 0.40 N, needs ± 0.20 · held 14 s, first 1 s discarded",
@@ -665,7 +667,7 @@ test "the banner says which is stuck" with scenarios {
     ("the force and the drag are", after_move(shaped(1, 31, "wing", _ => 1500.0, _ => 501.0))),
   )
   with_live_drag(program => {
-    append_text(drag_lines(hold))
+    append_text(log_lines(hold, drag_header))
     expect shows_banner(program, "WAITING: {subject} stuck at one value, so check the balance")
     expect screen(program).contains("1 stuck hold")
     expect read_file("results.csv") is some(text) and text.lines().size == 1
@@ -709,7 +711,7 @@ test "a thinned log gives the same table as the whole log" with scenarios {
 }
 
 test "so it does with drag on" with scenarios {
-  (whole, options) = (drag_lines(flap_test()), "--drag-target 0.2 --exchange 3")
+  (whole, options) = (log_lines(flap_test(), drag_header), "--drag-target 0.2 --exchange 3")
   with_log(0, () => {
     text = accepted_table(drag_header + thinned(whole), options)
     expect text.lines()[2].replace(`"`, "").ends_with(",3.00,0.12,gain,3.00")
@@ -753,7 +755,7 @@ test "a name beside an empty moving begins a position, and so does moving with n
   samples =
     after_move(steady(1, 31, "flap", 1506.0)) + steady(31, 61, "wing", 1503.0) + steady(61, 91, "")
   with_log(0, () => {
-    append_text(thinned(log_lines(samples)).replace("false,wing", ",wing"))
+    append_text(thinned(log_lines(samples)).replace(",0,wing", ",,wing"))
     program = start_watching()
     expect shows(program, "NO DATA") and not screen(program).contains("damaged")
     expect saved_points().map(point => "{point.position}: {point.reading.force}")
@@ -763,7 +765,7 @@ test "a name beside an empty moving begins a position, and so does moving with n
 
 test "lines that leave moving empty before any has given it are damaged" with scenarios {
   with_log(0, () => {
-    append_text(log_lines(steady(0, 2, "flap")).replace("false,flap", ","))
+    append_text(log_lines(steady(0, 2, "flap")).replace(",0,flap", ",,"))
     append_text(thinned(log_lines(steady(2, 32, "flap"))))
     expect shows(start_watching(), "\n40 damaged lines")
     expect saved_spans() == ["flap: 1500.00 N from 2.5 to 12.45"]
@@ -798,16 +800,6 @@ test "a move isn't averaged when the one line that tells of it is damaged" with 
     expect shows(start_watching(), "\n{damaged}")
     expect saved_spans() == ["baseline: 1500.00 N from 1.5 to 11.45", "flap: 1506.00 N from {span}"]
   })
-}
-
-// A line for each sample, with its time and force to three places. `more` gives any further cells.
-fn rounded_lines(samples: [Sample], more: Str = "") -> Text {
-  samples
-    .map(s => {
-      flag = if s.is_moving { 1 } else { 0 }
-      "{F64(s.time).to_fixed(3)},50,{s.force.to_fixed(3)},{flag},{s.position}{more}\n"
-    })
-    .join("")
 }
 
 // Reads a finished log, and accepts every point. Returns the screen's count of what went wrong.
@@ -845,11 +837,11 @@ fn with_loss(lines: Str, end: Int = 107) -> Text {
 }
 
 test "losing the start of a move costs a thinned log that move, and no more" with scenarios {
-  whole = rounded_lines(slow_move())
+  whole = log_lines(slow_move())
   (log, troubles) = each(
     (with_loss(thinned(whole)), "260 damaged lines"),
     (with_loss(whole), ""),
-    (thinned(whole).replace("31.000,50,1399.900,1,flap\n", "31"), "299 damaged lines"),
+    (thinned(whole).replace("31.000000,50,1399.9,1,flap\n", "31"), "299 damaged lines"),
   )
   with_log(0, () => {
     expect troubles_in(log_header + log) == troubles and has_flap_gain()
@@ -860,7 +852,7 @@ test "after such a loss there's no signal, and the banner waits for moving" with
   with_log(0, () => {
     program = start_watching()
     expect shows(program, "for the log to grow")
-    append_text(with_loss(thinned(rounded_lines(slow_move())), end: 45))
+    append_text(with_loss(thinned(log_lines(slow_move())), end: 45))
     expect shows_banner(program, "WAITING: for the log to give `moving`")
     expect saved() == ["baseline pending"] and not program.terminal_output().contains("MOVE ON")
     append_text("45.000,50,,,\n")
@@ -871,12 +863,12 @@ test "after such a loss there's no signal, and the banner waits for moving" with
 test "a last point is found in lines that now lack the state, but gives no signal" with scenarios {
   with_log(0, () => {
     // The table has the false baseline that the loss would give if the state were carried over it.
-    still_after_loss = rounded_lines(slow_move()).replace(",1,flap", ",0,baseline")
+    still_after_loss = log_lines(slow_move()).replace(",1,flap", ",0,baseline")
     expect troubles_in(log_header + with_loss(still_after_loss, end: 45)) == ""
     before = saved_points()
     expect before is [_, last] and last.reading.force == 1400
 
-    write_file("log.csv", log_header + with_loss(thinned(rounded_lines(slow_move())), end: 45))
+    write_file("log.csv", log_header + with_loss(thinned(log_lines(slow_move())), end: 45))
     program = start_watching()
     expect shows(program, "for the log to grow")
     append_text("45.000,50,1400,0,baseline\n45.050,50,1400.1,,\n")
@@ -888,7 +880,7 @@ test "a last point is found in lines that now lack the state, but gives no signa
 // A flap between two baselines. Its force and drag are functions of the time since it stopped.
 fn flap_with(force: fn(F64) -> F64, drag: fn(F64) -> F64) -> List<Sample> {
   flap = after_move(shaped(32, 62, "flap", t => about(force(t), t), t => about(drag(t), t)))
-  between_baselines(flap)
+  between_baselines(rounded(flap))
 }
 
 test "a force that keeps climbing or falling gives no point" with scenarios {
@@ -896,8 +888,7 @@ test "a force that keeps climbing or falling gives no point" with scenarios {
     each((5.0, 0.07, 0.0), (0.0, 0.0, 0.007), (0.0, 0.0, 0.05), (0.0, 0.0, -0.05))
   samples = flap_with(t => 1500.0 + upset * (-t).exp() + slope * t + curve * t * t, _ => 500.0)
   with_log(0, () => {
-    expect troubles_in(log_header + rounded_lines(samples))
-      == "1 hold ended unsettled, last at flap"
+    expect troubles_in(whole_log(samples)) == "1 hold ended unsettled, last at flap"
     expect saved() == ["baseline accepted", "baseline accepted"]
   })
 }
@@ -905,7 +896,7 @@ test "a force that keeps climbing or falling gives no point" with scenarios {
 test "an upset that dies away still gives one" with scenarios {
   samples = flap_with(t => 1500.0 + 5.0 * (-t).exp(), _ => 500.0)
   with_log(0, () => {
-    expect troubles_in(log_header + rounded_lines(samples)) == ""
+    expect troubles_in(whole_log(samples)) == ""
     expect saved_points() is [_, flap, _] and flap.reading.force == 1500
   })
 }
@@ -913,7 +904,7 @@ test "an upset that dies away still gives one" with scenarios {
 test "a drag that keeps climbing gives no point" with scenarios {
   samples = flap_with(_ => 1506.0, t => 500.0 + 5.0 * (-t).exp() + 0.07 * t)
   with_log(0, () => {
-    expect troubles_in(drag_header + drag_lines(samples), "--drag-target 0.5")
+    expect troubles_in(whole_log(samples, drag_header), "--drag-target 0.5")
       == "1 hold ended unsettled, last at flap"
     expect read_file("results.csv") is some(text) and not text.contains("flap")
   })
@@ -922,13 +913,8 @@ test "a drag that keeps climbing gives no point" with scenarios {
 // A flap of 6 N between two baselines, with `line` in place of the one at 31 s, which begins a
 // move. The log has an empty note, and before that a steady drag if it's asked for.
 fn noted_log(line: Str, has_drag: Bool = false) -> Text {
-  var log = log_header.replace("\n", if has_drag { ",drag_n,note\n" } else { ",note\n" })
-  for index, sample in flap_test() {
-    more = if has_drag { ",{about(500.0, F64(sample.time))}," } else { "," }
-    log.add(if index == 620 { "{line}\n" } else { rounded_lines([sample], more) })
-  }
-
-  log
+  header = log_header.replace("\n", if has_drag { ",drag_n,note\n" } else { ",note\n" })
+  whole_log(flap_test()[..620], header) + "{line}\n" + log_lines(flap_test()[621..], header)
 }
 
 test "a note, a position or a comment that names columns costs just its own line" with scenarios {
@@ -967,11 +953,11 @@ fn flap_with_burst(burst_ms: Int) -> List<Sample> {
     })
   }
 
-  between_baselines(samples)
+  between_baselines(rounded(samples))
 }
 
 test "a burst of faster samples makes no gain or loss" with scenarios {
-  log = log_header + rounded_lines(flap_with_burst(each(37_000, 37_500)))
+  log = whole_log(flap_with_burst(each(37_000, 37_500)))
   with_log(0, () => {
     expect troubles_in(log) == ""
     expect saved_points() is [_, flap, _] and flap.reading.force == 1500
@@ -982,16 +968,14 @@ test "a burst of faster samples makes no gain or loss" with scenarios {
 test "a restart finds a last point that has a burst in it, and adds no other" with scenarios {
   samples = flap_with_burst(37_000).filter(sample => sample.time < 50)
   with_log(0, () => {
-    expect troubles_in(log_header + rounded_lines(samples)) == ""
+    expect troubles_in(whole_log(samples)) == ""
     before = saved_points()
     expect before is [_, flap] and flap.reading.force == 1500
     expect table_after("").size == 3 and saved_points() == before
   })
 }
 
-fn usual_log_ending(ending: Str) -> Text {
-  (log_header + rounded_lines(flap_test())).replace("\n", ending)
-}
+fn usual_log_ending(ending: Str) -> Text { whole_log(flap_test()).replace("\n", ending) }
 
 test "a log whose lines end in a bare CR is refused, and no table is written" with scenarios {
   with_log(0, () => {

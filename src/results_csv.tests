@@ -1,4 +1,4 @@
-import ./helpers { baseline_at, drag_on, moving, point_at, results_of, with_drag }
+import ./helpers { baseline_at, drag_on, point_at, results_of, with_drag }
 import ./setup { DragSetup }
 
 fn example() -> Text {

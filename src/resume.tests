@@ -2,8 +2,7 @@ import io
 import random
 import system { FakeDisk }
 import ./helpers {
-  drag_header, drag_lines, drag_on, frozen, log_header, log_lines, moving, results_of, shaped,
-  steady, thinned,
+  drag_header, drag_on, frozen, log_header, log_lines, moving, results_of, shaped, steady, thinned,
 }
 import ./results { Point }
 import ./setup { BlockLength }
@@ -165,7 +164,7 @@ test "an unevenly sampled point is found again, even with another block" (seed: 
   set_time_limit(120s)
   (block, later) = (each(BlockLength(0.5), BlockLength(0.125), BlockLength(1.5)), each(0, 1))
   (setup, hold) = (Setup { ..drag_on, block }, uneven_hold(Int(seed)))
-  log = drag_lines(hold)
+  log = log_lines(hold, drag_header)
   first = points_after(log, [], setup)
   expect first.size == 1
   expect points_after(log, first, Setup { ..setup, block: block + Seconds(later) }) == first
@@ -175,8 +174,8 @@ test "it isn't found in a log whose force or drag differs" {
   hold = uneven_hold(1)
   (force, drag) = each((0.3, 0.0), (0.0, 0.1))
   other = hold.map(s => Sample { ..s, force: s.force + force, drag: s.drag + drag })
-  first = points_after(drag_lines(hold), [], drag_on)
-  expect points_after(drag_lines(other), first, drag_on) fails Unusable { .. }
+  first = points_after(log_lines(hold, drag_header), [], drag_on)
+  expect points_after(log_lines(other, drag_header), first, drag_on) fails Unusable { .. }
 }
 
 test "a point that was saved as the plain mean of uneven samples is found and kept" {

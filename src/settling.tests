@@ -1,5 +1,5 @@
 import random
-import ./helpers { drag_on, moving }
+import ./helpers { drag_on }
 import ./setup { DragSetup }
 
 // Blocks of one sample each, a second apart.
