@@ -26,7 +26,7 @@ test "the crew waits for a decision, and repeats a position that was rejected" {
   expect positions == ["baseline", "rear wing +1", "rear wing +1", "taped seams"]
 }
 
-test "the true gains are found in spite of drift" {
+test "the demo's true gains are found in spite of drift" {
   var within = 0, undecided = 0
   for seed in 0..50 {
     app = played(seed, List.filled(7, Status.accepted))
@@ -45,7 +45,7 @@ test "the true gains are found in spite of drift" {
   expect within >= 180 and undecided >= 45
 }
 
-test "so are the true changes in drag" {
+test "the demo's true changes in drag are found in spite of drift" {
   var within = 0
   for seed in 0..50 {
     app = played(seed, List.filled(7, Status.accepted), drag_on)

@@ -1,3 +1,4 @@
+import math { tau }
 import ./results { Point, Results, Status }
 import ./samples { Sample }
 import ./settling { Average, Reading }
@@ -97,6 +98,24 @@ pub fn between_baselines(samples: [Sample]) -> List<Sample> {
 // A flap that adds 6 N of force and 1 N of drag, between two baselines.
 pub fn flap_test() -> List<Sample> {
   between_baselines(after_move(steady(32, 62, "flap", 1506.0, 501.0)))
+}
+
+// An unchanged car that shakes once a second. From `burst_ms` on, half a second of it is logged at
+// 1,000 samples a second.
+pub fn flap_with_burst(burst_ms: Int) -> List<Sample> {
+  var samples = List<Sample>()
+  for ms in 31_000..62_000 {
+    if ms % 50 != 0 and not (burst_ms <= ms < burst_ms + 500) { continue }
+    samples.push(Sample {
+      time: Seconds.units(ms * 1000),
+      speed: 50.0,
+      force: 1500.0 + 1.2 * (tau * F64(ms - 32_000) / 1000.0).sin(),
+      is_moving: ms < 32_000,
+      position: "flap",
+    })
+  }
+
+  between_baselines(rounded(samples))
 }
 
 // A baseline, a better wing, a floor that makes no difference and a second baseline, with 0.01 N of

@@ -81,7 +81,7 @@ test "drag has its own drift, and is provisional along with the force and the ne
   expect unsure.drag?.is_provisional == true and unsure.net?.is_provisional == true
 }
 
-test "how well the baselines repeat is worked out for each separately" {
+test "how well the baselines repeat is worked out separately for the force and the drag" {
   points = [
     with_drag(baseline_at(0, 1500), 500),
     with_drag(baseline_at(100, 1503), 503),

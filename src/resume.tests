@@ -113,7 +113,7 @@ fn drag_log_of(events: [Event]) -> Text {
     .join("")
 }
 
-test "so does a restart with drag on" (events: Events) {
+test "with drag on, a restart gives the points of a run that never stopped" (events: Events) {
   setup = each(drag_on, Setup { ..drag_on, settle: 1 })
   log = drag_log_of([Event.quiet(15), :move, :noisy(25)] + events + [Event.move])
   all = points_after(log, [], setup)
@@ -170,7 +170,7 @@ test "an unevenly sampled point is found again, even with another block" (seed: 
   expect points_after(log, first, Setup { ..setup, block: block + Seconds(later) }) == first
 }
 
-test "it isn't found in a log whose force or drag differs" {
+test "an unevenly sampled point isn't found in a log whose force or drag differs" {
   hold = uneven_hold(1)
   (force, drag) = each((0.3, 0.0), (0.0, 0.1))
   other = hold.map(s => Sample { ..s, force: s.force + force, drag: s.drag + drag })

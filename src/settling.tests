@@ -176,7 +176,7 @@ fn blocks_of_both(count: Size, force: fn(F64) -> F64, drag: fn(F64) -> F64) -> L
     .map(block => Block { ..block, drag_total: drag(F64(block.from)) })
 }
 
-test "the longer opening is discarded from both" {
+test "the longer opening is discarded from both the force and the drag" {
   (force_step, drag_step) = each((10.0, 2.0), (2.0, 10.0))
   blocks = blocks_of_both(
     35,
@@ -188,7 +188,7 @@ test "the longer opening is discarded from both" {
     == :settled(Reading { from: 15, to: 34, count: 20, force: 1500, uncertainty: 0.01, drag })
 }
 
-test "a creep is judged against its own target" {
+test "the force and the drag are each judged for a creep against their own target" {
   // This one moves by 0.2 N from one half to the other.
   blocks = blocks_of_both(80, at => at * 0.0195, at => at * 0.0195)
   expect judge(blocks, drag_on) == :unsettled(:drag)

@@ -313,7 +313,7 @@ test "wherever the clock restarts, no table mixes two clocks, and the screen say
   expect screen_after(edit app, "").contains("the log's clock restarted")
 }
 
-test "the banner names both while both are holding things up, and the force if only that is" {
+test "the banner names the force and the drag, or just the force, while they hold things up" {
   both = after_move(shaped(1, 12, "wing", t => swinging(1500.0, t), t => swinging(500.0, t)))
   force = after_move(shaped(1, 12, "wing", t => swinging(1500.0, t)))
   (samples, detail) = each(

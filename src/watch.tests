@@ -174,7 +174,7 @@ test "a hold is dropped once its drag has kept one value for ten blocks' time, i
   expect watched(hold + moving(31, 32)).results.points.size == 1
 }
 
-test "if both stick at once, that's one stuck hold, and each has to change" {
+test "if the force and the drag stick at once, that's one stuck hold, and each has to change" {
   (force_thaws, drag_thaws) = each((10.0, 20.0), (20.0, 10.0))
   hold = after_move(
     shaped(
