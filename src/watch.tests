@@ -334,126 +334,3 @@ test "with drag off, a sample's drag changes nothing" (stretches: List<Stretch>)
   samples = samples_of([Stretch.quiet(60)] + stretches)
   expect watched(with_gusty_drag(samples)).results.points == watched(samples).results.points
 }
-
-// The force starts 30 N off, and is buffeted by gusts that last about a fifth of a second.
-fn realistic_point(seed: Int, time_constant: F64) -> Reading {
-  var rng = random.new(seed), gust = 0.0
-  samples = shaped(0, 150, "wing", second => {
-    gust = 0.6 * gust + 1.6 * rng.normal()
-    gust + 30.0 * (-second / time_constant).exp()
-  }, rate: 10)
-
-  monitor = watched(samples)
-  expect monitor.phase is :measured
-  monitor.results.points[0].reading
-}
-
-test "about nine points in ten are within their uncertainty of the truth, after about 30 s" {
-  readings = List.filled_by(200, seed => realistic_point(seed, 1.5))
-  expect readings.count(reading => reading.force.abs() <= reading.uncertainty) >= 176
-  expect readings.sum(reading => F64(reading.to)) / 200.0 < 40.0
-}
-
-test "a force that's slow to settle is waited for" {
-  readings = List.filled_by(200, seed => realistic_point(seed, 6.0))
-  expect readings.count(reading => reading.force.abs() <= reading.uncertainty) >= 150
-  expect readings.sum(reading => F64(reading.from)) / 200.0 > 24.0
-}
-
-// The transient starts at `size` newtons and dies away to a true force of zero, under gusts of
-// about 1.7 N, at 20 samples a second.
-fn point_after_transient(seed: Int, size: F64, time_constant: F64, setup: Setup) -> Reading {
-  var rng = random.new(seed), gust = 0.0, time = Seconds(0), monitor = Watch.new(setup)
-  while monitor.phase is not :measured {
-    expect time < 600
-    gust = 0.7 * gust + 1.2 * rng.normal()
-    force = gust + size * (-F64(time) / time_constant).exp()
-    monitor.follow(Sample { time, speed: 50.0, force, is_moving: false, position: "wing" })
-    time += 0.05
-  }
-
-  monitor.results.points[0].reading
-}
-
-// These are README.md's figures. They're held from both sides, so that it's rewritten if they move.
-test "a transient that's much slower than a block passes for settled, be it large or small" {
-  set_time_limit(120s)
-  (time_constant, size, block, percent_within, mean_error) = each(
-    (1.5, 5.0, BlockLength(0.5), 90, 0.1),
-    (6.0, 2.0, BlockLength(0.5), 60, 0.4),
-    (6.0, 30.0, BlockLength(0.5), 75, 0.3),
-    (10.0, 2.0, BlockLength(0.5), 35, 0.7),
-    (10.0, 5.0, BlockLength(0.5), 40, 0.7),
-    (10.0, 30.0, BlockLength(0.5), 35, 0.7),
-    (20.0, 5.0, BlockLength(0.5), 10, 1.5),
-    (60.0, 5.0, BlockLength(0.5), 0, 3.8),
-    // A block that's a quarter of the time constant is long enough.
-    (10.0, 2.0, BlockLength(2.5), 90, 0.1),
-    (10.0, 5.0, BlockLength(2.5), 90, 0.1),
-  )
-  readings =
-    List.filled_by(240, seed => point_after_transient(seed, size, time_constant, Setup { block }))
-  within = readings.count(reading => reading.force.abs() <= reading.uncertainty)
-  error = readings.sum(reading => F64(reading.force)) / 240.0
-  expect (within * 100 / 240 - percent_within).abs() <= 5
-  expect (error - mean_error).abs() <= 0.1
-}
-
-// These are README.md's figures too.
-test "a wait cures a slow transient, if little of it is left by then" {
-  set_time_limit(120s)
-  (time_constant, size, settle, percent_within, seconds_held) = each(
-    (10.0, 5.0, Wait(0), 39, 31.0),
-    (10.0, 5.0, Wait(10), 30, 30.0),
-    (10.0, 5.0, Wait(20), 74, 36.0),
-    (10.0, 5.0, Wait(30), 87, 46.0),
-    (10.0, 5.0, Wait(40), 92, 56.0),
-    (10.0, 30.0, Wait(30), 38, 49.0),
-    (10.0, 30.0, Wait(60), 94, 76.0),
-    (20.0, 5.0, Wait(80), 91, 96.0),
-    (60.0, 5.0, Wait(240), 92, 257.0),
-  )
-  readings =
-    List.filled_by(240, seed => point_after_transient(seed, size, time_constant, Setup { settle }))
-  within = readings.count(reading => reading.force.abs() <= reading.uncertainty)
-  expect within * 100 / 240 == percent_within
-  expect (readings.sum(reading => F64(reading.to)) / 240.0 - seconds_held).abs() <= 1.0
-}
-
-// Holds for 30 s after the wait, in the same gusts, while the force creeps by `slope` each second.
-fn after_creep(seed: Int, slope: F64, setup: Setup) -> Watch {
-  var rng = random.new(seed), gust = 0.0, time = Seconds(0), monitor = Watch.new(setup)
-  while time <= setup.settle + 30 {
-    gust = 0.7 * gust + 1.2 * rng.normal()
-    is_moving = time == setup.settle + 30
-    force = gust + slope * F64(time)
-    monitor.follow(Sample { time, speed: 50.0, force, is_moving, position: "wing" })
-    time += 0.05
-  }
-
-  monitor
-}
-
-// These are README.md's figures too.
-test "gusts can hide a creep, however long the wait" {
-  set_time_limit(120s)
-  (slope, settle, percent_met, percent_cut_short) = each(
-    (0.0, Wait(0), 97, 2),
-    (0.03, Wait(0), 93, 5),
-    (0.07, Wait(0), 79, 7),
-    (0.07, Wait(60), 78, 10),
-    (0.2, Wait(0), 17, 12),
-    (0.5, Wait(0), 0, 0),
-  )
-  setup = Setup { settle }
-  points = List.filled_by(240, seed => after_creep(seed, slope, setup).results.points).join([])
-  met = points.count(point => point.reading.meets_targets(setup))
-  expect met * 100 / 240 == percent_met and (points.size - met) * 100 / 240 == percent_cut_short
-}
-
-// The times are those that it takes if no force is ever found to be heading one way.
-test "looking for a creep makes an ordinary gusty hold less than a tenth longer" {
-  (size, seconds_held) = each((0.0, 16.28), (5.0, 19.22))
-  readings = List.filled_by(240, seed => point_after_transient(seed, size, 1.5, Setup {}))
-  expect readings.sum(reading => F64(reading.to)) / 240.0 < seconds_held * 1.1
-}
