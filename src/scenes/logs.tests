@@ -5,8 +5,9 @@ import ../helpers {
   steady, whole_log,
 }
 import ../main {
-  append_text, begin_again, has_flap_gain, quit_after, run_with_keys, saved_points, saved_statuses,
-  saved_table, screen, shows, start_watching, with_log,
+  append_text, begin_again, has_flap_gain, quit_after, run_with_keys, saved_points, saved_spans,
+  saved_statuses, saved_table, screen, shows, shows_banner, start_live, start_watching, troubles_of,
+  with_log,
 }
 import ../samples { Sample }
 
@@ -54,6 +55,26 @@ test "without --drag-target, drag_n is ignored even if it's stuck or empty" with
   })
 }
 
+test "of two columns with the same name, the first is read" with scenarios {
+  lines = log_lines(flap_test()).replace("\n", ",oops\n")
+  with_log(log_header.replace("\n", ",force_n\n") + lines, () => {
+    run_with_keys("aaa")
+    expect has_flap_gain()
+  })
+}
+
+test "a sample whose first cell begins with # is damaged, unless that cell is quoted"
+    with scenarios {
+  (cell, troubles, spans) = each(
+    ("#3", "620 damaged lines", List<Text>()),
+    (`"#3"`, "", List<Text>.filled(1, "#3: 1506.00 N from 1.5 to 11.45")),
+  )
+  samples = after_move(steady(1, 31, cell, 1506.0))
+  with_log(whole_log(samples, "position,time_s,speed_mps,force_n,moving\n"), () => {
+    expect troubles_of(start_watching()) == troubles and saved_spans() == spans
+  })
+}
+
 test "a note, a position or a comment that names columns costs just its own line" with scenarios {
   (line, has_drag) = each(
     (`31.000,50,,1,flap,,"no reading, force_n, drag_n"`, true),
@@ -81,6 +102,33 @@ test "a log whose lines end in a bare CR is refused, and no table is written" wi
     outcome = run_command("watch log.csv results.csv")
     expect outcome.exit_code == 1 and outcome.stderr.contains("lines must end in LF or CRLF")
     expect read_file("results.csv") is none
+  })
+}
+
+test "the banner says what's wrong with first lines that come after the screen has opened"
+    with scenarios {
+  (log, reason) = each(
+    (Text("time_s,speed_mps,moving\n"), "the log's header has no force_n column"),
+    (
+      whole_log(flap_test()).replace("\n", "\r"),
+      "the log's lines must end in LF or CRLF, not in a bare CR",
+    ),
+  )
+  with_log("", () => {
+    program = start_live()
+    append_text(log)
+    expect shows_banner(program, "NO DATA: {reason}")
+    quit_after(program, "")
+    expect saved_points().is_empty()
+  })
+}
+
+test "a log that changes to bare CRs partway isn't refused, and just stops" with scenarios {
+  log = whole_log(flap_test()[..620]) + log_lines(flap_test()[620..]).replace("\n", "\r")
+  with_log(log, () => {
+    program = start_watching()
+    expect troubles_of(program) == "" and shows_banner(program, "NO DATA: no samples for 2 s")
+    expect saved_statuses() == ["baseline pending"]
   })
 }
 

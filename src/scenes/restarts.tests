@@ -1,11 +1,12 @@
 // Which tables a restart carries on from, and whether the signal carries on too.
 import server/scenarios { read_file, run_command, write_file }
 import ../helpers {
-  about, after_move, drag_header, flap_test, flap_with_burst, log_header, log_lines, shaped,
-  short_test, swinging, whole_log,
+  about, after_move, drag_header, flap_test, flap_with_burst, frozen, log_header, log_lines, moving,
+  shaped, short_test, steady, swinging, whole_log,
 }
 import ../main {
-  append_text, quit_after, run_with_keys, saved_points, saved_table, shows, start_live, with_log,
+  append_text, quit_after, run_with_keys, saved_points, saved_statuses, saved_table, shows,
+  start_live, with_log,
 }
 import ../samples { Sample }
 
@@ -91,5 +92,15 @@ test "after a restart, the signal only carries on if the drag meets the present 
     append_text(log_lines(hold[240..], drag_header))
     expect shows(second, signal)
     expect second.terminal_output().contains("MOVE ON") == (signal == "MOVE ON")
+  })
+}
+
+test "after a restart, the screen counts only what went wrong after the last point" with scenarios {
+  baseline = log_lines(after_move(steady(1, 31, "baseline")))
+  rest = after_move(frozen(32, 40, "flap")) + after_move(steady(41, 46, "")) + moving(46, 47)
+  with_log("{log_header}oops\n{baseline}oops\n{log_lines(rest)}", () => {
+    run_with_keys("", troubles: "2 damaged lines · 1 stuck hold · 1 hold ended unsettled")
+    run_with_keys("", troubles: "1 damaged line · 1 stuck hold · 1 hold ended unsettled")
+    expect saved_statuses() == ["baseline pending"]
   })
 }
