@@ -65,10 +65,10 @@ pub fn App.measure_again(edit self) {
 }
 
 pub fn App.step_listing(edit self) {
-  drag = @watch.setup.drag else return
+  if not @watch.setup.watches(:drag) { return }
   @listing = match @listing {
     :force => :drag
-    :drag if drag.exchange is not none => :net
+    :drag if @watch.setup.exchange is not none => :net
     :drag | :net => :force
   }
 }

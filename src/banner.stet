@@ -31,7 +31,7 @@ pub fn banner_for(app: App) -> Banner {
   claim if result.signal == :move_on {
     app.points().last() is some(point)
       and point.status is :pending | :accepted
-      and point.reading.uncertainty <= app.watch.setup.target
+      and point.reading.uncertainty <= app.watch.setup.force.target
       and if app.watch.setup.drag is some(asked) {
         point.reading.drag is some(drag) and drag.uncertainty <= asked.target
       }
@@ -93,10 +93,10 @@ fn hold_banner(current: Hold, monitor: Watch) -> Banner {
 }
 
 fn unmet_targets(reading: Reading, setup: Setup) -> List<Text> {
-  force = "± {reading.uncertainty} N, needs ± {setup.target}"
+  force = "± {reading.uncertainty} N, needs ± {setup.force.target}"
   (some(drag), some(asked)) = (reading.drag, setup.drag) else return [force]
   var unmet = List<Text>()
-  if reading.uncertainty > setup.target { unmet.push("force {force}") }
+  if reading.uncertainty > setup.force.target { unmet.push("force {force}") }
   if drag.uncertainty > asked.target {
     unmet.push("drag ± {drag.uncertainty} N, needs ± {asked.target}")
   }

@@ -2,7 +2,7 @@ import math { tau }
 import ./results { Point, Results, Status }
 import ./samples { Sample }
 import ./settling { Average, Reading }
-import ./setup { DragSetup, Setup }
+import ./setup { Precision, Setup }
 import ./units { Force, Seconds, Time, Uncertainty }
 import ./watch { Watch }
 
@@ -154,7 +154,7 @@ pub fn swinging(value: F64, second: F64, swing: F64 = 1.0) -> F64 {
 // Swings so far that it takes a while to average out.
 pub fn buffeted(second: F64) -> F64 { swinging(1500.0, second, swing: 3.0) }
 
-pub const drag_on = Setup { drag: DragSetup { target: 0.2 } }
+pub const drag_on = Setup { drag: Precision { target: 0.2 } }
 
 pub fn watched(samples: [Sample], setup: Setup = Setup {}) -> Watch {
   var monitor = Watch.new(setup)

@@ -14,7 +14,7 @@ import ./demo
 import ./feed
 import ./results_csv
 import ./results_file
-import ./setup { Better, BlockLength, DragSetup, Exchange, Repeat, Setup, Speed, Wait }
+import ./setup { Better, BlockLength, Exchange, Precision, Repeat, Setup, Speed, Wait }
 import ./station { Station }
 import ./units { Uncertainty }
 import ./view
@@ -121,14 +121,15 @@ fn main() -> u8 {
   options = cli.read<Options>("settle") catch e { return cli.report(e) }
   setup = Setup {
     speed: options.speed,
-    target: options.target,
     block: options.block,
     better: options.better,
     settle: options.settle,
-    repeat: options.repeat,
-    drag: options.drag_target.map(target => {
-      DragSetup { target, repeat: options.drag_repeat else 0, exchange: options.exchange }
+    force: Precision { target: options.target, repeat: options.repeat },
+    drag: options.drag_target.map(target => Precision {
+      target,
+      repeat: options.drag_repeat else 0,
     }),
+    exchange: options.exchange,
   }
 
   match options.command {

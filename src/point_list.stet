@@ -94,7 +94,7 @@ fn cells_of_point(point: Point, runs: References, app: App) -> List<Cell> {
   setup = app.watch.setup
   found = runs.compare(point.reading, setup)
   figures = match app.listing {
-    :force => cells_of_average(point.reading, setup.target)
+    :force => cells_of_average(point.reading, setup.force.target)
       + cells_of_comparison(point, runs.force.drift_to(point.reading.force), found.force)
     :drag => {
       (some(drag), some(asked)) = (point.reading.of(:drag), setup.drag)
@@ -161,7 +161,7 @@ fn name_selection(app: App) -> Text {
 // With drag on, the list only has room for one gain. These rows stay even when they're empty, so
 // that the list doesn't jump as the selection moves.
 fn show_gains(app: App, runs: References) {
-  asked = app.watch.setup.drag else return
+  if not app.watch.setup.watches(:drag) { return }
   found = if app.points().get(app.selected) is some(point) and not point.is_baseline {
     runs.compare(point.reading, app.watch.setup)
   } else {
@@ -174,7 +174,7 @@ fn show_gains(app: App, runs: References) {
     ui.label("")
   }
 
-  if asked.exchange is not none {
+  if app.watch.setup.exchange is not none {
     ui.label(if found.net is some(net) { "Net {describe_gain(net)}" } else { "" })
   }
 }

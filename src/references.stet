@@ -23,11 +23,11 @@ pub data Outcome { force: Comparison? = none, drag: Comparison? = none, net: Gai
 pub data References { force: Baselines, drag: Baselines }
 
 pub fn References.of(results: Results, setup: Setup) -> References {
-  claim result.force == Baselines.of(results, setup.repeat, :force)
+  claim result.force == Baselines.of(results, setup.force.repeat, :force)
   claim if setup.drag is some(drag) { result.drag == Baselines.of(results, drag.repeat, :drag) }
 
   References {
-    force: Baselines.of(results, setup.repeat, :force),
+    force: Baselines.of(results, setup.force.repeat, :force),
     drag: Baselines.of(results, setup.drag?.repeat else 0, :drag),
   }
 }
@@ -42,7 +42,7 @@ pub fn References.compare(self, reading: Reading, setup: Setup) -> Outcome {
 
   claim if result.force is some(force)
       and result.drag is some(drag)
-      and setup.drag?.exchange is some(exchange) {
+      and setup.exchange is some(exchange) {
     result.net == net_gain(force, drag, exchange)
   } else {
     result.net is none
@@ -60,7 +60,7 @@ pub fn References.compare(self, reading: Reading, setup: Setup) -> Outcome {
 
   force = @force.compare(reading, setup.better)
   drag = if reading.of(:drag) is some(alone) { @drag.compare(alone, :less) } else { none }
-  net = match (force, drag, setup.drag?.exchange) {
+  net = match (force, drag, setup.exchange) {
     (some(of_force), some(of_drag), some(exchange)) => some(net_gain(of_force, of_drag, exchange))
     else => none
   }

@@ -1,10 +1,10 @@
 import ./helpers { baseline_at, point_at, results_of, with_drag }
 import ./results { Point, Status }
-import ./setup { Better, DragSetup, Repeat }
+import ./setup { Better, Precision, Repeat }
 import ./units { Force }
 
 fn trading(exchange: Exchange?, repeat: Repeat = 0) -> Setup {
-  Setup { drag: DragSetup { target: 0.2, repeat, exchange } }
+  Setup { drag: Precision { target: 0.2, repeat }, exchange }
 }
 
 // Every run is within 0.01 N, and the point is halfway between the two baselines.
@@ -58,7 +58,7 @@ test "there's no net without an exchange" {
 
 test "less drag is a gain whichever way the force is better, and --repeat isn't the drag's" {
   better = each(Better.all)
-  found = outcome_of(1506, 499, Setup { ..trading(3), better, repeat: 2 })
+  found = outcome_of(1506, 499, Setup { ..trading(3), better, force: Precision { repeat: 2 } })
   expect found.drag is some(drag) and drag.gain == 1 and drag.uncertainty == 0.03
   expect found.net?.amount == if better is :more { 9 } else { -3 }
 }
@@ -94,7 +94,7 @@ test "how well the baselines repeat is worked out separately for the force and t
 test "the largest forces, uncertainties and exchange give a net" {
   points = [with_drag(baseline_at(0, -2_000_000), 2_000_000)]
   reading = with_drag(point_at(50, 2_000_000), -2_000_000).reading
-  setup = Setup { ..trading(1000, repeat: 10_000_000), repeat: 10_000_000 }
+  setup = Setup { ..trading(1000, repeat: 10_000_000), force: Precision { repeat: 10_000_000 } }
   expect References.of(results_of(points), setup).compare(reading, setup).net == Gain {
     amount: 4_004_000_000,
     uncertainty: 14_156_277_765.63,

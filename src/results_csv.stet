@@ -54,7 +54,7 @@ pub data Unusable { reason: Text }
 pub fn encode(all: Results, setup: Setup) -> Text {
   claim before row_for(number, point, baselines, used) {
     point == all.points[number - 1]
-      and baselines == Baselines.of(all, setup.repeat)
+      and baselines == Baselines.of(all, setup.force.repeat)
       and used.better == setup.better
   }
 
@@ -131,7 +131,7 @@ fn row_for(number: Size, point: Point, runs: Baselines, setup: Setup) -> Row {
 }
 
 fn drag_row_for(usual: Row, point: Point, runs: References, setup: Setup) -> DragRow {
-  claim identical(result.usual.value, usual) and result.exchange == setup.drag?.exchange
+  claim identical(result.usual.value, usual) and result.exchange == setup.exchange
   claim point.reading.drag
     == Average { value: result.drag_n, uncertainty: result.drag_uncertainty_n }
 
@@ -172,7 +172,7 @@ fn drag_row_for(usual: Row, point: Point, runs: References, setup: Setup) -> Dra
     net_n: found.net?.amount,
     net_uncertainty_n: found.net?.uncertainty,
     net_verdict: found.net?.verdict,
-    exchange: setup.drag?.exchange,
+    exchange: setup.exchange,
   }
 }
 

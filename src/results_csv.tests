@@ -1,5 +1,5 @@
 import ./helpers { baseline_at, drag_on, point_at, results_of, with_drag }
-import ./setup { DragSetup }
+import ./setup { Precision }
 
 fn example() -> Text {
   points = [
@@ -71,7 +71,7 @@ fn drag_example(exchange: Exchange? = none) -> Text {
     with_drag(point_at(60, 1506, "007"), 502),
     with_drag(baseline_at(110, 1500), 502),
   ]
-  encode(results_of(points), Setup { drag: DragSetup { target: 0.2, exchange } })
+  encode(results_of(points), Setup { drag: Precision { target: 0.2 }, exchange })
 }
 
 test "with drag on, the table has eleven more columns" {

@@ -5,7 +5,7 @@ import ./helpers {
   drag_header, drag_on, frozen, log_header, log_lines, moving, results_of, shaped, steady, thinned,
 }
 import ./results { Point }
-import ./setup { BlockLength }
+import ./setup { BlockLength, Precision }
 import ./units { Newtons }
 
 with Fs, Disk, FileInfo, FileControl = FakeDisk.new()
@@ -29,7 +29,7 @@ fn points_after(log: Str, saved: [Point], setup: Setup = Setup {}) -> List<Point
 // A hold of 25,000 blocks is only judged at every 26th, and these end at various places between.
 test "a very long hold that was cut short gives no second point after a restart" {
   var rng = random.new(1)
-  setup = Setup { block: 0.1, target: 0.01 }
+  setup = Setup { block: 0.1, force: Precision { target: 0.01 } }
   hold = shaped(0, each(2500..2503), "wing", _ => 1500.0 + 10.0 * rng.normal(), rate: 10)
   log = log_lines(hold + moving(2600, 2601))
   first = points_after(log, [], setup)
@@ -40,7 +40,7 @@ test "a restart with a lower target carries on measuring, from after the last po
   var rng = random.new(1)
   log = log_lines(shaped(0, 120, "wing", _ => 1500.0 + rng.normal(), rate: 10))
   first = points_after(log, [])
-  second = points_after(log, first, Setup { target: 0.1 })
+  second = points_after(log, first, Setup { force: Precision { target: 0.1 } })
   expect first.size == 1 and second.size == 2 and second[0] == first[0]
   expect second[1].reading.uncertainty <= 0.1
 }

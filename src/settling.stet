@@ -52,11 +52,11 @@ pub fn Reading.of(self, quantity: Quantity) -> Reading? {
 
 pub fn Reading.meets_targets(self, setup: Setup) -> Bool {
   claim result
-    == not (@uncertainty > setup.target
+    == not (@uncertainty > setup.force.target
       or (setup.drag is some(asked)
         and not (@drag is some(drag) and drag.uncertainty <= asked.target)))
 
-  @uncertainty <= setup.target
+  @uncertainty <= setup.force.target
     and (if setup.drag is some(asked) {
       @drag is some(drag) and drag.uncertainty <= asked.target
     } else {
@@ -81,11 +81,11 @@ pub fn judge(blocks: [Block], setup: Setup) -> Progress {
 
   // It's given once all that's watched has settled, and until then the culprit is what hasn't.
   claim (result is :unsettled(:force | :both))
-    == not has_settled(blocks, :force, setup.target, setup)
+    == not has_settled(blocks, :force, setup.force.target, setup)
   claim (result is :unsettled(:drag | :both))
     == (setup.drag is some(drag) and not has_settled(blocks, :drag, drag.target, setup))
 
-  force_opening = opening_of(blocks, :force, setup.target)
+  force_opening = opening_of(blocks, :force, setup.force.target)
   drag_opening = if setup.drag is some(drag) {
     opening_of(blocks, :drag, drag.target)
   } else {
@@ -93,7 +93,8 @@ pub fn judge(blocks: [Block], setup: Setup) -> Progress {
   }
 
   kept = blocks[max(force_opening else 0, drag_opening else 0)..]
-  has_force_settled = force_opening is not none and not is_creeping(kept, :force, setup.target)
+  has_force_settled =
+    force_opening is not none and not is_creeping(kept, :force, setup.force.target)
   has_drag_settled = if setup.drag is some(drag) {
     drag_opening is not none and not is_creeping(kept, :drag, drag.target)
   } else {
@@ -115,7 +116,7 @@ spec fn has_settled(
   target: Uncertainty,
   setup: Setup,
 ) -> Bool {
-  of_force = opening_of(blocks, :force, setup.target) else 0
+  of_force = opening_of(blocks, :force, setup.force.target) else 0
   of_drag = if setup.drag is some(drag) { opening_of(blocks, :drag, drag.target) else 0 } else { 0 }
   opening_of(blocks, quantity, target) is not none
     and not is_creeping(blocks[max(of_force, of_drag)..], quantity, target)
@@ -124,7 +125,7 @@ spec fn has_settled(
 // The longer opening is discarded from both, and both averages are of all the blocks that are left.
 pub proof fn averages_share_their_blocks(blocks: [Block], setup: Setup) {
   claim if judge(blocks, setup) is :settled(reading) {
-    opening_of(blocks, :force, setup.target) is some(of_force)
+    opening_of(blocks, :force, setup.force.target) is some(of_force)
       and if setup.drag is some(drag) {
         opening_of(blocks, :drag, drag.target) is some(of_drag)
           and is_reading_of(reading, blocks[max(of_force, of_drag)..])

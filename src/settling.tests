@@ -1,6 +1,6 @@
 import random
 import ./helpers { drag_on }
-import ./setup { DragSetup }
+import ./setup { Precision }
 
 // Blocks of one sample each, a second apart.
 fn blocks_of(count: Size, force: fn(F64) -> F64) -> List<Block> {
@@ -8,7 +8,7 @@ fn blocks_of(count: Size, force: fn(F64) -> F64) -> List<Block> {
 }
 
 fn settled_reading(blocks: [Block], target: Uncertainty) -> Reading? {
-  judge(blocks, Setup { target }).reading()
+  judge(blocks, Setup { force: Precision { target } }).reading()
 }
 
 fn zigzag(second: F64) -> F64 {
@@ -192,9 +192,10 @@ test "the force and the drag are each judged for a creep against their own targe
   // This one moves by 0.2 N from one half to the other.
   blocks = blocks_of_both(80, at => at * 0.0195, at => at * 0.0195)
   expect judge(blocks, drag_on) == :unsettled(:drag)
-  expect judge(blocks, Setup { target: 0.2, drag: DragSetup { target: 0.5 } }) == :unsettled(:force)
-  expect judge(blocks, Setup { ..drag_on, target: 0.2 }) == :unsettled(:both)
-  expect judge(blocks, Setup { drag: DragSetup { target: 0.5 } }) is :settled(_)
+  expect judge(blocks, Setup { force: Precision { target: 0.2 }, drag: Precision { target: 0.5 } })
+    == :unsettled(:force)
+  expect judge(blocks, Setup { ..drag_on, force: Precision { target: 0.2 } }) == :unsettled(:both)
+  expect judge(blocks, Setup { drag: Precision { target: 0.5 } }) is :settled(_)
 }
 
 // The uncertainty of all of these, which are a whole number of groups.

@@ -18,22 +18,35 @@ pub type Better = more | less
 // How many newtons of force a newton of drag costs.
 pub type Exchange = Decimal(2) where 0.01 <= it <= 1000, "must be from 0.01 to 1000"
 
-pub data DragSetup { target: Uncertainty, repeat: Repeat = 0, exchange: Exchange? = none }
+// What the operator gives for the force, and likewise for the drag.
+pub data Precision {
+  // The uncertainty at which to move on.
+  target: Uncertainty = 0.5,
+  // How well runs are known to repeat, as a 95% interval.
+  repeat: Repeat = 0,
+}
 
 pub data Setup {
   speed: Speed = 50.0,
-  target: Uncertainty = 0.5,
   block: BlockLength = 0.5,
   better: Better = :more,
   // How much of each hold's opening is left out, before the rest is judged.
   settle: Wait = 0,
-  // How well runs are known to repeat, as a 95% interval.
-  repeat: Repeat = 0,
+  force: Precision = Precision {},
   // It's none unless drag is watched along with the force.
-  drag: DragSetup? = none,
+  drag: Precision? = none,
+  exchange: Exchange? = none,
+} where exchange is none or drag is not none
+
+// Returns none if the quantity isn't watched.
+pub fn Setup.precision_of(self, quantity: Quantity) -> Precision? {
+  match quantity {
+    :force => @force
+    :drag => @drag
+  }
 }
 
-pub fn Setup.watches(self, quantity: Quantity) -> Bool { quantity is :force or @drag is not none }
+pub fn Setup.watches(self, quantity: Quantity) -> Bool { @precision_of(quantity) is not none }
 
 pub fn Setup.is_at_speed(self, sample: Sample) -> Bool {
   // The limit is 5% either way, give or take a float's rounding.

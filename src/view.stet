@@ -42,20 +42,20 @@ fn header(app: App) {
     ui.label("Settling Watch", style: Style { bold: true })
     ui.spacer()
     ui.label(
-      "target ± {setup.target} N at {setup.speed} m/s · {setup.better} force is better",
+      "target ± {setup.force.target} N at {setup.speed} m/s · {setup.better} force is better",
       style: Style { dim: true },
     )
   })
 
   var given = List<Text>()
   if setup.settle > 0 { given.push("settle {short_seconds(setup.settle)} s") }
-  if setup.repeat > 0 { given.push("repeat ± {setup.repeat} N") }
+  if setup.force.repeat > 0 { given.push("repeat ± {setup.force.repeat} N") }
   options_row(given)
 
   drag = setup.drag else return
   given = ["drag target ± {drag.target} N"]
   if drag.repeat > 0 { given.push("drag repeat ± {drag.repeat} N") }
-  if drag.exchange is some(exchange) { given.push("exchange {exchange}") }
+  if setup.exchange is some(exchange) { given.push("exchange {exchange}") }
   options_row(given)
 }
 

@@ -7,7 +7,7 @@ import ./helpers {
 }
 import ./results_csv
 import ./samples { Sample }
-import ./setup { Better, DragSetup, Exchange, Repeat, Setup }
+import ./setup { Better, Exchange, Precision, Repeat, Setup }
 import ./watch { Watch }
 
 const up = "\x1b[A"
@@ -56,7 +56,7 @@ test "the banner counts down the wait, and the header has it unless it's 0" {
 }
 
 test "--repeat is shown unless it's 0, and changes neither a point nor its signal" {
-  var app = App.new(watched(steady(0, 13), Setup { settle: 1.5, repeat: 2 }))
+  var app = App.new(watched(steady(0, 13), Setup { settle: 1.5, force: Precision { repeat: 2 } }))
   screen = screen_after(edit app, "")
   expect screen.contains("settle 1.5 s · repeat ± 2.00 N") and screen.contains("MOVE ON")
   expect app.points() == watched(steady(0, 13), Setup { settle: 1.5 }).results.points
@@ -242,7 +242,8 @@ test "keys do as a plain list would, and the screen agrees with the saved table"
   keys: Keys,
   better: Better,
 ) {
-  var app = App.new(Watch.new(Setup { better, repeat: each(Repeat(0), Repeat(2)) }))
+  var app =
+    App.new(Watch.new(Setup { better, force: Precision { repeat: each(Repeat(0), Repeat(2)) } }))
   for sample in short_test() { app.follow(sample) }
   var model = copy app.points(), selected = 0
   for key in keys {
@@ -322,12 +323,12 @@ test "the banner names the force and the drag, or just the force, while they hol
     (both, "force ± 0.49 N, needs ± 0.30 · drag ± 0.49 N, needs ± 0.20 · held 10 s"),
     (force, "force ± 0.49 N, needs ± 0.30 · held 10 s, first 1 s discarded"),
   )
-  var app = App.new(watched(samples, Setup { ..drag_on, target: 0.3 }))
+  var app = App.new(watched(samples, Setup { ..drag_on, force: Precision { target: 0.3 } }))
   expect screen_after(edit app, "").lines().any(line => line.trim() == detail)
 }
 
 fn drag_app(samples: [Sample], exchange: Exchange? = none, repeat: Repeat = 0) -> App {
-  var app = App.new(Watch.new(Setup { drag: DragSetup { target: 0.2, repeat, exchange } }))
+  var app = App.new(Watch.new(Setup { drag: Precision { target: 0.2, repeat }, exchange }))
   for sample in samples { app.follow(sample) }
   app
 }
@@ -419,8 +420,8 @@ test "the drag options that are in use are shown" {
 }
 
 test "the widest options, gains and name all fit 80 by 24, in every list" {
-  drag = DragSetup { target: 10_000_000, repeat: 10_000_000, exchange: 1000 }
-  setup = Setup { settle: 1, repeat: 10_000_000, drag }
+  drag = Precision { target: 10_000_000, repeat: 10_000_000 }
+  setup = Setup { settle: 1, force: Precision { repeat: 10_000_000 }, drag, exchange: 1000 }
   name = "x" + "翼".repeat(59)
   samples = after_move(steady(1, 31, "baseline", 999_999.0, -999_999.0))
     + after_move(steady(32, 37, "brief", 0.0, 0.0))
@@ -445,7 +446,7 @@ test "the widest options, gains and name all fit 80 by 24, in every list" {
 }
 
 test "with drag on, the screen agrees with the saved table" (keys: Keys, better: Better) {
-  setup = Setup { better, drag: DragSetup { target: 0.2, exchange: 2.5 } }
+  setup = Setup { better, drag: Precision { target: 0.2 }, exchange: 2.5 }
   samples = flap_test() + after_move(steady(94, 124, "duct", 1499.0, 498.0))
   var app = App.new(watched(samples, setup))
   for key in keys {

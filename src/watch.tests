@@ -3,7 +3,7 @@ import ./helpers {
   about, after_move, buffeted, drag_on, falling_to, frozen, moving, shaped, steady, swinging,
   watched,
 }
-import ./setup { BlockLength, DragSetup, Wait }
+import ./setup { BlockLength, Precision, Wait }
 import ./units { Seconds, Time }
 
 test "a point is taken once, as soon as the target is met" {
@@ -288,13 +288,13 @@ test "a point waits for both targets, and is cut short if either is unmet" {
     after_move(shaped(1, 16, "wing", t => swinging(1500.0, t)))
   }
 
-  strict = Setup { target: 0.2, drag: DragSetup { target: 0.2 } }
+  strict = Setup { force: Precision { target: 0.2 }, drag: Precision { target: 0.2 } }
   expect watched(hold, strict).phase is :holding(_)
   expect watched(hold + moving(16, 17), strict).results.points is [point]
     and not point.reading.meets_targets(strict)
 
   // An uncertainty that just equals its target meets it.
-  lenient = Setup { target: 0.49, drag: DragSetup { target: 0.49 } }
+  lenient = Setup { force: Precision { target: 0.49 }, drag: Precision { target: 0.49 } }
   expect watched(hold, lenient).results.points is [taken] and taken.reading.count == 200
 }
 
