@@ -53,7 +53,7 @@ fn readings_after_transient(
 }
 
 fn count_within_uncertainty(readings: [Reading]) -> Int {
-  readings.count(reading => reading.force.abs() <= reading.uncertainty)
+  readings.count(reading => reading.force.value.abs() <= reading.force.uncertainty)
 }
 
 test "about nine points in ten are within their uncertainty of the truth, after about 30 s" {
@@ -86,7 +86,7 @@ test "a transient that's much slower than a block passes for settled, be it larg
   )
   readings = readings_after_transient(240, size, time_constant, Setup { block })
   within = count_within_uncertainty(readings)
-  error = readings.sum(reading => F64(reading.force)) / 240.0
+  error = readings.sum(reading => F64(reading.force.value)) / 240.0
   expect (within * 100 / 240 - percent_within).abs() <= 5
   expect (error - mean_error).abs() <= 0.1
 }

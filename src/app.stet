@@ -2,6 +2,7 @@
 import ./history { History }
 import ./results { Point, Status }
 import ./samples { Sample }
+import ./units { Quantity }
 import ./watch { Watch }
 
 // Whether the screen shows the tunnel as it is now. It's `listening` once the lines that were
@@ -10,6 +11,12 @@ pub type Link = live | catching_up | listening | silent(Duration) | broken(Text)
 
 // What the list of points shows.
 pub type Listing = force | drag | net
+
+pub table quantity_of(listing: Listing) -> Quantity? {
+  :force => :force
+  :drag  => :drag
+  :net   => none
+}
 
 pub data App {
   watch: Watch,

@@ -3,7 +3,7 @@ import extra/tui { Color }
 import ./app { App }
 import ./hold { Hold }
 import ./results { Point }
-import ./settling { Culprit, Reading }
+import ./settling { Average, Culprit, Reading }
 import ./setup { Setup }
 import ./units { short_seconds }
 import ./watch { Obstacle, Stuck, Watch }
@@ -31,7 +31,7 @@ pub fn banner_for(app: App) -> Banner {
   claim if result.signal == :move_on {
     app.points().last() is some(point)
       and point.status is :pending | :accepted
-      and point.reading.uncertainty <= app.watch.setup.force.target
+      and point.reading.force.uncertainty <= app.watch.setup.force.target
       and if app.watch.setup.drag is some(asked) {
         point.reading.drag is some(drag) and drag.uncertainty <= asked.target
       }
@@ -63,10 +63,12 @@ fn measured_banner(points: [Point]) -> Banner {
     }
   }
 
-  force = "point {points.size} is {point.reading.force} ± {point.reading.uncertainty} N"
+  force = "point {points.size} is {describe(point.reading.force)}"
   drag = point.reading.drag else return Banner { signal: :move_on, detail: force }
-  Banner { signal: :move_on, detail: "{force}, drag {drag.value} ± {drag.uncertainty} N" }
+  Banner { signal: :move_on, detail: "{force}, drag {describe(drag)}" }
 }
+
+fn describe(average: Average) -> Text { "{average.value} ± {average.uncertainty} N" }
 
 fn hold_banner(current: Hold, monitor: Watch) -> Banner {
   wait = current.wait_left().to_int(:ceiling)
@@ -93,10 +95,10 @@ fn hold_banner(current: Hold, monitor: Watch) -> Banner {
 }
 
 fn unmet_targets(reading: Reading, setup: Setup) -> List<Text> {
-  force = "± {reading.uncertainty} N, needs ± {setup.force.target}"
+  force = "± {reading.force.uncertainty} N, needs ± {setup.force.target}"
   (some(drag), some(asked)) = (reading.drag, setup.drag) else return [force]
   var unmet = List<Text>()
-  if reading.uncertainty > setup.force.target { unmet.push("force {force}") }
+  if reading.force.uncertainty > setup.force.target { unmet.push("force {force}") }
   if drag.uncertainty > asked.target {
     unmet.push("drag ± {drag.uncertainty} N, needs ± {asked.target}")
   }

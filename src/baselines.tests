@@ -1,6 +1,10 @@
 import random
-import ./helpers { baseline_at, point_at, reading_at, results_of }
+import ./helpers { baseline_at, force_of, point_at, reading_at, results_of }
 import ./results { Point, Status }
+
+fn baselines_in(points: [Point], repeat: Repeat = 0) -> Baselines {
+  Baselines.of(results_of(points), repeat, :force)
+}
 
 fn compared(
   points: [Point],
@@ -8,12 +12,12 @@ fn compared(
   better: Better = :more,
   repeat: Repeat = 0,
 ) -> Comparison {
-  Baselines.of(results_of(points), repeat).compare(reading, better) else panic("there's a baseline")
+  baselines_in(points, repeat).compare(force_of(reading), better) else panic("there's a baseline")
 }
 
 test "there's no comparison without an accepted baseline" {
   points = [baseline_at(0, 1500, :pending), baseline_at(20, 1500, :rejected), point_at(40, 1500)]
-  expect Baselines.of(results_of(points), 0).compare(reading_at(60, 1510), :more) is none
+  expect baselines_in(points).compare(force_of(reading_at(60, 1510)), :more) is none
 }
 
 test "with baselines on one side, the nearest is used, provisionally" {
@@ -60,12 +64,12 @@ test "a change has to exceed its uncertainty to be decided" {
 test "baselines that don't repeat make a small gain undecided" {
   reading = reading_at(50, 1503)
   steady = [baseline_at(0, 1500), baseline_at(100, 1503), baseline_at(200, 1506)]
-  expect Baselines.of(results_of(steady), 0).repeatability == 0.01
+  expect baselines_in(steady).repeatability == 0.01
   expect compared(steady, reading).verdict == :gain
 
   // The middle one is 3 off the line, and 2 * 3 / sqrt(1.5) is 4.899.
   scattered = [baseline_at(0, 1500), baseline_at(100, 1503), baseline_at(200, 1500)]
-  expect Baselines.of(results_of(scattered), 0).repeatability == 4.9
+  expect baselines_in(scattered).repeatability == 4.9
   expect compared(scattered, reading).verdict == :undecided
 }
 
@@ -75,8 +79,8 @@ test "repeatability allows for uneven spacing, and takes in every run" {
   runs = [(0, 1500), (100, 1502), (400, 1500), (700, 1504)].map(
     ((middle, force)) => baseline_at(middle, Force(force))
   )
-  expect Baselines.of(results_of(runs), 0).repeatability == 4.12
-  expect Baselines.of(results_of(runs[..2]), 0).repeatability is none
+  expect baselines_in(runs).repeatability == 4.12
+  expect baselines_in(runs[..2]).repeatability is none
 }
 
 // Each run claims ± 0.3 N, but is off by a standard deviation of 2 N, on top of a steady drift.
@@ -89,12 +93,13 @@ test "scatter from run to run is measured, and is seldom called a gain or a loss
     if i % 2 == 0 { baseline_at(middle, force) } else { point_at(middle, force) }
   })
 
-  runs = Baselines.of(results_of(points), 0)
+  runs = baselines_in(points)
   expect runs.repeatability is some(scatter) and 3.7 <= scatter <= 4.3
 
   // One in twenty would be 30 of the 600.
   decided = points.count(
-    point => not point.is_baseline and runs.compare(point.reading, :more)?.verdict != :undecided
+    point => not point.is_baseline
+      and runs.compare(force_of(point.reading), :more)?.verdict != :undecided
   )
   expect 15 <= decided <= 45
 }
@@ -110,7 +115,7 @@ test "a run counts as the least certain of itself, --repeat and how the baseline
   scattered = [baseline_at(0, 1500), baseline_at(100, 1503), baseline_at(200, 1500)]
   expect compared(scattered, reading, repeat: 2) == compared(scattered, reading)
   expect compared(scattered, reading, repeat: 10).uncertainty == 14.15
-  expect Baselines.of(results_of(scattered), 10).repeatability == 4.9
+  expect baselines_in(scattered, 10).repeatability == 4.9
 }
 
 // These are README.md's figures. Each run claims ± 0.3 N, but is off by a standard deviation of 1
@@ -161,9 +166,11 @@ test "the largest forces, uncertainties and times can be compared" {
   expect found.verdict == :undecided and not found.is_provisional
 }
 
-data Run { pause: u8, force: i16, is_baseline: Bool, status: Status }
+data Planned { pause: u8, force: i16, is_baseline: Bool, status: Status }
 
-test "a reference is the straight line between the nearest accepted baselines" (runs: List<Run>) {
+test "a reference is the straight line between the nearest accepted baselines" (
+  runs: List<Planned>,
+) {
   var points = List<Point>(), middle = 0
   for run in runs {
     middle += 11 + Int(run.pause)
@@ -173,20 +180,20 @@ test "a reference is the straight line between the nearest accepted baselines" (
     })
   }
 
-  baselines = Baselines.of(results_of(points), 0)
+  baselines = baselines_in(points)
   for index, point in points {
     earlier = points[..index].filter(other => other.is_baseline and other.status == :accepted)
     later = points[index + 1..].filter(other => other.is_baseline and other.status == :accepted)
-    found = baselines.compare(point.reading, :more)
+    found = baselines.compare(force_of(point.reading), :more)
     expect (found is none) == (earlier.is_empty() and later.is_empty())
     comparison = found else continue
 
     a = (earlier.last() else later[0]).reading
     b = (later.first() else earlier[earlier.size - 1]).reading
-    slope = if a == b { 0.0 } else { F64(b.force - a.force) / F64(b.from - a.from) }
-    expected = F64(a.force) + slope * F64(point.reading.from - a.from)
+    slope = if a == b { 0.0 } else { F64(b.force.value - a.force.value) / F64(b.from - a.from) }
+    expected = F64(a.force.value) + slope * F64(point.reading.from - a.from)
     expect (F64(comparison.reference) - expected).abs() < 0.0051
-    expect comparison.gain == point.reading.force - comparison.reference
+    expect comparison.gain == point.reading.force.value - comparison.reference
     expect comparison.is_provisional == (earlier.is_empty() or later.is_empty())
   }
 }

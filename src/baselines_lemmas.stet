@@ -7,7 +7,7 @@ proof fn stay_in_order(points: [Point], quantity: Quantity) {
     every earlier in 0..later { points[earlier].reading.to < points[later].reading.from }
   }
 
-  spec runs = points.filter_map(point => point.reading.of(quantity))
+  spec runs = points.filter_map(point => Run.of(point.reading, quantity))
   claim every run in runs {
     any point in points { run.to == point.reading.to }
   }
@@ -27,35 +27,35 @@ spec fn is_least_cover(total: Int, a: Int, b: Int) -> Bool {
 spec fn Baselines.is_line_uncertainty(
   self,
   total: Int,
-  earlier: Reading,
-  reading: Reading,
-  later: Reading,
+  earlier: Run,
+  tested: Run,
+  later: Run,
 ) -> Bool {
   span = middle(later) - middle(earlier)
-  first = @doubt(earlier) * (middle(later) - middle(reading))
-  second = @doubt(later) * (middle(reading) - middle(earlier))
+  first = @doubt(earlier) * (middle(later) - middle(tested))
+  second = @doubt(later) * (middle(tested) - middle(earlier))
   span > 0 and is_least_cover(total, first.ceil_div(span), second.ceil_div(span))
 }
 
 proof fn rounding_is_upward_and_small(
   all: Baselines,
-  earlier: Reading,
-  reading: Reading,
-  later: Reading,
+  earlier: Run,
+  tested: Run,
+  later: Run,
   line: Int,
   total: Int,
 ) {
-  require earlier.to < reading.from, reading.to < later.from
-  require all.is_line_uncertainty(line, earlier, reading, later)
-  require is_least_cover(total, all.doubt(reading), line)
+  require earlier.to < tested.from, tested.to < later.from
+  require all.is_line_uncertainty(line, earlier, tested, later)
+  require is_least_cover(total, all.doubt(tested), line)
 
-  claim all.covers_all_three(total, earlier, reading, later)
-  claim not all.covers_all_three(total - 4, earlier, reading, later)
+  claim all.covers_all_three(total, earlier, tested, later)
+  claim not all.covers_all_three(total - 4, earlier, tested, later)
 
   span = middle(later) - middle(earlier)
-  own = all.doubt(reading)
-  first = all.doubt(earlier) * (middle(later) - middle(reading))
-  second = all.doubt(later) * (middle(reading) - middle(earlier))
+  own = all.doubt(tested)
+  first = all.doubt(earlier) * (middle(later) - middle(tested))
+  second = all.doubt(later) * (middle(tested) - middle(earlier))
   a = first.ceil_div(span)
   b = second.ceil_div(span)
   square_grows(first, a * span)

@@ -1,5 +1,5 @@
 import ./baselines { Baselines }
-import ./helpers { drag_on }
+import ./helpers { drag_on, force_of }
 import ./references { References }
 import ./results { Status }
 import ./setup { Setup }
@@ -30,9 +30,10 @@ test "the demo's true gains are found in spite of drift" {
   var within = 0, undecided = 0
   for seed in 0..50 {
     app = played(seed, List.filled(7, Status.accepted))
-    runs = Baselines.of(app.watch.results, 0)
+    runs = Baselines.of(app.watch.results, 0, :force)
     for index in [1, 2, 4, 5] {
-      found = runs.compare(app.points()[index].reading, :more) else panic("it has baselines")
+      found =
+        runs.compare(force_of(app.points()[index].reading), :more) else panic("it has baselines")
       expect not found.is_provisional
       if (F64(found.gain) - plan[index].1).abs() <= F64(found.uncertainty) { within += 1 }
       if found.verdict is :undecided { undecided += 1 }

@@ -1,4 +1,5 @@
 import math { tau }
+import ./baselines { Run }
 import ./results { Point, Results, Status }
 import ./samples { Sample }
 import ./settling { Average, Reading }
@@ -8,7 +9,16 @@ import ./watch { Watch }
 
 // Ten seconds, centered on `middle`.
 pub fn reading_at(middle: Int, force: Force, uncertainty: Uncertainty = 0.3) -> Reading {
-  Reading { from: Time(middle - 5), to: Time(middle + 5), count: 100, force, uncertainty }
+  Reading {
+    from: Time(middle - 5),
+    to: Time(middle + 5),
+    count: 100,
+    force: Average { value: force, uncertainty },
+  }
+}
+
+pub fn force_of(reading: Reading) -> Run {
+  Run.of(reading, :force) else panic("the force is always watched")
 }
 
 pub fn baseline_at(middle: Int, force: Force, status: Status = :accepted) -> Point {
@@ -22,7 +32,8 @@ pub fn point_at(middle: Int, force: Force, position: Str = "wing") -> Point {
 // Gives the point a drag, and makes its force as certain as that.
 pub fn with_drag(point: Point, value: Force, uncertainty: Uncertainty = 0.01) -> Point {
   drag = Average { value, uncertainty }
-  Point { ..point, reading: Reading { ..point.reading, uncertainty, drag } }
+  force = Average { ..point.reading.force, uncertainty }
+  Point { ..point, reading: Reading { ..point.reading, force, drag } }
 }
 
 pub fn results_of(points: [Point]) -> Results {

@@ -139,7 +139,7 @@ pub type Hold {
   claim if @open.from - @start >= @setup.settle { has_totals_of(@open, @samples, @setup) }
 
 spec fn has_totals_of(block: Block, samples: [Sample], setup: Setup) -> Bool {
-  identical(total_between(block.from, block.to, :force, samples, setup), some(block.total))
+  identical(total_between(block.from, block.to, :force, samples, setup), some(block.force_total))
     and identical(
       total_between(block.from, block.to, :drag, samples, setup),
       some(block.drag_total),
@@ -224,7 +224,7 @@ pub fn Hold.add(edit self, sample: Sample) {
   if sample.time - @open.from < @setup.block {
     @open.to = sample.time
     @open.count += 1
-    @open.total += @setup.scaled(sample, :force)
+    @open.force_total += @setup.scaled(sample, :force)
     @open.drag_total += @setup.scaled(sample, :drag)
     return
   }
@@ -277,7 +277,7 @@ pub fn block_of(sample: Sample, setup: Setup) -> Block {
     from: sample.time,
     to: sample.time,
     count: 1,
-    total: setup.scaled(sample, :force),
+    force_total: setup.scaled(sample, :force),
     drag_total: setup.scaled(sample, :drag),
   }
 }

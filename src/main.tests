@@ -109,7 +109,7 @@ pub fn saved_statuses() -> List<Text> {
 pub fn saved_spans() -> List<Text> {
   saved_points().map(point => {
     reading = point.reading
-    "{point.position}: {reading.force} N from {F64(reading.from)} to {F64(reading.to)}"
+    "{point.position}: {reading.force.value} N from {F64(reading.from)} to {F64(reading.to)}"
   })
 }
 

@@ -2,11 +2,11 @@
 // sentence about it.
 import extra/term_ui as ui
 import extra/tui { Color, Style }
-import ./app { App, Listing }
+import ./app { App, Listing, quantity_of }
 import ./baselines { Baselines, Comparison, Verdict, correction_name }
 import ./references { Gain, Outcome, References }
 import ./results { Point }
-import ./settling { Reading }
+import ./settling { Average }
 import ./units { Newtons, Uncertainty }
 import ./watch
 
@@ -93,27 +93,29 @@ fn cells_of_row(app: App, runs: References, row: Size, count: Size) -> List<Cell
 fn cells_of_point(point: Point, runs: References, app: App) -> List<Cell> {
   setup = app.watch.setup
   found = runs.compare(point.reading, setup)
-  figures = match app.listing {
-    :force => cells_of_average(point.reading, setup.force.target)
-      + cells_of_comparison(point, runs.force.drift_to(point.reading.force), found.force)
-    :drag => {
-      (some(drag), some(asked)) = (point.reading.of(:drag), setup.drag)
-        else panic("drag is only listed when it's on, and then every point has one")
-      cells_of_average(drag, asked.target)
-        + cells_of_comparison(point, runs.drag.drift_to(drag.force), found.drag)
-    }
-    :net => if point.is_baseline { cells_of_baseline(none) } else { cells_of_gain(found.net) }
+  figures = if quantity_of(app.listing) is some(quantity) {
+    (some(average), some(asked)) = (
+      point.reading.average_of(quantity),
+      setup.precision_of(quantity),
+    ) else panic("only what's watched is listed, and every point has that")
+    comparison = if quantity is :force { found.force } else { found.drag }
+    cells_of_average(average, asked.target)
+      + cells_of_comparison(point, runs.baselines_of(quantity).drift_to(average.value), comparison)
+  } else if point.is_baseline {
+    cells_of_baseline(none)
+  } else {
+    cells_of_gain(found.net)
   }
 
   [Cell { text: point.position }] + figures
 }
 
-fn cells_of_average(reading: Reading, target: Uncertainty) -> List<Cell> {
+fn cells_of_average(average: Average, target: Uncertainty) -> List<Cell> {
   [
-    Cell { text: "{reading.force}" },
+    Cell { text: "{average.value}" },
     Cell {
-      text: "{reading.uncertainty}",
-      color: if reading.uncertainty > target { :yellow } else { :usual },
+      text: "{average.uncertainty}",
+      color: if average.uncertainty > target { :yellow } else { :usual },
     },
   ]
 }

@@ -1,10 +1,10 @@
 // Compares a reading's force and its drag with the baselines, and weighs one gain against the
 // other.
-import ./baselines { Baselines, Comparison, Verdict, verdict_for }
+import ./baselines { Baselines, Comparison, Run, Verdict, verdict_for }
 import ./results { Results }
 import ./settling { Reading }
 import ./setup { Exchange, Setup }
-import ./units { Newtons }
+import ./units { Newtons, Quantity }
 
 pub data Gain { amount: Newtons, uncertainty: Newtons, verdict: Verdict, is_provisional: Bool }
 
@@ -33,8 +33,9 @@ pub fn References.of(results: Results, setup: Setup) -> References {
 }
 
 pub fn References.compare(self, reading: Reading, setup: Setup) -> Outcome {
-  claim result.force == @force.compare(reading, setup.better)
-  claim if reading.of(:drag) is some(drag) {
+  claim Run.of(reading, :force) is some(force)
+    and result.force == @force.compare(force, setup.better)
+  claim if Run.of(reading, :drag) is some(drag) {
     result.drag == @drag.compare(drag, :less)
   } else {
     result.drag is none
@@ -58,14 +59,25 @@ pub fn References.compare(self, reading: Reading, setup: Setup) -> Outcome {
       }
   }
 
-  force = @force.compare(reading, setup.better)
-  drag = if reading.of(:drag) is some(alone) { @drag.compare(alone, :less) } else { none }
+  force = @compare_in(:force, reading, setup)
+  drag = @compare_in(:drag, reading, setup)
   net = match (force, drag, setup.exchange) {
     (some(of_force), some(of_drag), some(exchange)) => some(net_gain(of_force, of_drag, exchange))
     else => none
   }
 
   Outcome { force, drag, net }
+}
+
+pub fn References.baselines_of(self, quantity: Quantity) -> read Baselines {
+  match quantity {
+    :force => @force
+    :drag => @drag
+  }
+}
+
+fn References.compare_in(self, quantity: Quantity, reading: Reading, setup: Setup) -> Comparison? {
+  @baselines_of(quantity).compare(try Run.of(reading, quantity), setup.better_of(quantity))
 }
 
 // The same gusts move both, so their uncertainties simply add up.

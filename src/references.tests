@@ -1,4 +1,4 @@
-import ./helpers { baseline_at, point_at, results_of, with_drag }
+import ./helpers { baseline_at, force_of, point_at, reading_at, results_of, with_drag }
 import ./results { Point, Status }
 import ./setup { Better, Precision, Repeat }
 import ./units { Force }
@@ -103,10 +103,10 @@ test "the largest forces, uncertainties and exchange give a net" {
   }
 }
 
-data Run { force: i16, drag: i16, is_baseline: Bool, status: Status }
+data Planned { force: i16, drag: i16, is_baseline: Bool, status: Status }
 
 test "drag is compared as a monitor of the drag alone would compare it" (
-  runs: List<Run>,
+  runs: List<Planned>,
   repeat: Repeat,
 ) {
   var both = List<Point>(), alone = List<Point>()
@@ -117,15 +117,15 @@ test "drag is compared as a monitor of the drag alone would compare it" (
     }
 
     both.push(with_drag(point, Force(run.drag), 0.3))
-    alone.push(Point { ..point, reading: Reading { ..point.reading, force: Force(run.drag) } })
+    alone.push(Point { ..point, reading: reading_at(i * 20, Force(run.drag)) })
   }
 
   setup = trading(3, repeat)
   references = References.of(results_of(both), setup)
-  plain = Baselines.of(results_of(alone), repeat)
+  plain = Baselines.of(results_of(alone), repeat, :force)
   for i, point in both {
     found = references.compare(point.reading, setup)
-    expect found.drag == plain.compare(alone[i].reading, :less)
+    expect found.drag == plain.compare(force_of(alone[i].reading), :less)
     expect found.net?.is_provisional == found.force?.is_provisional
   }
 }

@@ -1,7 +1,7 @@
 // The results table as CSV. It's both what the team reads and what a restart carries on from.
 import csv
 import format
-import ./baselines { Baselines, Verdict, correction_name }
+import ./baselines { Baselines, Run, Verdict, correction_name }
 import ./references { Outcome, References }
 import ./results { Point, Results, Status }
 import ./settling { Average, Reading }
@@ -54,7 +54,7 @@ pub data Unusable { reason: Text }
 pub fn encode(all: Results, setup: Setup) -> Text {
   claim before row_for(number, point, baselines, used) {
     point == all.points[number - 1]
-      and baselines == Baselines.of(all, setup.force.repeat)
+      and baselines == Baselines.of(all, setup.force.repeat, :force)
       and used.better == setup.better
   }
 
@@ -89,13 +89,15 @@ pub fn encode(all: Results, setup: Setup) -> Text {
 
 fn row_for(number: Size, point: Point, runs: Baselines, setup: Setup) -> Row {
   // A row has the point's own measurement and status.
-  claim result.force_n == point.reading.force and result.uncertainty_n == point.reading.uncertainty
+  claim point.reading.force == Average { value: result.force_n, uncertainty: result.uncertainty_n }
   claim result.from_s == point.reading.from and result.to_s == point.reading.to
   claim result.samples == point.reading.count and result.position == point.position
   claim result.status == point.status and result.baseline == point.is_baseline
 
   // Its comparison is the one that `compare` makes, and a baseline has none.
-  claim if not point.is_baseline and runs.compare(point.reading, setup.better) is some(comparison) {
+  claim if not point.is_baseline
+      and Run.of(point.reading, :force) is some(run)
+      and runs.compare(run, setup.better) is some(comparison) {
     result.reference_n == some(Newtons(comparison.reference))
       and result.drift_n == comparison.drift
       and result.gain_n == comparison.gain
@@ -108,16 +110,17 @@ fn row_for(number: Size, point: Point, runs: Baselines, setup: Setup) -> Row {
   }
 
   reading = point.reading
-  found = if point.is_baseline { none } else { runs.compare(reading, setup.better) }
+  run = Run { from: reading.from, to: reading.to, average: reading.force }
+  found = if point.is_baseline { none } else { runs.compare(run, setup.better) }
   Row {
     point: number,
     position: point.position,
     baseline: point.is_baseline,
     status: point.status,
-    force_n: reading.force,
-    uncertainty_n: reading.uncertainty,
+    force_n: reading.force.value,
+    uncertainty_n: reading.force.uncertainty,
     reference_n: found.map(comparison => Newtons(comparison.reference)),
-    drift_n: if point.is_baseline { runs.drift_to(reading.force) } else { found?.drift },
+    drift_n: if point.is_baseline { runs.drift_to(reading.force.value) } else { found?.drift },
     gain_n: found?.gain,
     gain_uncertainty_n: found?.uncertainty,
     verdict: found?.verdict,
@@ -204,8 +207,7 @@ pub fn decode(bytes: [u8], setup: Setup) -> Results {
       from: row.from_s,
       to: row.to_s,
       count: row.samples,
-      force: row.force_n,
-      uncertainty: row.uncertainty_n,
+      force: Average { value: row.force_n, uncertainty: row.uncertainty_n },
       drag,
     }
 

@@ -71,7 +71,7 @@ fn has_plain_means(saved: Reading, singles: [Block]) -> Bool {
   count = F64(singles.size)
   drag = singles.sum(single => single.drag_total) / count
   if saved.drag is some(average) and not is_near(drag, average.value) { return false }
-  is_near(singles.sum(single => single.total) / count, saved.force)
+  is_near(singles.sum(single => single.force_total) / count, saved.force.value)
 }
 
 // Whether the samples give just that reading, when they're put in blocks as a hold does.
@@ -81,7 +81,7 @@ fn is_reading_by(length: Seconds, saved: Reading, singles: [Block], setup: Setup
     if edit blocks.last() is some(open) and single.from - open.from < length {
       open.to = single.to
       open.count += 1
-      open.total += single.total
+      open.force_total += single.force_total
       open.drag_total += single.drag_total
     } else {
       blocks.push(single)

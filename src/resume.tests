@@ -5,6 +5,7 @@ import ./helpers {
   drag_header, drag_on, frozen, log_header, log_lines, moving, results_of, shaped, steady, thinned,
 }
 import ./results { Point }
+import ./settling { Average }
 import ./setup { BlockLength, Precision }
 import ./units { Newtons }
 
@@ -42,7 +43,7 @@ test "a restart with a lower target carries on measuring, from after the last po
   first = points_after(log, [])
   second = points_after(log, first, Setup { force: Precision { target: 0.1 } })
   expect first.size == 1 and second.size == 2 and second[0] == first[0]
-  expect second[1].reading.uncertainty <= 0.1
+  expect second[1].reading.force.uncertainty <= 0.1
 }
 
 test "a new wait at a restart keeps the saved points, and applies to the holds after them" {
@@ -184,8 +185,12 @@ test "a point that was saved as the plain mean of uneven samples is found and ke
   inside = hold.filter(sample => point.reading.from <= sample.time <= point.reading.to)
   force = Newtons.from_float(inside.sum(sample => sample.force) / F64(inside.size), :half_even)
     else panic("it's finite")
-  expect (force - point.reading.force).abs() > 0.01
+  expect (force - point.reading.force.value).abs() > 0.01
 
-  older = Point { ..point, reading: Reading { ..point.reading, force } }
+  older = Point {
+    ..point,
+    reading: Reading { ..point.reading, force: Average { ..point.reading.force, value: force } },
+  }
+
   expect points_after(log_lines(hold), [older]) == [older]
 }

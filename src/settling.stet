@@ -12,51 +12,39 @@ pub const min_blocks = 20
 const max_correlation = 0.9
 
 // Consecutive samples. `from` and `to` are the times of the first and the last.
-pub data Block { from: Time, to: Time, count: Size, total: F64, drag_total: F64 = 0.0 }
+pub data Block { from: Time, to: Time, count: Size, force_total: F64, drag_total: F64 = 0.0 }
   where count >= 1
 
 fn Block.total_of(self, quantity: Quantity) -> F64 {
   match quantity {
-    :force => @total
+    :force => @force_total
     :drag => @drag_total
   }
 }
 
 pub data Average { value: Force, uncertainty: Uncertainty }
 
-// The average of the blocks from one time to another, both included, which have `count` samples.
-// The drag has no times of its own, since it's of the same samples.
-pub data Reading {
-  from: Time,
-  to: Time,
-  count: Size,
-  force: Force,
-  uncertainty: Uncertainty,
-  drag: Average? = none,
-} where from < to
+// The averages of the blocks from one time to another, both included, which have `count` samples.
+// The drag is none unless it's watched.
+pub data Reading { from: Time, to: Time, count: Size, force: Average, drag: Average? = none }
+  where from < to
 
-// The reading as it would be if that quantity were the only force. It's none if that wasn't
-// watched.
-pub fn Reading.of(self, quantity: Quantity) -> Reading? {
-  claim match quantity {
-    :force => result == self
-    :drag => result?.force == @drag?.value and result?.uncertainty == @drag?.uncertainty
+pub fn Reading.average_of(self, quantity: Quantity) -> Average? {
+  claim result == if quantity == :drag { @drag } else { some(@force) }
+
+  match quantity {
+    :force => @force
+    :drag => @drag
   }
-
-  claim if result is some(alone) { alone.from == @from and alone.to == @to }
-
-  if quantity is :force { return self }
-  drag = try @drag
-  Reading { ..self, force: drag.value, uncertainty: drag.uncertainty, drag: none }
 }
 
 pub fn Reading.meets_targets(self, setup: Setup) -> Bool {
   claim result
-    == not (@uncertainty > setup.force.target
+    == not (@force.uncertainty > setup.force.target
       or (setup.drag is some(asked)
         and not (@drag is some(drag) and drag.uncertainty <= asked.target)))
 
-  @uncertainty <= setup.force.target
+  @force.uncertainty <= setup.force.target
     and (if setup.drag is some(asked) {
       @drag is some(drag) and drag.uncertainty <= asked.target
     } else {
@@ -194,11 +182,11 @@ pub spec fn is_reading_of(reading: Reading, blocks: [Block]) -> Bool {
 spec fn has_means_of(reading: Reading, blocks: [Block], setup: Setup) -> Bool {
   // Each block is given the weight of the first.
   weight = F64(blocks[0].count)
-  total = blocks.sum(block => block.total * (weight / F64(block.count)))
+  total = blocks.sum(block => block.force_total * (weight / F64(block.count)))
   drag_total = blocks.sum(block => block.drag_total * (weight / F64(block.count)))
   force = Newtons.from_float(total / (weight * F64(blocks.size)), :half_even)
   drag = Newtons.from_float(drag_total / (weight * F64(blocks.size)), :half_even)
-  force == some(Newtons(reading.force))
+  force == some(Newtons(reading.force.value))
     and if reading.drag is some(found) {
       setup.drag is not none and drag == some(Newtons(found.value))
     } else {
@@ -268,14 +256,12 @@ pub fn reading_of(blocks: [Block], setup: Setup) -> Reading {
 
   claim is_reading_of(result, blocks) and has_means_of(result, blocks, setup)
 
-  force = average(blocks, :force)
   Reading {
     from: blocks[0].from,
     to: blocks[blocks.size - 1].to,
     count: blocks.sum(block => block.count),
-    force: force.value,
-    uncertainty: force.uncertainty,
-    drag: if setup.drag is none { none } else { average(blocks, :drag) },
+    force: average(blocks, :force),
+    drag: if setup.watches(:drag) { average(blocks, :drag) } else { none },
   }
 }
 

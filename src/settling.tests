@@ -4,7 +4,12 @@ import ./setup { Precision }
 
 // Blocks of one sample each, a second apart.
 fn blocks_of(count: Size, force: fn(F64) -> F64) -> List<Block> {
-  List.filled_by(count, i => Block { from: Time(i), to: Time(i), count: 1, total: force(F64(i)) })
+  List.filled_by(count, i => Block {
+    from: Time(i),
+    to: Time(i),
+    count: 1,
+    force_total: force(F64(i)),
+  })
 }
 
 fn settled_reading(blocks: [Block], target: Uncertainty) -> Reading? {
@@ -19,20 +24,20 @@ test "a steady force needs twenty blocks after the first" {
   expect settled_reading([], 0.5) is none
   expect settled_reading(blocks_of(20, _ => 1500.0), 0.5) is none
   expect settled_reading(blocks_of(21, _ => 1500.0), 0.5)
-    == Reading { from: 1, to: 20, count: 20, force: 1500, uncertainty: 0.01 }
+    == Reading { from: 1, to: 20, count: 20, force: Average { value: 1500, uncertainty: 0.01 } }
 }
 
 test "the uncertainty of uncorrelated blocks is Student's interval" {
   // 2.093 * sqrt(20 / 19) / sqrt(20) is 0.4802.
   base = each(0.0, -1500.0, 999_000.0)
   reading = settled_reading(blocks_of(21, at => base + zigzag(at)), 0.5) else panic("it's settled")
-  expect F64(reading.force) == base and reading.uncertainty == 0.49
+  expect F64(reading.force.value) == base and reading.force.uncertainty == 0.49
 }
 
 test "the unsettled opening is discarded, with half as much again" {
   blocks = blocks_of(35, at => if at < 10.0 { 1600.0 } else { 1500.0 })
   expect settled_reading(blocks, 0.5)
-    == Reading { from: 15, to: 34, count: 20, force: 1500, uncertainty: 0.01 }
+    == Reading { from: 15, to: 34, count: 20, force: Average { value: 1500, uncertainty: 0.01 } }
 }
 
 test "a force that keeps climbing never settles" {
@@ -41,13 +46,13 @@ test "a force that keeps climbing never settles" {
 
 test "a creep that's too slow to matter settles, and counts as uncertainty" {
   reading = settled_reading(blocks_of(80, at => at * 0.0195), 0.5) else panic("it's settled")
-  expect reading.uncertainty >= 0.2
+  expect reading.force.uncertainty >= 0.2
 }
 
 test "a block with more samples counts for no more" {
   var blocks = blocks_of(21, at => 100.0 + zigzag(at))
-  blocks[2] = Block { from: 2, to: 2.5, count: 21, total: 21.0 * 101.0 }
-  expect settled_reading(blocks, 0.5)?.force == 100
+  blocks[2] = Block { from: 2, to: 2.5, count: 21, force_total: 21.0 * 101.0 }
+  expect settled_reading(blocks, 0.5)?.force.value == 100
 }
 
 // Forces to one place often average to a tie between two hundredths.
@@ -56,8 +61,8 @@ test "an evenly sampled reading is the mean of its samples, even at a tie" {
   for _ in 0..500 {
     blocks = blocks_of(20, _ => F64(150_000 + rng.below(100)) / 10.0)
       .map(block => Block { ..block, count: 10 })
-    expected = Newtons.from_float(blocks.sum(block => block.total) / 200.0, :half_even)
-    expect some(Newtons(reading_of(blocks, Setup {}).force)) == expected
+    expected = Newtons.from_float(blocks.sum(block => block.force_total) / 200.0, :half_even)
+    expect some(Newtons(reading_of(blocks, Setup {}).force.value)) == expected
   }
 }
 
@@ -70,7 +75,8 @@ test "slow unsteadiness widens the interval enough to hold the true force" {
       gust
     })
 
-    if settled_reading(blocks, 5) is some(reading) and reading.force.abs() <= reading.uncertainty {
+    if settled_reading(blocks, 5) is some(reading)
+        and reading.force.value.abs() <= reading.force.uncertainty {
       hits += 1
     }
   }
@@ -85,7 +91,7 @@ test "the wildest forces still give a reading in range" {
   // With 40 settled blocks they'd be grouped in pairs, in which a zigzag cancels out.
   blocks = blocks_of(40, at => 1_110_000.0 * zigzag((at / period).floor()))
   match settled_reading(blocks, 10_000_000) {
-    some(reading) => expect reading.uncertainty > 100_000
+    some(reading) => expect reading.force.uncertainty > 100_000
     none => expect period == 19.0  // So slow a swing is taken for an unsettled opening.
   }
 }
@@ -159,14 +165,14 @@ test "a reading agrees with the plain rule, under any mix of gusts, transient an
       1500.0 + gust + transient * (-at / 5.0).exp() + slope * at
     })
 
-    forces = blocks.map(block => block.total)
+    forces = blocks.map(block => block.force_total)
     found = settled_reading(blocks, 0.5)
     expected = plain_reading(forces, 0.5)
     expect (found is none) == (expected is none)
     if found is some(reading) and expected is some((first, uncertainty)) {
       expect reading.from == Time(first)
-      expect (F64(reading.force) - plain_mean(forces[first..])).abs() < 0.0051
-      expect -1e-9 < F64(reading.uncertainty) - uncertainty < 0.01
+      expect (F64(reading.force.value) - plain_mean(forces[first..])).abs() < 0.0051
+      expect -1e-9 < F64(reading.force.uncertainty) - uncertainty < 0.01
     }
   }
 }
@@ -184,8 +190,13 @@ test "the longer opening is discarded from both the force and the drag" {
     at => if at < drag_step { 520.0 } else { 500.0 },
   )
   drag = Average { value: 500, uncertainty: 0.01 }
-  expect judge(blocks, drag_on)
-    == :settled(Reading { from: 15, to: 34, count: 20, force: 1500, uncertainty: 0.01, drag })
+  expect judge(blocks, drag_on) == :settled(Reading {
+    from: 15,
+    to: 34,
+    count: 20,
+    force: Average { value: 1500, uncertainty: 0.01 },
+    drag,
+  })
 }
 
 test "the force and the drag are each judged for a creep against their own target" {
@@ -221,7 +232,7 @@ test "two averages agree with the plain rule, whichever of them is slower to set
     forces = gusty(edit rng, size, force_transient, slope)
     drags = gusty(edit rng, size, drag_transient, slope)
     blocks = List.filled_by(size, i => {
-      Block { from: Time(i), to: Time(i), count: 1, total: forces[i], drag_total: drags[i] }
+      Block { from: Time(i), to: Time(i), count: 1, force_total: forces[i], drag_total: drags[i] }
     })
 
     found = judge(blocks, drag_on)
@@ -237,8 +248,7 @@ test "two averages agree with the plain rule, whichever of them is slower to set
         reading = found.reading() else panic("both have settled")
         drag = reading.drag else panic("drag is on")
         expect reading.from == Time(first) and reading.count == size - first
-        force = Average { value: reading.force, uncertainty: reading.uncertainty }
-        for (mean, values) in [(force, forces[first..]), (drag, drags[first..])] {
+        for (mean, values) in [(reading.force, forces[first..]), (drag, drags[first..])] {
           expect (F64(mean.value) - plain_mean(values)).abs() < 0.0051
           expect -1e-9 < F64(mean.uncertainty) - plain_uncertainty(values) < 0.01
         }
@@ -275,7 +285,7 @@ test "whatever the shape of a rise or a fall, no reading moves by half the targe
   other = List.filled_by(90, i => if F64(i) < other_opening { 20.0 } else { 0.0 })
   (forces, drags, target) = if moves_drag { (other, moving, 0.2) } else { (moving, other, 0.5) }
   blocks = List.filled_by(90, i => {
-    Block { from: Time(i), to: Time(i), count: 1, total: forces[i], drag_total: drags[i] }
+    Block { from: Time(i), to: Time(i), count: 1, force_total: forces[i], drag_total: drags[i] }
   })
 
   for size in 21..=90 {
@@ -291,14 +301,14 @@ test "a reading is the same however many samples each block has" (doublings: [u8
   var rng = random.new(seed)
   (forces, drags) = (gusty(edit rng, 60, 3.0, 0.0), gusty(edit rng, 60, 0.0, 0.0))
   even = List.filled_by(60, i => {
-    Block { from: Time(i), to: Time(i), count: 1, total: forces[i], drag_total: drags[i] }
+    Block { from: Time(i), to: Time(i), count: 1, force_total: forces[i], drag_total: drags[i] }
   })
 
   // The counts are powers of two, so each block's means are exactly as they were.
   uneven = List.filled_by(60, i => {
     count = 1 << Int(doublings[i] % 11)
-    (total, drag_total) = (forces[i] * F64(count), drags[i] * F64(count))
-    Block { ..even[i], count, total, drag_total }
+    (force_total, drag_total) = (forces[i] * F64(count), drags[i] * F64(count))
+    Block { ..even[i], count, force_total, drag_total }
   })
 
   match (judge(even, drag_on), judge(uneven, drag_on)) {

@@ -48,6 +48,13 @@ pub fn Setup.precision_of(self, quantity: Quantity) -> Precision? {
 
 pub fn Setup.watches(self, quantity: Quantity) -> Bool { @precision_of(quantity) is not none }
 
+pub fn Setup.better_of(self, quantity: Quantity) -> Better {
+  match quantity {
+    :force => @better
+    :drag => :less
+  }
+}
+
 pub fn Setup.is_at_speed(self, sample: Sample) -> Bool {
   // The limit is 5% either way, give or take a float's rounding.
   claim if result { @speed * 0.94999 <= sample.speed <= @speed * 1.05001 }

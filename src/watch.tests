@@ -3,6 +3,7 @@ import ./helpers {
   about, after_move, buffeted, drag_on, falling_to, frozen, moving, shaped, steady, swinging,
   watched,
 }
+import ./settling { Average }
 import ./setup { BlockLength, Precision, Wait }
 import ./units { Seconds, Time }
 
@@ -11,7 +12,13 @@ test "a point is taken once, as soon as the target is met" {
   expect watched(steady(0, 11)[..211]).phase is :measured
 
   monitor = watched(steady(0, 60))
-  reading = Reading { from: 0.5, to: 10.45, count: 200, force: 1500, uncertainty: 0.01 }
+  reading = Reading {
+    from: 0.5,
+    to: 10.45,
+    count: 200,
+    force: Average { value: 1500, uncertainty: 0.01 },
+  }
+
   expect monitor.phase is :measured
   expect monitor.results.points == [Point { position: "wing", reading, is_baseline: false }]
 }
@@ -22,12 +29,13 @@ test "each position gives a point, and one named baseline is marked" {
   expect points.map(point => point.is_baseline) == [true, false]
 
   // The first sample under a new name counts as part of the move.
-  expect points[1].reading.force == 1510 and points[1].reading.from == 14.55
+  expect points[1].reading.force.value == 1510 and points[1].reading.from == 14.55
 }
 
 test "a hold that's ended early gives a less certain point, if it had settled" {
   monitor = watched(shaped(0, 15, "wing", buffeted) + moving(15, 16))
-  expect monitor.results.points.size == 1 and monitor.results.points[0].reading.uncertainty > 1
+  expect monitor.results.points.size == 1
+    and monitor.results.points[0].reading.force.uncertainty > 1
   expect monitor.phase is :waiting(:moving) and monitor.missed.count == 0
 
   early = watched(steady(0, 8) + moving(8, 9))
@@ -253,7 +261,7 @@ fn expect_plain_averages(stretches: [Stretch]) {
     inside = samples.filter(sample => point.reading.from <= sample.time <= point.reading.to)
     expect inside.all(sample => not sample.is_moving and sample.speed == 50.0)
     expect inside.size == point.reading.count
-    expect (plain_average(inside, :force) - F64(point.reading.force)).abs() < 0.0051
+    expect (plain_average(inside, :force) - F64(point.reading.force.value)).abs() < 0.0051
   }
 }
 
@@ -273,7 +281,7 @@ test "a point waits for whichever is slower to settle, and a move before then le
   }
 
   expect watched(hold, drag_on).results.points is [point]
-    and point.reading.force == 1500
+    and point.reading.force.value == 1500
     and point.reading.drag?.value == 500
     and point.reading.from >= 21
 
@@ -303,7 +311,7 @@ test "drag is scaled to the test speed, and left out during the wait" {
     after_move(steady(1, 31, "wing", 1560.6, 520.2)).map(sample => Sample { ..sample, speed: 51.0 })
   settle = each(Wait(0), Wait(5))
   expect watched(hold, Setup { ..drag_on, settle }).results.points is [point]
-    and point.reading.force == 1500
+    and point.reading.force.value == 1500
     and point.reading.drag?.value == 500
     and point.reading.from == settle + 1.5
 }
@@ -325,7 +333,7 @@ test "a point's force and drag are plain averages of the same samples" (stretche
     inside = samples.filter(sample => point.reading.from <= sample.time <= point.reading.to)
     expect inside.all(sample => not sample.is_moving) and inside.size == point.reading.count
     drag = point.reading.drag else panic("drag is on")
-    expect (plain_average(inside, :force) - F64(point.reading.force)).abs() < 0.0051
+    expect (plain_average(inside, :force) - F64(point.reading.force.value)).abs() < 0.0051
     expect (plain_average(inside, :drag) - F64(drag.value)).abs() < 0.0051
   }
 }

@@ -21,7 +21,9 @@ test "--settle leaves out a hold's opening, and a shorter hold ends unsettled" w
   with_log(whole_log(flap + after_move(steady(62, 87, "brief")) + moving(87, 88)), () => {
     program = start_watching("--settle 30")
     expect shows(program, "1 hold ended unsettled, last at brief")
-    expect saved_points() is [point] and point.reading.force == 1500 and point.reading.from >= 31
+    expect saved_points() is [point]
+      and point.reading.force.value == 1500
+      and point.reading.from >= 31
   })
 }
 
@@ -47,7 +49,7 @@ test "a force whose upset dies away gives a point" with scenarios {
   samples = flap_with(t => 1500.0 + 5.0 * (-t).exp(), _ => 500.0)
   with_log(whole_log(samples), () => {
     run_with_keys("aaaa")
-    expect saved_points() is [_, flap, _] and flap.reading.force == 1500
+    expect saved_points() is [_, flap, _] and flap.reading.force.value == 1500
   })
 }
 
@@ -55,7 +57,7 @@ test "a burst of faster samples makes no gain or loss" with scenarios {
   log = whole_log(flap_with_burst(each(37_000, 37_500)))
   with_log(log, () => {
     run_with_keys("aaaa")
-    expect saved_points() is [_, flap, _] and flap.reading.force == 1500
+    expect saved_points() is [_, flap, _] and flap.reading.force.value == 1500
     expect saved_table().contains(",undecided,bracketed,")
   })
 }
@@ -78,7 +80,9 @@ test "the banner says that the force is stuck, and measuring begins once it chan
     expect shows(program, "the force is stuck")
     append_text(log_lines(frozen(7, 9, "flap") + steady(9, 39, "flap", 1510.0)))
     expect shows(program, "MOVE ON")
-    expect saved_points() is [point] and point.reading.force == 1510 and point.reading.from > 9
+    expect saved_points() is [point]
+      and point.reading.force.value == 1510
+      and point.reading.from > 9
   })
 }
 

@@ -72,7 +72,7 @@ test "a restart finds a last point that has a burst in it, and adds no other" wi
   with_log(whole_log(samples), () => {
     run_with_keys("aaaa")
     before = saved_points()
-    expect before is [_, flap] and flap.reading.force == 1500
+    expect before is [_, flap] and flap.reading.force.value == 1500
     run_with_keys("")
     expect saved_points() == before
   })

@@ -79,7 +79,7 @@ test "a name beside an empty moving begins a position, and so does moving with n
     after_move(steady(1, 31, "flap", 1506.0)) + steady(31, 61, "wing", 1503.0) + steady(61, 91, "")
   with_log(log_header + thinned(log_lines(samples)).replace(",0,wing", ",,wing"), () => {
     expect troubles_of(start_watching()) == ""
-    expect saved_points().map(point => "{point.position}: {point.reading.force}")
+    expect saved_points().map(point => "{point.position}: {point.reading.force.value}")
       == ["flap: 1506.00", "wing: 1503.00", ": 1500.00"]
   })
 }
@@ -151,7 +151,7 @@ test "a last point is found in lines that now lack the state, but gives no signa
   with_log(log_header + with_loss(still_after_loss, end: 45), () => {
     run_with_keys("aaaa")
     before = saved_points()
-    expect before is [_, last] and last.reading.force == 1400
+    expect before is [_, last] and last.reading.force.value == 1400
 
     write_file("log.csv", log_header + with_loss(thinned(log_lines(slow_move())), end: 45))
     program = start_live()
