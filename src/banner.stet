@@ -5,7 +5,7 @@ import ./hold { Hold }
 import ./results { Point }
 import ./settling { Average, Culprit, Reading }
 import ./setup { Setup }
-import ./units { short_seconds }
+import ./units { Quantity, short_seconds }
 import ./watch { Obstacle, Stuck, Watch }
 
 pub table Signal | title: Str    | color: Color {
@@ -80,7 +80,7 @@ fn hold_banner(current: Hold, monitor: Watch) -> Banner {
   held = "held {(now - current.start).to_int(:down)} s"
   match current.progress {
     :unsettled(culprit) => {
-      named = if monitor.setup.drag is none { "" } else { "{subject(culprit)} " }
+      named = if monitor.setup.watches(:drag) { "{subject(culprit)} " } else { "" }
       Banner { signal: :settling, detail: "{held}, and {named}not yet steady for long enough" }
     }
     :settled(reading) => {
@@ -95,15 +95,12 @@ fn hold_banner(current: Hold, monitor: Watch) -> Banner {
 }
 
 fn unmet_targets(reading: Reading, setup: Setup) -> List<Text> {
-  force = "± {reading.force.uncertainty} N, needs ± {setup.force.target}"
-  (some(drag), some(asked)) = (reading.drag, setup.drag) else return [force]
-  var unmet = List<Text>()
-  if reading.force.uncertainty > setup.force.target { unmet.push("force {force}") }
-  if drag.uncertainty > asked.target {
-    unmet.push("drag ± {drag.uncertainty} N, needs ± {asked.target}")
-  }
-
-  unmet
+  Quantity.all.filter(quantity => reading.misses_target(quantity, setup)).map(quantity => {
+    (some(found), some(asked)) = (reading.average_of(quantity), setup.precision_of(quantity))
+      else panic("only what's watched has a target, and a hold averages all of that")
+    named = if setup.watches(:drag) { "{quantity} " } else { "" }
+    "{named}± {found.uncertainty} N, needs ± {asked.target}"
+  })
 }
 
 table subject(culprit: Culprit) -> Str {

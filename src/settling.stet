@@ -44,16 +44,25 @@ pub fn Reading.meets_targets(self, setup: Setup) -> Bool {
       or (setup.drag is some(asked)
         and not (@drag is some(drag) and drag.uncertainty <= asked.target)))
 
-  @force.uncertainty <= setup.force.target
-    and (if setup.drag is some(asked) {
-      @drag is some(drag) and drag.uncertainty <= asked.target
-    } else {
-      true
-    })
+  not @misses_target(:force, setup) and not @misses_target(:drag, setup)
+}
+
+// A quantity that isn't watched has no target to miss.
+pub fn Reading.misses_target(self, quantity: Quantity, setup: Setup) -> Bool {
+  asked = setup.precision_of(quantity) else return false
+  found = @average_of(quantity) else return true
+  found.uncertainty > asked.target
 }
 
 // What's holding things up.
 pub type Culprit = force | drag | both
+
+table culprit_of(is_force: Bool, is_drag: Bool) -> Culprit? {
+  true  | true  => :both
+  true  | false => :force
+  false | true  => :drag
+  false | false => none
+}
 
 pub type Progress = unsettled(Culprit) | settled(Reading)
 
@@ -73,28 +82,25 @@ pub fn judge(blocks: [Block], setup: Setup) -> Progress {
   claim (result is :unsettled(:drag | :both))
     == (setup.drag is some(drag) and not has_settled(blocks, :drag, drag.target, setup))
 
-  force_opening = opening_of(blocks, :force, setup.force.target)
-  drag_opening = if setup.drag is some(drag) {
-    opening_of(blocks, :drag, drag.target)
-  } else {
-    none
-  }
-
+  force_opening = watched_opening(blocks, :force, setup)
+  drag_opening = watched_opening(blocks, :drag, setup)
   kept = blocks[max(force_opening else 0, drag_opening else 0)..]
-  has_force_settled =
-    force_opening is not none and not is_creeping(kept, :force, setup.force.target)
-  has_drag_settled = if setup.drag is some(drag) {
-    drag_opening is not none and not is_creeping(kept, :drag, drag.target)
-  } else {
-    true
-  }
+  culprit = culprit_of(
+    is_force: is_unsettled(:force, force_opening, kept, setup),
+    is_drag: is_unsettled(:drag, drag_opening, kept, setup),
+  )
 
-  match (has_force_settled, has_drag_settled) {
-    (true, true) => :settled(reading_of(kept, setup))
-    (false, true) => :unsettled(:force)
-    (true, false) => :unsettled(:drag)
-    (false, false) => :unsettled(:both)
-  }
+  if culprit is some(unsettled) { :unsettled(unsettled) } else { :settled(reading_of(kept, setup)) }
+}
+
+fn watched_opening(blocks: [Block], quantity: Quantity, setup: Setup) -> Size? {
+  opening_of(blocks, quantity, (try setup.precision_of(quantity)).target)
+}
+
+// `kept` is what's left after the longer opening. A quantity that isn't watched holds nothing up.
+fn is_unsettled(quantity: Quantity, opening: Size?, kept: [Block], setup: Setup) -> Bool {
+  asked = setup.precision_of(quantity) else return false
+  opening is none or is_creeping(kept, quantity, asked.target)
 }
 
 // Whether the quantity's own opening is over, and it doesn't creep after the longer one.
