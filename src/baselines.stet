@@ -19,8 +19,22 @@ pub fn Run.of(reading: Reading, quantity: Quantity) -> Run? {
 
 pub type Verdict = gain | loss | undecided
 
-pub fn verdict_for(gain: Newtons, uncertainty: Newtons) -> Verdict {
-  if gain > uncertainty { :gain } else if gain < -uncertainty { :loss } else { :undecided }
+pub data Gain { amount: Newtons, uncertainty: Newtons, verdict: Verdict, is_provisional: Bool }
+
+pub fn Gain.new(amount: Newtons, uncertainty: Newtons, is_provisional: Bool) -> Gain {
+  verdict: Verdict = if amount > uncertainty {
+    :gain
+  } else if amount < -uncertainty {
+    :loss
+  } else {
+    :undecided
+  }
+
+  Gain { amount, uncertainty, verdict, is_provisional }
+}
+
+pub fn Gain.correction(self) -> Str {
+  if @is_provisional { "provisional" } else { "bracketed" }
 }
 
 pub data Comparison {
@@ -28,14 +42,7 @@ pub data Comparison {
   reference: Force,
   // How far that is from the first accepted baseline.
   drift: Newtons,
-  gain: Newtons,
-  uncertainty: Newtons,
-  verdict: Verdict,
-  is_provisional: Bool,
-}
-
-pub fn correction_name(is_provisional: Bool) -> Str {
-  if is_provisional { "provisional" } else { "bracketed" }
+  gain: Gain,
 }
 
 pub type Baselines {
@@ -72,16 +79,17 @@ pub fn Baselines.compare(self, tested: Run, better: Better) -> Comparison? {
   claim (result is none) == not @runs.any(run => is_before(run, tested) or is_before(tested, run))
 
   claim if result is some(found) {
-    found.is_provisional
+    found.gain.is_provisional
       == not (@runs.any(run => is_before(run, tested)) and @runs.any(run => is_before(tested, run)))
   }
 
   claim if result is some(found) {
-    (found.verdict == :undecided) == (-found.uncertainty <= found.gain <= found.uncertainty)
+    (found.gain.verdict == :undecided)
+      == (-found.gain.uncertainty <= found.gain.amount <= found.gain.uncertainty)
   }
 
   claim if result is some(found) {
-    found.gain
+    found.gain.amount
       == if better == :more {
         tested.average.value - found.reference
       } else {
@@ -107,7 +115,7 @@ pub fn Baselines.compare(self, tested: Run, better: Better) -> Comparison? {
   }
 
   // With baselines on just one side, it's the nearest as it is.
-  claim if result is some(found) and found.is_provisional {
+  claim if result is some(found) and found.gain.is_provisional {
     every run in @runs {
       if is_nearest_before(run, tested, @runs) or is_nearest_after(run, tested, @runs) {
         found.reference == run.average.value
@@ -121,30 +129,32 @@ pub fn Baselines.compare(self, tested: Run, better: Better) -> Comparison? {
     every earlier in @runs {
       every later in @runs {
         if is_nearest_before(earlier, tested, @runs) and is_nearest_after(later, tested, @runs) {
-          @covers_all_three(found.uncertainty.units, earlier, tested, later)
-            and not @covers_all_three(found.uncertainty.units - 4, earlier, tested, later)
+          @covers_all_three(found.gain.uncertainty.units, earlier, tested, later)
+            and not @covers_all_three(found.gain.uncertainty.units - 4, earlier, tested, later)
         }
       }
     }
   }
 
-  claim if result is some(found) and found.is_provisional {
+  claim if result is some(found) and found.gain.is_provisional {
     every run in @runs {
       if is_nearest_before(run, tested, @runs) or is_nearest_after(run, tested, @runs) {
-        covers(found.uncertainty.units, @doubt(tested), @doubt(run))
-          and not covers(found.uncertainty.units - 1, @doubt(tested), @doubt(run))
+        covers(found.gain.uncertainty.units, @doubt(tested), @doubt(run))
+          and not covers(found.gain.uncertainty.units - 1, @doubt(tested), @doubt(run))
       }
     }
   }
 
   // A change that the unchanged car shows from run to run is never called a gain or a loss.
   claim if result is some(found) and @repeatability is some(scatter) {
-    if -scatter <= tested.average.value - found.reference <= scatter { found.verdict == :undecided }
+    if -scatter <= tested.average.value - found.reference <= scatter {
+      found.gain.verdict == :undecided
+    }
   }
 
   // Nor is one that the operator knows runs to differ by, however few baselines there are.
-  claim if result is some(found) and -@repeat <= found.gain <= @repeat {
-    found.verdict == :undecided
+  claim if result is some(found) and -@repeat <= found.gain.amount <= @repeat {
+    found.gain.verdict == :undecided
   }
 
   // Drift is counted from the first accepted baseline.
@@ -152,8 +162,8 @@ pub fn Baselines.compare(self, tested: Run, better: Better) -> Comparison? {
 
   // A value that moved the wrong way is never called a gain, nor one that moved the right way a
   // loss, and neither is a change that the point's own uncertainty could explain.
-  claim if result is some(found) and found.verdict != :undecided {
-    if (found.verdict == :gain) == (better == :more) {
+  claim if result is some(found) and found.gain.verdict != :undecided {
+    if (found.gain.verdict == :gain) == (better == :more) {
       tested.average.value - found.reference > tested.average.uncertainty
     } else {
       found.reference - tested.average.value > tested.average.uncertainty
@@ -171,7 +181,7 @@ pub fn Baselines.compare(self, tested: Run, better: Better) -> Comparison? {
     (none, none) => return none
   }
 
-  gain = match better {
+  amount = match better {
     :more => tested.average.value - reference.value
     :less => reference.value - tested.average.value
   }
@@ -186,10 +196,7 @@ pub fn Baselines.compare(self, tested: Run, better: Better) -> Comparison? {
   Comparison {
     reference: reference.value,
     drift: reference.value - @runs[0].average.value,
-    gain,
-    uncertainty,
-    verdict: verdict_for(gain, uncertainty),
-    is_provisional: before is none or after is none,
+    gain: Gain.new(amount, uncertainty, is_provisional: before is none or after is none),
   }
 }
 

@@ -25,34 +25,28 @@ test "with baselines on one side, the nearest is used, provisionally" {
   expect compared(points, reading_at(300, 1505, 0.4)) == Comparison {
     reference: 1502,
     drift: 2,
-    gain: 3,
-    uncertainty: 0.5,
-    verdict: :gain,
-    is_provisional: true,
+    gain: Gain { amount: 3, uncertainty: 0.5, verdict: :gain, is_provisional: true },
   }
 
   early = compared(points, reading_at(0, 1505))
-  expect early.reference == 1500 and early.is_provisional
+  expect early.reference == 1500 and early.gain.is_provisional
 }
 
 test "a gain that was only drift vanishes when the next baseline is accepted" {
   reading = reading_at(25, 1501)
   unsure = compared([baseline_at(0, 1500), baseline_at(100, 1504, :pending)], reading)
-  expect unsure.verdict == :gain and unsure.is_provisional
+  expect unsure.gain.verdict == :gain and unsure.gain.is_provisional
 
   // The baselines' shares, 0.23 and 0.08, come to 0.25, and with the point's 0.3 to 0.3905.
   expect compared([baseline_at(0, 1500), baseline_at(100, 1504)], reading) == Comparison {
     reference: 1501,
     drift: 1,
-    gain: 0,
-    uncertainty: 0.4,
-    verdict: :undecided,
-    is_provisional: false,
+    gain: Gain { amount: 0, uncertainty: 0.4, verdict: :undecided, is_provisional: false },
   }
 }
 
 fn verdict_on(force: Force, better: Better) -> Verdict {
-  compared([baseline_at(0, 1500)], reading_at(50, force, 0.4), better).verdict
+  compared([baseline_at(0, 1500)], reading_at(50, force, 0.4), better).gain.verdict
 }
 
 test "a change has to exceed its uncertainty to be decided" {
@@ -65,12 +59,12 @@ test "baselines that don't repeat make a small gain undecided" {
   reading = reading_at(50, 1503)
   steady = [baseline_at(0, 1500), baseline_at(100, 1503), baseline_at(200, 1506)]
   expect baselines_in(steady).repeatability == 0.01
-  expect compared(steady, reading).verdict == :gain
+  expect compared(steady, reading).gain.verdict == :gain
 
   // The middle one is 3 off the line, and 2 * 3 / sqrt(1.5) is 4.899.
   scattered = [baseline_at(0, 1500), baseline_at(100, 1503), baseline_at(200, 1500)]
   expect baselines_in(scattered).repeatability == 4.9
-  expect compared(scattered, reading).verdict == :undecided
+  expect compared(scattered, reading).gain.verdict == :undecided
 }
 
 test "repeatability allows for uneven spacing, and takes in every run" {
@@ -99,7 +93,7 @@ test "scatter from run to run is measured, and is seldom called a gain or a loss
   // One in twenty would be 30 of the 600.
   decided = points.count(
     point => not point.is_baseline
-      and runs.compare(force_of(point.reading), :more)?.verdict != :undecided
+      and runs.compare(force_of(point.reading), :more)?.gain.verdict != :undecided
   )
   expect 15 <= decided <= 45
 }
@@ -109,12 +103,12 @@ test "a run counts as the least certain of itself, --repeat and how the baseline
   reading = reading_at(300, 1503)
   one = [baseline_at(0, 1500)]
   expect compared(one, reading, repeat: 0.2) == compared(one, reading)
-  expect compared(one, reading, repeat: 1).uncertainty == 1.42
+  expect compared(one, reading, repeat: 1).gain.uncertainty == 1.42
 
   // These repeat within 4.9 N.
   scattered = [baseline_at(0, 1500), baseline_at(100, 1503), baseline_at(200, 1500)]
   expect compared(scattered, reading, repeat: 2) == compared(scattered, reading)
-  expect compared(scattered, reading, repeat: 10).uncertainty == 14.15
+  expect compared(scattered, reading, repeat: 10).gain.uncertainty == 14.15
   expect baselines_in(scattered, 10).repeatability == 4.9
 }
 
@@ -139,7 +133,7 @@ test "with few baselines, it takes --repeat to leave a change that does nothing 
 
     runs = List.filled_by(count, i => baseline_at(i * 100, forces[i]))
     found = compared(runs, reading_at(50, forces[count]), repeat: repeat)
-    if found.verdict is not :undecided { decided += 1 }
+    if found.gain.verdict is not :undecided { decided += 1 }
   }
 
   expect decided * 100 / 2000 == percent_decided
@@ -147,11 +141,11 @@ test "with few baselines, it takes --repeat to leave a change that does nothing 
 
 test "an uncertain baseline makes a gain undecided, as far as it's near the point" {
   unsure = Point { ..baseline_at(0, 1500), reading: reading_at(0, 1500, 4) }
-  expect compared([unsure], reading_at(100, 1503, 3)).uncertainty == 5
+  expect compared([unsure], reading_at(100, 1503, 3)).gain.uncertainty == 5
 
   points = [unsure, baseline_at(1000, 1500)]
-  expect compared(points, reading_at(100, 1503)).verdict == :undecided
-  expect compared(points, reading_at(900, 1503)).verdict == :gain
+  expect compared(points, reading_at(100, 1503)).gain.verdict == :undecided
+  expect compared(points, reading_at(900, 1503)).gain.verdict == :gain
 }
 
 test "the largest forces, uncertainties and times can be compared" {
@@ -163,7 +157,7 @@ test "the largest forces, uncertainties and times can be compared" {
   )
   reading = reading_at(each(-9_999_999_980, 20, 5_000_000_000), 0, 10_000_000)
   found = compared(runs, reading, repeat: each(Repeat(0), Repeat(10_000_000)))
-  expect found.verdict == :undecided and not found.is_provisional
+  expect found.gain.verdict == :undecided and not found.gain.is_provisional
 }
 
 data Planned { pause: u8, force: i16, is_baseline: Bool, status: Status }
@@ -193,7 +187,7 @@ test "a reference is the straight line between the nearest accepted baselines" (
     slope = if a == b { 0.0 } else { F64(b.force.value - a.force.value) / F64(b.from - a.from) }
     expected = F64(a.force.value) + slope * F64(point.reading.from - a.from)
     expect (F64(comparison.reference) - expected).abs() < 0.0051
-    expect comparison.gain == point.reading.force.value - comparison.reference
-    expect comparison.is_provisional == (earlier.is_empty() or later.is_empty())
+    expect comparison.gain.amount == point.reading.force.value - comparison.reference
+    expect comparison.gain.is_provisional == (earlier.is_empty() or later.is_empty())
   }
 }

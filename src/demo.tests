@@ -34,11 +34,14 @@ test "the demo's true gains are found in spite of drift" {
     for index in [1, 2, 4, 5] {
       found =
         runs.compare(force_of(app.points()[index].reading), :more) else panic("it has baselines")
-      expect not found.is_provisional
-      if (F64(found.gain) - plan[index].1).abs() <= F64(found.uncertainty) { within += 1 }
-      if found.verdict is :undecided { undecided += 1 }
+      expect not found.gain.is_provisional
+      if (F64(found.gain.amount) - plan[index].1).abs() <= F64(found.gain.uncertainty) {
+        within += 1
+      }
+
+      if found.gain.verdict is :undecided { undecided += 1 }
       if index != 2 {
-        expect found.verdict == if index == 5 { :loss } else { :gain }
+        expect found.gain.verdict == if index == 5 { :loss } else { :gain }
       }
     }
   }
@@ -53,9 +56,12 @@ test "the demo's true changes in drag are found in spite of drift" {
     runs = References.of(app.watch.results, drag_on)
     for index in [1, 2, 4, 5] {
       found = runs.compare(app.points()[index].reading, drag_on).drag else panic("it has baselines")
-      if (F64(found.gain) + plan[index].2).abs() <= F64(found.uncertainty) { within += 1 }
+      if (F64(found.gain.amount) + plan[index].2).abs() <= F64(found.gain.uncertainty) {
+        within += 1
+      }
+
       if index != 4 {
-        expect found.verdict == if index == 2 { :gain } else { :loss }
+        expect found.gain.verdict == if index == 2 { :gain } else { :loss }
       }
     }
   }

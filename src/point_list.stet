@@ -3,8 +3,8 @@
 import extra/term_ui as ui
 import extra/tui { Color, Style }
 import ./app { App, Listing, quantity_of }
-import ./baselines { Baselines, Comparison, Verdict, correction_name }
-import ./references { Gain, Outcome, References }
+import ./baselines { Baselines, Comparison, Gain, Verdict }
+import ./references { Outcome, References }
 import ./results { Point }
 import ./settling { Average }
 import ./units { Newtons, Uncertainty }
@@ -122,7 +122,7 @@ fn cells_of_average(average: Average, target: Uncertainty) -> List<Cell> {
 
 fn cells_of_comparison(point: Point, drift: Newtons?, found: Comparison?) -> List<Cell> {
   if point.is_baseline { return cells_of_baseline(drift) }
-  cells_of_gain(found.map(comparison => Gain.of(comparison)))
+  cells_of_gain(found?.gain)
 }
 
 fn cells_of_baseline(drift: Newtons?) -> List<Cell> {
@@ -136,10 +136,7 @@ fn cells_of_gain(gain: Gain?) -> List<Cell> {
     Cell { text: signed(found.amount), color: verdict_color(found.verdict) },
     Cell { text: "{found.uncertainty}" },
     Cell { text: found.verdict.name, color: verdict_color(found.verdict) },
-    Cell {
-      text: correction_name(found.is_provisional),
-      color: if found.is_provisional { :yellow } else { :usual },
-    },
+    Cell { text: found.correction(), color: if found.is_provisional { :yellow } else { :usual } },
   ]
 }
 
@@ -171,7 +168,7 @@ fn show_gains(app: App, runs: References) {
   }
 
   if found.force is some(force) and found.drag is some(drag) {
-    ui.text("Force {describe_gain(Gain.of(force))} · Drag {describe_gain(Gain.of(drag))}")
+    ui.text("Force {describe_gain(force.gain)} · Drag {describe_gain(drag.gain)}")
   } else {
     ui.label("")
   }
@@ -212,7 +209,7 @@ fn describe_baselines(runs: Baselines) -> Text {
 }
 
 fn describe_comparison(found: Comparison) -> Text {
-  if found.is_provisional {
+  if found.gain.is_provisional {
     "Against {found.reference} N, until there's a baseline on each side."
   } else {
     "Against {found.reference} N, which includes {signed(found.drift)} N of drift."

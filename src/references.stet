@@ -1,21 +1,10 @@
 // Compares a reading's force and its drag with the baselines, and weighs one gain against the
 // other.
-import ./baselines { Baselines, Comparison, Run, Verdict, verdict_for }
+import ./baselines { Baselines, Comparison, Gain, Run }
 import ./results { Results }
 import ./settling { Reading }
 import ./setup { Exchange, Setup }
 import ./units { Newtons, Quantity }
-
-pub data Gain { amount: Newtons, uncertainty: Newtons, verdict: Verdict, is_provisional: Bool }
-
-pub fn Gain.of(found: Comparison) -> Gain {
-  Gain {
-    amount: found.gain,
-    uncertainty: found.uncertainty,
-    verdict: found.verdict,
-    is_provisional: found.is_provisional,
-  }
-}
 
 // Each is none without an accepted baseline. The drag also needs drag on, and the net an exchange.
 pub data Outcome { force: Comparison? = none, drag: Comparison? = none, net: Gain? = none }
@@ -44,15 +33,15 @@ pub fn References.compare(self, reading: Reading, setup: Setup) -> Outcome {
   claim if result.force is some(force)
       and result.drag is some(drag)
       and setup.exchange is some(exchange) {
-    result.net == net_gain(force, drag, exchange)
+    result.net == net_gain(force.gain, drag.gain, exchange)
   } else {
     result.net is none
   }
 
   // More drag is never called a gain, nor less a loss, whichever way the force is better.
-  claim if result.drag is some(found) and found.verdict != :undecided {
+  claim if result.drag is some(found) and found.gain.verdict != :undecided {
     reading.drag is some(drag)
-      and if found.verdict == :gain {
+      and if found.gain.verdict == :gain {
         drag.value < found.reference
       } else {
         drag.value > found.reference
@@ -62,7 +51,8 @@ pub fn References.compare(self, reading: Reading, setup: Setup) -> Outcome {
   force = @compare_in(:force, reading, setup)
   drag = @compare_in(:drag, reading, setup)
   net = match (force, drag, setup.exchange) {
-    (some(of_force), some(of_drag), some(exchange)) => some(net_gain(of_force, of_drag, exchange))
+    (some(of_force), some(of_drag), some(exchange)) =>
+      some(net_gain(of_force.gain, of_drag.gain, exchange))
     else => none
   }
 
@@ -81,10 +71,10 @@ fn References.compare_in(self, quantity: Quantity, reading: Reading, setup: Setu
 }
 
 // The same gusts move both, so their uncertainties simply add up.
-fn net_gain(force: Comparison, drag: Comparison, exchange: Exchange) -> Gain {
+fn net_gain(force: Gain, drag: Gain, exchange: Exchange) -> Gain {
   // These two are in ten-thousandths of a newton.
   claim -50
-    <= result.amount.units * 100 - (force.gain.units * 100 + exchange.units * drag.gain.units)
+    <= result.amount.units * 100 - (force.amount.units * 100 + exchange.units * drag.amount.units)
     <= 50
   claim 0
     <= result.uncertainty.units * 100
@@ -98,22 +88,17 @@ fn net_gain(force: Comparison, drag: Comparison, exchange: Exchange) -> Gain {
 
   // A part is never said to pay unless its force or its drag is a gain by itself, nor to cost
   // unless one of them is a loss.
-  claim if force.gain <= force.uncertainty and drag.gain <= drag.uncertainty {
+  claim if force.amount <= force.uncertainty and drag.amount <= drag.uncertainty {
     result.verdict != :gain
   }
 
-  claim if force.gain >= -force.uncertainty and drag.gain >= -drag.uncertainty {
+  claim if force.amount >= -force.uncertainty and drag.amount >= -drag.uncertainty {
     result.verdict != :loss
   }
 
-  amount = weighted_sum(force.gain, drag.gain, exchange, :half_even)
+  amount = weighted_sum(force.amount, drag.amount, exchange, :half_even)
   uncertainty = weighted_sum(force.uncertainty, drag.uncertainty, exchange, :ceiling)
-  Gain {
-    amount,
-    uncertainty,
-    verdict: verdict_for(amount, uncertainty),
-    is_provisional: force.is_provisional or drag.is_provisional,
-  }
+  Gain.new(amount, uncertainty, is_provisional: force.is_provisional or drag.is_provisional)
 }
 
 // It's worked out at a hundred times its size, so that it's rounded only once.

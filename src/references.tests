@@ -1,3 +1,4 @@
+import ./baselines { Verdict }
 import ./helpers { baseline_at, force_of, point_at, reading_at, results_of, with_drag }
 import ./results { Point, Status }
 import ./setup { Better, Precision, Repeat }
@@ -53,32 +54,29 @@ test "a net is rounded to the nearest 0.01 N, and a tie to the even one" {
 
 test "there's no net without an exchange" {
   found = outcome_of(1506, 501, trading(none))
-  expect found.drag?.verdict == :loss and found.net is none
+  expect found.drag?.gain.verdict == :loss and found.net is none
 }
 
 test "less drag is a gain whichever way the force is better, and --repeat isn't the drag's" {
   better = each(Better.all)
   found = outcome_of(1506, 499, Setup { ..trading(3), better, force: Precision { repeat: 2 } })
-  expect found.drag is some(drag) and drag.gain == 1 and drag.uncertainty == 0.03
+  expect found.drag is some(drag) and drag.gain.amount == 1 and drag.gain.uncertainty == 0.03
   expect found.net?.amount == if better is :more { 9 } else { -3 }
 }
 
 test "drag has its own drift, and is provisional along with the force and the net" {
   bracketed = outcome_of(1500, 500, trading(3), later_drag: 502)
-  expect bracketed.force?.verdict == :undecided
+  expect bracketed.force?.gain.verdict == :undecided
     and bracketed.drag == Comparison {
       reference: 501,
       drift: 1,
-      gain: 1,
-      uncertainty: 0.03,
-      verdict: :gain,
-      is_provisional: false,
+      gain: Gain { amount: 1, uncertainty: 0.03, verdict: :gain, is_provisional: false },
     }
 
   status = each(Status.pending, :rejected)
   unsure = outcome_of(1500, 500, trading(3), later_drag: 502, later_status: status)
-  expect unsure.drag is some(drag) and drag.gain == 0 and drag.verdict == :undecided
-  expect unsure.drag?.is_provisional == true and unsure.net?.is_provisional == true
+  expect unsure.drag is some(drag) and drag.gain.amount == 0 and drag.gain.verdict == :undecided
+  expect unsure.drag?.gain.is_provisional == true and unsure.net?.is_provisional == true
 }
 
 test "how well the baselines repeat is worked out separately for the force and the drag" {
@@ -126,6 +124,6 @@ test "drag is compared as a monitor of the drag alone would compare it" (
   for i, point in both {
     found = references.compare(point.reading, setup)
     expect found.drag == plain.compare(force_of(alone[i].reading), :less)
-    expect found.net?.is_provisional == found.force?.is_provisional
+    expect found.net?.is_provisional == found.force?.gain.is_provisional
   }
 }

@@ -1,7 +1,7 @@
 // The results table as CSV. It's both what the team reads and what a restart carries on from.
 import csv
 import format
-import ./baselines { Baselines, Run, Verdict, correction_name }
+import ./baselines { Baselines, Run, Verdict }
 import ./references { Outcome, References }
 import ./results { Point, Results, Status }
 import ./settling { Average, Reading }
@@ -100,11 +100,11 @@ fn row_for(number: Size, point: Point, runs: Baselines, setup: Setup) -> Row {
       and runs.compare(run, setup.better) is some(comparison) {
     result.reference_n == some(Newtons(comparison.reference))
       and result.drift_n == comparison.drift
-      and result.gain_n == comparison.gain
-      and result.gain_uncertainty_n == comparison.uncertainty
-      and result.verdict == comparison.verdict
+      and result.gain_n == comparison.gain.amount
+      and result.gain_uncertainty_n == comparison.gain.uncertainty
+      and result.verdict == comparison.gain.verdict
       and result.correction
-        == some(if comparison.is_provisional { "provisional" } else { "bracketed" })
+        == some(if comparison.gain.is_provisional { "provisional" } else { "bracketed" })
   } else {
     result.gain_n is none and result.verdict is none and result.correction is none
   }
@@ -121,10 +121,10 @@ fn row_for(number: Size, point: Point, runs: Baselines, setup: Setup) -> Row {
     uncertainty_n: reading.force.uncertainty,
     reference_n: found.map(comparison => Newtons(comparison.reference)),
     drift_n: if point.is_baseline { runs.drift_to(reading.force.value) } else { found?.drift },
-    gain_n: found?.gain,
-    gain_uncertainty_n: found?.uncertainty,
-    verdict: found?.verdict,
-    correction: found.map(comparison => Text(correction_name(comparison.is_provisional))),
+    gain_n: found?.gain.amount,
+    gain_uncertainty_n: found?.gain.uncertainty,
+    verdict: found?.gain.verdict,
+    correction: found.map(comparison => Text(comparison.gain.correction())),
     from_s: reading.from,
     to_s: reading.to,
     samples: reading.count,
@@ -142,9 +142,9 @@ fn drag_row_for(usual: Row, point: Point, runs: References, setup: Setup) -> Dra
   claim if not point.is_baseline and runs.compare(point.reading, setup).drag is some(comparison) {
     result.drag_reference_n == some(Newtons(comparison.reference))
       and result.drag_drift_n == comparison.drift
-      and result.drag_gain_n == comparison.gain
-      and result.drag_gain_uncertainty_n == comparison.uncertainty
-      and result.drag_verdict == comparison.verdict
+      and result.drag_gain_n == comparison.gain.amount
+      and result.drag_gain_uncertainty_n == comparison.gain.uncertainty
+      and result.drag_verdict == comparison.gain.verdict
   } else {
     result.drag_gain_n is none and result.drag_verdict is none
   }
@@ -169,9 +169,9 @@ fn drag_row_for(usual: Row, point: Point, runs: References, setup: Setup) -> Dra
     } else {
       found.drag?.drift
     },
-    drag_gain_n: found.drag?.gain,
-    drag_gain_uncertainty_n: found.drag?.uncertainty,
-    drag_verdict: found.drag?.verdict,
+    drag_gain_n: found.drag?.gain.amount,
+    drag_gain_uncertainty_n: found.drag?.gain.uncertainty,
+    drag_verdict: found.drag?.gain.verdict,
     net_n: found.net?.amount,
     net_uncertainty_n: found.net?.uncertainty,
     net_verdict: found.net?.verdict,
