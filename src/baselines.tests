@@ -70,11 +70,11 @@ test "baselines that don't repeat make a small gain undecided" {
 test "repeatability allows for uneven spacing, and takes in every run" {
   // The inner two are 2 and 3 off their neighbors' lines, a quarter and a half of the way along.
   // 2 * sqrt((4 / 1.625 + 9 / 1.5) / 2) is 4.114.
-  runs = [(0, 1500), (100, 1502), (400, 1500), (700, 1504)].map(
+  points = [(0, 1500), (100, 1502), (400, 1500), (700, 1504)].map(
     ((middle, force)) => baseline_at(middle, Force(force))
   )
-  expect baselines_in(runs).repeatability == 4.12
-  expect baselines_in(runs[..2]).repeatability is none
+  expect baselines_in(points).repeatability == 4.12
+  expect baselines_in(points[..2]).repeatability is none
 }
 
 // Each run claims ± 0.3 N, but is off by a standard deviation of 2 N, on top of a steady drift.
@@ -87,13 +87,13 @@ test "scatter from run to run is measured, and is seldom called a gain or a loss
     if i % 2 == 0 { baseline_at(middle, force) } else { point_at(middle, force) }
   })
 
-  runs = baselines_in(points)
-  expect runs.repeatability is some(scatter) and 3.7 <= scatter <= 4.3
+  baselines = baselines_in(points)
+  expect baselines.repeatability is some(scatter) and 3.7 <= scatter <= 4.3
 
   // One in twenty would be 30 of the 600.
   decided = points.count(
     point => not point.is_baseline
-      and runs.compare(force_of(point.reading), :more)?.gain.verdict != :undecided
+      and baselines.compare(force_of(point.reading), :more)?.gain.verdict != :undecided
   )
   expect 15 <= decided <= 45
 }
@@ -131,8 +131,8 @@ test "with few baselines, it takes --repeat to leave a change that does nothing 
       Newtons.from_float(1500.0 + rng.normal(), :half_even) else panic("it's finite")
     })
 
-    runs = List.filled_by(count, i => baseline_at(i * 100, forces[i]))
-    found = compared(runs, reading_at(50, forces[count]), repeat: repeat)
+    points = List.filled_by(count, i => baseline_at(i * 100, forces[i]))
+    found = compared(points, reading_at(50, forces[count]), repeat: repeat)
     if found.gain.verdict is not :undecided { decided += 1 }
   }
 
@@ -149,24 +149,24 @@ test "an uncertain baseline makes a gain undecided, as far as it's near the poin
 }
 
 test "the largest forces, uncertainties and times can be compared" {
-  runs = [(-9_999_999_995, 2_000_000), (0, -2_000_000), (9_999_999_995, 2_000_000)].map(
+  points = [(-9_999_999_995, 2_000_000), (0, -2_000_000), (9_999_999_995, 2_000_000)].map(
     ((middle, force)) => Point {
       ..baseline_at(0, 0),
       reading: reading_at(middle, Force(force), 10_000_000),
     }
   )
   reading = reading_at(each(-9_999_999_980, 20, 5_000_000_000), 0, 10_000_000)
-  found = compared(runs, reading, repeat: each(Repeat(0), Repeat(10_000_000)))
+  found = compared(points, reading, repeat: each(Repeat(0), Repeat(10_000_000)))
   expect found.gain.verdict == :undecided and not found.gain.is_provisional
 }
 
 data Planned { pause: u8, force: i16, is_baseline: Bool, status: Status }
 
 test "a reference is the straight line between the nearest accepted baselines" (
-  runs: List<Planned>,
+  plan: List<Planned>,
 ) {
   var points = List<Point>(), middle = 0
-  for run in runs {
+  for run in plan {
     middle += 11 + Int(run.pause)
     points.push(Point {
       ..baseline_at(middle, Force(run.force), run.status),

@@ -1,6 +1,6 @@
 import ./baselines { Baselines }
 import ./helpers { drag_on, force_of }
-import ./references { References }
+import ./outcomes { Comparer }
 import ./results { Status }
 import ./setup { Setup }
 import ./watch { Watch }
@@ -30,10 +30,10 @@ test "the demo's true gains are found in spite of drift" {
   var within = 0, undecided = 0
   for seed in 0..50 {
     app = played(seed, List.filled(7, Status.accepted))
-    runs = Baselines.of(app.watch.results, 0, :force)
+    baselines = Baselines.of(app.watch.results, 0, :force)
     for index in [1, 2, 4, 5] {
-      found =
-        runs.compare(force_of(app.points()[index].reading), :more) else panic("it has baselines")
+      found = baselines.compare(force_of(app.points()[index].reading), :more)
+        else panic("it has baselines")
       expect not found.gain.is_provisional
       if (F64(found.gain.amount) - plan[index].1).abs() <= F64(found.gain.uncertainty) {
         within += 1
@@ -53,9 +53,10 @@ test "the demo's true changes in drag are found in spite of drift" {
   var within = 0
   for seed in 0..50 {
     app = played(seed, List.filled(7, Status.accepted), drag_on)
-    runs = References.of(app.watch.results, drag_on)
+    comparer = Comparer.of(app.watch.results, drag_on)
     for index in [1, 2, 4, 5] {
-      found = runs.compare(app.points()[index].reading, drag_on).drag else panic("it has baselines")
+      found =
+        comparer.compare(app.points()[index].reading, drag_on).drag else panic("it has baselines")
       if (F64(found.gain.amount) + plan[index].2).abs() <= F64(found.gain.uncertainty) {
         within += 1
       }

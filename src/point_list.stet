@@ -4,10 +4,11 @@ import extra/term_ui as ui
 import extra/tui { Color, Style }
 import ./app { App, Listing, quantity_of }
 import ./baselines { Baselines, Comparison, Gain, Verdict }
-import ./references { Outcome, References }
+import ./outcomes { Comparer, Outcome }
 import ./results { Point }
-import ./settling { Average }
-import ./units { Newtons, Uncertainty }
+import ./settling { Reading }
+import ./setup { Setup }
+import ./units { Newtons, Quantity }
 import ./watch
 
 fn columns_of(listing: Listing) -> List<ui.TableColumn> {
@@ -41,11 +42,11 @@ table verdict_color(verdict: Verdict) -> Color {
 }
 
 pub fn show(edit app: App) {
-  runs = References.of(app.watch.results, app.watch.setup)
+  comparer = Comparer.of(app.watch.results, app.watch.setup)
   columns = columns_of(app.listing)
   count = app.points().size + 1
   app.selected = ui.table_list("points", columns, count, app.selected, (row, column) => {
-    cell = cells_of_row(app, runs, row, columns.size)[column]
+    cell = cells_of_row(app, comparer, row, columns.size)[column]
     is_faint = not (app.points().get(row) is some(point) and point.status is not :rejected)
 
     // The selection is in reverse video, where colors would turn into patches.
@@ -59,8 +60,8 @@ pub fn show(edit app: App) {
 
   // At 80 columns, three rows hold 60 characters even if they're double width and wrap badly.
   ui.column(height: :at_most(3), () => ui.text(name_selection(app)))
-  show_gains(app, runs)
-  ui.label(describe_selection(app, runs))
+  show_gains(app, comparer)
+  ui.label(describe_selection(app, comparer))
 }
 
 // A number that's cut off would read as another number.
@@ -69,7 +70,7 @@ fn fitted(text: Str, column: ui.TableColumn) -> Text {
 }
 
 // The last row shows the hold that's being averaged, if there is one.
-fn cells_of_row(app: App, runs: References, row: Size, count: Size) -> List<Cell> {
+fn cells_of_row(app: App, comparer: Comparer, row: Size, count: Size) -> List<Cell> {
   number = [Cell { text: "{row + 1}" }]
   if app.points().get(row) is some(point) {
     status = Cell {
@@ -77,12 +78,12 @@ fn cells_of_row(app: App, runs: References, row: Size, count: Size) -> List<Cell
       color: if point.status is :pending { :cyan } else { :usual },
     }
 
-    return number + cells_of_point(point, runs, app) + [status]
+    return number + cells_of_point(point, comparer, app) + [status]
   }
 
   :holding(current) = app.watch.phase else return number + List.filled(count - 1, Cell {})
   so_far = if current.progress is :settled(reading) {
-    cells_of_point(watch.new_point(current.position, reading), runs, app)
+    cells_of_point(watch.new_point(current.position, reading), comparer, app)
   } else {
     [Cell { text: current.position }] + List.filled(count - 3, Cell {})
   }
@@ -90,39 +91,38 @@ fn cells_of_row(app: App, runs: References, row: Size, count: Size) -> List<Cell
   number + so_far + [Cell { text: "holding" }]
 }
 
-fn cells_of_point(point: Point, runs: References, app: App) -> List<Cell> {
-  setup = app.watch.setup
-  found = runs.compare(point.reading, setup)
-  figures = if quantity_of(app.listing) is some(quantity) {
-    (some(average), some(asked)) = (
-      point.reading.average_of(quantity),
-      setup.precision_of(quantity),
-    ) else panic("only what's watched is listed, and every point has that")
-    comparison = if quantity is :force { found.force } else { found.drag }
-    cells_of_average(average, asked.target)
-      + cells_of_comparison(point, runs.baselines_of(quantity).drift_to(average.value), comparison)
-  } else if point.is_baseline {
-    cells_of_baseline(none)
+fn cells_of_point(point: Point, comparer: Comparer, app: App) -> List<Cell> {
+  (setup, listed) = (app.watch.setup, quantity_of(app.listing))
+  average = if listed is some(quantity) {
+    cells_of_average(point.reading, quantity, setup)
   } else {
-    cells_of_gain(found.net)
+    []
   }
 
-  [Cell { text: point.position }] + figures
+  [Cell { text: point.position }]
+    + average
+    + cells_of_outcome(comparer.outcome_of(point, setup), listed)
 }
 
-fn cells_of_average(average: Average, target: Uncertainty) -> List<Cell> {
+fn cells_of_average(reading: Reading, quantity: Quantity, setup: Setup) -> List<Cell> {
+  average = reading.average_of(quantity) else panic("only what's watched is listed")
   [
     Cell { text: "{average.value}" },
     Cell {
       text: "{average.uncertainty}",
-      color: if average.uncertainty > target { :yellow } else { :usual },
+      color: if reading.misses_target(quantity, setup) { :yellow } else { :usual },
     },
   ]
 }
 
-fn cells_of_comparison(point: Point, drift: Newtons?, found: Comparison?) -> List<Cell> {
-  if point.is_baseline { return cells_of_baseline(drift) }
-  cells_of_gain(found?.gain)
+// `listed` is none in the list of nets.
+fn cells_of_outcome(outcome: Outcome, listed: Quantity?) -> List<Cell> {
+  match (outcome, listed) {
+    (:baseline(_), some(quantity)) => cells_of_baseline(outcome.drift_of(quantity))
+    (:baseline(_), none) => cells_of_baseline(none)
+    (:change(_), some(quantity)) => cells_of_gain(outcome.comparison_of(quantity)?.gain)
+    (:change(found), none) => cells_of_gain(found.net)
+  }
 }
 
 fn cells_of_baseline(drift: Newtons?) -> List<Cell> {
@@ -159,22 +159,19 @@ fn name_selection(app: App) -> Text {
 
 // With drag on, the list only has room for one gain. These rows stay even when they're empty, so
 // that the list doesn't jump as the selection moves.
-fn show_gains(app: App, runs: References) {
-  if not app.watch.setup.watches(:drag) { return }
-  found = if app.points().get(app.selected) is some(point) and not point.is_baseline {
-    runs.compare(point.reading, app.watch.setup)
-  } else {
-    Outcome {}
-  }
-
-  if found.force is some(force) and found.drag is some(drag) {
+fn show_gains(app: App, comparer: Comparer) {
+  setup = app.watch.setup
+  if not setup.watches(:drag) { return }
+  outcome = app.points().get(app.selected).map(point => comparer.outcome_of(point, setup))
+  found = if outcome is some(:change(all)) { some(all) } else { none }
+  if found?.force is some(force) and found?.drag is some(drag) {
     ui.text("Force {describe_gain(force.gain)} · Drag {describe_gain(drag.gain)}")
   } else {
     ui.label("")
   }
 
-  if app.watch.setup.exchange is not none {
-    ui.label(if found.net is some(net) { "Net {describe_gain(net)}" } else { "" })
+  if setup.exchange is not none {
+    ui.label(if found?.net is some(net) { "Net {describe_gain(net)}" } else { "" })
   }
 }
 
@@ -182,30 +179,29 @@ fn describe_gain(gain: Gain) -> Text {
   "{signed(gain.amount)} ± {gain.uncertainty} N, {gain.verdict}"
 }
 
-fn describe_selection(app: App, runs: References) -> Text {
+fn describe_selection(app: App, comparer: Comparer) -> Text {
   point = app.points().get(app.selected) else return "The next point will appear in this row."
   reading = point.reading
   setup = app.watch.setup
   span = "{(reading.to - reading.from).to_int(:half_up)} s"
   averaged = if reading.meets_targets(setup) { "Averaged {span}" } else { "Cut short at {span}" }
 
-  found = runs.compare(reading, setup)
-  "{averaged}. " + match app.listing {
-    :force if point.is_baseline => describe_baselines(runs.force)
-    :drag if point.is_baseline => describe_baselines(runs.drag)
-    :net if point.is_baseline => "A baseline has no net."
-    :force if found.force is some(force) => describe_comparison(force)
-    :drag if found.drag is some(drag) => describe_comparison(drag)
-    :net if found.net is not none =>
+  outcome = comparer.outcome_of(point, setup)
+  "{averaged}. " + match (outcome, quantity_of(app.listing)) {
+    (:baseline(_), some(quantity)) => describe_baselines(comparer.baselines_of(quantity))
+    (:baseline(_), none) => "A baseline has no net."
+    (:change(_), some(quantity)) if outcome.comparison_of(quantity) is some(found) =>
+      describe_comparison(found)
+    (:change(found), none) if found.net is not none =>
       "The net is the force's gain plus the exchange times the drag's."
     else => "Accept a baseline to compare it with."
   }
 }
 
-fn describe_baselines(runs: Baselines) -> Text {
+fn describe_baselines(baselines: Baselines) -> Text {
   scatter =
-    runs.repeatability else return "It takes 3 accepted baselines to see how well they repeat."
-  "The {runs.runs.size} accepted baselines repeat within ± {scatter} N, after drift."
+    baselines.repeatability else return "It takes 3 accepted baselines to see how well they repeat."
+  "The {baselines.runs.size} accepted baselines repeat within ± {scatter} N, after drift."
 }
 
 fn describe_comparison(found: Comparison) -> Text {

@@ -1,8 +1,8 @@
 // The results table as CSV. It's both what the team reads and what a restart carries on from.
 import csv
 import format
-import ./baselines { Baselines, Run, Verdict }
-import ./references { Outcome, References }
+import ./baselines { Verdict }
+import ./outcomes { Comparer, Outcome }
 import ./results { Point, Results, Status }
 import ./settling { Average, Reading }
 import ./setup { Better, Exchange, Setup }
@@ -52,32 +52,32 @@ DragRow is csv.Csv { is_saved = true }
 pub data Unusable { reason: Text }
 
 pub fn encode(all: Results, setup: Setup) -> Text {
-  claim before row_for(number, point, baselines, used) {
+  claim before row_for(number, point, outcome, used) {
     point == all.points[number - 1]
-      and baselines == Baselines.of(all, setup.force.repeat, :force)
-      and used.better == setup.better
+      and outcome == Comparer.of(all, setup).outcome_of(point, setup)
+      and identical(used, setup)
   }
 
-  claim before drag_row_for(usual, point, references, used) {
-    last row_for(point: point) returned row
+  claim before drag_row_for(usual, point, outcome, used) {
+    last row_for(point: point, outcome: outcome) returned row
       and identical(usual, row)
-      and references == References.of(all, setup)
       and identical(used, setup)
   }
 
   claim row_for.calls.size == all.points.size
   claim drag_row_for.calls.size == if setup.drag is none { 0 } else { all.points.size }
 
-  runs = References.of(all, setup)
+  comparer = Comparer.of(all, setup)
   var writer = csv.Writer.for_people(',', line_ending: :lf)
   if setup.drag is none { writer.write_header<Row>() } else { writer.write_header<DragRow>() }
   for index, point in all.points {
-    row = row_for(index + 1, point, runs.force, setup)
+    outcome = comparer.outcome_of(point, setup)
+    row = row_for(index + 1, point, outcome, setup)
     {
       if setup.drag is none {
         writer.write_record(row)
       } else {
-        writer.write_record(drag_row_for(row, point, runs, setup))
+        writer.write_record(drag_row_for(row, point, outcome, setup))
       }
     } catch e {
       panic("a row can always be written, but {e}")
@@ -87,17 +87,15 @@ pub fn encode(all: Results, setup: Setup) -> Text {
   writer.take_text()
 }
 
-fn row_for(number: Size, point: Point, runs: Baselines, setup: Setup) -> Row {
+fn row_for(number: Size, point: Point, outcome: Outcome, setup: Setup) -> Row {
   // A row has the point's own measurement and status.
   claim point.reading.force == Average { value: result.force_n, uncertainty: result.uncertainty_n }
   claim result.from_s == point.reading.from and result.to_s == point.reading.to
   claim result.samples == point.reading.count and result.position == point.position
   claim result.status == point.status and result.baseline == point.is_baseline
 
-  // Its comparison is the one that `compare` makes, and a baseline has none.
-  claim if not point.is_baseline
-      and Run.of(point.reading, :force) is some(run)
-      and runs.compare(run, setup.better) is some(comparison) {
+  // Its comparison is the outcome's, and a baseline has none.
+  claim if outcome is :change(all) and all.force is some(comparison) {
     result.reference_n == some(Newtons(comparison.reference))
       and result.drift_n == comparison.drift
       and result.gain_n == comparison.gain.amount
@@ -110,8 +108,7 @@ fn row_for(number: Size, point: Point, runs: Baselines, setup: Setup) -> Row {
   }
 
   reading = point.reading
-  run = Run { from: reading.from, to: reading.to, average: reading.force }
-  found = if point.is_baseline { none } else { runs.compare(run, setup.better) }
+  found = outcome.comparison_of(:force)
   Row {
     point: number,
     position: point.position,
@@ -120,7 +117,7 @@ fn row_for(number: Size, point: Point, runs: Baselines, setup: Setup) -> Row {
     force_n: reading.force.value,
     uncertainty_n: reading.force.uncertainty,
     reference_n: found.map(comparison => Newtons(comparison.reference)),
-    drift_n: if point.is_baseline { runs.drift_to(reading.force.value) } else { found?.drift },
+    drift_n: outcome.drift_of(:force),
     gain_n: found?.gain.amount,
     gain_uncertainty_n: found?.gain.uncertainty,
     verdict: found?.gain.verdict,
@@ -133,13 +130,13 @@ fn row_for(number: Size, point: Point, runs: Baselines, setup: Setup) -> Row {
   }
 }
 
-fn drag_row_for(usual: Row, point: Point, runs: References, setup: Setup) -> DragRow {
+fn drag_row_for(usual: Row, point: Point, outcome: Outcome, setup: Setup) -> DragRow {
   claim identical(result.usual.value, usual) and result.exchange == setup.exchange
   claim point.reading.drag
     == Average { value: result.drag_n, uncertainty: result.drag_uncertainty_n }
 
-  // Its comparison and its net are those that `compare` makes, and a baseline has neither.
-  claim if not point.is_baseline and runs.compare(point.reading, setup).drag is some(comparison) {
+  // Its comparison and its net are the outcome's, and a baseline has neither.
+  claim if outcome is :change(all) and all.drag is some(comparison) {
     result.drag_reference_n == some(Newtons(comparison.reference))
       and result.drag_drift_n == comparison.drift
       and result.drag_gain_n == comparison.gain.amount
@@ -149,7 +146,7 @@ fn drag_row_for(usual: Row, point: Point, runs: References, setup: Setup) -> Dra
     result.drag_gain_n is none and result.drag_verdict is none
   }
 
-  claim if not point.is_baseline and runs.compare(point.reading, setup).net is some(net) {
+  claim if outcome is :change(all) and all.net is some(net) {
     result.net_n == net.amount
       and result.net_uncertainty_n == net.uncertainty
       and result.net_verdict == net.verdict
@@ -158,23 +155,19 @@ fn drag_row_for(usual: Row, point: Point, runs: References, setup: Setup) -> Dra
   }
 
   drag = point.reading.drag else panic("with drag on, every point has a drag")
-  found = if point.is_baseline { Outcome {} } else { runs.compare(point.reading, setup) }
+  (found, net) = (outcome.comparison_of(:drag), outcome.net())
   DragRow {
     usual: format.Flat(usual),
     drag_n: drag.value,
     drag_uncertainty_n: drag.uncertainty,
-    drag_reference_n: found.drag.map(comparison => Newtons(comparison.reference)),
-    drag_drift_n: if point.is_baseline {
-      runs.drag.drift_to(drag.value)
-    } else {
-      found.drag?.drift
-    },
-    drag_gain_n: found.drag?.gain.amount,
-    drag_gain_uncertainty_n: found.drag?.gain.uncertainty,
-    drag_verdict: found.drag?.gain.verdict,
-    net_n: found.net?.amount,
-    net_uncertainty_n: found.net?.uncertainty,
-    net_verdict: found.net?.verdict,
+    drag_reference_n: found.map(comparison => Newtons(comparison.reference)),
+    drag_drift_n: outcome.drift_of(:drag),
+    drag_gain_n: found?.gain.amount,
+    drag_gain_uncertainty_n: found?.gain.uncertainty,
+    drag_verdict: found?.gain.verdict,
+    net_n: net?.amount,
+    net_uncertainty_n: net?.uncertainty,
+    net_verdict: net?.verdict,
     exchange: setup.exchange,
   }
 }

@@ -1,27 +1,77 @@
-// Compares a reading's force and its drag with the baselines, and weighs one gain against the
-// other.
+// Decides what's shown and saved for a point, beyond its own averages. A baseline has its drift,
+// and any other point has its comparisons with the baselines, and their net.
 import ./baselines { Baselines, Comparison, Gain, Run }
-import ./results { Results }
+import ./results { Point, Results }
 import ./settling { Reading }
 import ./setup { Exchange, Setup }
 import ./units { Newtons, Quantity }
 
-// Each is none without an accepted baseline. The drag also needs drag on, and the net an exchange.
-pub data Outcome { force: Comparison? = none, drag: Comparison? = none, net: Gain? = none }
+pub type Outcome = baseline(Drifts) | change(Comparisons)
 
-pub data References { force: Baselines, drag: Baselines }
+// In these two, each is none without an accepted baseline. The drag also needs drag on, and the net
+// an exchange.
+pub data Drifts { force: Newtons?, drag: Newtons? }
+pub data Comparisons { force: Comparison?, drag: Comparison?, net: Gain? }
 
-pub fn References.of(results: Results, setup: Setup) -> References {
+// A baseline's own drift, or the drift that another point was corrected for.
+pub fn Outcome.drift_of(self, quantity: Quantity) -> Newtons? {
+  :baseline(drifts) = self else return @comparison_of(quantity)?.drift
+  match quantity {
+    :force => drifts.force
+    :drag => drifts.drag
+  }
+}
+
+pub fn Outcome.comparison_of(self, quantity: Quantity) -> Comparison? {
+  :change(found) = self else return none
+  match quantity {
+    :force => found.force
+    :drag => found.drag
+  }
+}
+
+pub fn Outcome.net(self) -> Gain? {
+  if self is :change(found) { found.net } else { none }
+}
+
+// The accepted baselines, for each quantity.
+pub data Comparer { force: Baselines, drag: Baselines }
+
+pub fn Comparer.of(results: Results, setup: Setup) -> Comparer {
   claim result.force == Baselines.of(results, setup.force.repeat, :force)
   claim if setup.drag is some(drag) { result.drag == Baselines.of(results, drag.repeat, :drag) }
 
-  References {
+  Comparer {
     force: Baselines.of(results, setup.force.repeat, :force),
     drag: Baselines.of(results, setup.drag?.repeat else 0, :drag),
   }
 }
 
-pub fn References.compare(self, reading: Reading, setup: Setup) -> Outcome {
+pub fn Comparer.baselines_of(self, quantity: Quantity) -> read Baselines {
+  match quantity {
+    :force => @force
+    :drag => @drag
+  }
+}
+
+pub fn Comparer.outcome_of(self, point: Point, setup: Setup) -> Outcome {
+  claim match result {
+    :baseline(_) => point.is_baseline
+    :change(found) => not point.is_baseline and found == @compare(point.reading, setup)
+  }
+
+  if not point.is_baseline { return :change(@compare(point.reading, setup)) }
+  :baseline(Drifts {
+    force: @drift_in(:force, point.reading),
+    drag: @drift_in(:drag, point.reading),
+  })
+}
+
+fn Comparer.drift_in(self, quantity: Quantity, reading: Reading) -> Newtons? {
+  @baselines_of(quantity).drift_to((try reading.average_of(quantity)).value)
+}
+
+pub fn Comparer.compare(self, reading: Reading, setup: Setup) -> Comparisons {
   claim Run.of(reading, :force) is some(force)
     and result.force == @force.compare(force, setup.better)
   claim if Run.of(reading, :drag) is some(drag) {
@@ -56,17 +106,10 @@ pub fn References.compare(self, reading: Reading, setup: Setup) -> Outcome {
     else => none
   }
 
-  Outcome { force, drag, net }
+  Comparisons { force, drag, net }
 }
 
-pub fn References.baselines_of(self, quantity: Quantity) -> read Baselines {
-  match quantity {
-    :force => @force
-    :drag => @drag
-  }
-}
-
-fn References.compare_in(self, quantity: Quantity, reading: Reading, setup: Setup) -> Comparison? {
+fn Comparer.compare_in(self, quantity: Quantity, reading: Reading, setup: Setup) -> Comparison? {
   @baselines_of(quantity).compare(try Run.of(reading, quantity), setup.better_of(quantity))
 }
 

@@ -9,19 +9,19 @@ fn trading(exchange: Exchange?, repeat: Repeat = 0) -> Setup {
 }
 
 // Every run is within 0.01 N, and the point is halfway between the two baselines.
-fn outcome_of(
+fn comparisons_of(
   force: Force,
   drag: Force,
   setup: Setup,
   later_drag: Force = 500,
   later_status: Status = :accepted,
-) -> Outcome {
+) -> Comparisons {
   points = [
     with_drag(baseline_at(0, 1500), 500),
     with_drag(point_at(50, force), drag),
     with_drag(baseline_at(100, 1500, later_status), later_drag),
   ]
-  References.of(results_of(points), setup).compare(points[1].reading, setup)
+  Comparer.of(results_of(points), setup).compare(points[1].reading, setup)
 }
 
 test "the net is the force's gain plus the exchange times the drag's" {
@@ -36,9 +36,9 @@ test "the net is the force's gain plus the exchange times the drag's" {
     (trading(5.79), Newtons(0.21), Newtons(0.21), Verdict.undecided),
     (trading(6.22), Newtons(-0.22), Newtons(0.22), Verdict.undecided),
   )
-  found = outcome_of(1506, 501, setup)
+  found = comparisons_of(1506, 501, setup)
   expect found.net == Gain { amount, uncertainty, verdict, is_provisional: false }
-  expect found.force == outcome_of(1506, 501, Setup {}).force
+  expect found.force == comparisons_of(1506, 501, Setup {}).force
 }
 
 test "a net is rounded to the nearest 0.01 N, and a tie to the even one" {
@@ -49,23 +49,23 @@ test "a net is rounded to the nearest 0.01 N, and a tie to the even one" {
     (Force(1500), Force(499.5), Newtons(0)),
     (Force(1500.01), Force(499.5), Newtons(0.02)),
   )
-  expect outcome_of(force, drag, trading(0.01)).net?.amount == net
+  expect comparisons_of(force, drag, trading(0.01)).net?.amount == net
 }
 
 test "there's no net without an exchange" {
-  found = outcome_of(1506, 501, trading(none))
+  found = comparisons_of(1506, 501, trading(none))
   expect found.drag?.gain.verdict == :loss and found.net is none
 }
 
 test "less drag is a gain whichever way the force is better, and --repeat isn't the drag's" {
   better = each(Better.all)
-  found = outcome_of(1506, 499, Setup { ..trading(3), better, force: Precision { repeat: 2 } })
+  found = comparisons_of(1506, 499, Setup { ..trading(3), better, force: Precision { repeat: 2 } })
   expect found.drag is some(drag) and drag.gain.amount == 1 and drag.gain.uncertainty == 0.03
   expect found.net?.amount == if better is :more { 9 } else { -3 }
 }
 
 test "drag has its own drift, and is provisional along with the force and the net" {
-  bracketed = outcome_of(1500, 500, trading(3), later_drag: 502)
+  bracketed = comparisons_of(1500, 500, trading(3), later_drag: 502)
   expect bracketed.force?.gain.verdict == :undecided
     and bracketed.drag == Comparison {
       reference: 501,
@@ -74,7 +74,7 @@ test "drag has its own drift, and is provisional along with the force and the ne
     }
 
   status = each(Status.pending, :rejected)
-  unsure = outcome_of(1500, 500, trading(3), later_drag: 502, later_status: status)
+  unsure = comparisons_of(1500, 500, trading(3), later_drag: 502, later_status: status)
   expect unsure.drag is some(drag) and drag.gain.amount == 0 and drag.gain.verdict == :undecided
   expect unsure.drag?.gain.is_provisional == true and unsure.net?.is_provisional == true
 }
@@ -85,15 +85,15 @@ test "how well the baselines repeat is worked out separately for the force and t
     with_drag(baseline_at(100, 1503), 503),
     with_drag(baseline_at(200, 1506), 500),
   ]
-  runs = References.of(results_of(points), trading(3))
-  expect runs.force.repeatability == 0.01 and runs.drag.repeatability == 4.9
+  comparer = Comparer.of(results_of(points), trading(3))
+  expect comparer.force.repeatability == 0.01 and comparer.drag.repeatability == 4.9
 }
 
 test "the largest forces, uncertainties and exchange give a net" {
   points = [with_drag(baseline_at(0, -2_000_000), 2_000_000)]
   reading = with_drag(point_at(50, 2_000_000), -2_000_000).reading
   setup = Setup { ..trading(1000, repeat: 10_000_000), force: Precision { repeat: 10_000_000 } }
-  expect References.of(results_of(points), setup).compare(reading, setup).net == Gain {
+  expect Comparer.of(results_of(points), setup).compare(reading, setup).net == Gain {
     amount: 4_004_000_000,
     uncertainty: 14_156_277_765.63,
     verdict: :undecided,
@@ -104,11 +104,11 @@ test "the largest forces, uncertainties and exchange give a net" {
 data Planned { force: i16, drag: i16, is_baseline: Bool, status: Status }
 
 test "drag is compared as a monitor of the drag alone would compare it" (
-  runs: List<Planned>,
+  plan: List<Planned>,
   repeat: Repeat,
 ) {
   var both = List<Point>(), alone = List<Point>()
-  for i, run in runs {
+  for i, run in plan {
     point = Point {
       ..baseline_at(i * 20, Force(run.force), run.status),
       is_baseline: run.is_baseline,
@@ -119,10 +119,10 @@ test "drag is compared as a monitor of the drag alone would compare it" (
   }
 
   setup = trading(3, repeat)
-  references = References.of(results_of(both), setup)
+  comparer = Comparer.of(results_of(both), setup)
   plain = Baselines.of(results_of(alone), repeat, :force)
   for i, point in both {
-    found = references.compare(point.reading, setup)
+    found = comparer.compare(point.reading, setup)
     expect found.drag == plain.compare(force_of(alone[i].reading), :less)
     expect found.net?.is_provisional == found.force?.gain.is_provisional
   }
