@@ -48,8 +48,8 @@ test "a log that's missing or is a folder is refused" {
 
 test "a wrong header stops the feed for good" {
   var feed = feed_of("time_s,force_n\n{header}0,50,1500,0\n")
-  expect feed.next() fails :missing_column("speed_mps")
-  expect feed.next() fails :missing_column("speed_mps")
+  expect feed.next() fails :refused(:missing_column("speed_mps"))
+  expect feed.next() fails :refused(:missing_column("speed_mps"))
 }
 
 test "a log that was replaced or cut short isn't read on" {
@@ -131,7 +131,7 @@ test "a force is only ever read from the column that its own header names" (late
 test "with drag on, a log that has no drag_n is refused" {
   append("{header}0,50,1500,0\n")
   var feed = Feed.open("log.csv", drag_on)
-  expect feed.next() fails :missing_column("drag_n")
+  expect feed.next() fails :refused(:missing_column("drag_n"))
 }
 
 test "with drag on, lines are damaged from a later header that lacks a column until the next" {
@@ -192,7 +192,7 @@ test "whichever lines are damaged, a sample has the model's true state" (truths:
     })
 
     if truth.fault is :after_header {
-      expect feed.next() is some(:damaged)
+      expect feed.next() is some(:damaged(:unreadable))
       is_known = false
     }
 
@@ -240,7 +240,7 @@ test "whichever lines are lost, a sample has the model's true state" (truths: Li
     line = feed.next() else panic("a whole line was added")
     if line is :sample(sample) { expect sample.is_moving == truth.is_moving }
     expect (line is :sample(_)) == (is_known and truth.omits is none)
-    expect (line is :stateless(_)) == (not is_known and truth.omits is none)
+    expect (line is :damaged(:no_state(_))) == (not is_known and truth.omits is none)
   }
 }
 

@@ -1,9 +1,10 @@
 // Finds the place in a log where a saved table left off.
 import ./feed { Feed }
 import ./hold { block_of }
+import ./lines { Line }
 import ./results { Results }
 import ./results_csv { Unusable }
-import ./samples { Line, Sample }
+import ./samples { ModelState, Sample }
 import ./settling { Block, Reading, min_blocks, reading_of }
 import ./setup { Setup }
 import ./units { Force, Seconds }
@@ -25,7 +26,7 @@ pub fn resume(edit log: Feed, saved: Results, setup: Setup) -> Watch {
       is_last = singles.size == reading.count and sample.time == reading.to
       if is_last and is_made_of(reading, singles, setup) {
         // Without the model's state, there's no telling that it's still in that position.
-        if line is :stateless(_) { return Watch.new(setup, saved) }
+        if line is :damaged(_) { return Watch.new(setup, saved) }
         return Watch.resume(setup, saved, sample)
       }
     } else {
@@ -36,12 +37,13 @@ pub fn resume(edit log: Feed, saved: Results, setup: Setup) -> Watch {
   fail Unusable { reason: "its last point isn't in this log" }
 }
 
-// A line that lacks the model's state counts, since the point may have been taken when that was
-// carried further, as it is with a longer block.
+// A line that lacks the model's state counts as still, since the point may have been taken when
+// that was carried further, as it is with a longer block.
 fn still_sample(line: Line) -> Sample? {
   match line {
     :sample(sample) if not sample.is_moving => sample
-    :stateless(sample) => Sample { ..sample, is_moving: false }
+    :damaged(:no_state(numbers)) =>
+      Sample.of(numbers, ModelState { is_moving: false, position: "" })
     else => none
   }
 }

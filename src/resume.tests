@@ -20,7 +20,7 @@ fn points_after(log: Str, saved: [Point], setup: Setup = Setup {}) -> List<Point
   while source.next() is some(line) {
     match line {
       :sample(sample) => monitor.follow(sample)
-      :stateless(_) | :damaged => monitor.follow_damaged_line()
+      :damaged(damage) => monitor.follow_damaged_line(damage)
     }
   }
 

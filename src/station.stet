@@ -115,8 +115,7 @@ fn Station.read_lines(edit self) -> Size {
   for count in 0..lines_per_turn {
     match (@feed.next() else return count) {
       :sample(sample) => @app.follow(sample)
-      :stateless(_) => @app.watch.follow_damaged_line(is_stateless: true)
-      :damaged => @app.watch.follow_damaged_line()
+      :damaged(damage) => @app.watch.follow_damaged_line(damage)
     }
   }
 

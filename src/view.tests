@@ -103,7 +103,7 @@ test "m neither drops nor repeats an old hold while the log is being caught up w
 
 test "holds that gave no point and damaged lines are counted" {
   var app = App.new(watched(shaped(0, 5, "wing", buffeted)))
-  app.watch.follow_damaged_line()
+  app.watch.follow_damaged_line(:unreadable)
   expect screen_after(edit app, "")
     .contains("1 damaged line · 1 hold ended unsettled, last at wing")
 }

@@ -1,6 +1,7 @@
 // Follows the samples, and turns each hold into a point. It goes by the log's clock alone, so a log
 // gives the same points whether it's read live or afterward.
 import ./hold { Hold, carries_on, freezes_at, is_drawn_from, is_steady, is_usable, never_froze }
+import ./lines { Damage }
 import ./results { Point, Results, Status, keeps_measurements }
 import ./samples { Sample }
 import ./settling { Reading }
@@ -246,14 +247,13 @@ pub fn Watch.follow(edit self, sample: Sample) {
   }
 }
 
-// The line may have said that the model was moving, so it ends the hold. `is_stateless` says that
-// all it lacks is the model's state.
-pub fn Watch.follow_damaged_line(edit self, is_stateless: Bool = false) {
+// The line may have said that the model was moving, so it ends the hold.
+pub fn Watch.follow_damaged_line(edit self, damage: Damage) {
   claim @phase is :waiting(_) and @followed.size == 0
   claim @results.points.starts_with((old @results).points)
 
   @damaged_lines += 1
-  @interrupt(if is_stateless { :no_state } else { :damaged_line })
+  @interrupt(if damage is :no_state(_) { :no_state } else { :damaged_line })
   @followed = proof_only([])
 }
 

@@ -58,7 +58,7 @@ test "anything that could hide a move ends the hold, and the signal to move on" 
   expect watched(steady(0, end) + [sample]).phase is :waiting(found) and found == reason
 
   var damaged = watched(steady(0, end))
-  damaged.follow_damaged_line()
+  damaged.follow_damaged_line(:unreadable)
   expect damaged.phase is :waiting(:damaged_line) and damaged.damaged_lines == 1
 }
 
@@ -146,7 +146,7 @@ test "a stuck hold gives no point, even if it had settled" {
 test "only a new value ends the wait for a stuck force, and not a move, a damaged line or m" {
   var monitor = watched(frozen(0, 6))
   monitor.follow(Sample { ..frozen(6, 7)[0], is_moving: true })
-  monitor.follow_damaged_line()
+  monitor.follow_damaged_line(:unreadable)
   monitor.measure_again()
   for sample in frozen(7, 30) {
     monitor.follow(sample)
@@ -197,7 +197,7 @@ test "if the force and the drag stick at once, that's one stuck hold, and each h
 
   var monitor = watched(hold[..300], drag_on)
   monitor.follow(Sample { ..hold[300], is_moving: true })
-  monitor.follow_damaged_line()
+  monitor.follow_damaged_line(:unreadable)
   monitor.measure_again()
   for sample in hold[301..420] {
     monitor.follow(sample)
