@@ -3,8 +3,9 @@
 // The fields are private, so `new` and `add` are the only ways into an average. Every caller has to
 // prove that the model was still, that nothing came between a sample and the one before, and that
 // the balance wasn't stuck.
+import ./blocks { Block, Scaled }
 import ./samples { Sample }
-import ./settling { Block, Progress, Reading }
+import ./settling { Progress, Reading }
 import ./setup { Setup }
 import ./units { Quantity, Seconds, Time }
 
@@ -198,7 +199,7 @@ pub fn Hold.new(first: Sample, setup: Setup) -> Hold {
     start: first.time,
     progress: :unsettled(if setup.drag is none { :force } else { :both }),
     samples: proof_only([first]),
-    open: block_of(first, setup),
+    open: Block.new(Scaled.of(first, setup)),
     force: Level { value: first.force, since: first.time },
     drag: Level { value: first.drag, since: first.time },
   }
@@ -216,21 +217,13 @@ pub fn Hold.add(edit self, sample: Sample) {
   @samples = proof_only(@samples + [sample])
   @force.follow(sample.force, sample.time)
   @drag.follow(sample.drag, sample.time)
+  scaled = Scaled.of(sample, @setup)
   if @open.from - @start < @setup.settle {
-    @open = block_of(sample, @setup)
-    return
+    @open = Block.new(scaled)
+  } else if @open.add(scaled, @setup.block) is some(closed) {
+    @closed.push(closed)
+    if is_time_to_judge(@closed.size) { @progress = @fresh_progress() }
   }
-
-  if sample.time - @open.from < @setup.block {
-    @open.to = sample.time
-    @open.count += 1
-    @open.force_total += @setup.scaled(sample, :force)
-    @open.drag_total += @setup.scaled(sample, :drag)
-    return
-  }
-
-  @closed.push(replace(edit @open, block_of(sample, @setup)))
-  if is_time_to_judge(@closed.size) { @progress = @fresh_progress() }
 }
 
 pub fn Hold.is_stuck_at(self, next: Sample, quantity: Quantity) -> Bool {
@@ -271,16 +264,6 @@ pub fn Hold.fresh_progress(self) -> Progress {
 pub fn Hold.has_lasted_a_block(self) -> Bool { @open.to - @start >= @setup.block }
 
 pub fn Hold.wait_left(self) -> Seconds { max(@setup.settle - (@open.to - @start), 0) }
-
-pub fn block_of(sample: Sample, setup: Setup) -> Block {
-  Block {
-    from: sample.time,
-    to: sample.time,
-    count: 1,
-    force_total: setup.scaled(sample, :force),
-    drag_total: setup.scaled(sample, :drag),
-  }
-}
 
 // Judging goes over every block, so a very long hold is judged only as it grows by about 0.1%.
 fn is_time_to_judge(blocks: Size) -> Bool { blocks % (blocks / 1000 + 1) == 0 }

@@ -1,11 +1,11 @@
 // Finds the place in a log where a saved table left off.
+import ./blocks { Scaled, blocks_of }
 import ./feed { Feed }
-import ./hold { block_of }
 import ./lines { Line }
 import ./results { Results }
 import ./results_csv { Unusable }
 import ./samples { ModelState, Sample }
-import ./settling { Block, Reading, min_blocks, reading_of }
+import ./settling { Reading, min_blocks, reading_of }
 import ./setup { Setup }
 import ./units { Force, Seconds }
 import ./watch { Watch }
@@ -16,21 +16,20 @@ import ./watch { Watch }
 pub fn resume(edit log: Feed, saved: Results, setup: Setup) -> Watch {
   reading = saved.points.last()?.reading else return Watch.new(setup)
 
-  // A block for each of the point's samples.
-  var singles = List<Block>()
+  var samples = List<Scaled>()
   while log.next() is some(line) {
     if still_sample(line) is some(sample)
         and reading.from <= sample.time <= reading.to
         and setup.is_at_speed(sample) {
-      singles.push(block_of(sample, setup))
-      is_last = singles.size == reading.count and sample.time == reading.to
-      if is_last and is_made_of(reading, singles, setup) {
+      samples.push(Scaled.of(sample, setup))
+      is_last = samples.size == reading.count and sample.time == reading.to
+      if is_last and is_made_of(reading, samples, setup) {
         // Without the model's state, there's no telling that it's still in that position.
         if line is :damaged(_) { return Watch.new(setup, saved) }
         return Watch.resume(setup, saved, sample)
       }
     } else {
-      singles.clear()
+      samples.clear()
     }
   }
 
@@ -48,49 +47,44 @@ fn still_sample(line: Line) -> Sample? {
   }
 }
 
-fn is_made_of(saved: Reading, singles: [Block], setup: Setup) -> Bool {
-  has_plain_means(saved, singles)
-    or is_reading_by(setup.block, saved, singles, setup)
-    or likely_blocks(saved).any(length => is_reading_by(length, saved, singles, setup))
+// The table doesn't record how a point was put into blocks, so there are three tries, cheapest
+// first.
+fn is_made_of(saved: Reading, samples: [Scaled], setup: Setup) -> Bool {
+  // An evenly sampled point has the plain means whatever its block was, and so has any point in a
+  // table from before blocks counted for the same.
+  if has_plain_means(saved, samples) { return true }
+
+  // An unevenly sampled one depends on its block, which is most likely the present one.
+  if is_reading_by(setup.block, saved, samples, setup) { return true }
+
+  // Or else `--block` has been changed, from a length that someone would type. The reading's last
+  // block begins at least 19 of those after its first.
+  longest = (saved.to - saved.from).div(min_blocks - 1, :down)
+  three_digit_lengths(longest).any(length => is_reading_by(length, saved, samples, setup))
 }
 
-// The table doesn't record `--block`, which may have been changed. These are the lengths with up to
-// three significant digits, from a millisecond up to the longest that the reading has room for.
-fn likely_blocks(saved: Reading) -> List<Seconds> {
-  var lengths = List<Seconds>(), micros = 1000, step = 10
-  while micros * (min_blocks - 1) <= (saved.to - saved.from).units {
-    lengths.push(Seconds.units(micros))
-    micros += step
-    if micros == step * 1000 { step *= 10 }
-  }
-
-  lengths.reversed()
-}
-
-// An evenly sampled point has these whatever its block was, and so has any point in a table from
-// before blocks counted for the same.
-fn has_plain_means(saved: Reading, singles: [Block]) -> Bool {
-  count = F64(singles.size)
-  drag = singles.sum(single => single.drag_total) / count
+fn has_plain_means(saved: Reading, samples: [Scaled]) -> Bool {
+  count = F64(samples.size)
+  force = samples.sum(sample => sample.force) / count
+  drag = samples.sum(sample => sample.drag) / count
   if saved.drag is some(average) and not is_near(drag, average.value) { return false }
-  is_near(singles.sum(single => single.force_total) / count, saved.force.value)
-}
-
-// Whether the samples give just that reading, when they're put in blocks as a hold does.
-fn is_reading_by(length: Seconds, saved: Reading, singles: [Block], setup: Setup) -> Bool {
-  var blocks = List<Block>()
-  for single in singles {
-    if edit blocks.last() is some(open) and single.from - open.from < length {
-      open.to = single.to
-      open.count += 1
-      open.force_total += single.force_total
-      open.drag_total += single.drag_total
-    } else {
-      blocks.push(single)
-    }
-  }
-
-  blocks.size >= min_blocks and reading_of(blocks, setup) == saved
+  is_near(force, saved.force.value)
 }
 
 fn is_near(found: F64, saved: Force) -> Bool { (found - F64(saved)).abs() < 0.01 }
+
+fn is_reading_by(length: Seconds, saved: Reading, samples: [Scaled], setup: Setup) -> Bool {
+  blocks = blocks_of(samples, length)
+  blocks.size >= min_blocks and reading_of(blocks, setup) == saved
+}
+
+// Every length that has up to three significant digits, from `longest` down to a millisecond.
+fn three_digit_lengths(longest: Seconds) -> List<Seconds> {
+  var lengths = List<Seconds>(), last_place = Seconds(0.00001)
+  while last_place * 100 <= longest {
+    for digits in 100..=999 { lengths.push(last_place * digits) }
+    last_place *= 10
+  }
+
+  lengths.filter(length => length <= longest).reversed()
+}

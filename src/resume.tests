@@ -179,6 +179,13 @@ test "an unevenly sampled point isn't found in a log whose force or drag differs
   expect points_after(log_lines(other, drag_header), first, drag_on) fails Unusable { .. }
 }
 
+test "the old block is looked for among lengths of up to three significant digits" {
+  lengths = three_digit_lengths(1.5)
+  expect lengths.first_items(2) == [1.5, 1.49] and lengths.last_items(2) == [0.00101, 0.001]
+  expect lengths.size == 3 * 900 + 51 and lengths.has(0.125)
+  expect three_digit_lengths(0.001) == [0.001] and three_digit_lengths(0.000999).is_empty()
+}
+
 test "a point that was saved as the plain mean of uneven samples is found and kept" {
   hold = uneven_hold(1)
   point = points_after(log_lines(hold), [])[0]

@@ -2,6 +2,7 @@
 //
 // Samples that are close in time are alike, so their scatter would promise far too much. All the
 // judging here is done on the averages of blocks.
+import ./blocks { Block }
 import ./setup { Setup }
 import ./units { Force, Newtons, Quantity, Time, Uncertainty }
 
@@ -10,17 +11,6 @@ pub const min_blocks = 20
 
 // Keeps the allowance for correlation finite.
 const max_correlation = 0.9
-
-// Consecutive samples. `from` and `to` are the times of the first and the last.
-pub data Block { from: Time, to: Time, count: Size, force_total: F64, drag_total: F64 = 0.0 }
-  where count >= 1
-
-fn Block.total_of(self, quantity: Quantity) -> F64 {
-  match quantity {
-    :force => @force_total
-    :drag => @drag_total
-  }
-}
 
 pub data Average { value: Force, uncertainty: Uncertainty }
 
