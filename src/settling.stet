@@ -137,19 +137,26 @@ fn opening_of(blocks: [Block], quantity: Quantity, target: Uncertainty) -> Size?
   // Only whole groups are kept.
   opening = means.size - settled + settled % group_size(settled)
 
-  // If the best cut is the latest one allowed, the opening isn't over. That's only overlooked if
-  // the force is moving too slowly to matter.
-  if cut == means.size / 2
-      and difference_between_halves(grouped(means[opening..])) > F64(target) / 2.0 {
-    return none
-  }
-
+  is_latest_cut = cut == means.size / 2
+  if is_latest_cut and is_opening_unfinished(means[opening..], target) { return none }
   opening
+}
+
+// This and `is_creeping` both compare a reading's halves, and each catches what the other misses.
+//
+// If the best cut is the latest one allowed, the opening isn't over, unless what's left moves by no
+// more than half the target. The cut is evidence enough, so this holds even in gusts that would
+// hide a creep.
+fn is_opening_unfinished(means: [F64], target: Uncertainty) -> Bool {
+  difference_between_halves(grouped(means)) > F64(target) / 2.0
 }
 
 // Whether the quantity is still heading one way, and fast enough to matter. Gusts move it further
 // from one group to the next than from one half to the other. A rise or fall of any shape doesn't,
 // since its halves differ by at least 1.9 times its average step.
+//
+// This applies wherever the cut is, and an upset or a climb that steepens can put that early.
+// Unlike an opening, a creep of exactly half the target counts.
 fn is_creeping(blocks: [Block], quantity: Quantity, target: Uncertainty) -> Bool {
   groups = grouped(means_of(blocks, quantity))
   change = difference_between_halves(groups)

@@ -49,6 +49,24 @@ test "a creep that's too slow to matter settles, and counts as uncertainty" {
   expect reading.force.uncertainty >= 0.2
 }
 
+// The zigzag's steps are larger than the change, so none of these is a creep.
+test "after the latest cut allowed, halves that differ by over half the target aren't settled" {
+  (opening, change, is_settled) = each((40.0, 0.25, true), (40.0, 0.26, false), (39.0, 1.0, true))
+  blocks = blocks_of(80, at => {
+    zigzag(at) + if at < opening { 100.0 } else if at < 70.0 { 0.0 } else { change }
+  })
+
+  expect (settled_reading(blocks, 0.5) is not none) == is_settled
+}
+
+// The rise is all in the last block, so the halves differ by a tenth of it.
+test "after the earliest cut, a rise that parts the halves by half the target isn't settled" {
+  (rise, is_settled) = each((2.4, true), (2.5, false))
+  blocks = blocks_of(21, at => if at < 20.0 { 0.0 } else { rise })
+  expect opening_of(blocks, :force, 0.5) == 1
+  expect (settled_reading(blocks, 0.5) is not none) == is_settled
+}
+
 test "a block with more samples counts for no more" {
   var blocks = blocks_of(21, at => 100.0 + zigzag(at))
   blocks[2] = Block { from: 2, to: 2.5, count: 21, force_total: 21.0 * 101.0 }
