@@ -40,7 +40,7 @@ fn Stuck.value_of(self, quantity: Quantity) -> F64? {
   }
 }
 
-spec fn Stuck.is_clear(self) -> Bool { @force is none and @drag is none }
+fn Stuck.is_clear(self) -> Bool { @force is none and @drag is none }
 
 pub type Watch {
   pub readonly setup: Setup,
@@ -220,14 +220,16 @@ pub fn Watch.follow(edit self, sample: Sample) {
   claim @results.points.starts_with((old @results).points)
   claim every point in @results.points[(old @results).points.size..] { point.status == :pending }
 
+  // The sample is judged before anything changes, since ending a hold drops it and may add a point.
   is_restart = @shows_clock_restart(sample)
-  obstacle = @obstacle_to(sample)
-  stuck = if obstacle is some(:stuck) {
-    Stuck { force: @stuck_value(sample, :force), drag: @stuck_value(sample, :drag) }
-  } else {
-    Stuck {}
-  }
+  interruption = @interruption_by(sample)
+  stuck = @stuck_at(sample, continues_stay: interruption is none)
 
+  // A stuck value outranks the rest, since it outlasts them.
+  obstacle = if stuck.is_clear() { interruption } else { some(Obstacle.stuck) }
+
+  // Watch's claims allow no hold beside a stuck value or a restarted clock, and tie a hold to the
+  // latest samples. So one that ends has to end before those are set.
   if obstacle is some(reason) { @interrupt(reason) }
   @stuck = stuck
   if is_restart { @has_clock_restarted = true }
@@ -284,9 +286,9 @@ fn Watch.shows_clock_restart(self, sample: Sample) -> Bool {
     and previous.time < sample.time <= point.reading.from
 }
 
-fn Watch.obstacle_to(self, sample: Sample) -> Obstacle? {
+// Why the sample can't begin or continue a hold, apart from a stuck value.
+fn Watch.interruption_by(self, sample: Sample) -> Obstacle? {
   if @has_clock_restarted { return :clock_went_back }
-  if @stays_stuck(sample, :force) or @stays_stuck(sample, :drag) { return :stuck }
   if sample.is_moving { return :moving }
   if not @results.all_end_before(sample.time) { return :clock_went_back }
   if not @setup.is_at_speed(sample) { return :off_speed }
@@ -297,21 +299,24 @@ fn Watch.obstacle_to(self, sample: Sample) -> Obstacle? {
 
   // The model could have moved while there were no samples.
   if sample.time - previous.time > @setup.block { return :gap }
-  if @gets_stuck(sample, :force) or @gets_stuck(sample, :drag) { return :stuck }
   none
 }
 
-fn Watch.stays_stuck(self, sample: Sample, quantity: Quantity) -> Bool {
-  @stuck.value_of(quantity) == some(sample.value_of(quantity))
+// A value only gets stuck within a hold, but then stays so through anything until it changes.
+fn Watch.stuck_at(self, sample: Sample, continues_stay: Bool) -> Stuck {
+  if @has_clock_restarted { return Stuck {} }
+  Stuck {
+    force: @stuck_value(sample, :force, continues_stay),
+    drag: @stuck_value(sample, :drag, continues_stay),
+  }
 }
 
-fn Watch.gets_stuck(self, sample: Sample, quantity: Quantity) -> Bool {
-  @phase is :holding(current) and current.is_stuck_at(sample, quantity)
-}
-
-fn Watch.stuck_value(self, sample: Sample, quantity: Quantity) -> F64? {
-  is_stuck = @stays_stuck(sample, quantity) or @gets_stuck(sample, quantity)
-  if is_stuck { sample.value_of(quantity) } else { none }
+fn Watch.stuck_value(self, sample: Sample, quantity: Quantity, continues_stay: Bool) -> F64? {
+  value = sample.value_of(quantity)
+  stays_stuck = @stuck.value_of(quantity) == some(value)
+  gets_stuck =
+    continues_stay and @phase is :holding(current) and current.is_stuck_at(sample, quantity)
+  if stays_stuck or gets_stuck { value } else { none }
 }
 
 // A hold that has settled still gives a point, though it may be less certain than a target,
