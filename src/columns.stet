@@ -185,11 +185,12 @@ fn split_cells(line: [u8]) -> List<Text>? {
   text = line.trim().utf8() else return split_cells(Text.from_latin1(line))
 
   // Few lines need repair, and it would slow the reading of a long log by half.
-  rows = csv.rows(text, ',') catch _ {
+  var rows = csv.rows(text, ',') catch _ {
     csv.rows(csv.repair(text, ',', leniency), ',') catch _ { return none }
   }
 
-  if rows.size == 1 { rows[0] } else { none }
+  // Indexing would copy every cell.
+  if rows.size == 1 { rows.pop() } else { none }
 }
 
 fn find_column(names: [Text], name: Str) -> Size? {
