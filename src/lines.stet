@@ -128,6 +128,18 @@ fn state_after(
   is_new_header: Bool,
   block: Seconds,
 ) -> ModelState? {
+  claim if result is some(now) { line is some(row) and follows(now, old before, row) }
+
+  // It's known whenever the line gives it, or leaves it out soon enough after one that knew it.
+  claim (result is not none)
+    == (not is_new_header and line is some(row) and match (row.moving, row.time) {
+      (:given(_), _) => true
+      (:empty, :empty) => old before is not none
+      (:empty, :given(now)) => old before is not none
+        and if last_time is some(last) { last <= now <= last + block }
+      else => false
+    })
+
   // The data system has been restarted.
   if is_new_header { return none }
 
