@@ -1,53 +1,65 @@
 # Wind Tunnel Settling Watch
-A terminal monitor that says when a force reading has been averaged for long enough. It discards the
-unsettled opening of each hold, averages the rest in blocks that each count for the same, and shows
-**MOVE ON** once the uncertainty meets your target. Each point is compared with runs of the unchanged
-car, allowing for the drift between them. It can watch drag along with the force, and weigh one
-against the other.
+Wind tunnel time is scarce, so a team wants to hold each car position only as long as it has to. This
+terminal program follows the tunnel's log, and shows **MOVE ON** once the force has been averaged for
+long enough. It discards the unsettled opening of each hold, and averages the rest in blocks that each
+count for the same, until the uncertainty meets your target.
+
+Each hold gives a point, which you accept or reject. A point is compared with baselines, which are
+runs of the unchanged car, allowing for the drift between them. The program can also watch drag along
+with the force, and weigh one against the other.
+
+## Try it
+examples/samples.csv is a short, made-up log of a baseline, a new flap and the baseline again. Run
+this from the top of the project, in a terminal of at least 80 by 24.
 
     stet build -o out/settle
-    out/settle demo
-    out/settle watch samples.csv results.csv --speed 50 --target 0.5
+    out/settle watch examples/samples.csv out/results.csv
 
-`demo` needs no tunnel. `watch` follows a log that your data system appends to, or reviews a
-finished one. It fits a terminal of 80 by 24.
+The screen lists three pending points. This log is finished, so the banner says WAITING and then
+NO DATA, and never MOVE ON.
+
+1. Press `a` twice, to accept the first baseline and the flap. The flap shows a gain of 6.21 ± 0.18 N.
+   That's provisional, since there's no accepted baseline after it yet.
+2. Press `a` again, to accept the second baseline. That one has drifted by 0.58 N, so the flap's gain
+   is corrected to **5.91 ± 0.15 N**, and is now bracketed.
+
+        # Position         Force N     ±  Gain N     ± Verdict   Drift       Status
+        1 baseline         1500.08  0.13               baseline  0.00 N      accepted
+        2 flap             1506.29  0.11   +5.91  0.15 gain      bracketed   accepted
+        3 baseline         1500.66  0.12               baseline  +0.58 N     accepted
+
+3. Press `q` to quit. The results are in out/results.csv. Remove that file to start again.
+
+To see MOVE ON as it happens, run `out/settle demo`, which makes up a live tunnel.
+
+## Use it in a tunnel
+Give `watch` the log that your data system appends to, and a file for the results table. The table is
+saved as it changes, and the same command carries on from it. The log is a CSV file like this one.
 
     time_s,speed_mps,force_n,moving,position
     12.00,50.02,1493.1,1,baseline
     12.05,49.98,1501.7,0,baseline
 
-Columns are found by name, and others are ignored. `position` is optional, and a position named
-`baseline` is the unchanged car. Lines must end in LF or CRLF. A log whose lines end in a bare CR is
-refused, as is one that lacks a column.
+Columns are found by name, and others are ignored. `moving` is 1 while the model moves. `position` is
+optional, and a position named `baseline` is the unchanged car. Lines must end in LF or CRLF. A log
+whose lines end in a bare CR is refused, as is one that lacks a column.
 
-A later header names the columns from there on, and if it lacks one, every line is damaged until the
-next. A line that can't be read as a sample is taken for a header if two of its cells are the names
-of required columns. It never is if it begins with `#`, which just makes it damaged. Nor is it if it
-fits a sample: it has the right number of cells, and where the time, speed, force, `moving` and any
-watched drag belong there's no such name, and at least one number or empty cell. So a note or a
-position may say anything, with two limits:
-- A line that doesn't fit a sample passes for a header if its free text has two such cells. **Quote
-  a note that has commas in it.**
-- A real later header is missed if its line begins with `#`, or happens to fit a sample.
+While you hold a position, the banner says SETTLING, then AVERAGING if the target isn't yet met, and
+then MOVE ON. It says NO DATA if the log stops growing. A point's verdict is `gain`, `loss` or
+`undecided`. Its drift correction is `provisional` until there's an accepted baseline on each side,
+and then it's `bracketed`.
 
-A log may give the model's state only now and then, so long as it gives every change.
+**Read "Warnings and limits" below before you trust a small gain.** NOTES.md has the finer rules.
 
-    time_s,speed_mps,force_n,moving,position
-    11.95,50.01,1490.4,1,flap
-    12.00,50.02,1493.1,,
-    12.05,49.98,1501.7,0,flap
-    12.10,50.00,1506.2,,
-    12.15,49.99,1505.8,,
-
-An empty `moving` means the same as on the line before, and on such a line so does an empty
-`position`. On a line that gives `moving`, an empty `position` is a position with no name. A time,
-speed, force or drag is never filled in.
-
-Lines that leave `moving` empty are damaged until a line has given it. That's so again after a later
-header, a line whose `moving` can't be made out, a gap of more than a block or a step back in time,
-since a move may have begun there. The banner then says that it's waiting for `moving`. **A loss that
-leaves no such gap still isn't noticed,** even if it takes the line that begins a move. So have your
-data system repeat the state every second or so, and one bad line won't cost the rest of a position.
+| Key | |
+|-|-|
+| `a` `r` | Accept or reject the selected point, and select the next that's pending. |
+| `u` | Make it pending again. |
+| `b` | Mark it as a baseline, or unmark it. |
+| `m` | Measure the present position again. |
+| `f` | With drag on, step the list through force, drag and, given `--exchange`, net. |
+| `↑` `↓` | Select a point. |
+| `q` | Quit. |
 
 | Option | Default | |
 |-|-|-|
@@ -61,37 +73,23 @@ data system repeat the state every second or so, and one bad line won't cost the
 | `--drag-repeat` | 0 | What `--repeat` is to the force, for drag. It needs `--drag-target`. |
 | `--exchange` | | How many newtons of force a newton of drag costs, from 0.01 to 1000. It needs `--drag-target`. |
 
-| Key | |
-|-|-|
-| `a` `r` | Accept or reject the selected point, and select the next that's pending. |
-| `u` | Make it pending again. |
-| `b` | Mark it as a baseline, or unmark it. |
-| `m` | Measure the present position again. |
-| `f` | With drag on, step the list through force, drag and, given `--exchange`, net. |
-| `↑` `↓` | Select a point. |
-| `q` | Quit. |
+### Drag
+With `--drag-target`, the log needs a `drag_n` column, which is otherwise ignored. Run this, press `a`
+three times, and press `↑` twice to select the flap. Below the list, it shows 5.92 N more force for
+1.04 N more drag, which is a net gain of 2.80 ± 0.42 N.
 
-A point's verdict is `gain`, `loss` or `undecided`. Its drift correction is `provisional` until
-there's an accepted baseline on each side, and then it's `bracketed`. The table is saved as it
-changes, and the same command carries on from it. NOTES.md has the finer rules.
+    out/settle watch examples/samples.csv out/drag.csv --drag-target 0.2 --exchange 3
 
-A hold is dropped as stuck once `force_n` has kept exactly one value for ten blocks' time, which is
-5 s by default. **A shorter freeze isn't noticed,** and nor is one that hasn't yet lasted that long
-when the point is taken. A balance that's too coarse to show the gusts counts as stuck too.
-
-## Drag
-    out/settle watch samples.csv results.csv --drag-target 0.2 --exchange 3
-
-`drag_n` is then read, scaled and found damaged or stuck just as `force_n` is. A point has two
-averages of the same samples, and is taken once both have settled and each meets its target. Until
-then the banner says which is holding things up. The demo takes these options too.
+`drag_n` is read, scaled and found damaged or stuck just as `force_n` is. A point has two averages of
+the same samples, and is taken once both have settled and each meets its target. Until then the
+banner says which is holding things up. The demo takes these options too.
 
 Drag is compared with the same accepted baselines, and has its own drift, gain, uncertainty and
 verdict. Less drag is always a gain. The **net** is the force's gain plus the exchange times the
-drag's, so 6 N more force for 1 N more drag is a net of 3 N above. The same gusts move both, so the
-net's uncertainty is the plain sum of the force gain's and the exchange times the drag gain's. The
-selected point's two gains and its net are shown below the list, and the chart shows drag along with
-the drag list.
+drag's, so 6 N more force for 1 N more drag is a net of 3 N at an exchange of 3. The same gusts move
+both, so the net's uncertainty is the plain sum of the force gain's and the exchange times the drag
+gain's. The selected point's two gains and its net are shown below the list, and the chart shows drag
+along with the drag list.
 
 The saved table gains the columns `drag_n`, `drag_uncertainty_n`, `drag_reference_n`,
 `drag_drift_n`, `drag_gain_n`, `drag_gain_uncertainty_n`, `drag_verdict`, `net_n`,
@@ -100,7 +98,9 @@ turn drag on or off for a table that has points. The warnings below about a forc
 slowly or creeps apply to drag too.
 
 ## What's proved
-The log
+The compiler proves these rules for every input. Where part of a job is only tested, the rule says so.
+
+### The log
 - A line that gives `moving` is read with its own state and position name.
 - A line that leaves `moving` empty takes the state of the line before, and its name unless it gives
   another. The empty cell makes the line damaged only if that state isn't known.
@@ -113,7 +113,7 @@ Finding the columns, splitting a line into cells and reading each value are only
 telling a later header or a `#` line from a sample, carrying the state and the last time from line to
 line, and forgetting the state after a header or a garbled time.
 
-Averages
+### Averages
 - A sample that's marked as moving is never added to an average, and it ends the hold. **If the log
   gives the state only now and then, and loses the line that begins a move but leaves no gap of more
   than a block,** the samples of that move aren't marked. They can then give a point and MOVE ON, with
@@ -135,7 +135,7 @@ Averages
   last point and the monitor isn't waiting for you to move on. That a steady force then gives a
   reading is only tested.
 
-The signal
+### The signal
 - MOVE ON is shown only while the latest point's uncertainty is within the target, and that point
   isn't rejected. With drag on, the point also has a drag that's within `--drag-target`. That either
   has really settled is **not** proved, and isn't always so (see below).
@@ -147,7 +147,7 @@ The signal
   line has been read for 2 s more than a block. No line that's read is passed over. Splitting the log
   into lines, and looking at it ten times a second, are only tested.
 
-Comparisons
+### Comparisons
 - A comparison is undecided exactly when its gain is no larger than its uncertainty, either way. A
   change in the wrong direction is never called a gain.
 - That uncertainty is the root sum of squares of the point's and its baselines', each baseline by
@@ -165,7 +165,7 @@ Comparisons
   that, and provisional exactly when either of them is. It's never a gain unless the force or the
   drag is one, nor a loss unless one of them is.
 
-Keys and the table
+### Keys and the table
 - Accepting, rejecting or marking changes only that setting of the selected point. No key adds a
   point, removes one or changes a measurement. A new sample never changes a point, accepts one or
   moves the selection. No key affects an old hold while the log is being caught up with. Which key
@@ -180,17 +180,24 @@ That no two points overlap in time is checked at run time, each time one is adde
 that the program never panics.
 
 ## What's only tested
-The options, the screen and its keys, the table's format, restarts, failing disks, and the
-statistics: where the opening is cut, whether a force is heading one way, and how uncertain a reading
-is. The statistics are compared with a slow, plain version, and tried on simulated holds. That
-`drag_n` changes nothing without `--drag-target` is only tested too.
+Only tests cover the options, the screen and its keys, the table's format, restarts and failing disks.
+The same goes for the statistics, which decide where the opening is cut, whether a force is heading
+one way, and how uncertain a reading is. They're compared with a slow, plain version, and tried on
+simulated holds. That `drag_n` changes nothing without `--drag-target` is only tested too.
 
+## Warnings and limits
 An uncertainty is meant as a 95% interval, but stopping at the first moment that it meets the target
 flatters it a little. Unsteadiness that's slower than the hold itself can't be seen in it, and only
 shows in how the baselines repeat. With few baselines that's poorly known, so a small gain is called
 too readily unless you give `--repeat` (see below). The program hasn't been tried on a real tunnel's
 data.
 
+### A balance that sticks
+A hold is dropped as stuck once `force_n` has kept exactly one value for ten blocks' time, which is
+5 s by default. **A shorter freeze isn't noticed,** and nor is one that hasn't yet lasted that long
+when the point is taken. A balance that's too coarse to show the gusts counts as stuck too.
+
+### A force that settles slowly
 **A force that settles slowly gets MOVE ON too soon,** and the uncertainty doesn't show it. Once the
 gusts hide its change, it passes for settled, though it may still have far to go. How fast it dies
 away matters much more than how large it was. Each figure is from 240 simulated holds, at 20 samples
@@ -260,3 +267,35 @@ runs are each within ± 0.3 N by their own account, but have a standard deviatio
 |-|-|-|-|-|
 | `--repeat 0` | 75% | 26% | 16% | 11% |
 | `--repeat 2` | 4% | 3% | 3% | 3% |
+
+## Finer points of the log
+### Giving the model's state only now and then
+A log may give the model's state only now and then, so long as it gives every change.
+
+    time_s,speed_mps,force_n,moving,position
+    11.95,50.01,1490.4,1,flap
+    12.00,50.02,1493.1,,
+    12.05,49.98,1501.7,0,flap
+    12.10,50.00,1506.2,,
+    12.15,49.99,1505.8,,
+
+An empty `moving` means the same as on the line before, and on such a line so does an empty
+`position`. On a line that gives `moving`, an empty `position` is a position with no name. A time,
+speed, force or drag is never filled in.
+
+Lines that leave `moving` empty are damaged until a line has given it. That's so again after a later
+header, a line whose `moving` can't be made out, a gap of more than a block or a step back in time,
+since a move may have begun there. The banner then says that it's waiting for `moving`. **A loss that
+leaves no such gap still isn't noticed,** even if it takes the line that begins a move. So have your
+data system repeat the state every second or so, and one bad line won't cost the rest of a position.
+
+### Later headers, notes and comments
+A later header names the columns from there on, and if it lacks one, every line is damaged until the
+next. A line that can't be read as a sample is taken for a header if two of its cells are the names
+of required columns. It never is if it begins with `#`, which just makes it damaged. Nor is it if it
+fits a sample: it has the right number of cells, and where the time, speed, force, `moving` and any
+watched drag belong there's no such name, and at least one number or empty cell. So a note or a
+position may say anything, with two limits:
+- A line that doesn't fit a sample passes for a header if its free text has two such cells. **Quote
+  a note that has commas in it.**
+- A real later header is missed if its line begins with `#`, or happens to fit a sample.
