@@ -12,6 +12,7 @@ pub type Link = live | catching_up | listening | silent(Duration) | broken(Text)
 // What the list of points shows.
 pub type Listing = force | drag | net
 
+// The net is of neither.
 pub table quantity_of(listing: Listing) -> Quantity? {
   :force => :force
   :drag  => :drag

@@ -96,6 +96,7 @@ fn LogReader.read_after_header(edit self, line: [u8]) -> Line {
         or (old @time is some(last) and (numbers.time < last or numbers.time > last + @block)))
   }
 
+  // Only a line that's unreadable as a sample, whatever came before it, may be a header.
   row = @row_of(line)
   numbers = if row?.moving is some(:garbled) { none } else { row?.numbers }
   is_new_header = numbers is none and @follow_header(line)

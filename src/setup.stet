@@ -35,6 +35,7 @@ pub data Setup {
   force: Precision = Precision {},
   // It's none unless drag is watched along with the force.
   drag: Precision? = none,
+  // It's none unless a net is wanted.
   exchange: Exchange? = none,
 } where exchange is none or drag is not none
 
