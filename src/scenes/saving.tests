@@ -2,7 +2,8 @@
 import server/scenarios { becomes_true, read_file, set_disk_fault, write_file }
 import ../helpers { log_lines, short_test, whole_log }
 import ../main {
-  append_text, run_with_keys, saved_statuses, saved_table, screen, shows, start_watching, with_log,
+  append_text, quit_after, run_with_keys, saved_statuses, saved_table, screen, shows, start_live,
+  start_watching, with_log,
 }
 
 const all_decided: List<Text> = [
@@ -38,10 +39,13 @@ test "after a kill or a signal, a restart carries on with each point once" with 
   })
 }
 
+// This runs again for every fault. So its log has only every third sample, and it doesn't wait for
+// that to go silent.
 test "whatever the disk does, earlier decisions survive and no point is doubled" with scenarios {
-  with_log(whole_log(short_test()[..800]), () => {
-    run_with_keys("aa")
-    append_text(log_lines(short_test()[800..]))
+  sparse = short_test().chunks(3).map(three => three[0])
+  with_log(whole_log(sparse.filter(sample => sample.time < 40)), () => {
+    quit_after(start_live(), "aa")
+    append_text(log_lines(sparse.filter(sample => sample.time >= 40)))
     simulate(() => {
       program = start_watching()
       program.type_text("r")
@@ -51,7 +55,7 @@ test "whatever the disk does, earlier decisions survive and no point is doubled"
 
     // The rejection may or may not have been saved.
     floor = if saved_statuses().has("floor rejected") { "floor rejected" } else { "floor pending" }
-    run_with_keys("")
+    quit_after(start_live(), "")
     expect saved_statuses() == all_decided[..2] + [floor, "baseline pending"]
   })
 }
